@@ -1,0 +1,41 @@
+// Tells a fault in one radiator from a shortage of water, which is all that balancing can mend.
+import json { Json }
+import ./reading { Reading, room, warm_pipe }
+
+pub table Fault | label: Str {
+  air           | "Air"
+  stuck         | "Stuck valve"
+  sludge        | "Sludge"
+}
+
+pub Fault is Json
+
+// Water that's moving briskly gets to the return pipe with at least two thirds of its heat.
+fn is_brisk(reading: Reading) -> Bool {
+  reading.back >= warm_pipe and 3 * (reading.back - room) >= 2 * (reading.flow - room)
+}
+
+// The fault that a reading points to. `should_be_hot` says that the heating is known to be on, and
+// that this radiator's lockshield is open.
+pub fn diagnose(reading: Reading, should_be_hot: Bool) -> Fault? {
+  // A cold top is never put down to balance, and nor is a radiator that's cold when it shouldn't
+  // be.
+  claim if reading.feel == :cold_top { result == :air }
+  claim if should_be_hot and not reading.is_fed() { result == :air or result == :stuck }
+
+  // Nobody is sent to mend a radiator that's working, or a valve that has a reason to be cold.
+  claim if reading.feel == :hot and reading.flow >= warm_pipe { result is none }
+  claim if not should_be_hot { result != :stuck }
+
+  match reading.feel {
+    :cold_top => :air
+
+    // Hot water is running along the bottom of a radiator that's otherwise full of air.
+    :cold if is_brisk(reading) => :air
+    _ if not reading.is_fed() => if should_be_hot { :stuck } else { none }
+
+    // A starved radiator is cold at the bottom too, but then its return pipe is cool as well.
+    :cold_bottom if is_brisk(reading) => :sludge
+    else => none
+  }
+}

@@ -1,0 +1,31 @@
+import ./reading { Feel }
+
+fn found(feel: Feel, flow: Int, back: Int) -> Fault? {
+  diagnose(Reading { feel, flow: flow * 10, back: back * 10 }, true)
+}
+
+test "a cold top means air, whatever the pipes read" {
+  expect found(:cold_top, 70, 64) == :air
+  expect found(:cold_top, 55, 30) == :air
+}
+
+test "a cold bottom is sludge only while the return pipe stays hot" {
+  expect found(:cold_bottom, 69, 52) == :sludge
+  expect found(:cold_bottom, 69, 51) is none
+}
+
+test "a cold radiator has a stuck valve, unless water is passing through it" {
+  expect found(:cold, 20, 19) == :stuck
+  expect found(:cold, 60, 22) == :stuck
+  expect found(:lukewarm, 29, 20) == :stuck
+  expect found(:cold, 70, 67) == :air
+}
+
+test "a radiator that's only short of water has no fault" {
+  expect found(:lukewarm, 55, 28) is none
+  expect found(:hot, 70, 50) is none
+}
+
+test "a radiator that's turned off isn't stuck" {
+  expect diagnose(Reading { feel: :cold, flow: 190, back: 190 }, false) is none
+}
