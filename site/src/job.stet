@@ -1,0 +1,227 @@
+// One visit to one house. Every change to a valve or a reading goes through the methods here, so
+// the claims in this file hold whatever the page does.
+import json { Json }
+import ./fault { Fault, diagnose }
+import ./radiator { Radiator }
+import ./reading { Reading, warm_pipe }
+import ./valve { Quarters, Valve }
+
+// An adjustment wipes every reading. A fault that a reading pointed to is then `owed`, so that
+// bleeding one radiator doesn't lose the air in another.
+pub type Finding = unread | read(Reading) | owed(Fault)
+
+// `excused` is a fault that the fitter has looked into and left. It lasts while the signs do.
+pub data Room { radiator: Radiator, finding: Finding = :unread, excused: Fault? = none }
+
+pub data Turn { room: Size, from: Quarters, to: Quarters }
+
+pub type Work =
+  | turned(Turn)
+  | mended(room: Size, fault: Fault)
+  | excused(room: Size, fault: Fault)
+  | restarted
+
+pub type Refusal =
+  | too_few_radiators
+  | all_shut
+  | out_of_date
+  | fault_first
+  | no_such_fault
+  | not_allowed
+
+pub type Job {
+  pub readonly rooms: List<Room>,
+  pub readonly log: List<Work> = [],
+
+  // This goes up at each adjustment, so that a reading that was begun before one can be told.
+  pub readonly round: Int = 1,
+
+  // The full sets of readings from earlier rounds. They're shown as history, and never advised on.
+  pub readonly history: List<List<Reading>> = [],
+}
+  claim @rooms.size >= 2
+
+  // The water always has a way round.
+  claim any room in @rooms { not room.radiator.valve.is_shut() }
+
+pub Job is Json
+
+pub fn Job.new(radiators: [Radiator]) -> Job {
+  claim succeeds == (radiators.size >= 2 and any radiator in radiators { radiator.valve.open > 0 })
+  claim if succeeds { result.rooms == radiators.map(radiator => Room { radiator }) }
+
+  if radiators.size < 2 { fail Refusal.too_few_radiators }
+  if radiators.all(radiator => radiator.valve.is_shut()) { fail Refusal.all_shut }
+  Job { rooms: radiators.map(radiator => Room { radiator }) }
+}
+
+pub fn Room.reading(self) -> Reading? {
+  if @finding is :read(reading) { reading } else { none }
+}
+
+fn Room.suspicion(self, has_heat: Bool) -> Fault? {
+  match @finding {
+    :unread => none
+    :owed(fault) => fault
+    :read(reading) => {
+      fault = diagnose(reading, has_heat and not @radiator.valve.is_shut())
+      if fault == @excused { none } else { fault }
+    }
+  }
+}
+
+pub fn Job.valve(self, at: Size) -> Valve { @rooms[at].radiator.valve }
+
+pub fn Job.name(self, at: Size) -> Str { @rooms[at].radiator.name }
+
+pub fn Job.radiators(self) -> List<Radiator> { @rooms.map(room => room.radiator) }
+
+pub fn Job.is_all_read(self) -> Bool { @rooms.all(room => room.finding is :read(_)) }
+
+pub fn Job.is_all_unread(self) -> Bool { @rooms.all(room => room.finding is not :read(_)) }
+
+// The readings that have been taken since the last adjustment, in the order of the rooms.
+pub fn Job.readings(self) -> List<Reading> { @rooms.filter_map(room => room.reading()) }
+
+// Until one pipe is warm, a cold radiator may only mean that the boiler is off.
+pub fn Job.has_heat(self) -> Bool {
+  @rooms.any(room => room.finding is :read(reading) and reading.flow >= warm_pipe)
+}
+
+// The fault that has still to be dealt with in a room.
+pub fn Job.suspicion(self, at: Size) -> Fault? { @rooms[at].suspicion(@has_heat()) }
+
+pub fn Job.has_suspicion(self) -> Bool {
+  claim result == any at in 0..@rooms.size { @suspicion(at) is not none }
+
+  has_heat = @has_heat()
+  @rooms.any(room => room.suspicion(has_heat) is not none)
+}
+
+// Takes a reading that was begun in `round`. A second one in the same round corrects the first.
+pub fn Job.record(edit self, at: Size, reading: Reading, round: Int) {
+  require at < @rooms.size
+  claim succeeds == (round == old @round and old @rooms[at].finding is not :owed(_))
+  claim if fails { identical(self, old self) } else { @rooms[at].finding == :read(reading) }
+  claim @rooms.size == old @rooms.size and @round == old @round
+  claim every i in 0..@rooms.size { i == at or @rooms[i] == old @rooms[i] }
+  claim @rooms[at].radiator == old @rooms[at].radiator
+  claim @rooms[at].excused is none or @rooms[at].excused == old @rooms[at].excused
+
+  if round != @round { fail Refusal.out_of_date }
+  if @rooms[at].finding is :owed(_) { fail Refusal.fault_first }
+  edit room = @rooms[at]
+  room.finding = :read(reading)
+  if diagnose(reading, true) != room.excused { room.excused = none }
+}
+
+// Something has changed that the page didn't ask for, such as the pump's speed.
+pub fn Job.restart(edit self) {
+  claim @is_all_unread() and @round > old @round
+  claim keeps_rooms(old self, self)
+  claim every i in 0..@rooms.size { @suspicion(i) == old @suspicion(i) }
+
+  @begin_round(:restarted)
+}
+
+// The fitter has bled, freed or flushed a radiator, which changes the flow through all of them.
+pub fn Job.mend(edit self, at: Size, fault: Fault) {
+  require at < @rooms.size
+  claim succeeds == (old @suspicion(at) == fault)
+  claim if fails { identical(self, old self) } else { @is_all_unread() and @round > old @round }
+  claim keeps_rooms(old self, self)
+  claim every i in 0..@rooms.size { i == at or @suspicion(i) == old @suspicion(i) }
+
+  if @suspicion(at) != fault { fail Refusal.no_such_fault }
+  @begin_round(:mended(at, fault))
+  @rooms[at].finding = :unread
+}
+
+// The fitter has looked into a fault and changed nothing, so the readings still stand.
+pub fn Job.excuse(edit self, at: Size, fault: Fault) {
+  require at < @rooms.size
+  claim succeeds == (old @suspicion(at) == fault)
+  claim if fails { identical(self, old self) } else { @suspicion(at) is none }
+  claim keeps_rooms(old self, self)
+  claim every i in 0..@rooms.size { @rooms[i].reading() == old @rooms[i].reading() }
+  claim every i in 0..@rooms.size { i == at or @suspicion(i) == old @suspicion(i) }
+
+  if @suspicion(at) != fault { fail Refusal.no_such_fault }
+  edit room = @rooms[at]
+  room.excused = fault
+  if room.finding is :owed(_) { room.finding = :unread }
+  @log.push(:excused(at, fault))
+}
+
+// Valves may be turned once a full round has shown no fault. A slip with one can then be put right
+// at once, before the next round is begun.
+pub fn Job.may_balance(self) -> Bool {
+  is_checked = @is_all_read() and @has_heat()
+  has_just_turned = @is_all_unread() and @log.last() is some(:turned(_))
+  (is_checked or has_just_turned) and not @has_suspicion()
+}
+
+// No turn shuts a valve, or closes the last one that's fully open.
+pub fn Job.allows(self, turn: Turn) -> Bool {
+  valve = (@rooms.get(turn.room) else return false).radiator.valve
+  is_spare = @rooms.count(room => room.radiator.valve.is_fully_open()) > 1
+  turn.from == valve.open
+    and turn.to != turn.from
+    and 1 <= turn.to <= valve.travel
+    and (is_spare or not valve.is_fully_open())
+}
+
+pub fn Job.turn(edit self, turn: Turn) {
+  claim succeeds == (old @may_balance() and old @allows(turn))
+  claim if fails { identical(self, old self) } else { @is_all_unread() and @round > old @round }
+  claim @rooms.size == old @rooms.size
+
+  // Just one valve moves, and it goes where it was told to.
+  claim if succeeds {
+    @valve(turn.room) == Valve { ..old @valve(turn.room), open: turn.to }
+  }
+
+  claim every i in 0..@rooms.size { i == turn.room or @valve(i) == old @valve(i) }
+
+  // Nobody balances around a fault, loses their heat, or has the pump pushing at throttled valves
+  // alone.
+  claim if succeeds {
+    every i in 0..@rooms.size { old @suspicion(i) is none }
+  }
+
+  claim every i in 0..@rooms.size {
+    if @valve(i).is_shut() { old @valve(i).is_shut() }
+  }
+
+  claim if has_full_path(old self) { has_full_path(self) }
+
+  if not @may_balance() { fail Refusal.fault_first }
+  if not @allows(turn) { fail Refusal.not_allowed }
+  @begin_round(:turned(turn))
+  @rooms[turn.room].radiator.valve.open = turn.to
+}
+
+fn Job.begin_round(edit self, work: Work) {
+  claim @is_all_unread() and @round > old @round
+  claim keeps_rooms(old self, self)
+  claim every i in 0..@rooms.size { @suspicion(i) == old @suspicion(i) }
+
+  if @is_all_read() { @history.push(@readings()) }
+  has_heat = @has_heat()
+  @rooms = @rooms.map(room => Room {
+    ..room,
+    finding: if room.suspicion(has_heat) is some(fault) { :owed(fault) } else { :unread },
+  })
+
+  @round += 1
+  @log.push(work)
+}
+
+spec fn keeps_rooms(before: Job, after: Job) -> Bool {
+  after.rooms.size == before.rooms.size
+    and every i in 0..after.rooms.size { after.rooms[i].radiator == before.rooms[i].radiator }
+}
+
+spec fn has_full_path(job: Job) -> Bool {
+  any i in 0..job.rooms.size { job.valve(i).open == job.valve(i).travel }
+}

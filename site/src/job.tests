@@ -1,0 +1,82 @@
+import ./helpers { felt, job_with, read_all, row_of }
+
+const hot = Reading { feel: :hot, flow: 700, back: 620 }
+const airy = Reading { feel: :cold_top, flow: 700, back: 650 }
+const dead = Reading { feel: :cold, flow: 200, back: 190 }
+const close_first = Turn { room: 0, from: 12, to: 6 }
+
+test "a job needs two radiators, and one of them open" {
+  expect Job(row_of([12])) fails Refusal.too_few_radiators
+  expect Job(row_of([0, 0])) fails Refusal.all_shut
+  expect Job(row_of([0, 1])).rooms.size == 2
+}
+
+test "a turn sends the readings to the history, and one that was begun before it is refused" {
+  var job = job_with([12, 12], [hot, felt(:lukewarm, 60, 30)])
+  job.turn(close_first)
+  expect job.valve(0).open == 6 and job.readings().is_empty()
+  expect job.history == [[hot, felt(:lukewarm, 60, 30)]]
+  expect job.record(0, hot, 1) fails Refusal.out_of_date
+  expect job.turn(close_first) fails Refusal.not_allowed
+}
+
+test "a turn stays within the travel, and leaves a way round" {
+  var job = job_with([12, 12], [hot, hot])
+  for to in [0, 12, 13] {
+    expect job.turn(Turn { ..close_first, to }) fails Refusal.not_allowed
+  }
+
+  job.turn(close_first)
+  expect job.turn(Turn { room: 1, from: 12, to: 11 }) fails Refusal.not_allowed
+}
+
+test "a slip can be put right straight after a turn, but not halfway through a round" {
+  var job = job_with([12, 12], [hot, hot])
+  job.turn(close_first)
+  job.turn(Turn { room: 0, from: 6, to: 7 })
+  expect job.history.size == 1
+  read_all(edit job, [hot])
+  expect not job.may_balance()
+}
+
+test "mending one fault doesn't lose another, and nor does a new reading" {
+  var job = job_with([12, 12, 12], [hot, airy, dead])
+  expect job.turn(close_first) fails Refusal.fault_first
+  job.mend(1, :air)
+  expect job.mend(1, :air) fails Refusal.no_such_fault
+  expect job.record(2, hot, job.round) fails Refusal.fault_first
+  job.restart()
+  expect job.suspicion(2) == :stuck
+  job.mend(2, :stuck)
+  expect not job.may_balance()
+  read_all(edit job, [hot, hot, hot])
+  expect job.may_balance()
+}
+
+test "a fault that was looked into stays excused until its signs have gone" {
+  var job = job_with([12, 12], [hot, dead])
+  job.excuse(1, :stuck)
+  job.turn(close_first)
+  read_all(edit job, [hot, dead])
+  expect job.suspicion(1) is none
+  job.restart()
+  read_all(edit job, [hot, hot])
+  job.restart()
+  read_all(edit job, [hot, dead])
+  expect job.suspicion(1) == :stuck
+}
+
+test "no valve is blamed while the boiler is off, or while its lockshield is shut" {
+  cold_house = job_with([12, 12], [dead, dead])
+  expect not cold_house.has_suspicion() and not cold_house.may_balance()
+  expect not job_with([12, 0], [hot, dead]).has_suspicion()
+}
+
+test "a saved job reads back, unless it breaks a rule" {
+  var job = job_with([12, 12, 0], [hot, airy, dead])
+  job.restart()
+  saved = json.encode(job)
+  expect json.try_decode<Job>(saved) == job
+  expect json.try_decode<Job>(saved.replace(`"open":12`, `"open":13`)) is none
+  expect json.try_decode<Job>(saved.replace(`"open":12`, `"open":0`)) is none
+}
