@@ -44,7 +44,7 @@ fn feel_of(flow: Tenths, back: Tenths, fault: Fault?) -> Feel {
   if flow < warm_pipe { return :cold }
   if fault == :air { return :cold_top }
   if fault == :sludge { return :cold_bottom }
-  if back >= 450 { :hot } else { :lukewarm }
+  if back >= 480 { :hot } else { :lukewarm }
 }
 
 // What a fitter would find at a radiator, with the valves as the job has them.

@@ -2,36 +2,35 @@
 import ./job { Job }
 import ./plumbing { Hidden, Plumbing }
 import ./radiator { Floor, Kind, Radiator }
-import ./valve { Travel, Valve }
+import ./valve { Quarters, Valve }
 
 pub const behind_the_walls = Plumbing {
-  head: 20.0,
-  boiler: 0.14,
+  head: 36.0,
+  boiler: 0.5,
   riser: 0.02,
   rooms: [
-    Hidden { pipe: 0.01, tails: 0.45, bite: 2.5 },
-    Hidden { pipe: 0.03, tails: 0.5, bite: 2.3 },
-    Hidden { pipe: 0.08, tails: 0.45, fault: :sludge },
-    Hidden { pipe: 0.08, tails: 0.5, bite: 2.5, fault: :air },
-    Hidden { pipe: 0.25, tails: 0.5 },
-    Hidden { pipe: 0.5, tails: 0.7, fault: :stuck },
-    Hidden { pipe: 1.0, tails: 1.5 },
+    Hidden { pipe: 0.01, tails: 0.2, bite: 2.6 },
+    Hidden { pipe: 0.02, tails: 0.25, bite: 2.4 },
+    Hidden { pipe: 0.04, tails: 0.3, bite: 2.4, fault: :sludge },
+    Hidden { pipe: 0.05, tails: 0.3, bite: 2.6, fault: :air },
+    Hidden { pipe: 0.1, tails: 0.5, bite: 2.4, fault: :stuck },
+    Hidden { pipe: 0.6, tails: 1.7 },
   ],
 }
 
-fn wide_open(name: Str, floor: Floor, kind: Kind, travel: Travel) -> Radiator {
-  Radiator { name, floor, kind, valve: Valve { travel, open: travel } }
+// Every lockshield here has two turns of travel.
+fn as_found(name: Str, floor: Floor, kind: Kind, open: Quarters) -> Radiator {
+  Radiator { name, floor, kind, valve: Valve { travel: 8, open } }
 }
 
 pub fn house() -> List<Radiator> {
   [
-    wide_open("Hall", :ground, :small, 8),
-    wide_open("Kitchen", :ground, :medium, 8),
-    wide_open("Living room", :ground, :very_large, 10),
-    wide_open("Bathroom", :first, :towel_rail, 8),
-    wide_open("Front bedroom", :first, :medium, 8),
-    wide_open("Box room", :first, :small, 8),
-    wide_open("Back bedroom", :first, :large, 10),
+    as_found("Hall", :ground, :small, 8),
+    as_found("Kitchen", :ground, :medium, 4),
+    as_found("Living room", :ground, :large, 8),
+    as_found("Bathroom", :first, :small, 8),
+    as_found("Front bedroom", :first, :medium, 4),
+    as_found("Back bedroom", :first, :large, 8),
   ]
 }
 
@@ -42,13 +41,11 @@ pub fn new_job() -> Job {
 test "the practice house shows one of each fault, and then only a cold back bedroom" {
   var job = new_job()
   behind_the_walls.read_all(edit job)
-  expect List.filled_by(7, at => job.suspicion(at))
-    == [none, none, :sludge, :air, none, :stuck, none]
+  expect List.filled_by(6, at => job.suspicion(at)) == [none, none, :sludge, :air, :stuck, none]
   job.mend(2, :sludge)
   job.mend(3, :air)
-  job.mend(5, :stuck)
+  job.mend(4, :stuck)
   behind_the_walls.read_all(edit job)
   expect not job.has_suspicion()
-  expect job.readings().map(reading => reading.feel)
-    == [:hot, :hot, :hot, :hot, :hot, :hot, :lukewarm]
+  expect job.readings().map(reading => reading.feel) == [:hot, :hot, :hot, :hot, :hot, :lukewarm]
 }

@@ -1,0 +1,92 @@
+// Decides what the fitter is asked to do next. The planner may propose any turn, and the checks
+// here decide whether it's shown.
+import ./fault { Fault }
+import ./job { Job, Turn }
+import ./model
+import ./planner
+import ./reading { Reading, spread }
+
+// In a balanced house the drops are within 5 °C of each other.
+pub const balanced_spread = 50
+
+// So that a cool radiator can't pass by having a small drop, the return pipes are within 10 °C.
+pub const balanced_returns = 100
+
+pub type Step =
+  | read(room: Size)
+  | start_heating
+  | mend(room: Size, fault: Fault)
+  | open_shut(Turn)
+  | turn(Turn)
+  | balanced
+  | stalled
+
+pub fn next_step(job: Job) -> Step {
+  // The job accepts whatever is asked for, so following the advice never leads to a dead end.
+  claim if result is :read(at) { at < job.rooms.size and job.rooms[at].finding is :unread }
+  claim if result is :mend(at, fault) { at < job.rooms.size and job.suspicion(at) == fault }
+  claim if result is :turn(turn) | :open_shut(turn) { job.may_balance() and job.allows(turn) }
+
+  // No turn is advised, and no job ends, on an old reading or with a fault still to see to.
+  claim (result is :turn(_) | :open_shut(_) | :balanced | :stalled) == is_clear(job)
+
+  // A valve is closed a little at a time, and never on the coldest radiator.
+  claim if result is :turn(turn) { 2 * turn.to >= job.valve(turn.room).open }
+  claim if result is :turn(turn) and turn.to < turn.from {
+    any reading in job.readings() { reading.back < job.readings()[turn.room].back }
+  }
+
+  claim if result is :open_shut(turn) { job.valve(turn.room).is_shut() }
+
+  claim (result is :balanced)
+    == (is_clear(job)
+      and is_balanced(job.readings())
+      and every room in job.rooms { room.radiator.valve.open > 0 })
+
+  // A fault from an earlier round comes first. Otherwise the round is finished, to find them all.
+  if not job.rooms.any(room => room.finding is :owed(_)) {
+    if job.rooms.find_where(room => room.finding is :unread) is some(at) { return :read(at) }
+    if not job.has_heat() { return :start_heating }
+  }
+
+  for at in 0..job.rooms.size {
+    if job.suspicion(at) is some(fault) { return :mend(at, fault) }
+  }
+
+  if job.rooms.find_where(room => room.radiator.valve.is_shut()) is some(room) {
+    return :open_shut(Turn { room, from: 0, to: job.valve(room).travel })
+  }
+
+  readings = job.readings()
+  if is_balanced(readings) { return :balanced }
+  proposals = planner.proposals(model.fit(job.radiators(), readings))
+  :turn(proposals.first_where(turn => is_wise(job, turn)) else return :stalled)
+}
+
+spec fn is_clear(job: Job) -> Bool {
+  job.has_heat() and every at in 0..job.rooms.size {
+    job.rooms[at].finding is :read(_) and job.suspicion(at) is none
+  }
+}
+
+pub fn is_balanced(readings: [Reading]) -> Bool {
+  claim result == every a in readings {
+    a.feel != :cold and a.flow >= 300 and every b in readings {
+      (a.flow - a.back) - (b.flow - b.back) <= 50 and a.back - b.back <= 100
+    }
+  }
+
+  spread(readings) <= balanced_spread
+    and readings.all(a => a.is_fed() and readings.all(b => a.back - b.back <= balanced_returns))
+}
+
+fn is_wise(job: Job, turn: Turn) -> Bool {
+  if not job.allows(turn) { return false }
+
+  // A quarter turn can be too coarse, and the advice mustn't go to and fro for ever. A turn is
+  // offered a second time in case the first was entered by mistake.
+  if job.log.count(work => work == :turned(turn)) >= 2 { return false }
+  if turn.to > turn.from { return true }
+  readings = job.readings()
+  2 * turn.to >= turn.from and readings.any(other => other.back < readings[turn.room].back)
+}

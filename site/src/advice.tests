@@ -1,0 +1,143 @@
+import random
+import ./helpers { felt, job_with, read_all }
+import ./plumbing { Hidden, Plumbing }
+import ./practice
+import ./radiator { Floor, Kind, Radiator }
+import ./valve { Valve }
+
+const greedy = Reading { feel: :hot, flow: 700, back: 660 }
+const starved = Reading { feel: :lukewarm, flow: 660, back: 380 }
+const dead = Reading { feel: :cold, flow: 190, back: 190 }
+
+test "the round is finished, then faults are seen to, and only then is a valve closed" {
+  airy = felt(:cold_top, 70, 66)
+  expect next_step(job_with([12, 12], [airy])) == :read(1)
+  expect next_step(job_with([12, 12], [airy, starved])) == :mend(0, :air)
+  expect next_step(job_with([12, 12], [greedy, starved]))
+    == :turn(Turn { room: 0, from: 12, to: 6 })
+}
+
+test "a cold house is put down to the boiler, and a shut lockshield is opened" {
+  expect next_step(job_with([12, 12], [dead, dead])) == :start_heating
+  expect next_step(job_with([12, 0], [greedy, dead]))
+    == :open_shut(Turn { room: 1, from: 0, to: 12 })
+}
+
+test "a cold radiator's own valve is opened before the last open one is closed" {
+  :turn(turn) = next_step(job_with([12, 2], [greedy, starved])) else panic("no turn")
+  expect turn.room == 1 and turn.to > 2
+}
+
+test "a house is balanced when its drops are within five degrees" {
+  expect next_step(job_with([12, 12], [felt(:hot, 70, 62), felt(:hot, 70, 57)])) == :balanced
+  expect next_step(job_with([12, 12], [felt(:hot, 70, 62), felt(:hot, 70, 56)])) != :balanced
+  expect next_step(job_with([12, 12], [felt(:hot, 70, 62), felt(:lukewarm, 40, 32)])) is :turn(_)
+}
+
+// Does as the advice says until the job ends, and returns the number of turns.
+fn follow(edit job: Job, plumbing: Plumbing) -> Int {
+  var turns = 0
+  loop {
+    match next_step(job) {
+      :read(_) => plumbing.read_all(edit job)
+      :mend(at, fault) => if plumbing.fault(job, at) == fault {
+        job.mend(at, fault)
+      } else {
+        job.excuse(at, fault)
+      }
+      :turn(turn) | :open_shut(turn) => {
+        job.turn(turn)
+        turns += 1
+      }
+      :start_heating | :balanced | :stalled => return turns
+    }
+  }
+}
+
+fn coldest_return(readings: [Reading]) -> Int {
+  readings.map(it => it.back).min() else panic("no readings")
+}
+
+test "the practice house is balanced in seven turns" {
+  var job = practice.new_job()
+  expect follow(edit job, practice.behind_the_walls) == 7
+  expect next_step(job) == :balanced and job.valve(5).is_fully_open()
+}
+
+// A house of 3 to 11 radiators. In every third one, someone has been at the valves.
+fn made_up_house(seed: Int) -> (Job, Plumbing) {
+  var rng = random.new(seed), radiators = List<Radiator>(), rooms = List<Hidden>()
+  tightness = 0.01 + 0.15 * rng.float()
+  for _ in 0..3 + rng.below(9) {
+    travel = 8 + rng.below(13)
+    valve = Valve { travel, open: if seed % 3 == 0 { 2 + rng.below(travel - 1) } else { travel } }
+    radiators.push(Radiator {
+      name: "",
+      floor: Floor.all[rng.below(2)],
+      kind: Kind.all[rng.below(5)],
+      valve,
+    })
+
+    rooms.push(Hidden {
+      pipe: tightness * (0.3 + rng.float()),
+      tails: 0.3 + rng.float(),
+      bite: 1.8 + rng.float(),
+    })
+  }
+
+  (head, boiler) = (20.0 + 25.0 * rng.float(), 0.05 + 0.15 * rng.float())
+  (Job(radiators), Plumbing { head, boiler, riser: tightness / 4.0, rooms })
+}
+
+test "in made-up houses, the advice ends soon, and leaves the coldest radiator no colder" {
+  set_time_limit(120s)
+  var balanced = 0
+  for seed in 0..60 {
+    (house, plumbing) = made_up_house(seed)
+    var job = house
+    plumbing.read_all(edit job)
+    before = job.readings()
+    expect follow(edit job, plumbing) <= 3 * job.rooms.size
+    expect coldest_return(job.readings()) >= coldest_return(before)
+    if next_step(job) == :balanced {
+      balanced += 1
+    } else {
+      expect spread(job.readings()) < spread(before)
+    }
+  }
+
+  expect balanced >= 40
+}
+
+test "the rest of the house isn't starved for a radiator that's blocked" {
+  tails = each(30.0, 300.0, 30_000.0)
+  var job = job_with([12, 12, 12], [])
+  plumbing = Plumbing {
+    head: 30.0,
+    boiler: 0.3,
+    riser: 0.02,
+    rooms: [0.5, 0.5, tails].map(it => Hidden { pipe: 0.05, tails: it }),
+  }
+
+  _ = follow(edit job, plumbing)
+  expect job.readings()[..2].all(reading => reading.feel == :hot)
+}
+
+test "the advice gives up on a turn that has twice been taken back" {
+  var job = job_with([2, 12], [greedy, starved])
+  for _ in 0..2 {
+    expect next_step(job) == :turn(Turn { room: 0, from: 2, to: 1 })
+    job.turn(Turn { room: 0, from: 2, to: 1 })
+    job.turn(Turn { room: 0, from: 1, to: 2 })
+    read_all(edit job, [greedy, starved])
+  }
+
+  expect next_step(job) == :stalled
+}
+
+test "any readings at all get an answer" (rooms: List<(Radiator, Reading)>) {
+  var job = Job(rooms.map(room => room.0)) catch _ { return }
+  read_all(edit job, rooms.map(room => room.1))
+  while next_step(job) is :mend(at, fault) { job.excuse(at, fault) }
+  if next_step(job) is :turn(turn) | :open_shut(turn) { job.turn(turn) }
+}

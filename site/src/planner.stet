@@ -1,0 +1,69 @@
+// Searches the model for better settings. Nothing here is trusted: advice.stet checks each turn
+// against the rules before it's shown.
+import ./heat
+import ./job { Turn }
+import ./model { Model }
+import ./valve { Quarters }
+
+// A plan isn't worth more rounds of readings unless it lowers the discomfort by this part.
+const least_gain = 0.03
+
+// No radiator is throttled until its water loses more than this part of its heat. Otherwise the
+// whole house could be made cold, for the sake of matching one radiator that can't be helped.
+const most_cooling = 0.4
+
+// How bad the house would be at these settings, from how cold its coldest radiators are and how
+// unlike each other they all are. The two are weighed as worked best on made-up houses.
+fn discomfort(model: Model, settings: [Quarters]) -> F64 {
+  flows = model.flows(settings)
+  coolings = List.filled_by(flows.size, at => heat.cooling(flows[at], model.radiators[at].kind))
+  count = F64(coolings.size)
+  mean = coolings.sum() / count
+  coldness = (coolings.sum(it => it.powi(8)) / count).pow(1.0 / 8.0)
+  unevenness = (coolings.sum(it => (it - mean).powi(2)) / count).sqrt()
+  coldness + 2.0 * unevenness
+}
+
+fn with_setting(settings: [Quarters], at: Size, open: Quarters) -> List<Quarters> {
+  var changed: List<Quarters> = settings
+  changed[at] = open
+  changed
+}
+
+fn is_starved(model: Model, settings: [Quarters], at: Size) -> Bool {
+  heat.cooling(model.flows(settings)[at], model.radiators[at].kind) > most_cooling
+}
+
+// Where each valve should end up, found by giving each in turn its best setting, a few times over.
+fn best_settings(model: Model) -> List<Quarters> {
+  var best = model.settings(), least = discomfort(model, best)
+  for _ in 0..6 {
+    for at, radiator in model.radiators {
+      for open in 1..=radiator.valve.travel {
+        tried = with_setting(best, at, open)
+        if open < best[at] and is_starved(model, tried, at) { continue }
+        score = discomfort(model, tried)
+        if score < least { (best, least) = (tried, score) }
+      }
+    }
+  }
+
+  best
+}
+
+// The turns that would bring the house nearer to its best settings, with the most helpful first.
+pub fn proposals(model: Model) -> List<Turn> {
+  now = model.settings()
+  best = best_settings(model)
+  if discomfort(model, best) > discomfort(model, now) * (1.0 - least_gain) { return [] }
+
+  var scored = List<(F64, Turn)>()
+  for room, from in now {
+    to = max(best[room], from.ceil_div(2))
+    score = discomfort(model, with_setting(now, room, to))
+    if score < discomfort(model, now) { scored.push((score, Turn { room, from, to })) }
+  }
+
+  scored.sort_with((a, b) => a.0 < b.0)
+  scored.map(it => it.1)
+}
