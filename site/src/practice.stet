@@ -38,14 +38,28 @@ pub fn new_job() -> Job {
   Job(house()) catch _ { panic("the practice house has open radiators") }
 }
 
+// The house with its faults mended and a round read, so that all that's wrong is the balance.
+pub fn before_balancing() -> Job {
+  var job = new_job()
+  {
+    behind_the_walls.read_all(edit job)
+    for at, hidden in behind_the_walls.rooms {
+      if hidden.fault is some(fault) { job.mend(at, fault) }
+    }
+
+    behind_the_walls.read_all(edit job)
+  } catch _ {
+    panic("the practice house shows its faults")
+  }
+
+  job
+}
+
 test "the practice house shows one of each fault, and then only a cold back bedroom" {
   var job = new_job()
   behind_the_walls.read_all(edit job)
   expect List.filled_by(6, at => job.suspicion(at)) == [none, none, :sludge, :air, :stuck, none]
-  job.mend(2, :sludge)
-  job.mend(3, :air)
-  job.mend(4, :stuck)
-  behind_the_walls.read_all(edit job)
+  job = before_balancing()
   expect not job.has_suspicion()
   expect job.readings().map(reading => reading.feel) == [:hot, :hot, :hot, :hot, :hot, :lukewarm]
 }

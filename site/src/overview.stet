@@ -1,0 +1,48 @@
+// The figures that the page shows for each radiator. They're worked out here, and not in the views,
+// so that they can be tested by themselves and claims can cover them.
+import ./fault { Fault }
+import ./heat
+import ./job { Job }
+import ./model
+import ./radiator { Radiator }
+import ./reading { Reading }
+
+// `litres` is the estimated flow in a minute, and `share` is that as a percentage of a fair share.
+pub data Line {
+  key at: Size,
+  radiator: Radiator,
+  reading: Reading? = none,
+  suspicion: Fault? = none,
+  litres: F64? = none,
+  share: Int? = none,
+}
+
+pub fn lines(job: Job) -> List<Line> {
+  claim result.size == job.rooms.size
+
+  // What's shown is the valve as it is now, and a reading only if it's from this round.
+  claim every at, line in result {
+    line.radiator == job.rooms[at].radiator and line.reading == job.rooms[at].reading()
+  }
+
+  flows = estimated_flows(job)
+  shares = model.shares(job.radiators(), flows)
+  List.filled_by(job.rooms.size, at => Line {
+    at,
+    radiator: job.rooms[at].radiator,
+    reading: job.rooms[at].reading(),
+    suspicion: job.suspicion(at),
+    litres: flows.get(at),
+    share: shares.get(at),
+  })
+}
+
+// A fault makes a radiator's drop say little about its flow, so there are none until all is clear.
+fn estimated_flows(job: Job) -> List<F64> {
+  if not job.is_all_read() or not job.may_balance() { return [] }
+  readings = job.readings()
+  List.filled_by(readings.size, at => {
+    radiator = job.rooms[at].radiator
+    if radiator.valve.is_shut() { 0.0 } else { heat.flow_from(readings[at], radiator.kind) }
+  })
+}
