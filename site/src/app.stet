@@ -1,12 +1,28 @@
 // A troubleshooter for a house whose radiators don't all get warm.
 import icons { Icon }
+import router
+import site
+import widgets/toasts
+import ./desk
 import ./views/welcome { Welcome }
+import ./views/work { Work }
+
+// The screen is named in the query string, so the site works in any folder of any static host.
+const config = site.Config { base: "./" }
+
+type Screen = welcome | practice
 
 view Page() {
+  live screen = Screen.from_name(router.query("show") else "") else :welcome
+
   <div class="page">
     <header class="masthead">
-      <a class="name" href="/"><Icon name={icons.heater}/>"The Last Cold Radiator"</a>
+      <a class="name" href="?show=welcome"><Icon name={icons.heater}/>"The Last Cold Radiator"</a>
     </header>
-    <Welcome/>
+    match @screen {
+      :welcome => <Welcome/>
+      :practice => <Work job={desk.practice_job} is_practice={true}/>
+    }
+    <toasts.ToastList/>
   </div>
 }

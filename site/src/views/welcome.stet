@@ -11,6 +11,9 @@ pub view Welcome() {
         <p>
           "It may be air, sludge or a stuck valve. Or the nearer radiators may be taking most of the water. Say what each one feels like and what its pipes read, and find out which valve to turn."
         </p>
+        <div class="row">
+          <a class="button primary" href="?show=practice">"Try the practice house"</a>
+        </div>
       </div>
       <House lines={overview.lines(practice.before_balancing())}/>
     </div>

@@ -1,0 +1,16 @@
+// Steps that the page tests share.
+import test_tabs { BrowserTab, css }
+
+with test_tabs
+
+pub fn title(tab: BrowserTab) -> Text { tab.texts(css("#step-title")).join("") }
+
+pub fn enter_reading(tab: BrowserTab, feel: Str, flow: Str, back: Str) {
+  tab.click(feel)
+  tab.type("Flow pipe, °C", flow)
+  tab.type("Return pipe, °C", back)
+  tab.click("Save reading")
+}
+
+// What the picture says of each radiator's pipes, from the top floor down.
+pub fn pictured(tab: BrowserTab) -> List<Text> { tab.texts(css(".caption .figures")) }

@@ -1,0 +1,55 @@
+import test_tabs { css, open_tab, role }
+import ../page_helpers { enter_reading, pictured, title }
+
+with test_tabs
+
+test "a reading shows on its own radiator, and the next form starts empty" {
+  tab = open_tab("/")
+  tab.click("Try the practice house")
+  expect title(tab) == "Hall"
+  enter_reading(tab, "Hot all over", "68,5", "61")
+  expect pictured(tab)
+    == ["not read", "not read", "not read", "68.5° → 61.0°", "not read", "not read"]
+  expect title(tab) == "Kitchen" and tab.is_visible("Reading 2 of 6")
+  expect tab.value("Flow pipe, °C") == "" and not tab.is_checked("Hot all over")
+  expect tab.is_focused(css("#step-title"))
+  tab.reload()
+  expect title(tab) == "Kitchen"
+}
+
+test "a half-filled form says what's missing, and swapped pipes can be put right" {
+  tab = open_tab("/?show=practice")
+  tab.click("Save reading")
+  expect tab.is_visible("Choose where the radiator feels cold.")
+  enter_reading(tab, "Hot all over", "61", "")
+  expect tab.has_text(css(".alert"), "Give the return pipe's temperature")
+  enter_reading(tab, "Hot all over", "61", "68")
+  tab.click("Swap them")
+  tab.click("Save reading")
+  expect pictured(tab)[3] == "68.0° → 61.0°"
+}
+
+test "radiators can be read in any order, and what's typed for one doesn't follow to another" {
+  tab = open_tab("/?show=practice")
+  tab.type("Flow pipe, °C", "70")
+  tab.click("Go to Bathroom")
+  expect tab.value("Flow pipe, °C") == ""
+  tab.click("Measure this one")
+  expect tab.is_checked("Cold at the top")
+  tab.click("Save reading")
+  expect tab.texts(css(".flag")) == ["Air?"] and title(tab) == "Hall"
+}
+
+test "a slip can be corrected, and the fault that it suggested goes with it" {
+  tab = open_tab("/?show=practice")
+  enter_reading(tab, "Cold at the top", "68", "61")
+  expect tab.count(css(".flag")) == 1
+  tab.click("Go to Hall")
+  expect tab.value("Return pipe, °C") == "61.0"
+  tab.click("Keep it as it is")
+  expect title(tab) == "Kitchen"
+  tab.click("Go to Hall")
+  tab.click("Hot all over")
+  tab.click("Save reading")
+  expect tab.count(css(".flag")) == 0 and pictured(tab)[3] == "68.0° → 61.0°"
+}
