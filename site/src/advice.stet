@@ -63,6 +63,11 @@ pub fn next_step(job: Job) -> Step {
   :turn(proposals.first_where(turn => is_wise(job, turn)) else return :stalled)
 }
 
+// What there is to do in a room that the fitter goes to out of turn.
+pub fn step_in(job: Job, at: Size) -> Step {
+  if job.rooms[at].finding is :owed(fault) { :mend(at, fault) } else { :read(at) }
+}
+
 spec fn is_clear(job: Job) -> Bool {
   job.has_heat() and every at in 0..job.rooms.size {
     job.rooms[at].finding is :read(_) and job.suspicion(at) is none

@@ -14,3 +14,12 @@ pub fn enter_reading(tab: BrowserTab, feel: Str, flow: Str, back: Str) {
 
 // What the picture says of each radiator's pipes, from the top floor down.
 pub fn pictured(tab: BrowserTab) -> List<Text> { tab.texts(css(".caption .figures")) }
+
+// Gets the practice house as far as its first turn.
+pub fn mend_practice_faults(tab: BrowserTab) {
+  for button in [
+    "Read them all", "I've flushed it", "I let the air out", "I freed it", "Read them all",
+  ] {
+    tab.click(button)
+  }
+}

@@ -3,17 +3,18 @@ import ../advice { Step }
 import ../desk { Entry }
 import ../job { Job }
 import ../overview
+import ./fault_step { FaultStep, NoHeatStep }
 import ./house { House }
 import ./parts { StepButton }
 import ./reading_step { ReadingStep }
 
 pub view Work(job: Job, is_practice: Bool) {
-  // A room that the fitter has chosen to read out of turn, and the round that it was chosen in.
+  // A room that the fitter has chosen to go to out of turn, and the round that it was chosen in.
   var picked: (Size, Int)? = none
 
   live advised = advice.next_step(job)
   live step = if @picked is some((at, round)) and round == job.round {
-    Step.read(at)
+    advice.step_in(job, at)
   } else {
     @advised
   }
@@ -36,8 +37,8 @@ pub view Work(job: Job, is_practice: Bool) {
       <House lines={@lines} current={room_of(@step)} is_pickable={true} on.pick={pick(value)}/>
     </div>
     <section class="step" aria-label="Next step">
-      if @step is :read(at) {
-        <ReadingStep
+      match @step {
+        :read(at) => <ReadingStep
           key={(at, job.round)}
           job={job}
           at={at}
@@ -53,6 +54,15 @@ pub view Work(job: Job, is_practice: Bool) {
             </div>
           }
         </ReadingStep>
+        :mend(at, fault) => <FaultStep
+          job={job}
+          at={at}
+          fault={fault}
+          on.mend={enter(:mended(at, fault))}
+          on.excuse={enter(:excused(at, fault))}
+        />
+        :start_heating => <NoHeatStep on.restart={enter(:restarted)}/>
+        else => {}
       }
     </section>
   </main>

@@ -1,0 +1,85 @@
+// What to do about a suspected fault, or about a house with no heat at all.
+import ../fault { Fault }
+import ../job { Job }
+import ../reading { Reading, degrees }
+import ./parts { Heading, StepButton }
+
+data Guide { verb: Text, steps: List<Text>, mended: Text, excused: Text }
+
+fn guide(fault: Fault) -> Guide {
+  match fault {
+    :air => Guide {
+      verb: "bleed the radiator",
+      steps: [
+        "Switch the heating off, and let the radiator cool enough not to scald.",
+        "With a cloth underneath, open the bleed screw half a turn. Close it when water runs steadily.",
+        "Check the boiler's pressure, top it up if it's low, and switch back on.",
+      ],
+      mended: "I let the air out",
+      excused: "Only water came out",
+    }
+    :stuck => Guide {
+      verb: "free the valve",
+      steps: [
+        "Check that the thermostatic head is turned right up, and then take it off.",
+        "Press the pin underneath with something flat. It should spring back by a few millimetres.",
+        "If it doesn't, tap the valve's body and work the pin gently. Never pull the pin out.",
+      ],
+      mended: "I freed it",
+      excused: "It was already free",
+    }
+    :sludge => Guide {
+      verb: "flush the radiator",
+      steps: [
+        "Switch the heating off and let it cool. Shut this radiator's two valves, and drain it.",
+        "Take it outside, and hose it through until the water runs clear.",
+        "Refit it, set its lockshield as it was, bleed it, and top up the pressure and inhibitor.",
+      ],
+      mended: "I've flushed it",
+      excused: "Leave it for another day",
+    }
+  }
+}
+
+fn evidence(fault: Fault, found: Reading?) -> Text {
+  reading = found else return "This showed before the last adjustment, and hasn't been seen to yet."
+  match fault {
+    :air if reading.feel == :cold =>
+      "It's cold although hot water is passing along the bottom, so it's probably full of air."
+    :air => "It's cold at the top. Air rises, and keeps the hot water from getting up there."
+    :stuck => "Next to no water is getting through, though the heating is on and its lockshield is open. Its return pipe is at {degrees(reading.back)} °C."
+    :sludge => "It's cold at the bottom, yet its return pipe is at {degrees(reading.back)} °C. So it has water enough, and something is lying in it."
+  }
+}
+
+pub view FaultStep(job: Job, at: Size, fault: Fault, on.mend, on.excuse) {
+  words = guide(fault)
+
+  <Heading over="{fault.label} suspected">"{job.name(at)}: {words.verb}"</Heading>
+  <p class="evidence">{evidence(fault, job.rooms[at].reading())}</p>
+  if job.log.has(:mended(at, fault)) {
+    <p class="alert warning">
+      "You've mended this once already. If it keeps coming back, look for a leak, a worn valve or dirty water."
+    </p>
+  }
+  <ol class="how">
+    for step in words.steps { <li>{step}</li> }
+  </ol>
+  <div class="row">
+    <StepButton is_primary={true} on.press={on.mend()}>{words.mended}</StepButton>
+    <StepButton on.press={on.excuse()}>{words.excused}</StepButton>
+  </div>
+  <small class="muted">"Balancing waits until this has been seen to."</small>
+}
+
+pub view NoHeatStep(on.restart) {
+  <Heading over="No heat anywhere">"Check the boiler and the pump"</Heading>
+  <p>"Every pipe is under 30 °C, so these readings say nothing about any one radiator."</p>
+  <ol class="how">
+    <li>"Turn the room thermostat and every thermostatic head right up."</li>
+    <li>"Check that the boiler has pressure and is firing, and that the pump is running."</li>
+  </ol>
+  <div class="row">
+    <StepButton is_primary={true} on.press={on.restart()}>"The heating is on now"</StepButton>
+  </div>
+}

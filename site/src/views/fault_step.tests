@@ -1,0 +1,60 @@
+import test_tabs { css, open_tab }
+import ../page_helpers { enter_reading, pictured, title }
+
+with test_tabs
+
+test "each fault is seen to in turn, and a repair wipes the readings but not the other faults" {
+  tab = open_tab("/?show=practice")
+  tab.click("Read them all")
+  expect tab.texts(css(".flag")) == ["Air?", "Stuck valve?", "Sludge?"]
+  expect title(tab) == "Living room: flush the radiator"
+  tab.click("I've flushed it")
+  expect pictured(tab).all(it => it == "not read")
+  expect tab.texts(css(".flag")) == ["Air?", "Stuck valve?"]
+
+  // Going to a room with a fault that's still owed leads to the fault, and not to a reading.
+  tab.click("Go to Front bedroom")
+  expect title(tab) == "Front bedroom: free the valve"
+  tab.click("I freed it")
+  tab.click("I let the air out")
+  tab.click("Read them all")
+  expect tab.count(css(".flag")) == 0
+}
+
+test "a fault that's looked into and left keeps the readings" {
+  tab = open_tab("/?show=practice")
+  tab.click("Read them all")
+  before = pictured(tab)
+  tab.click("Leave it for another day")
+  expect pictured(tab) == before and title(tab) == "Bathroom: bleed the radiator"
+}
+
+test "a double click mends only one fault" {
+  tab = open_tab("/?show=practice")
+  tab.click("Read them all")
+  tab.double_click("I've flushed it")
+  expect tab.texts(css(".flag")) == ["Air?", "Stuck valve?"]
+}
+
+test "a house with no heat sends the fitter to the boiler" {
+  tab = open_tab("/?show=practice")
+  for _ in 0..6 { enter_reading(tab, "Cold all over", "19", "18") }
+  expect title(tab) == "Check the boiler and the pump" and tab.count(css(".flag")) == 0
+  tab.click("The heating is on now")
+  expect tab.is_visible("Reading 1 of 6")
+}
+
+test "what was typed before a repair in another tab isn't kept" {
+  tab = open_tab("/?show=practice")
+  enter_reading(tab, "Cold at the top", "68", "61")
+  tab.click("Read them all")
+  tab.click("Go to Kitchen")
+  tab.type("Flow pipe, °C", "66")
+  other = open_tab("/?show=practice")
+  for button in ["I let the air out", "I've flushed it", "I let the air out", "I freed it"] {
+    other.click(button)
+  }
+
+  tab.click("Go to Kitchen")
+  expect tab.value("Flow pipe, °C") == ""
+}
