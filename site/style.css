@@ -9,6 +9,10 @@
   --radius: 8px;
   --panel-radius: 14px;
   --paper: light-dark(#f7f2ea, #171412);
+  --brass: #d6a542;
+  --short: light-dark(#3f7fd0, #6eafeb);
+  --fair: light-dark(#3f9a6b, #5cc08c);
+  --greedy: #ec7a2c;
 }
 
 html, body { background: var(--paper); }

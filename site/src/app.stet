@@ -2,6 +2,7 @@
 import icons { Icon }
 import router
 import site
+import widgets/dialog
 import widgets/toasts
 import ./desk
 import ./views/welcome { Welcome }
@@ -23,6 +24,7 @@ view Page() {
       :welcome => <Welcome/>
       :practice => <Work job={desk.practice_job} is_practice={true}/>
     }
+    <dialog.ConfirmDialog/>
     <toasts.ToastList/>
   </div>
 }

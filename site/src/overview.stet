@@ -2,7 +2,7 @@
 // so that they can be tested by themselves and claims can cover them.
 import ./fault { Fault }
 import ./heat
-import ./job { Job }
+import ./job { Job, Turn }
 import ./model
 import ./radiator { Radiator }
 import ./reading { Reading }
@@ -45,4 +45,22 @@ fn estimated_flows(job: Job) -> List<F64> {
     radiator = job.rooms[at].radiator
     if radiator.valve.is_shut() { 0.0 } else { heat.flow_from(readings[at], radiator.kind) }
   })
+}
+
+// What the model expects a turn to do to one radiator's share of the water.
+pub data Shift { key at: Size, now: Int, expected: Int }
+
+// The shifts for the radiator that's turned, and for the worst off of the others.
+pub fn forecast(job: Job, turn: Turn) -> List<Shift> {
+  radiators = job.radiators()
+  fitted = model.fit(radiators, job.readings())
+  var settings = fitted.settings()
+  now = model.shares(radiators, fitted.flows(settings))
+  settings[turn.room] = turn.to
+  expected = model.shares(radiators, fitted.flows(settings))
+
+  shifts = List.filled_by(now.size, at => Shift { at, now: now[at], expected: expected[at] })
+  neediest =
+    shifts.filter(it => it.at != turn.room).min_by(it => it.now) else panic("a job has two rooms")
+  [shifts[turn.room], neediest]
 }

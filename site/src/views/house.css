@@ -125,7 +125,7 @@
 .flag {
   position: absolute;
   z-index: 1;
-  top: calc(100% + var(--scene) * 0.27);
+  top: calc(100% + var(--scene) * 0.6);
   padding: 0.1em 0.6em;
   border-radius: 1em;
   color: #151c36;

@@ -17,6 +17,17 @@
   background: var(--card);
 }
 
+.step > :global(p) { margin: 0; }
+
+.step > footer {
+  --gap: 0.1rem;
+  margin: 0 -0.5rem -0.5rem;
+  padding-top: 0.5rem;
+  border-top: 1px solid var(--border);
+}
+
+.step > footer:empty { display: none; }
+
 .shortcut-box {
   display: grid;
   grid-template-columns: 1fr auto;

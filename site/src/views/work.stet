@@ -1,16 +1,22 @@
 // The screen for a job: the house on one side, and the next step on the other.
+import widgets/dialog
 import ../advice { Step }
 import ../desk { Entry }
 import ../job { Job }
 import ../overview
 import ./fault_step { FaultStep, NoHeatStep }
 import ./house { House }
+import ./own_turn { OwnTurn }
 import ./parts { StepButton }
 import ./reading_step { ReadingStep }
+import ./turn_step { TurnStep }
 
 pub view Work(job: Job, is_practice: Bool) {
   // A room that the fitter has chosen to go to out of turn, and the round that it was chosen in.
   var picked: (Size, Int)? = none
+
+  // The round in which the fitter began to enter a turn of their own.
+  var turning_in: Int? = none
 
   live advised = advice.next_step(job)
   live step = if @picked is some((at, round)) and round == job.round {
@@ -23,13 +29,26 @@ pub view Work(job: Job, is_practice: Bool) {
 
   fn enter(entry: Entry) {
     desk.enter(entry)
-    @picked = none
+    (@picked, @turning_in) = (none, none)
     Window.focus("step-title")
   }
 
   fn pick(at: Size) {
     @picked = (at, job.round)
     Window.focus("step-title")
+  }
+
+  action ask_to_read_again() {
+    skip if running
+
+    detail = "Do this if anything has changed, such as the pump's speed, or if the readings are old. This round's readings will no longer count."
+    if await dialog.confirm(
+      "Read every radiator again?",
+      detail: detail,
+      accept: "Read them again",
+    ) {
+      enter(:restarted)
+    }
   }
 
   <main class="work">
@@ -62,9 +81,32 @@ pub view Work(job: Job, is_practice: Bool) {
           on.excuse={enter(:excused(at, fault))}
         />
         :start_heating => <NoHeatStep on.restart={enter(:restarted)}/>
+        :turn(turn) | :open_shut(turn) => <TurnStep
+          job={job}
+          turn={turn}
+          on.done={enter(:turned(turn))}
+        />
         else => {}
       }
+      <footer class="row">
+        if job.may_balance() {
+          <button class="ghost small" on.click={@turning_in = job.round}>
+            "Enter my own turn"
+          </button>
+        }
+        if not job.is_all_unread() {
+          <button class="ghost small" on.click={ask_to_read_again()}>"Read again"</button>
+        }
+      </footer>
     </section>
+    if @turning_in == job.round and job.may_balance() {
+      <OwnTurn
+        job={job}
+        first_room={likeliest_room(job, @advised)}
+        on.turn={enter(:turned(value))}
+        on.close={@turning_in = none}
+      />
+    }
   </main>
 }
 
@@ -74,4 +116,10 @@ fn room_of(step: Step) -> Size? {
     :turn(turn) | :open_shut(turn) => turn.room
     :start_heating | :balanced | :stalled => none
   }
+}
+
+// The valve that the fitter most likely means: the one that's advised, or the one just turned.
+fn likeliest_room(job: Job, advised: Step) -> Size {
+  if advised is :turn(turn) | :open_shut(turn) { return turn.room }
+  if job.log.last() is some(:turned(turn)) { turn.room } else { 0 }
 }

@@ -1,0 +1,52 @@
+// The advice to turn one valve.
+import ../job { Job, Turn }
+import ../overview
+import ../valve { Valve, turns }
+import ./gauges { Dial, Notches, ShareBar }
+import ./parts { Heading, StepButton }
+
+pub view TurnStep(job: Job, turn: Turn, on.done) {
+  valve = job.valve(turn.room)
+  is_closing = turn.to < turn.from
+
+  <Heading over="Turn one valve">
+    "{job.name(turn.room)}: {if is_closing { "close" } else { "open" }} the lockshield by {turns((turn.to - turn.from).abs())}"
+  </Heading>
+  <div class="turn">
+    <Dial key={turn} quarters={turn.from - turn.to}/>
+    <div class="stack">
+      <p class="way">
+        <b>
+          if is_closing { "Clockwise" } else { "Anticlockwise" }
+        </b>
+        ", from {valve.setting()} to {Valve { ..valve, open: turn.to }.setting()}."
+      </p>
+      <Notches valve={valve} goal={turn.to}/>
+      <small class="muted ends"><span>"shut"</span> <span>{turns(valve.travel)}</span></small>
+    </div>
+  </div>
+  if valve.is_shut() {
+    <p>"This lockshield is shut, so its radiator gets no water to balance."</p>
+  } else {
+    <Forecast job={job} turn={turn}/>
+  }
+  <div class="row">
+    <StepButton is_primary={true} on.press={on.done()}>"I've turned it"</StepButton>
+  </div>
+  <small class="muted">
+    "One turn changes the flow everywhere, so every radiator is then read again."
+  </small>
+}
+
+view Forecast(job: Job, turn: Turn) {
+  <div class="forecast">
+    <h2>"Water, against a fair share of 100%"</h2>
+    for shift in overview.forecast(job, turn) {
+      <div class="shift">
+        <b>{job.name(shift.at)}</b>
+        <span>"{shift.now}% now, about {shift.expected}% after"</span>
+        <ShareBar percent={shift.now}/>
+      </div>
+    }
+  </div>
+}

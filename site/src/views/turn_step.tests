@@ -1,0 +1,62 @@
+import test_tabs { css, open_tab }
+import ../page_helpers { mend_practice_faults, pictured, title }
+
+with test_tabs
+
+test "a turn is advised once the faults are mended, and then fresh readings are asked for" {
+  tab = open_tab("/?show=practice")
+  mend_practice_faults(tab)
+  expect title(tab) == "Hall: close the lockshield by 1 turn"
+  expect tab.texts(css(".way")) == ["Clockwise, from fully open to 1 turn open."]
+  expect tab.count(css(".turn .open")) == 4 and tab.count(css(".turn .moving")) == 4
+  expect tab.texts(css(".shift b")) == ["Hall", "Back bedroom"]
+  tab.double_click("I've turned it")
+  expect tab.is_visible("Reading 1 of 6") and pictured(tab).all(it => it == "not read")
+}
+
+test "no turn can be entered while a fault is suspected" {
+  tab = open_tab("/?show=practice")
+  tab.click("Read them all")
+  for button in ["Leave it for another day", "Only water came out", "It was already free"] {
+    expect not tab.is_visible("Enter my own turn") and not tab.is_visible("I've turned it")
+    tab.click(button)
+  }
+
+  expect tab.is_visible("Enter my own turn")
+}
+
+test "the fitter's own turns are taken, up to the last valve that's fully open" {
+  tab = open_tab("/?show=practice")
+  mend_practice_faults(tab)
+  for name in ["Hall", "Living room", "Bathroom", "Back bedroom"] {
+    tab.click("Enter my own turn")
+    tab.type("Radiator", name)
+    expect tab.is_disabled("Enter this turn")
+    tab.type("Lockshield", "¾ turn open")
+    if name != "Back bedroom" { tab.click("Enter this turn") }
+  }
+
+  expect tab.is_disabled("Enter this turn") and tab.has_text(css(".alert"), "last lockshield")
+  tab.type("Radiator", "Bathroom")
+  expect tab.is_visible("The page has it as ¾ turn open.")
+}
+
+test "readings are given up only after a yes" {
+  tab = open_tab("/?show=practice")
+  mend_practice_faults(tab)
+  tab.click("Read again")
+  tab.click("Cancel")
+  expect tab.is_visible("I've turned it")
+  tab.click("Read again")
+  tab.click("Read them again")
+  expect pictured(tab).all(it => it == "not read")
+}
+
+test "a turn in one tab takes the advice and a half-entered turn from another" {
+  tab = open_tab("/?show=practice")
+  mend_practice_faults(tab)
+  tab.click("Enter my own turn")
+  expect tab.is_visible("Enter this turn")
+  open_tab("/?show=practice").click("I've turned it")
+  expect not tab.is_visible("Enter this turn") and tab.is_visible("Reading 1 of 6")
+}
