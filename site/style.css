@@ -42,3 +42,8 @@ html, body { background: var(--paper); }
 }
 
 .masthead .name svg { color: var(--primary-text); }
+
+@media print {
+  html, body { background: none; }
+  .screen-only, .masthead { display: none !important; }
+}

@@ -68,7 +68,8 @@ pub fn step_in(job: Job, at: Size) -> Step {
   if job.rooms[at].finding is :owed(fault) { :mend(at, fault) } else { :read(at) }
 }
 
-spec fn is_clear(job: Job) -> Bool {
+// The heating is on, every radiator has a reading from this round, and no fault is waiting.
+pub spec fn is_clear(job: Job) -> Bool {
   job.has_heat() and every at in 0..job.rooms.size {
     job.rooms[at].finding is :read(_) and job.suspicion(at) is none
   }

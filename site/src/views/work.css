@@ -44,3 +44,8 @@
   .work { grid-template: none / minmax(0, 1fr); gap: 1rem; }
   .step { grid-area: auto; }
 }
+
+@media print {
+  .work { display: block; }
+  .step { max-width: 15cm; border: 1.5px dashed #888; }
+}

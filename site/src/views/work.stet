@@ -1,6 +1,7 @@
 // The screen for a job: the house on one side, and the next step on the other.
 import widgets/dialog
 import ../advice { Step }
+import ../card
 import ../desk { Entry }
 import ../job { Job }
 import ../overview
@@ -9,6 +10,7 @@ import ./house { House }
 import ./own_turn { OwnTurn }
 import ./parts { StepButton }
 import ./reading_step { ReadingStep }
+import ./settings_card { SettingsCard }
 import ./turn_step { TurnStep }
 
 pub view Work(job: Job, is_practice: Bool) {
@@ -18,6 +20,9 @@ pub view Work(job: Job, is_practice: Bool) {
   // The round in which the fitter began to enter a turn of their own.
   var turning_in: Int? = none
 
+  // The round in which the fitter asked for the card, although there were turns still to make.
+  var stopped_in: Int? = none
+
   live advised = advice.next_step(job)
   live step = if @picked is some((at, round)) and round == job.round {
     advice.step_in(job, at)
@@ -25,6 +30,8 @@ pub view Work(job: Job, is_practice: Bool) {
     @advised
   }
 
+  live is_turning = @step is :turn(_) | :open_shut(_)
+  live shows_card = @step is :balanced | :stalled or (@is_turning and @stopped_in == job.round)
   live lines = overview.lines(job)
 
   fn enter(entry: Entry) {
@@ -52,11 +59,14 @@ pub view Work(job: Job, is_practice: Bool) {
   }
 
   <main class="work">
-    <div class="picture">
+    <div class="screen-only">
       <House lines={@lines} current={room_of(@step)} is_pickable={true} on.pick={pick(value)}/>
     </div>
     <section class="step" aria-label="Next step">
       match @step {
+        _ if @shows_card => if card.write(job) is some(sheet) {
+          <SettingsCard sheet={sheet} heading="The practice house"/>
+        }
         :read(at) => <ReadingStep
           key={(at, job.round)}
           job={job}
@@ -86,9 +96,17 @@ pub view Work(job: Job, is_practice: Bool) {
           turn={turn}
           on.done={enter(:turned(turn))}
         />
-        else => {}
+        :balanced | :stalled => {}
       }
-      <footer class="row">
+      <footer class="row screen-only">
+        if @is_turning {
+          <button
+            class="ghost small"
+            on.click={@stopped_in = if @shows_card { none } else { job.round }}
+          >
+            if @shows_card { "Carry on balancing" } else { "Stop here" }
+          </button>
+        }
         if job.may_balance() {
           <button class="ghost small" on.click={@turning_in = job.round}>
             "Enter my own turn"

@@ -1,0 +1,131 @@
+// The card of settings that's left with the house.
+import ./advice { Step }
+import ./fault { Fault }
+import ./job { Job }
+import ./reading { Reading, degrees, spread }
+import ./valve { Valve }
+
+// If every drop is above this, in tenths of a degree, the whole house is short of water.
+const slow_drop = 200
+
+pub table Verdict | title: Str {
+  balanced        | "The house is balanced"
+  stalled         | "No further turn is likely to help"
+  unfinished      | "Balancing isn't finished"
+}
+
+pub data Row { name: Text, valve: Valve, as_found: Valve, reading: Reading }
+
+pub data Card {
+  verdict: Verdict,
+  rows: List<Row>,
+  spread: Int,
+  repairs: List<Text>,
+  to_do: List<Text>,
+}
+
+// There's no card while a radiator is unread, or a fault is still to be seen to.
+pub fn write(job: Job) -> Card? {
+  claim (result is not none) == advice.is_clear(job)
+
+  // It has every radiator, with its valve as it stands and its reading from this round.
+  claim if result is some(card) {
+    card.rows.size == job.rooms.size and every at, row in card.rows {
+      row.name == job.name(at)
+        and row.valve == job.valve(at)
+        and row.reading == job.rooms[at].reading()
+    }
+  }
+
+  claim if result is some(card) and card.verdict == :balanced { advice.is_balanced(job.readings()) }
+
+  verdict = try verdict_at(advice.next_step(job))
+  rows = List.filled_by(job.rooms.size, at => Row {
+    name: job.name(at),
+    valve: job.valve(at),
+    as_found: as_found(job, at),
+    reading: job.rooms[at].reading() else panic("every radiator has been read"),
+  })
+
+  Card {
+    verdict,
+    rows,
+    spread: spread(job.readings()),
+    repairs: repairs(job),
+    to_do: to_do(job, verdict, rows),
+  }
+}
+
+table verdict_at(step: Step) -> Verdict? {
+  :balanced                 => :balanced
+  :stalled                  => :stalled
+  :turn(_) or :open_shut(_) => :unfinished
+  else                      => none
+}
+
+fn as_found(job: Job, at: Size) -> Valve {
+  for work in job.log {
+    if work is :turned(turn) and turn.room == at {
+      return Valve { ..job.valve(at), open: turn.from }
+    }
+  }
+
+  job.valve(at)
+}
+
+table repair(fault: Fault) -> Str {
+  :air    => "bled"
+  :stuck  => "valve freed"
+  :sludge => "flushed"
+}
+
+table leftover(fault: Fault) -> Str {
+  :air    => "still cold at the top, though no air came out. It may be silted up."
+  :stuck  => "still gets next to no water, though its valve is free. Look for an airlock or a blockage."
+  :sludge => "has sludge in it. Flush it, and check the balance afterwards."
+}
+
+fn repairs(job: Job) -> List<Text> {
+  job.log.filter_map(work => if work is :mended(at, fault) {
+    "{job.name(at)}: {repair(fault)}."
+  } else {
+    none
+  })
+}
+
+fn to_do(job: Job, verdict: Verdict, rows: [Row]) -> List<Text> {
+  var notes = job.rooms.filter_map(
+    room => room.excused.map(fault => "{room.radiator.name}: {leftover(fault)}")
+  )
+  if verdict == :stalled and rows.min_by(row => row.reading.back) is some(coldest) {
+    notes.push(
+      "{coldest.name}: the coolest radiator, with its return at {degrees(coldest.reading.back)} °C. If the room is still cold, check its pipes for a restriction."
+    )
+  }
+
+  if verdict != :unfinished and rows.all(row => row.reading.drop() > slow_drop) {
+    notes.push("Every radiator drops by over 20 °C. Try a higher pump speed, and read them again.")
+  }
+
+  notes
+}
+
+pub fn Card.summary(self) -> Text {
+  "The drops are all within {degrees(@spread)} °C of each other."
+}
+
+pub const how_to_reset =
+  "To restore a setting, shut the lockshield clockwise, and then open it by the turns shown."
+
+// The card as plain text, for a message or a job sheet.
+pub fn Card.text(self, heading: Str) -> Text {
+  var lines: List<Text> = [heading, "{@verdict.title}. {@summary()}", ""]
+  for row in @rows {
+    lines.push("{row.name}: {row.valve.setting()} (drop {degrees(row.reading.drop())} °C)")
+  }
+
+  if not @repairs.is_empty() { lines += ["", "Repairs"] + @repairs }
+  if not @to_do.is_empty() { lines += ["", "Still to do"] + @to_do }
+  lines += ["", how_to_reset]
+  lines.join("\n")
+}

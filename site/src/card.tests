@@ -1,0 +1,52 @@
+import ./helpers { felt, job_with, read_all }
+import ./job { Turn }
+
+const hot = Reading { feel: :hot, flow: 700, back: 600 }
+
+test "there's no card until every radiator is read and every fault is seen to" {
+  expect write(job_with([12, 12], [hot])) is none
+  expect write(job_with([12, 12], [hot, felt(:cold_top, 70, 60)])) is none
+  expect write(job_with([12, 12], [hot, hot]))?.verdict == :balanced
+  expect write(job_with([12, 12], [hot, felt(:lukewarm, 66, 40)]))?.verdict == :unfinished
+}
+
+test "the card has the last setting, the first, the repairs and what's left" {
+  silted = felt(:cold_bottom, 70, 63)
+  var job = job_with([10, 12], [felt(:cold_top, 70, 60), silted])
+  job.mend(0, :air)
+  job.excuse(1, :sludge)
+  read_all(edit job, [hot, silted])
+  job.turn(Turn { room: 0, from: 10, to: 5 })
+  job.turn(Turn { room: 0, from: 5, to: 3 })
+  read_all(edit job, [hot, silted])
+  card = write(job) else panic("no card")
+  expect card.rows.map(row => row.as_found.open) == [10, 12]
+  expect card.text("4 Mill Lane") == """
+    4 Mill Lane
+    The house is balanced. The drops are all within 3.0 °C of each other.
+
+    Room 0: ¾ turn open (drop 10.0 °C)
+    Room 1: fully open (drop 7.0 °C)
+
+    Repairs
+    Room 0: bled.
+
+    Still to do
+    Room 1: has sludge in it. Flush it, and check the balance afterwards.
+
+    To restore a setting, shut the lockshield clockwise, and then open it by the turns shown.
+    """
+}
+
+test "a house that can't be balanced names its coolest radiator" {
+  card = write(job_with([1, 12], [hot, felt(:lukewarm, 66, 40)])) else panic("no card")
+  expect card.verdict == :stalled
+  expect card.to_do.size == 1
+    and card.to_do[0].starts_with("Room 1: the coolest radiator, with its return at 40.0 °C.")
+}
+
+test "a house that's evenly short of water is sent to the pump" {
+  slow = felt(:lukewarm, 70, 45)
+  expect write(job_with([12, 12], [slow, slow]))?.to_do
+    == ["Every radiator drops by over 20 °C. Try a higher pump speed, and read them again."]
+}

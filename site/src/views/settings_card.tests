@@ -1,0 +1,59 @@
+import test_tabs { BrowserTab, css, open_tab }
+import ../page_helpers { mend_practice_faults, title }
+
+with test_tabs
+
+fn settings(tab: BrowserTab) -> List<Text> { tab.texts(css(".setting b")) }
+
+test "following the advice balances the practice house, and ends with its card" {
+  tab = open_tab("/?show=practice")
+  mend_practice_faults(tab)
+  var advised = List<Text>()
+  while tab.is_visible("I've turned it") {
+    advised.push(title(tab))
+    tab.click("I've turned it")
+    tab.click("Read them all")
+  }
+
+  expect advised == [
+    "Hall: close the lockshield by 1 turn",
+    "Hall: close the lockshield by ½ turn",
+    "Bathroom: close the lockshield by 1 turn",
+    "Bathroom: close the lockshield by ½ turn",
+    "Living room: close the lockshield by 1 turn",
+    "Kitchen: close the lockshield by ½ turn",
+    "Front bedroom: close the lockshield by ½ turn",
+  ]
+  expect title(tab) == "The house is balanced"
+
+  // These are the settings as found, less the turns above.
+  expect settings(tab)
+    == ["½ turn open", "½ turn open", "1 turn open", "½ turn open", "½ turn open", "fully open"]
+  expect tab.texts(css(".setting small")).map(it => it.replace("was ", ""))
+    == ["fully open", "1 turn open", "fully open", "fully open", "1 turn open"]
+  expect tab.texts(css(".notes li"))
+    == ["Living room: flushed.", "Bathroom: bled.", "Front bedroom: valve freed."]
+  tab.click("Copy as text")
+  expect (tab.copied() else "").contains("Back bedroom: fully open")
+}
+
+test "stopping early gives a card that says so" {
+  tab = open_tab("/?show=practice")
+  mend_practice_faults(tab)
+  tab.click("Stop here")
+  expect title(tab) == "Balancing isn't finished"
+  expect settings(tab)
+    == ["fully open", "1 turn open", "fully open", "fully open", "1 turn open", "fully open"]
+  tab.click("Carry on balancing")
+  expect tab.is_visible("I've turned it")
+}
+
+test "only the card is printed" {
+  tab = open_tab("/?show=practice")
+  mend_practice_faults(tab)
+  tab.click("Stop here")
+  expect tab.is_visible("Print the card") and tab.is_visible(css(".night"))
+  tab.set_printing(true)
+  expect not tab.is_visible("Print the card") and not tab.is_visible(css(".night"))
+  expect tab.count(css(".setting")) == 6
+}
