@@ -73,12 +73,6 @@ fn as_found(job: Job, at: Size) -> Valve {
   job.valve(at)
 }
 
-table repair(fault: Fault) -> Str {
-  :air    => "bled"
-  :stuck  => "valve freed"
-  :sludge => "flushed"
-}
-
 table leftover(fault: Fault) -> Str {
   :air    => "still cold at the top, though no air came out. It may be silted up."
   :stuck  => "still gets next to no water, though its valve is free. Look for an airlock or a blockage."
@@ -87,7 +81,7 @@ table leftover(fault: Fault) -> Str {
 
 fn repairs(job: Job) -> List<Text> {
   job.log.filter_map(work => if work is :mended(at, fault) {
-    "{job.name(at)}: {repair(fault)}."
+    "{job.name(at)}: {fault.repair}."
   } else {
     none
   })

@@ -2,10 +2,10 @@
 import json { Json }
 import ./reading { Reading, room, warm_pipe }
 
-pub table Fault | label: Str {
-  air           | "Air"
-  stuck         | "Stuck valve"
-  sludge        | "Sludge"
+pub table Fault | label: Str    | repair: Str {
+  air           | "Air"         | "bled"
+  stuck         | "Stuck valve" | "valve freed"
+  sludge        | "Sludge"      | "flushed"
 }
 
 pub Fault is Json

@@ -21,6 +21,9 @@ pub type Work =
   | excused(room: Size, fault: Fault)
   | restarted
 
+// A full set of readings, and how much of the log had been done when they were taken.
+pub data Round { readings: List<Reading>, log_size: Size }
+
 pub type Refusal =
   | too_few_radiators
   | all_shut
@@ -37,7 +40,7 @@ pub type Job {
   pub readonly round: Int = 1,
 
   // The full sets of readings from earlier rounds. They're shown as history, and never advised on.
-  pub readonly history: List<List<Reading>> = [],
+  pub readonly history: List<Round> = [],
 }
   claim @rooms.size >= 2
 
@@ -206,7 +209,10 @@ fn Job.begin_round(edit self, work: Work) {
   claim keeps_rooms(old self, self)
   claim every i in 0..@rooms.size { @suspicion(i) == old @suspicion(i) }
 
-  if @is_all_read() { @history.push(@readings()) }
+  if @is_all_read() {
+    @history.push(Round { readings: @readings(), log_size: @log.size })
+  }
+
   has_heat = @has_heat()
   @rooms = @rooms.map(room => Room {
     ..room,

@@ -15,7 +15,7 @@ test "a turn sends the readings to the history, and one that was begun before it
   var job = job_with([12, 12], [hot, felt(:lukewarm, 60, 30)])
   job.turn(close_first)
   expect job.valve(0).open == 6 and job.readings().is_empty()
-  expect job.history == [[hot, felt(:lukewarm, 60, 30)]]
+  expect job.history == [Round { readings: [hot, felt(:lukewarm, 60, 30)], log_size: 0 }]
   expect job.record(0, hot, 1) fails Refusal.out_of_date
   expect job.turn(close_first) fails Refusal.not_allowed
 }

@@ -34,10 +34,10 @@
 .share-bar {
   position: relative;
   display: block;
-  min-width: 4rem;
+  min-width: 3rem;
   height: 0.6rem;
   border-radius: 2px;
-  background: var(--muted);
+  background: var(--border);
 }
 
 .share-bar i { display: block; height: 100%; border-radius: inherit; background: var(--fair); }

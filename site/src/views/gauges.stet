@@ -48,8 +48,8 @@ fn on_spiral(degrees: Int, part: F64) -> (F64, F64) {
 pub view ShareBar(percent: Int) {
   <span
     class="share-bar"
-    class.short={percent < 80}
-    class.greedy={percent > 125}
+    class.short={percent < 75}
+    class.greedy={percent > 133}
     aria-hidden="true"
   >
     <i style.width="{min(percent * 2 / 5, 100)}%"></i>

@@ -28,6 +28,8 @@
 
 .step > footer:empty { display: none; }
 
+.records { display: grid; grid-template-columns: minmax(0, 1fr); gap: 2rem; }
+
 .shortcut-box {
   display: grid;
   grid-template-columns: 1fr auto;

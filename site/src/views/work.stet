@@ -10,6 +10,7 @@ import ./house { House }
 import ./own_turn { OwnTurn }
 import ./parts { StepButton }
 import ./reading_step { ReadingStep }
+import ./record { Progress, Readings }
 import ./settings_card { SettingsCard }
 import ./turn_step { TurnStep }
 
@@ -117,6 +118,10 @@ pub view Work(job: Job, is_practice: Bool) {
         }
       </footer>
     </section>
+    <div class="records screen-only">
+      <Readings lines={@lines}/>
+      <Progress job={job}/>
+    </div>
     if @turning_in == job.round and job.may_balance() {
       <OwnTurn
         job={job}
