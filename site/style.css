@@ -47,3 +47,44 @@ html, body { background: var(--paper); }
   html, body { background: none; }
   .screen-only, .masthead { display: none !important; }
 }
+
+/* The house is on one side, and a panel with what to do next is on the other. */
+.two-sides {
+  display: grid;
+  grid-template-columns: minmax(0, 1fr) 29rem;
+  grid-template-rows: auto 1fr;
+  align-items: start;
+  gap: 1.5rem 1.75rem;
+}
+
+.panel {
+  grid-area: 1 / 2 / span 2;
+  display: grid;
+  grid-template-columns: minmax(0, 1fr);
+  gap: 1rem;
+  padding: clamp(0.9rem, 3vw, 1.5rem);
+  border: 1px solid var(--border);
+  border-radius: var(--panel-radius);
+  background: var(--card);
+}
+
+.panel > p { margin: 0; }
+
+.panel > footer {
+  --gap: 0.1rem;
+  margin: 0 -0.5rem -0.5rem;
+  padding-top: 0.5rem;
+  border-top: 1px solid var(--border);
+}
+
+.panel > footer:empty { display: none; }
+
+@media (max-width: 60rem) {
+  .two-sides { grid-template: none / minmax(0, 1fr); gap: 1rem; }
+  .panel { grid-area: auto; }
+}
+
+@media print {
+  .two-sides { display: block; }
+  .panel { max-width: 15cm; border: 1.5px dashed #888; }
+}

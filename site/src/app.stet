@@ -5,13 +5,14 @@ import site
 import widgets/dialog
 import widgets/toasts
 import ./desk
+import ./views/survey_screen { SurveyScreen }
 import ./views/welcome { Welcome }
 import ./views/work { Work }
 
 // The screen is named in the query string, so the site works in any folder of any static host.
 const config = site.Config { base: "./" }
 
-type Screen = welcome | practice
+type Screen = welcome | practice | job
 
 view Page() {
   live screen = Screen.from_name(router.query("show") else "") else :welcome
@@ -23,6 +24,7 @@ view Page() {
     match @screen {
       :welcome => <Welcome/>
       :practice => <Work job={desk.practice_job} is_practice={true}/>
+      :job => <SurveyScreen listed={desk.listed}/>
     }
     <dialog.ConfirmDialog/>
     <toasts.ToastList/>

@@ -23,3 +23,10 @@ pub fn mend_practice_faults(tab: BrowserTab) {
     tab.click(button)
   }
 }
+
+pub fn add_radiator(tab: BrowserTab, floor: Str, name: Str, setting: Str = "fully open") {
+  tab.click("Add a radiator: {floor}")
+  tab.type("Name", name)
+  tab.type("Its setting now", setting)
+  tab.click("Save radiator")
+}

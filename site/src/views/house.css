@@ -66,6 +66,14 @@
   transition: background-color 0.9s;
 }
 
+.room.bare {
+  align-items: center;
+  justify-content: center;
+  border-bottom: calc(var(--scene) * 30 / 108) solid #2a3354;
+  color: #a5aecb;
+  font-size: 0.85rem;
+}
+
 .room.is-read { background: #1b3260; }
 
 /* The warmth that a radiator gives its room. */

@@ -50,7 +50,7 @@ pub view House(lines: List<Line>, current: Size? = none, is_pickable: Bool = fal
               along={bore(rooms.sum(line => line.litres else 0.0))}
               above={riser_to(Int(floor) + 1)}
             />
-            if rooms.is_empty() { <div class="room"></div> }
+            if rooms.is_empty() { <div class="room bare">"No radiators"</div> }
             for place, line in rooms {
               next = rooms.get(place + 1)
               <div

@@ -13,6 +13,7 @@ pub view Welcome() {
         </p>
         <div class="row">
           <a class="button primary" href="?show=practice">"Try the practice house"</a>
+          <a class="button" href="?show=job">"Start a real job"</a>
         </div>
       </div>
       <House lines={overview.lines(practice.before_balancing())}/>

@@ -59,11 +59,11 @@ pub view Work(job: Job, is_practice: Bool) {
     }
   }
 
-  <main class="work">
+  <main class="two-sides">
     <div class="screen-only">
       <House lines={@lines} current={room_of(@step)} is_pickable={true} on.pick={pick(value)}/>
     </div>
-    <section class="step" aria-label="Next step">
+    <section class="panel" aria-label="Next step">
       match @step {
         _ if @shows_card => if card.write(job) is some(sheet) {
           <SettingsCard sheet={sheet} heading="The practice house"/>

@@ -1,0 +1,106 @@
+// The screen on which a fitter lists a real house's radiators.
+import icons { Icon }
+import extra/sortable
+import widgets/dialog
+import ../desk
+import ../overview { Line }
+import ../radiator { Floor, Radiator }
+import ../survey { Item, Survey }
+import ../valve { Valve }
+import ./house { House }
+import ./parts { Heading }
+import ./radiator_form { RadiatorForm }
+
+pub view SurveyScreen(listed: Survey) {
+  // The radiator that's in the dialog, and its id if it's already in the list.
+  var editing: (Int?, Radiator)? = none
+
+  live radiators = listed.radiators()
+  live floors = Floor.all.map(floor => listed.on(floor))
+  live board = sortable.board(
+    @floors,
+    item => item.id,
+    item => item.radiator.name,
+    on.move: desk.move_radiator(value.id, Floor.all[value.to.list], value.before),
+  )
+
+  // The valves in a house tend to match, so a new one starts with the travel of the last.
+  fn add_on(floor: Floor) {
+    travel = listed.items.last()?.radiator.valve.travel else 12
+    @editing =
+      (none, Radiator { name: "", floor, kind: :medium, valve: Valve { travel, open: travel } })
+  }
+
+  action ask_to_clear() {
+    skip if running
+
+    if await dialog.confirm(
+      "Clear this house?",
+      detail: "Its address and all of its radiators will go.",
+      accept: "Clear it",
+      is_destructive: true,
+    ) {
+      desk.clear_survey()
+    }
+  }
+
+  <main class="two-sides">
+    <House lines={List.filled_by(@radiators.size, at => Line { at, radiator: @radiators[at] })}/>
+    <section class="panel">
+      <Heading over="Before you measure">"List the radiators"</Heading>
+      <p>
+        "Drag them into the order that the pipes reach them, nearest the boiler first. A guess will do."
+      </p>
+      <label>
+        "Address, for the card"
+        <input maxlength="80" value={listed.address} on.input={desk.set_address(value)}/>
+      </label>
+      for at, floor in Floor.all key floor {
+        <div class="floor">
+          <h2>{floor.label}</h2>
+          <button
+            class="ghost small"
+            aria-label="Add a radiator: {floor.label}"
+            on.click={add_on(floor)}
+          >
+            <Icon name={icons.plus}/>"Add a radiator"
+          </button>
+          <sortable.Column board={@board} index={at} label={floor.label} class="items">
+            view row(item) {
+              <ItemRow item={item} on.change={@editing = (item.id, item.radiator)}/>
+            }
+          </sortable.Column>
+        </div>
+      }
+      <footer class="row">
+        if not listed.items.is_empty() {
+          <button class="ghost small" on.click={ask_to_clear()}>"Clear this house"</button>
+        }
+      </footer>
+    </section>
+    if @editing is some((id, first)) {
+      <RadiatorForm id={id} first={first} on.close={@editing = none}/>
+    }
+  </main>
+}
+
+// The next row slides under the pointer as one is removed, so a double click counts just once.
+view ItemRow(item: Item, on.change) {
+  radiator = item.radiator
+
+  <div class="item">
+    <div>
+      <b>{radiator.name}</b><small>"{radiator.kind.label}, {radiator.valve.setting()}"</small>
+    </div>
+    <button class="ghost icon" aria-label="Change {radiator.name}" on.click={on.change()}>
+      <Icon name={icons.pencil}/>
+    </button>
+    <button
+      class="ghost icon"
+      aria-label="Remove {radiator.name}"
+      on.click={if event.click_count < 2 { desk.remove_radiator(item.id) }}
+    >
+      <Icon name={icons.x}/>
+    </button>
+  </div>
+}
