@@ -23,8 +23,12 @@ view Page() {
     </header>
     match @screen {
       :welcome => <Welcome/>
-      :practice => <Work job={desk.practice_job} is_practice={true}/>
-      :job => <SurveyScreen listed={desk.listed}/>
+      :practice => <Work visit={desk.practice_visit} is_practice={true}/>
+      :job => if desk.real_visit is some(visit) {
+        <Work visit={visit} is_practice={false}/>
+      } else {
+        <SurveyScreen listed={desk.listed}/>
+      }
     }
     <dialog.ConfirmDialog/>
     <toasts.ToastList/>

@@ -1,55 +1,68 @@
 // What's saved in the browser. Other files can change it only through the functions here.
+import json { Json }
 import storage
 import widgets/toasts
-import ./fault { Fault }
-import ./job { Job, Turn }
+import ./job { Job }
 import ./practice
 import ./radiator { Floor, Radiator }
-import ./reading { Reading }
 import ./survey { Survey }
+import ./visit { Entry, Visit }
 
-pub type Entry =
-  | reading(room: Size, reading: Reading, round: Int)
-  | practice_readings
-  | mended(room: Size, fault: Fault)
-  | excused(room: Size, fault: Fault)
-  | turned(Turn)
-  | restarted
+// A real house is being surveyed until it has a visit.
+data House { survey: Survey = Survey {}, visit: Visit? = none }
+House is Json
 
-live practice_slot = storage.slot("practice", practice.new_job())
-live survey_slot = storage.slot("survey", Survey {})
+// The two are kept apart, so that practising never disturbs a real job.
+live practice_slot = storage.slot("practice", new_practice())
+live house_slot = storage.slot("house", House {})
 
-pub live practice_job = @practice_slot.value
-pub live listed = @survey_slot.value
+pub live practice_visit = @practice_slot.value
+pub live real_visit = @house_slot.value.visit
+pub live listed = @house_slot.value.survey
 
-fn apply(edit job: Job, entry: Entry) {
-  match entry {
-    :reading(room, reading, round) => job.record(room, reading, round)
-    :practice_readings => practice.behind_the_walls.read_all(edit job)
-    :mended(room, fault) => job.mend(room, fault)
-    :excused(room, fault) => job.excuse(room, fault)
-    :turned(turn) => job.turn(turn)
-    :restarted => job.restart()
-  }
+fn new_practice() -> Visit {
+  Visit { address: "The practice house", job: practice.new_job() }
 }
 
 // The page only offers what the job allows, so a refusal means that another tab got there first.
-pub fn enter(entry: Entry) {
-  @practice_slot.change(job => apply(edit job, entry)) catch _ {
+pub fn enter(entry: Entry, is_practice: Bool) {
+  now = Clock.now()
+  {
+    if is_practice {
+      @practice_slot.change(visit => visit.enter(entry, now))
+    } else {
+      @house_slot.change(house => if edit house.visit is some(visit) { visit.enter(entry, now) })
+    }
+  } catch _ {
     toasts.show("That wasn't entered, because the job has moved on.", kind: :warning)
   }
 }
 
-pub fn set_address(address: Str) { @survey_slot.change(it => it.address = address) }
+pub fn restart_practice() { @practice_slot.set(new_practice()) }
+
+pub fn begin_job() {
+  @house_slot.change(house => if house.visit is none {
+    house.visit = Visit { address: house.survey.address.trim(), job: Job(house.survey.radiators()) }
+  })
+}
+
+// The list of radiators is kept, with the valves as the job has left them.
+pub fn end_job() {
+  @house_slot.change(house => if house.visit.take() is some(visit) {
+    house.survey = Survey.of(visit.address, visit.job.radiators())
+  })
+}
+
+pub fn set_address(address: Str) { @house_slot.change(it => it.survey.address = address) }
 
 pub fn put_radiator(id: Int?, radiator: Radiator) {
-  @survey_slot.change(it => it.put(id, radiator))
+  @house_slot.change(it => it.survey.put(id, radiator))
 }
 
 pub fn move_radiator(id: Int, floor: Floor, before: Int?) {
-  @survey_slot.change(it => it.move(id, floor, before))
+  @house_slot.change(it => it.survey.move(id, floor, before))
 }
 
-pub fn remove_radiator(id: Int) { @survey_slot.change(it => it.remove(id)) }
+pub fn remove_radiator(id: Int) { @house_slot.change(it => it.survey.remove(id)) }
 
-pub fn clear_survey() { @survey_slot.set(Survey {}) }
+pub fn clear_survey() { @house_slot.change(it => it.survey = Survey {}) }

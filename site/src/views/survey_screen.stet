@@ -3,6 +3,7 @@ import icons { Icon }
 import extra/sortable
 import widgets/dialog
 import ../desk
+import ../job { Refusal }
 import ../overview { Line }
 import ../radiator { Floor, Radiator }
 import ../survey { Item, Survey }
@@ -14,6 +15,14 @@ import ./radiator_form { RadiatorForm }
 pub view SurveyScreen(listed: Survey) {
   // The radiator that's in the dialog, and its id if it's already in the list.
   var editing: (Int?, Radiator)? = none
+  var refusal: Refusal? = none
+
+  // A complaint about the list goes as soon as the list changes.
+  task forget_refusal {
+    restart on listed
+
+    @refusal = none
+  }
 
   live radiators = listed.radiators()
   live floors = Floor.all.map(floor => listed.on(floor))
@@ -29,6 +38,15 @@ pub view SurveyScreen(listed: Survey) {
     travel = listed.items.last()?.radiator.valve.travel else 12
     @editing =
       (none, Radiator { name: "", floor, kind: :medium, valve: Valve { travel, open: travel } })
+  }
+
+  fn begin() {
+    desk.begin_job() catch found {
+      @refusal = found
+      return
+    }
+
+    Window.focus("step-title")
   }
 
   action ask_to_clear() {
@@ -72,6 +90,19 @@ pub view SurveyScreen(listed: Survey) {
           </sortable.Column>
         </div>
       }
+      if @refusal is some(shown) {
+        <p class="alert danger" role="alert">
+          if shown == :all_shut {
+            "Every lockshield is shut. Open one, so that the water has a way round."
+          } else {
+            "List at least two radiators to balance."
+          }
+        </p>
+      }
+      <p>"Then turn every thermostatic head right up, and run the heating for twenty minutes."</p>
+      <div class="row">
+        <button class="primary" on.click={begin()}>"Start the readings"</button>
+      </div>
       <footer class="row">
         if not listed.items.is_empty() {
           <button class="ghost small" on.click={ask_to_clear()}>"Clear this house"</button>

@@ -1,4 +1,5 @@
 // The first screen.
+import ../desk
 import ../overview
 import ../practice
 import ./house { House }
@@ -13,7 +14,9 @@ pub view Welcome() {
         </p>
         <div class="row">
           <a class="button primary" href="?show=practice">"Try the practice house"</a>
-          <a class="button" href="?show=job">"Start a real job"</a>
+          <a class="button" href="?show=job">
+            if desk.real_visit is none { "Start a real job" } else { "Carry on with your job" }
+          </a>
         </div>
       </div>
       <House lines={overview.lines(practice.before_balancing())}/>

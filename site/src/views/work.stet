@@ -1,49 +1,37 @@
 // The screen for a job: the house on one side, and the next step on the other.
 import widgets/dialog
 import ../advice { Step }
-import ../card
-import ../desk { Entry }
+import ../desk
 import ../job { Job }
 import ../overview
-import ./fault_step { FaultStep, NoHeatStep }
+import ../visit { Entry, Visit }
 import ./house { House }
 import ./own_turn { OwnTurn }
-import ./parts { StepButton }
-import ./reading_step { ReadingStep }
 import ./record { Progress, Readings }
-import ./settings_card { SettingsCard }
-import ./turn_step { TurnStep }
+import ./step { StepView }
 
-pub view Work(job: Job, is_practice: Bool) {
-  // A room that the fitter has chosen to go to out of turn, and the round that it was chosen in.
-  var picked: (Size, Int)? = none
+// What the fitter has chosen to do in place of the advised step.
+type Detour = room(Size) | own_turn | early_card
 
-  // The round in which the fitter began to enter a turn of their own.
-  var turning_in: Int? = none
+pub view Work(visit: Visit, is_practice: Bool) {
+  // A detour is kept with the round that it began in, so that any adjustment ends it.
+  var chosen: (Detour, Int)? = none
 
-  // The round in which the fitter asked for the card, although there were turns still to make.
-  var stopped_in: Int? = none
+  live job = visit.job
+  live detour = if @chosen is some((detour, round)) and round == @job.round { detour } else { none }
+  live advised = advice.next_step(@job)
+  live step = if @detour is some(:room(at)) { advice.step_in(@job, at) } else { @advised }
+  live lines = overview.lines(@job)
+  live is_stopped = @detour == :early_card
 
-  live advised = advice.next_step(job)
-  live step = if @picked is some((at, round)) and round == job.round {
-    advice.step_in(job, at)
-  } else {
-    @advised
+  fn go(next: Detour?) {
+    @chosen = next.map(it => (it, @job.round))
+    if next != :own_turn { Window.focus("step-title") }
   }
-
-  live is_turning = @step is :turn(_) | :open_shut(_)
-  live shows_card = @step is :balanced | :stalled or (@is_turning and @stopped_in == job.round)
-  live lines = overview.lines(job)
 
   fn enter(entry: Entry) {
-    desk.enter(entry)
-    (@picked, @turning_in) = (none, none)
-    Window.focus("step-title")
-  }
-
-  fn pick(at: Size) {
-    @picked = (at, job.round)
-    Window.focus("step-title")
+    desk.enter(entry, is_practice)
+    go(none)
   }
 
   action ask_to_read_again() {
@@ -59,75 +47,72 @@ pub view Work(job: Job, is_practice: Bool) {
     }
   }
 
+  action ask_to_end() {
+    skip if running
+
+    if is_practice {
+      if await dialog.confirm("Start the practice again?", accept: "Start again") {
+        desk.restart_practice()
+        go(none)
+      }
+    } else {
+      detail = "Its readings, repairs and card will go, so print the card first. The list of radiators stays, with their settings as they are now, for you to correct or clear."
+      if await dialog.confirm(
+        "End this job?",
+        detail: detail,
+        accept: "End it",
+        is_destructive: true,
+      ) {
+        desk.end_job()
+      }
+    }
+  }
+
   <main class="two-sides">
     <div class="screen-only">
-      <House lines={@lines} current={room_of(@step)} is_pickable={true} on.pick={pick(value)}/>
+      <House
+        lines={@lines}
+        current={if @is_stopped { none } else { room_of(@step) }}
+        is_pickable={true}
+        on.pick={go(:room(value))}
+      />
     </div>
     <section class="panel" aria-label="Next step">
-      match @step {
-        _ if @shows_card => if card.write(job) is some(sheet) {
-          <SettingsCard sheet={sheet} heading="The practice house"/>
-        }
-        :read(at) => <ReadingStep
-          key={(at, job.round)}
-          job={job}
-          at={at}
-          is_practice={is_practice}
-          on.save={enter(:reading(at, value, job.round))}
-        >
-          if job.rooms[at].reading() is not none {
-            <p><button class="link" on.click={@picked = none}>"Keep it as it is"</button></p>
-          } else if is_practice {
-            <div class="shortcut-box">
-              "This house is simulated. Measure each radiator, or skip the legwork."
-              <StepButton on.press={enter(:practice_readings)}>"Read them all"</StepButton>
-            </div>
-          }
-        </ReadingStep>
-        :mend(at, fault) => <FaultStep
-          job={job}
-          at={at}
-          fault={fault}
-          on.mend={enter(:mended(at, fault))}
-          on.excuse={enter(:excused(at, fault))}
-        />
-        :start_heating => <NoHeatStep on.restart={enter(:restarted)}/>
-        :turn(turn) | :open_shut(turn) => <TurnStep
-          job={job}
-          turn={turn}
-          on.done={enter(:turned(turn))}
-        />
-        :balanced | :stalled => {}
-      }
+      <StepView
+        visit={visit}
+        step={@step}
+        is_practice={is_practice}
+        is_stopped={@is_stopped}
+        on.enter={enter(value)}
+        on.cancel={go(none)}
+      />
       <footer class="row screen-only">
-        if @is_turning {
-          <button
-            class="ghost small"
-            on.click={@stopped_in = if @shows_card { none } else { job.round }}
-          >
-            if @shows_card { "Carry on balancing" } else { "Stop here" }
-          </button>
+        if @is_stopped {
+          <button class="ghost small" on.click={go(none)}>"Carry on balancing"</button>
+        } else if @step is :turn(_) | :open_shut(_) {
+          <button class="ghost small" on.click={go(:early_card)}>"Stop here"</button>
         }
-        if job.may_balance() {
-          <button class="ghost small" on.click={@turning_in = job.round}>
-            "Enter my own turn"
-          </button>
+        if @job.may_balance() {
+          <button class="ghost small" on.click={go(:own_turn)}>"Enter my own turn"</button>
         }
-        if not job.is_all_unread() {
+        if not @job.is_all_unread() {
           <button class="ghost small" on.click={ask_to_read_again()}>"Read again"</button>
         }
+        <button class="ghost small" on.click={ask_to_end()}>
+          if is_practice { "Start over" } else { "End the job" }
+        </button>
       </footer>
     </section>
     <div class="records screen-only">
       <Readings lines={@lines}/>
-      <Progress job={job}/>
+      <Progress job={@job}/>
     </div>
-    if @turning_in == job.round and job.may_balance() {
+    if @detour == :own_turn and @job.may_balance() {
       <OwnTurn
-        job={job}
-        first_room={likeliest_room(job, @advised)}
+        job={@job}
+        first_room={likeliest_room(@job, @advised)}
         on.turn={enter(:turned(value))}
-        on.close={@turning_in = none}
+        on.close={@chosen = none}
       />
     }
   </main>

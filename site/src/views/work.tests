@@ -1,0 +1,85 @@
+import test_tabs { BrowserTab, css, open_tab, wait }
+import ../page_helpers { add_radiator, enter_reading, pictured, title }
+
+with test_tabs
+
+// A porch near the boiler, and a nursery upstairs. Each valve has three turns of travel.
+fn begin_job(nursery: Str = "fully open") -> BrowserTab {
+  tab = open_tab("/?show=job")
+  tab.type("Address, for the card", "4 Mill Lane")
+  add_radiator(tab, "First floor", "Nursery", setting: nursery)
+  add_radiator(tab, "Ground floor", "Porch")
+  tab.click("Start the readings")
+  tab
+}
+
+fn make_first_turn(tab: BrowserTab) {
+  enter_reading(tab, "Hot all over", "70", "66")
+  enter_reading(tab, "Lukewarm all over", "66", "38")
+  expect title(tab) == "Porch: close the lockshield by 1½ turns"
+  tab.click("I've turned it")
+}
+
+test "a job won't start without two radiators and a way round" {
+  tab = open_tab("/?show=job")
+  add_radiator(tab, "Ground floor", "Porch", setting: "shut")
+  tab.click("Start the readings")
+  expect tab.is_visible("List at least two radiators to balance.")
+  add_radiator(tab, "Ground floor", "Study", setting: "shut")
+  expect tab.count(css(".alert")) == 0
+  tab.click("Start the readings")
+  expect tab.has_text(css(".alert"), "Every lockshield is shut.")
+}
+
+test "a real job goes from the survey to a card, and leaves its settings for the next" {
+  tab = begin_job()
+  expect not tab.is_visible("Read them all") and not tab.is_visible("Measure this one")
+  make_first_turn(tab)
+  enter_reading(tab, "Hot all over", "70", "60")
+  enter_reading(tab, "Hot all over", "69", "56.5")
+  expect title(tab) == "The house is balanced"
+    and tab.has_text(css(".step-heading p"), "4 Mill Lane · ")
+  expect tab.is_visible("The drops are all within 2.5 °C of each other.")
+  expect tab.texts(css(".setting b")) == ["1½ turns open", "fully open"]
+  expect tab.texts(css(".settings td:last-child")) == ["10.0°", "12.5°"]
+  tab.click("End the job")
+  tab.click("End it")
+  expect tab.texts(css(".item small")) == ["Medium, 1½ turns open", "Medium, fully open"]
+  tab.click("Start the readings")
+  expect pictured(tab) == ["not read", "not read"]
+}
+
+test "the wait for the pipes to settle counts down, and outlasts a reload" {
+  set_time_limit(120s)
+  tab = begin_job()
+  make_first_turn(tab)
+  expect tab.has_text(css(".alert"), "Give the pipes 10 more minutes")
+  wait(9m + 30s)
+  tab.reload()
+  expect tab.has_text(css(".alert"), "Give the pipes 1 more minute to")
+  wait(40s)
+  expect tab.has_text(css(".aside"), "have had time to settle")
+}
+
+test "a radiator that was left shut is opened, and not blamed on its valve" {
+  tab = begin_job(nursery: "shut")
+  enter_reading(tab, "Hot all over", "70", "66")
+  enter_reading(tab, "Cold all over", "18", "18")
+  expect title(tab) == "Nursery: open the lockshield by 3 turns"
+  expect tab.texts(css(".way")) == ["Anticlockwise, from shut to fully open."]
+  expect tab.texts(css(".share")) == ["200%", "0%"]
+}
+
+test "practising doesn't disturb a real job" {
+  tab = begin_job()
+  enter_reading(tab, "Hot all over", "70", "66")
+  tab.click("The Last Cold Radiator")
+  tab.click("Try the practice house")
+  tab.click("Read them all")
+  tab.click("Start over")
+  tab.click("Start again")
+  expect tab.is_visible("Reading 1 of 6")
+  tab.back()
+  tab.click("Carry on with your job")
+  expect pictured(tab) == ["not read", "70.0° → 66.0°"]
+}
