@@ -2,7 +2,7 @@
 import ../fault { Fault }
 import ../job { Job }
 import ../reading { Reading, degrees }
-import ./parts { Heading, StepButton }
+import ./heading { Heading }
 
 data Guide { verb: Text, steps: List<Text>, mended: Text, excused: Text }
 
@@ -66,8 +66,8 @@ pub view FaultStep(job: Job, at: Size, fault: Fault, on.mend, on.excuse) {
     for step in words.steps { <li>{step}</li> }
   </ol>
   <div class="row">
-    <StepButton is_primary={true} on.press={on.mend()}>{words.mended}</StepButton>
-    <StepButton on.press={on.excuse()}>{words.excused}</StepButton>
+    <button class="primary" on.click={on.mend()}>{words.mended}</button>
+    <button on.click={on.excuse()}>{words.excused}</button>
   </div>
   <small class="muted">"Balancing waits until this has been seen to."</small>
 }
@@ -80,6 +80,6 @@ pub view NoHeatStep(on.restart) {
     <li>"Check that the boiler has pressure and is firing, and that the pump is running."</li>
   </ol>
   <div class="row">
-    <StepButton is_primary={true} on.press={on.restart()}>"The heating is on now"</StepButton>
+    <button class="primary" on.click={on.restart()}>"The heating is on now"</button>
   </div>
 }

@@ -3,7 +3,7 @@ import ../job { Job }
 import ../practice
 import ../reading { Feel, Mistake, Reading, degrees }
 import ./panel_art { PanelArt }
-import ./parts { Heading }
+import ./heading { Heading }
 
 table explain(mistake: Mistake) -> Str {
   :no_feel             => "Choose where the radiator feels cold."

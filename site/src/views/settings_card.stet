@@ -6,7 +6,7 @@ import widgets/toasts
 import ../card { Card }
 import ../reading { degrees }
 import ./gauges { Notches }
-import ./parts { Heading }
+import ./heading { Heading }
 
 data Cells { at: Size, name: Text, setting: Text, drop: Text }
 Cells is fields.Fields
@@ -60,7 +60,7 @@ pub view SettingsCard(sheet: Card, heading: Text) {
   <Notes title="Still to do" notes={sheet.to_do}/>
   <small class="muted">{card.how_to_reset}</small>
   <div class="row screen-only">
-    <button class="primary" on.click={if event.click_count < 2 { Window.print() }}>
+    <button class="primary" on.click={Window.print()}>
       <Icon name={icons.printer}/>"Print the card"
     </button>
     <button on.click={copy_card()}><Icon name={icons.clipboard}/>"Copy as text"</button>

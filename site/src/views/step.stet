@@ -4,7 +4,6 @@ import ../advice { Step }
 import ../card
 import ../visit { Entry, Visit }
 import ./fault_step { FaultStep, NoHeatStep }
-import ./parts { StepButton }
 import ./reading_step { ReadingStep }
 import ./settings_card { SettingsCard }
 import ./turn_step { TurnStep }
@@ -33,14 +32,17 @@ pub view StepView(
       } else if is_practice {
         <div class="aside">
           "This house is simulated. Measure each radiator, or skip the legwork."
-          <StepButton on.press={on.enter(:practice_readings)}>"Read them all"</StepButton>
+          <button on.click={on.enter(:practice_readings)}>"Read them all"</button>
         </div>
       } else {
         <Settling visit={visit}/>
       }
     </ReadingStep>
     :start_heating => <NoHeatStep on.restart={on.enter(:restarted)}/>
+
+    // The key gives each fault buttons of its own, so that a double click can't mend two.
     :mend(at, fault) => <FaultStep
+      key={at}
       job={job}
       at={at}
       fault={fault}

@@ -9,7 +9,7 @@ import ../radiator { Floor, Radiator }
 import ../survey { Item, Survey }
 import ../valve { Valve }
 import ./house { House }
-import ./parts { Heading }
+import ./heading { Heading }
 import ./radiator_form { RadiatorForm }
 
 pub view SurveyScreen(listed: Survey) {
@@ -115,7 +115,6 @@ pub view SurveyScreen(listed: Survey) {
   </main>
 }
 
-// The next row slides under the pointer as one is removed, so a double click counts just once.
 view ItemRow(item: Item, on.change) {
   radiator = item.radiator
 
@@ -129,7 +128,7 @@ view ItemRow(item: Item, on.change) {
     <button
       class="ghost icon"
       aria-label="Remove {radiator.name}"
-      on.click={if event.click_count < 2 { desk.remove_radiator(item.id) }}
+      on.click={desk.remove_radiator(item.id)}
     >
       <Icon name={icons.x}/>
     </button>

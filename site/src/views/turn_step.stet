@@ -3,7 +3,7 @@ import ../job { Job, Turn }
 import ../overview
 import ../valve { Valve, turns }
 import ./gauges { Dial, Notches, ShareBar }
-import ./parts { Heading, StepButton }
+import ./heading { Heading }
 
 pub view TurnStep(job: Job, turn: Turn, on.done) {
   valve = job.valve(turn.room)
@@ -31,7 +31,7 @@ pub view TurnStep(job: Job, turn: Turn, on.done) {
     <Forecast job={job} turn={turn}/>
   }
   <div class="row">
-    <StepButton is_primary={true} on.press={on.done()}>"I've turned it"</StepButton>
+    <button class="primary" on.click={on.done()}>"I've turned it"</button>
   </div>
   <small class="muted">
     "One turn changes the flow everywhere, so every radiator is then read again."
