@@ -121,6 +121,17 @@ test "the rest of the house isn't starved for a radiator that's blocked" {
 
   _ = follow(edit job, plumbing)
   expect job.readings()[..2].all(reading => reading.feel == :hot)
+
+  // If next to no water gets through it, the others are left with no more than an ordinary drop.
+  if tails > 1000.0 {
+    expect (job.readings()[..2].map(it => it.drop()).max() else 0) <= 150
+  }
+}
+
+test "a radiator that's stone cold with a free valve is still given water from a greedy one" {
+  var job = job_with([12, 12], [greedy, dead])
+  job.excuse(1, :stuck)
+  expect next_step(job) == :turn(Turn { room: 0, from: 12, to: 6 })
 }
 
 test "the advice gives up on a turn that has twice been taken back" {

@@ -21,6 +21,7 @@ const most_shared_loss = 0.9
 
 pub type Model {
   pub readonly radiators: List<Radiator>,
+  pub readonly is_fed: List<Bool>,
   network: Network,
 
   // How many times stiffer each radiator's own way round is than the usual one.
@@ -70,6 +71,7 @@ pub fn fit(radiators: [Radiator], readings: [Reading]) -> Model {
   boiler = (head - supply) / flows.sum().powi(2)
   Model {
     radiators,
+    is_fed: readings.map(reading => reading.is_fed()),
     network: Network { ..network_of(radiators, pipe), head, boiler },
     stiffness: List.filled_by(count, at => (supply - pipe * losses[at]) / pressures[at]),
   }

@@ -12,11 +12,18 @@ const least_gain = 0.03
 // whole house could be made cold, for the sake of matching one radiator that can't be helped.
 const most_cooling = 0.4
 
+// The model can't say what would help a radiator that gets next to no water, and it may be blocked.
+// It's scored as if it had this ordinary cooling. That draws the greedy ones down to an ordinary
+// flow, which is enough to revive it if it was only starved.
+const ordinary_cooling = 0.22
+
 // How bad the house would be at these settings, from how cold its coldest radiators are and how
 // unlike each other they all are. The two are weighed as worked best on made-up houses.
 fn discomfort(model: Model, settings: [Quarters]) -> F64 {
   flows = model.flows(settings)
-  coolings = List.filled_by(flows.size, at => heat.cooling(flows[at], model.radiators[at].kind))
+  coolings = List.filled_by(flows.size, at => {
+    if model.is_fed[at] { heat.cooling(flows[at], model.radiators[at].kind) } else { ordinary_cooling }
+  })
   count = F64(coolings.size)
   mean = coolings.sum() / count
   coldness = (coolings.sum(it => it.powi(8)) / count).pow(1.0 / 8.0)
