@@ -81,7 +81,11 @@ pub fn Job.radiators(self) -> List<Radiator> { @rooms.map(room => room.radiator)
 
 pub fn Job.is_all_read(self) -> Bool { @rooms.all(room => room.finding is :read(_)) }
 
-pub fn Job.is_all_unread(self) -> Bool { @rooms.all(room => room.finding is not :read(_)) }
+pub fn Job.is_all_unread(self) -> Bool {
+  claim result == @readings().is_empty()
+
+  @rooms.all(room => room.finding is not :read(_))
+}
 
 // The readings that have been taken since the last adjustment, in the order of the rooms.
 pub fn Job.readings(self) -> List<Reading> { @rooms.filter_map(room => room.reading()) }
@@ -92,7 +96,25 @@ pub fn Job.has_heat(self) -> Bool {
 }
 
 // The fault that has still to be dealt with in a room.
-pub fn Job.suspicion(self, at: Size) -> Fault? { @rooms[at].suspicion(@has_heat()) }
+pub fn Job.suspicion(self, at: Size) -> Fault? {
+  require at < @rooms.size
+  spec room = @rooms[at]
+  claim if room.finding is :owed(fault) { result == fault }
+
+  // The signs of air or a stuck valve are passed over only if the fitter has looked into them.
+  claim if room.finding is :read(reading) and reading.feel == :cold_top {
+    result == :air or room.excused == :air
+  }
+
+  claim if room.finding is :read(reading)
+      and reading.feel == :cold
+      and room.radiator.valve.open > 0
+      and (any other in @readings() { other.flow >= 300 }) {
+    result is not none or room.excused is not none
+  }
+
+  @rooms[at].suspicion(@has_heat())
+}
 
 pub fn Job.has_suspicion(self) -> Bool {
   claim result == any at in 0..@rooms.size { @suspicion(at) is not none }
@@ -121,7 +143,7 @@ pub fn Job.record(edit self, at: Size, reading: Reading, round: Int) {
 // Something has changed that the page didn't ask for, such as the pump's speed.
 pub fn Job.restart(edit self) {
   claim @is_all_unread() and @round > old @round
-  claim keeps_rooms(old self, self)
+  claim keeps_rooms(old self, self) and excuses_nothing(old self, self)
   claim every i in 0..@rooms.size { @suspicion(i) == old @suspicion(i) }
 
   @begin_round(:restarted)
@@ -132,7 +154,7 @@ pub fn Job.mend(edit self, at: Size, fault: Fault) {
   require at < @rooms.size
   claim succeeds == (old @suspicion(at) == fault)
   claim if fails { identical(self, old self) } else { @is_all_unread() and @round > old @round }
-  claim keeps_rooms(old self, self)
+  claim keeps_rooms(old self, self) and excuses_nothing(old self, self)
   claim every i in 0..@rooms.size { i == at or @suspicion(i) == old @suspicion(i) }
 
   if @suspicion(at) != fault { fail Refusal.no_such_fault }
@@ -145,6 +167,7 @@ pub fn Job.excuse(edit self, at: Size, fault: Fault) {
   require at < @rooms.size
   claim succeeds == (old @suspicion(at) == fault)
   claim if fails { identical(self, old self) } else { @suspicion(at) is none }
+  claim every i in 0..@rooms.size { i == at or @rooms[i].excused == old @rooms[i].excused }
   claim keeps_rooms(old self, self)
   claim every i in 0..@rooms.size { @rooms[i].reading() == old @rooms[i].reading() }
   claim every i in 0..@rooms.size { i == at or @suspicion(i) == old @suspicion(i) }
@@ -178,6 +201,7 @@ pub fn Job.turn(edit self, turn: Turn) {
   claim succeeds == (old @may_balance() and old @allows(turn))
   claim if fails { identical(self, old self) } else { @is_all_unread() and @round > old @round }
   claim @rooms.size == old @rooms.size
+  claim excuses_nothing(old self, self)
 
   // Just one valve moves, and it goes where it was told to.
   claim if succeeds {
@@ -196,6 +220,10 @@ pub fn Job.turn(edit self, turn: Turn) {
     if @valve(i).is_shut() { old @valve(i).is_shut() }
   }
 
+  claim if succeeds {
+    old @readings().size == @rooms.size or old @log.last() is some(:turned(_))
+  }
+
   claim if has_full_path(old self) { has_full_path(self) }
 
   if not @may_balance() { fail Refusal.fault_first }
@@ -206,7 +234,7 @@ pub fn Job.turn(edit self, turn: Turn) {
 
 fn Job.begin_round(edit self, work: Work) {
   claim @is_all_unread() and @round > old @round
-  claim keeps_rooms(old self, self)
+  claim keeps_rooms(old self, self) and excuses_nothing(old self, self)
   claim every i in 0..@rooms.size { @suspicion(i) == old @suspicion(i) }
 
   if @is_all_read() {
@@ -226,6 +254,11 @@ fn Job.begin_round(edit self, work: Work) {
 spec fn keeps_rooms(before: Job, after: Job) -> Bool {
   after.rooms.size == before.rooms.size
     and every i in 0..after.rooms.size { after.rooms[i].radiator == before.rooms[i].radiator }
+}
+
+spec fn excuses_nothing(before: Job, after: Job) -> Bool {
+  after.rooms.size == before.rooms.size
+    and every i in 0..after.rooms.size { after.rooms[i].excused == before.rooms[i].excused }
 }
 
 spec fn has_full_path(job: Job) -> Bool {
