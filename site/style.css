@@ -77,6 +77,7 @@ html, body { background: var(--paper); }
   border-top: 1px solid var(--border);
 }
 
+.panel > footer button { padding-inline: 0.5rem; font-size: 0.88rem; }
 .panel > footer:empty { display: none; }
 
 @media (max-width: 60rem) {

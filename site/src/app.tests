@@ -1,4 +1,11 @@
-import test_tabs { css, open_tab }
+import json
+import test_tabs { BrowserTab, css, open_tab }
+import ./helpers { felt, read_all }
+import ./job { Job }
+import ./page_helpers { mend_practice_faults, title }
+import ./radiator { Floor, Kind, Radiator }
+import ./valve { Valve }
+import ./visit { Visit }
 
 with test_tabs
 
@@ -7,4 +14,57 @@ test "the first screen shows a house whose back bedroom is short of water" {
   expect tab.texts(css(".caption b"))
     == ["Bathroom", "Front bedroom", "Back bedroom", "Hall", "Kitchen", "Living room"]
   expect tab.is_visible("Thicker pipes carry more water")
+}
+
+// Thirty radiators with long names and ten-turn valves, each colder than the one before.
+fn saved_mansion() -> Text {
+  var job = Job(List.filled_by(30, at => Radiator {
+    name: "The long gallery's window seat number {at}",
+    floor: Floor.all[at / 10],
+    kind: Kind.all[at % 5],
+    valve: Valve { travel: 40, open: 40 },
+  }))
+
+  read_all(edit job, List.filled_by(30, at => felt(:hot, 70, 67 - at)))
+  "\{\"visit\":{json.encode(Visit { address: "", job })}}"
+}
+
+fn fits(tab: BrowserTab) -> Bool { not tab.overflows_horizontally(css("html")) }
+
+test "every screen fits a small phone" {
+  set_time_limit(120s)
+  tab = open_tab("/")
+  tab.resize(340, 700)
+  expect fits(tab)
+  tab.visit("/?show=job")
+  expect fits(tab)
+  tab.visit("/?show=practice")
+  expect fits(tab)
+  mend_practice_faults(tab)
+  expect fits(tab) and not tab.overflows_horizontally(css(".readings .figures"))
+  tab.click("Stop here")
+  expect fits(tab) and not tab.overflows_horizontally(css(".settings"))
+}
+
+test "a very large house gets advice and a full card, and still fits" {
+  set_time_limit(120s)
+  tab = open_tab("/?show=job")
+  tab.resize(390, 800)
+  tab.store(:local, "house", saved_mansion())
+  expect title(tab).ends_with("close the lockshield by 5 turns") and fits(tab)
+  tab.click("Stop here")
+  expect tab.count(css(".setting")) == 30 and fits(tab)
+}
+
+test "a saved job that breaks a rule is set aside, and the page says so" {
+  tab = open_tab("/?show=job")
+  tab.store(:local, "house", saved_mansion().replace(`"open":40`, `"open":0`))
+  expect title(tab) == "List the radiators" and tab.has_text(css(".alert"), "couldn't be read")
+}
+
+test "pressing things at random breaks nothing" {
+  set_time_limit(120s)
+  tab = open_tab("/?show=practice")
+  if each(false, true) { mend_practice_faults(tab) }
+  tab.run_random_steps(60)
 }

@@ -105,7 +105,7 @@ fn to_do(job: Job, verdict: Verdict, rows: [Row]) -> List<Text> {
 }
 
 pub fn Card.summary(self) -> Text {
-  "The drops are all within {degrees(@spread)} °C of each other."
+  "The temperature drops differ by up to {degrees(@spread)} °C."
 }
 
 pub const how_to_reset =

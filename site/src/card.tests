@@ -23,7 +23,7 @@ test "the card has the last setting, the first, the repairs and what's left" {
   expect card.rows.map(row => row.as_found.open) == [10, 12]
   expect card.text("4 Mill Lane") == """
     4 Mill Lane
-    The house is balanced. The drops are all within 3.0 °C of each other.
+    The house is balanced. The temperature drops differ by up to 3.0 °C.
 
     Room 0: ¾ turn open (drop 10.0 °C)
     Room 1: fully open (drop 7.0 °C)

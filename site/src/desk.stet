@@ -19,6 +19,7 @@ live house_slot = storage.slot("house", House {})
 pub live practice_visit = @practice_slot.value
 pub live real_visit = @house_slot.value.visit
 pub live listed = @house_slot.value.survey
+pub live is_unreadable = @house_slot.is_unreadable
 
 fn new_practice() -> Visit {
   Visit { address: "The practice house", job: practice.new_job() }

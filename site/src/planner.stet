@@ -22,8 +22,13 @@ const ordinary_cooling = 0.22
 fn discomfort(model: Model, settings: [Quarters]) -> F64 {
   flows = model.flows(settings)
   coolings = List.filled_by(flows.size, at => {
-    if model.is_fed[at] { heat.cooling(flows[at], model.radiators[at].kind) } else { ordinary_cooling }
+    if model.is_fed[at] {
+      heat.cooling(flows[at], model.radiators[at].kind)
+    } else {
+      ordinary_cooling
+    }
   })
+
   count = F64(coolings.size)
   mean = coolings.sum() / count
   coldness = (coolings.sum(it => it.powi(8)) / count).pow(1.0 / 8.0)

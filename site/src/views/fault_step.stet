@@ -2,11 +2,12 @@
 import ../fault { Fault }
 import ../job { Job }
 import ../reading { Reading, degrees }
+import ../valve { Valve }
 import ./heading { Heading }
 
 data Guide { verb: Text, steps: List<Text>, mended: Text, excused: Text }
 
-fn guide(fault: Fault) -> Guide {
+fn guide(fault: Fault, valve: Valve) -> Guide {
   match fault {
     :air => Guide {
       verb: "bleed the radiator",
@@ -33,7 +34,7 @@ fn guide(fault: Fault) -> Guide {
       steps: [
         "Switch the heating off and let it cool. Shut this radiator's two valves, and drain it.",
         "Take it outside, and hose it through until the water runs clear.",
-        "Refit it, set its lockshield as it was, bleed it, and top up the pressure and inhibitor.",
+        "Refit it, and put its lockshield back to {valve.setting()}. Bleed it, top up the pressure and inhibitor, and switch back on.",
       ],
       mended: "I've flushed it",
       excused: "Leave it for another day",
@@ -53,7 +54,7 @@ fn evidence(fault: Fault, found: Reading?) -> Text {
 }
 
 pub view FaultStep(job: Job, at: Size, fault: Fault, on.mend, on.excuse) {
-  words = guide(fault)
+  words = guide(fault, job.valve(at))
 
   <Heading over="{fault.label} suspected">"{job.name(at)}: {words.verb}"</Heading>
   <p class="evidence">{evidence(fault, job.rooms[at].reading())}</p>

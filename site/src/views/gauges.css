@@ -1,13 +1,13 @@
 .notches {
   display: flex;
-  gap: 2px;
+  gap: min(2px, 1.2%);
   width: var(--notches-width, 100%);
   height: var(--notches-height, 0.8rem);
   print-color-adjust: exact;
 }
 
 .notches i { flex: 1; border-radius: 2px; background: var(--border); }
-.notches i:nth-child(4n):not(:last-child) { margin-right: 3px; }
+.notches i:nth-child(4n):not(:last-child) { margin-right: min(3px, 2%); }
 .notches .open { background: var(--brass); }
 
 .notches .moving {

@@ -7,7 +7,7 @@ import ../thermal
 import ./panel_art { PanelArt, half_width }
 
 // Each scene is drawn far wider than its room, which crops it, so that the pipes always join up.
-const reach = 600
+const reach = 2000
 
 // The rooms are buttons if `is_pickable`. `current` is the one that the fitter is working on.
 pub view House(lines: List<Line>, current: Size? = none, is_pickable: Bool = false, on.pick: Size) {

@@ -45,6 +45,7 @@ h2 + p { margin: 0.15rem 0 0.6rem; color: var(--muted-foreground); font-size: 0.
 
 @media (max-width: 36rem) {
   .figures { font-size: 0.88rem; }
+  .figures :global(:is(th, td)) { width: auto !important; padding-inline: 0.25rem; }
   .share { grid-template-columns: 1fr; gap: 0.2rem; }
   .stages li { grid-template-columns: minmax(0, 1fr) 5.5em; }
   .work { grid-column: 1 / -1; }

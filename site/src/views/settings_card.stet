@@ -59,6 +59,9 @@ pub view SettingsCard(sheet: Card, heading: Text) {
   <Notes title="Repairs" notes={sheet.repairs}/>
   <Notes title="Still to do" notes={sheet.to_do}/>
   <small class="muted">{card.how_to_reset}</small>
+  <p class="screen-only">
+    "Before you go, refit the lockshields' caps and set the thermostatic heads back."
+  </p>
   <div class="row screen-only">
     <button class="primary" on.click={Window.print()}>
       <Icon name={icons.printer}/>"Print the card"

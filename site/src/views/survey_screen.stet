@@ -66,8 +66,13 @@ pub view SurveyScreen(listed: Survey) {
     <House lines={List.filled_by(@radiators.size, at => Line { at, radiator: @radiators[at] })}/>
     <section class="panel">
       <Heading over="Before you measure">"List the radiators"</Heading>
+      if desk.is_unreadable {
+        <p class="alert warning">
+          "The job that was saved in this browser couldn't be read, so this is a new one."
+        </p>
+      }
       <p>
-        "Drag them into the order that the pipes reach them, nearest the boiler first. A guess will do."
+        "Add each one, and drag them into the order that the pipes reach them, nearest the boiler first. A guess will do."
       </p>
       <label>
         "Address, for the card"

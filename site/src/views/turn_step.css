@@ -10,6 +10,7 @@
 
 .turn .stack { --gap: 0.3rem; }
 .way { margin-bottom: 0.3rem; }
+.way span { white-space: nowrap; }
 .ends { display: flex; justify-content: space-between; }
 
 .forecast { display: grid; gap: 0.6rem; }

@@ -19,7 +19,8 @@ pub view TurnStep(job: Job, turn: Turn, on.done) {
         <b>
           if is_closing { "Clockwise" } else { "Anticlockwise" }
         </b>
-        ", from {valve.setting()} to {Valve { ..valve, open: turn.to }.setting()}."
+        ", from {valve.setting()} "
+        <span>"to {Valve { ..valve, open: turn.to }.setting()}."</span>
       </p>
       <Notches valve={valve} goal={turn.to}/>
       <small class="muted ends"><span>"shut"</span> <span>{turns(valve.travel)}</span></small>

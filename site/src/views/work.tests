@@ -39,7 +39,7 @@ test "a real job goes from the survey to a card, and leaves its settings for the
   enter_reading(tab, "Hot all over", "69", "56.5")
   expect title(tab) == "The house is balanced"
     and tab.has_text(css(".step-heading p"), "4 Mill Lane · ")
-  expect tab.is_visible("The drops are all within 2.5 °C of each other.")
+  expect tab.is_visible("The temperature drops differ by up to 2.5 °C.")
   expect tab.texts(css(".setting b")) == ["1½ turns open", "fully open"]
   expect tab.texts(css(".settings td:last-child")) == ["10.0°", "12.5°"]
   tab.click("End the job")
