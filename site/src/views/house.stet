@@ -81,6 +81,7 @@ pub view House(lines: List<Line>, current: Size? = none, is_pickable: Bool = fal
     </div>
     <figcaption>
       <span class="scale">"20°" <span class="colors"></span> "70°"</span>
+      if is_pickable { <span>"Pick a room to read it, or to correct it"</span> }
       if not @flows.is_empty() { <span>"Thicker pipes carry more water"</span> }
     </figcaption>
   </figure>

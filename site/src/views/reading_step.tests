@@ -17,6 +17,15 @@ test "a reading shows on its own radiator, and the next form starts empty" {
   expect title(tab) == "Kitchen"
 }
 
+test "a radiator is painted in the colors of its own pipes, and gray until it's read" {
+  tab = open_tab("/?show=practice")
+  enter_reading(tab, "Hot all over", "60", "50")
+  hall = ".storey:last-child .is-read .fins"
+  expect tab.attribute(css("{hall} path:nth-child(2)"), "stroke") == "rgb(252 145 45)"
+  expect tab.attribute(css("{hall} path:last-child"), "stroke") == "rgb(232 75 90)"
+  expect tab.attribute(css(".current .fins path:last-child"), "stroke") == "rgb(84 95 122)"
+}
+
 test "a half-filled form says what's missing, and swapped pipes can be put right" {
   tab = open_tab("/?show=practice")
   tab.click("Save reading")

@@ -10,6 +10,10 @@ test "a turn is advised once the faults are mended, and then fresh readings are 
   expect tab.texts(css(".way")) == ["Clockwise, from fully open to 1 turn open."]
   expect tab.count(css(".turn .open")) == 4 and tab.count(css(".turn .moving")) == 4
   expect tab.texts(css(".shift b")) == ["Hall", "Back bedroom"]
+  expect tab.texts(css(".shift > span:first-of-type"))
+    == ["262% now, about 208% after", "33% now, about 35% after"]
+  expect tab.attribute(css(".dial .spindle"), "style") == "--turn: 360deg;"
+  expect tab.texts(css(".current b")) == ["Hall"]
   tab.double_click("I've turned it")
   expect tab.is_visible("Reading 1 of 6") and pictured(tab).all(it => it == "not read")
 }

@@ -42,6 +42,7 @@ test "a real job goes from the survey to a card, and leaves its settings for the
   expect tab.is_visible("The temperature drops differ by up to 2.5 °C.")
   expect tab.texts(css(".setting b")) == ["1½ turns open", "fully open"]
   expect tab.texts(css(".settings td:last-child")) == ["10.0°", "12.5°"]
+  expect tab.count(css(".setting .open")) == 6 + 12
   tab.click("End the job")
   tab.click("End it")
   expect tab.texts(css(".item small")) == ["Medium, 1½ turns open", "Medium, fully open"]
@@ -67,6 +68,7 @@ test "a radiator that was left shut is opened, and not blamed on its valve" {
   enter_reading(tab, "Cold all over", "18", "18")
   expect title(tab) == "Nursery: open the lockshield by 3 turns"
   expect tab.texts(css(".way")) == ["Anticlockwise, from shut to fully open."]
+  expect tab.attribute(css(".dial .spindle"), "style") == "--turn: -1080deg;"
   expect tab.texts(css(".share")) == ["200%", "0%"]
 }
 
