@@ -22,12 +22,19 @@ test "the table and the chart show the figures that were worked out by hand" {
   expect tab.texts(css(".spread")) == ["22.0° apart"]
   expect tab.attribute(css(".track i:first-of-type"), "style") == "left: 13%;"
   expect tab.attribute(css(".track i:last-of-type"), "style") == "left: 86%;"
+  expect tab.attribute(css(".range"), "style") == "left: 13%; width: 73%;"
+
+  // A bar is full at 250%, so the back bedroom's 32% fills 12% of it.
+  expect tab.attribute(css(".shift:last-child .share-bar i"), "style") == "width: 12%;"
 
   // A pipe's width is 1 + 8 × the root of its part of the water. The back bedroom has 7.7% of it.
   expect tab.attribute(
     css(".storey:nth-of-type(1) .room:last-child .flow-pipe .main"),
     "stroke-width",
   ) == "3.2"
+
+  // The pipe to the hall carries all of the ground floor's water, which is 68.5%.
+  expect tab.attribute(css(".current .flow-pipe .main:first-child"), "stroke-width") == "7.6"
 
   tab.click("I've turned it")
   expect tab.texts(css(".readings td:nth-child(2)"))[0] == "1 turn open"
