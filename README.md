@@ -17,7 +17,7 @@ It's written in Stet, whose pages are experimental. **The advice has been tried 
 - **A fault is "dealt with"** when the fitter has mended it, or has looked and found nothing. Sludge may also be left for another day. What's left goes on the card. Correcting a mistyped reading in the same round replaces what it suggested.
 - **An "adjustment"** is a turn, a repair, or "Read again". Looking into a fault and changing nothing isn't one. Readings don't expire with time, and the ten minutes' wait after an adjustment is advice that isn't enforced.
 - **"A little"** is at most half of what's open.
-- **"Balanced"** means that every radiator has hot water coming in, the drops from flow to return are within 5 °C of each other, and the return pipes are within 10 °C. If the model finds no useful turn before then, or the fitter stops early, the card says so.
+- **"Balanced"** means that every radiator has warm water coming in, the drops from flow to return are within 5 °C of each other, and the return pipes are within 10 °C. If the model finds no useful turn before then, or the fitter stops early, the card says so.
 
 ## What's proved
 
@@ -25,7 +25,7 @@ These hold for every house and every order of events. They're about what the pag
 
 - **Settings are whole quarter turns within each valve's travel.** The type in valve.stet can hold nothing else. A turn moves one valve, to just the setting that was given.
 - **One path always stays open.** A job has an open lockshield from start to end. No turn shuts a valve, and if one is fully open before a turn, one is after it.
-- **Faults come before balancing.** A cold top is suspected of air. A radiator that's cold all over is suspected too, if its lockshield is open and the heating is on. No turn is advised or accepted while anything is suspected. Mending one radiator, or reading them all again, never loses the suspicion on another.
+- **Faults come before balancing.** A cold top is suspected of air. A radiator that's cold all over is suspected too, if its lockshield is open and the heating is on. Either is passed over only once the fitter has looked into it. No turn is advised or accepted while anything is suspected. Mending one radiator, or reading them all again, never loses the suspicion on another.
 - **Readings from before an adjustment are never current.** Each adjustment wipes them all, and one that was begun before it is refused. There's no advice to turn a valve, and no card, until every radiator has been read since.
 - **An advised turn is gentle.** It closes at most half of what's open, and never on the radiator with the coldest return pipe. The job always accepts it.
 - **The card** has every radiator, with its present setting and this round's reading, and says "balanced" only as defined above.
