@@ -173,8 +173,9 @@
   stroke-dasharray: 1 13;
 }
 
+/* The water stops running after a while, to spare the battery of a phone that's left on the page. */
 @media (prefers-reduced-motion: no-preference) {
-  .water { animation: run 0.9s linear infinite; }
+  .water { animation: run 0.9s linear 40; }
   .back .water { animation-direction: reverse; }
 }
 
