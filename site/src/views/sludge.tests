@@ -1,0 +1,56 @@
+// Sludge in a real job, from the readings to the card.
+import test_tabs { BrowserTab, css, open_tab }
+import ../page_helpers { add_radiator, enter_reading, title }
+
+with test_tabs
+
+const hot = "Hot all over"
+const bottom = "Cold at the bottom"
+const lounge_sludge = "Lounge: has sludge in it. Flush it, and check the balance afterwards."
+
+// Three medium radiators on the ground floor, each with three turns of travel and fully open.
+fn begin_job() -> BrowserTab {
+  tab = open_tab("/?show=job")
+  for name in ["Hall", "Lounge", "Bedroom"] { add_radiator(tab, "Ground floor", name) }
+  tab.click("Start the readings")
+  tab
+}
+
+fn to_do(tab: BrowserTab) -> List<Text> { tab.texts(css(".notes li")) }
+
+// Leaves the Lounge's sludge, makes a turn, and reads a second round in which it has this feel.
+fn leave_and_read_again(lounge: Str) -> BrowserTab {
+  tab = begin_job()
+  enter_reading(tab, hot, "70", "54")
+  enter_reading(tab, bottom, "70", "62")
+  enter_reading(tab, hot, "69", "44")
+  expect title(tab) == "Lounge: flush the radiator"
+  tab.click("Leave it for another day")
+  tab.click("I've turned it")
+  tab.reload()
+  enter_reading(tab, hot, "70", "53")
+  enter_reading(tab, lounge, "70", "52")
+  enter_reading(tab, hot, "69", "49")
+  tab
+}
+
+test "sludge that was left is on a later card, and isn't asked about again" {
+  tab = leave_and_read_again(each(bottom, "Lukewarm all over"))
+  expect title(tab) == "The house is balanced"
+  expect to_do(tab) == [lounge_sludge]
+}
+
+test "sludge that was left comes off the card once the radiator is hot all over" {
+  tab = leave_and_read_again(hot)
+  expect title(tab) == "The house is balanced" and to_do(tab).is_empty()
+}
+
+test "sludge that was left doesn't hide air, and looking for air doesn't lose the sludge" {
+  tab = leave_and_read_again("Cold at the top")
+  expect title(tab) == "Lounge: bleed the radiator"
+  tab.click("Only water came out")
+  expect to_do(tab) == [
+    "Lounge: still cold at the top, though no air came out. It may be silted up.",
+    lounge_sludge,
+  ]
+}
