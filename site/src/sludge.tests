@@ -1,0 +1,106 @@
+// Follows drawn jobs with a notebook that's written from the rules about sludge in README.md.
+import json
+import ./card
+import ./helpers { job_with }
+import ./job { Job, Turn }
+import ./reading { Feel, Reading }
+
+type Place = first | second | third
+
+table Sample | feel: Feel   | flow: Int | back: Int {
+  hot        | :hot         | 700       | 500
+  silted     | :cold_bottom | 700       | 620
+  starved    | :cold_bottom | 700       | 449
+  lukewarm   | :lukewarm    | 700       | 520
+  airy       | :cold_top    | 700       | 520
+  dead       | :cold        | 200       | 190
+}
+
+type Act =
+  | read(Place, Sample)
+  | read_rest(Sample, Sample, Sample)
+  | leave(Place)
+  | leave_all
+  | mend(Place)
+  | turn(Place)
+  | read_again
+  | reload
+
+// `is_fresh` says that the sludge was left on the word of this round's reading.
+data Note { sample: Sample? = none, is_left: Bool = false, is_fresh: Bool = false }
+
+type Fitter { job: Job, notes: List<Note> }
+
+fn Fitter.sees_sludge(self, at: Size) -> Bool { @notes[at].sample == :silted }
+
+fn Fitter.read(edit self, at: Size, sample: Sample) {
+  reading = Reading { feel: sample.feel, flow: sample.flow, back: sample.back }
+  @job.record(at, reading, @job.round) catch _ { return }
+  @notes[at].sample = sample
+  if @notes[at].is_fresh and not @sees_sludge(at) { @notes[at] = Note { sample } }
+}
+
+fn Fitter.leave(edit self, at: Size) {
+  fault = @job.suspicion(at) else return
+  @job.excuse(at, fault)
+  sample = @notes[at].sample
+  if fault == :sludge {
+    @notes[at] = Note { sample, is_left: true, is_fresh: sample is not none }
+  }
+}
+
+fn Fitter.begin_round(edit self) {
+  @notes = @notes.map(note => Note { is_left: note.is_left and note.sample?.feel != :hot })
+}
+
+fn Fitter.do(edit self, act: Act) {
+  match act {
+    :read(place, sample) => @read(Int(place), sample)
+    :read_rest(a, b, c) => for at, sample in [a, b, c] {
+      if @notes[at].sample is none { @read(at, sample) }
+    }
+    :leave(place) => @leave(Int(place))
+    :leave_all => for at in 0..3 { @leave(at) }
+    :mend(place) => if @job.suspicion(Int(place)) is some(fault) {
+      @job.mend(Int(place), fault)
+      @begin_round()
+    }
+    :turn(place) => {
+      from = @job.valve(Int(place)).open
+      @job.turn(Turn { room: Int(place), from, to: from - 1 }) catch _ { return }
+      @begin_round()
+    }
+    :read_again => {
+      @job.restart()
+      @begin_round()
+    }
+    :reload => @job = json.try_decode<Job>(json.encode(@job)) else panic("it doesn't read back")
+  }
+}
+
+// Checks the card that the fitter would get by finishing this round and mending nothing.
+fn check_card(take fitter: Fitter) {
+  for act in [Act.leave_all, :read_rest(:lukewarm, :lukewarm, :lukewarm), :leave_all] {
+    fitter.do(act)
+  }
+
+  sheet = card.write(fitter.job) else return
+  for at, note in fitter.notes {
+    expect sheet.to_do.count(line => line.starts_with("Room {at}: has sludge in it."))
+      == if note.is_left and note.sample?.feel != :hot { 1 } else { 0 }
+  }
+}
+
+test "whatever a fitter does, the questions and the cards agree with the notebook" (
+  acts: List<Act>,
+) {
+  var fitter = Fitter { job: job_with([12, 12, 12], []), notes: List.filled(3, Note {}) }
+  for act in acts {
+    fitter.do(act)
+    for at, note in fitter.notes {
+      if note.is_left { expect fitter.job.suspicion(at) != :sludge }
+    }
+
+    check_card(fitter)
+  }
+}
