@@ -19,6 +19,13 @@ It's written in Stet, whose pages are experimental. **The advice has been tried 
 - **"A little"** is at most half of what's open.
 - **"Balanced"** means that every radiator has warm water coming in, the drops from flow to return are within 5 °C of each other, and the return pipes are within 10 °C. If the model finds no useful turn before then, or the fitter stops early, the card says so.
 
+## Sludge
+
+**Sludge that's left** stays under "Still to do" on every later card, and isn't asked about again, until that radiator is read as hot all over. It never passes over air or a stuck valve there, and dealing with one of those doesn't lose it.
+
+- Correcting the reading that suggested it, in the same round, takes it back, unless the new reading suggests it too. Correcting a later reading doesn't.
+- If a reading of hot all over is corrected in the same round, the sludge is back on the card.
+
 ## What's proved
 
 These hold for every house and every order of events. They're about what the page has been told, since it can't see the valves.

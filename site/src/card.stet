@@ -1,7 +1,7 @@
 // The card of settings that's left with the house.
 import ./advice { Step }
 import ./fault { Fault }
-import ./job { Job }
+import ./job { Job, Room }
 import ./reading { Reading, degrees, spread }
 import ./valve { Valve }
 
@@ -38,6 +38,13 @@ pub fn write(job: Job) -> Card? {
   }
 
   claim if result is some(card) and card.verdict == :balanced { advice.is_balanced(job.readings()) }
+
+  // Sludge that was left is still to do, whatever else has been found in that radiator.
+  claim if result is some(card) {
+    every room in job.rooms {
+      if room.has_sludge_left() { card.to_do.has(note(room, leftover(:sludge))) }
+    }
+  }
 
   verdict = try verdict_at(advice.next_step(job))
   rows = List.filled_by(job.rooms.size, at => Row {
@@ -87,10 +94,17 @@ fn repairs(job: Job) -> List<Text> {
   })
 }
 
+fn note(room: Room, words: Str) -> Text { "{room.radiator.name}: {words}" }
+
+fn to_do_in(room: Room) -> List<Text> {
+  var notes = List<Text>()
+  if room.excused is some(fault) { notes.push(note(room, leftover(fault))) }
+  if room.has_sludge_left() { notes.push(note(room, leftover(:sludge))) }
+  notes
+}
+
 fn to_do(job: Job, verdict: Verdict, rows: [Row]) -> List<Text> {
-  var notes = job.rooms.filter_map(
-    room => room.excused.map(fault => "{room.radiator.name}: {leftover(fault)}")
-  )
+  var notes = job.rooms.flat_map(to_do_in)
   if verdict == :stalled and rows.min_by(row => row.reading.back) is some(coldest) {
     notes.push(
       "{coldest.name}: the coolest radiator, with its return at {degrees(coldest.reading.back)} °C. If the room is still cold, check its pipes for a restriction."

@@ -10,7 +10,7 @@ import ./visit { Entry, Visit }
 
 // A real house is being surveyed until it has a visit.
 data House { survey: Survey = Survey {}, visit: Visit? = none }
-House is Json
+House is Json { is_saved = true }
 
 // The two are kept apart, so that practising never disturbs a real job.
 live practice_slot = storage.slot("practice", new_practice())

@@ -2,6 +2,7 @@
 // the claims in this file hold whatever the page does.
 import json { Json }
 import ./fault { Fault, diagnose }
+import ./job_v1 { JobV1 }
 import ./radiator { Radiator }
 import ./reading { Reading, warm_pipe }
 import ./valve { Quarters, Valve }
@@ -10,8 +11,18 @@ import ./valve { Quarters, Valve }
 // bleeding one radiator doesn't lose the air in another.
 pub type Finding = unread | read(Reading) | owed(Fault)
 
-// `excused` is a fault that the fitter has looked into and left. It lasts while the signs do.
-pub data Room { radiator: Radiator, finding: Finding = :unread, excused: Fault? = none }
+// Sludge that was left for another day is `fresh` if this round's reading suggested it, so that a
+// correction can still take it back. Otherwise it's `standing`.
+pub type LeftSludge = fresh | standing
+
+// `excused` is air or a stuck valve that the fitter has looked for and not found. It lasts while
+// the signs do. Sludge is kept apart, since a turn can take its signs away and leave it there.
+pub data Room {
+  radiator: Radiator,
+  finding: Finding = :unread,
+  excused: Fault? = none,
+  sludge: LeftSludge? = none,
+} where excused != :sludge
 
 pub data Turn { room: Size, from: Quarters, to: Quarters }
 
@@ -47,7 +58,15 @@ pub type Job {
   // The water always has a way round.
   claim any room in @rooms { not room.radiator.valve.is_shut() }
 
-pub Job is Json
+  // Whatever else is done, only a new reading takes sludge that was left off the card.
+  claim every method except [record] { keeps_sludge(old self, self) }
+
+pub Job is Json {
+  version = 2
+  fn upgrade(take old: JobV1) -> Job {
+    Job { rooms: old.upgraded_rooms(), log: old.log, round: old.round, history: old.history }
+  }
+}
 
 pub fn Job.new(radiators: [Radiator]) -> Job {
   claim succeeds == (radiators.size >= 2 and any radiator in radiators { radiator.valve.open > 0 })
@@ -62,13 +81,21 @@ pub fn Room.reading(self) -> Reading? {
   if @finding is :read(reading) { reading } else { none }
 }
 
+// A hot reading can be corrected too, so the sludge isn't forgotten until that round ends.
+pub fn Room.has_sludge_left(self) -> Bool {
+  claim result
+    == (@sludge is not none and not (@finding is :read(reading) and reading.feel == :hot))
+
+  @sludge is not none and @reading()?.feel != :hot
+}
+
 fn Room.suspicion(self, has_heat: Bool) -> Fault? {
   match @finding {
     :unread => none
     :owed(fault) => fault
     :read(reading) => {
       fault = diagnose(reading, has_heat and not @radiator.valve.is_shut())
-      if fault == @excused { none } else { fault }
+      if fault == @excused or (fault == :sludge and @has_sludge_left()) { none } else { fault }
     }
   }
 }
@@ -110,8 +137,11 @@ pub fn Job.suspicion(self, at: Size) -> Fault? {
       and reading.feel == :cold
       and room.radiator.valve.open > 0
       and (any other in @readings() { other.flow >= 300 }) {
-    result is not none or room.excused is not none
+    result is some(:air | :stuck) or room.excused is some(:air | :stuck)
   }
+
+  // No reading brings up sludge that has already been left.
+  claim if room.finding is :read(_) and room.has_sludge_left() { result != :sludge }
 
   @rooms[at].suspicion(@has_heat())
 }
@@ -133,11 +163,18 @@ pub fn Job.record(edit self, at: Size, reading: Reading, round: Int) {
   claim @rooms[at].radiator == old @rooms[at].radiator
   claim @rooms[at].excused is none or @rooms[at].excused == old @rooms[at].excused
 
+  // Sludge is taken back only by correcting the reading that suggested it.
+  claim @rooms[at].sludge == old @rooms[at].sludge
+    or (old @rooms[at].sludge == :fresh and @rooms[at].sludge is none)
+  claim if succeeds and @rooms[at].sludge == :fresh { reading.feel == :cold_bottom }
+
   if round != @round { fail Refusal.out_of_date }
   if @rooms[at].finding is :owed(_) { fail Refusal.fault_first }
   edit room = @rooms[at]
   room.finding = :read(reading)
-  if diagnose(reading, true) != room.excused { room.excused = none }
+  fault = diagnose(reading, true)
+  if fault != room.excused { room.excused = none }
+  if fault != :sludge and room.sludge == :fresh { room.sludge = none }
 }
 
 // Something has changed that the page didn't ask for, such as the pump's speed.
@@ -167,14 +204,21 @@ pub fn Job.excuse(edit self, at: Size, fault: Fault) {
   require at < @rooms.size
   claim succeeds == (old @suspicion(at) == fault)
   claim if fails { identical(self, old self) } else { @suspicion(at) is none }
-  claim every i in 0..@rooms.size { i == at or @rooms[i].excused == old @rooms[i].excused }
+  claim every i in 0..@rooms.size { i == at or @rooms[i] == old @rooms[i] }
+  claim if fault == :sludge { excuses_nothing(old self, self) }
+  claim if succeeds and fault == :sludge { @rooms[at].has_sludge_left() }
   claim keeps_rooms(old self, self)
   claim every i in 0..@rooms.size { @rooms[i].reading() == old @rooms[i].reading() }
   claim every i in 0..@rooms.size { i == at or @suspicion(i) == old @suspicion(i) }
 
   if @suspicion(at) != fault { fail Refusal.no_such_fault }
   edit room = @rooms[at]
-  room.excused = fault
+  if fault == :sludge {
+    room.sludge = if room.finding is :read(_) { :fresh } else { :standing }
+  } else {
+    room.excused = fault
+  }
+
   if room.finding is :owed(_) { room.finding = :unread }
   @log.push(:excused(at, fault))
 }
@@ -236,6 +280,7 @@ fn Job.begin_round(edit self, work: Work) {
   claim @is_all_unread() and @round > old @round
   claim keeps_rooms(old self, self) and excuses_nothing(old self, self)
   claim every i in 0..@rooms.size { @suspicion(i) == old @suspicion(i) }
+  claim every room in @rooms { room.sludge != :fresh }
 
   if @is_all_read() {
     @history.push(Round { readings: @readings(), log_size: @log.size })
@@ -245,6 +290,7 @@ fn Job.begin_round(edit self, work: Work) {
   @rooms = @rooms.map(room => Room {
     ..room,
     finding: if room.suspicion(has_heat) is some(fault) { :owed(fault) } else { :unread },
+    sludge: if room.has_sludge_left() { :standing } else { none },
   })
 
   @round += 1
@@ -259,6 +305,12 @@ spec fn keeps_rooms(before: Job, after: Job) -> Bool {
 spec fn excuses_nothing(before: Job, after: Job) -> Bool {
   after.rooms.size == before.rooms.size
     and every i in 0..after.rooms.size { after.rooms[i].excused == before.rooms[i].excused }
+}
+
+spec fn keeps_sludge(before: Job, after: Job) -> Bool {
+  after.rooms.size == before.rooms.size and every i in 0..after.rooms.size {
+    if before.rooms[i].has_sludge_left() { after.rooms[i].has_sludge_left() }
+  }
 }
 
 spec fn has_full_path(job: Job) -> Bool {

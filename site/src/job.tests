@@ -80,3 +80,28 @@ test "a saved job reads back, unless it breaks a rule" {
   expect json.try_decode<Job>(saved.replace(`"open":12`, `"open":13`)) is none
   expect json.try_decode<Job>(saved.replace(`"open":12`, `"open":0`)) is none
 }
+
+test "correcting a reading takes back the sludge that it suggested, but only in its own round" {
+  var job = job_with([12, 12], [hot, felt(:cold_bottom, 70, 62)])
+  job.excuse(1, :sludge)
+  read_all(edit job, [hot, felt(:cold_bottom, 70, 63)])
+  expect job.rooms[1].has_sludge_left() and not job.has_suspicion()
+  is_later = each(false, true)
+  if is_later {
+    job.turn(close_first)
+    read_all(edit job, [hot, felt(:cold_bottom, 70, 63)])
+  }
+
+  read_all(edit job, [hot, felt(:lukewarm, 70, 63)])
+  expect job.rooms[1].has_sludge_left() == is_later
+}
+
+test "a hot reading that's corrected doesn't lose sludge that was left" {
+  var job = job_with([12, 12], [hot, felt(:cold_bottom, 70, 62)])
+  job.excuse(1, :sludge)
+  job.restart()
+  read_all(edit job, [hot, hot])
+  expect not job.rooms[1].has_sludge_left()
+  read_all(edit job, [hot, felt(:lukewarm, 70, 62)])
+  expect job.rooms[1].has_sludge_left()
+}

@@ -4,6 +4,7 @@ import ./card
 import ./helpers { job_with }
 import ./job { Job, Turn }
 import ./reading { Feel, Reading }
+import ./visit { Visit }
 
 type Place = first | second | third
 
@@ -74,7 +75,7 @@ fn Fitter.do(edit self, act: Act) {
       @job.restart()
       @begin_round()
     }
-    :reload => @job = json.try_decode<Job>(json.encode(@job)) else panic("it doesn't read back")
+    :reload => @job = json.decode<Visit>(json.encode(Visit { address: "", job: @job })).job
   }
 }
 

@@ -9,7 +9,7 @@ import ./reading { Reading }
 const settling_time = 10m
 
 pub data Visit { address: Text, job: Job, adjusted_at: Moment? = none, read_at: Moment? = none }
-pub Visit is Json
+pub Visit is Json { is_saved = true }
 
 // Something that the fitter tells the page.
 pub type Entry =
