@@ -1,6 +1,6 @@
 // Sludge in a real job, from the readings to the card.
 import test_tabs { BrowserTab, css, open_tab }
-import ../page_helpers { add_radiator, enter_reading, title }
+import ../page_helpers { add_radiator, enter_reading, pictured, title }
 
 with test_tabs
 
@@ -53,4 +53,36 @@ test "sludge that was left doesn't hide air, and looking for air doesn't lose th
     "Lounge: still cold at the top, though no air came out. It may be silted up.",
     lounge_sludge,
   ]
+}
+
+test "sludge is noticed in a house that runs with a wide drop" {
+  tab = begin_job()
+  for feel in [hot, bottom, hot] { enter_reading(tab, feel, "70", "50") }
+  expect title(tab) == "Lounge: flush the radiator"
+  tab.click("Leave it for another day")
+  expect title(tab) == "The house is balanced" and to_do(tab) == [lounge_sludge]
+}
+
+test "sludge that shows beside a hot radiator outlasts the readings, until it's flushed" {
+  tab = begin_job()
+  enter_reading(tab, hot, "55", "42")
+  enter_reading(tab, bottom, "55", "40")
+  enter_reading(tab, hot, "55", "41")
+  expect title(tab) == "Lounge: flush the radiator"
+  tab.click("Read again")
+  tab.click("Read them again")
+  expect title(tab) == "Lounge: flush the radiator"
+  tab.click("I've flushed it")
+  expect tab.is_visible("Reading 1 of 3") and pictured(tab) == ["not read", "not read", "not read"]
+}
+
+test "a cold bottom is sludge while its return is within five degrees of a hot radiator's" {
+  tab = begin_job()
+  enter_reading(tab, hot, "70", "50")
+  enter_reading(tab, bottom, "70", "45")
+  enter_reading(tab, hot, "70", "50")
+  expect title(tab) == "Lounge: flush the radiator" and tab.texts(css(".flag")) == ["Sludge?"]
+  tab.click("Go to Lounge")
+  enter_reading(tab, bottom, "70", "44.9")
+  expect tab.count(css(".flag")) == 0 and tab.is_visible("I've turned it")
 }
