@@ -140,8 +140,10 @@ pub fn Job.suspicion(self, at: Size) -> Fault? {
     result is some(:air | :stuck) or room.excused is some(:air | :stuck)
   }
 
-  // No reading brings up sludge that has already been left.
-  claim if room.finding is :read(_) and room.has_sludge_left() { result != :sludge }
+  // A reading brings up sludge just when it shows a sign of it, unless that has already been left.
+  claim if room.finding is :read(reading) {
+    (result == :sludge) == (shows_sludge(reading, @readings()) and not room.has_sludge_left())
+  }
 
   @rooms[at].suspicion(@has_heat())
 }
@@ -295,6 +297,13 @@ fn Job.begin_round(edit self, work: Work) {
 
   @round += 1
   @log.push(work)
+}
+
+// Its bottom is cold, though it has water enough by its own pipes or by a hot radiator's.
+spec fn shows_sludge(reading: Reading, round: [Reading]) -> Bool {
+  keeps_its_heat = reading.back >= 300 and 3 * (reading.back - 180) >= 2 * (reading.flow - 180)
+  matches_a_hot_one = any other in round { other.feel == :hot and other.back - reading.back <= 50 }
+  reading.feel == :cold_bottom and reading.flow >= 300 and (keeps_its_heat or matches_a_hot_one)
 }
 
 spec fn keeps_rooms(before: Job, after: Job) -> Bool {

@@ -10,6 +10,9 @@ type Place = first | second | third
 
 table Sample | feel: Feel   | flow: Int | back: Int {
   hot        | :hot         | 700       | 500
+  brisk      | :hot         | 700       | 640
+  level      | :cold_bottom | 700       | 450
+  choked     | :cold_bottom | 299       | 290
   silted     | :cold_bottom | 700       | 620
   starved    | :cold_bottom | 700       | 449
   lukewarm   | :lukewarm    | 700       | 520
@@ -28,11 +31,24 @@ type Act =
   | reload
 
 // `is_fresh` says that the sludge was left on the word of this round's reading.
-data Note { sample: Sample? = none, is_left: Bool = false, is_fresh: Bool = false }
+data Note {
+  sample: Sample? = none,
+  is_owed: Bool = false,
+  is_left: Bool = false,
+  is_fresh: Bool = false,
+}
 
 type Fitter { job: Job, notes: List<Note> }
 
-fn Fitter.sees_sludge(self, at: Size) -> Bool { @notes[at].sample == :silted }
+// Of the samples, `silted` shows sludge by itself, and `level` does beside `hot`.
+fn Fitter.sees_sludge(self, at: Size) -> Bool {
+  sample = @notes[at].sample
+  sample == :silted or (sample == :level and @notes.any(note => note.sample == :hot))
+}
+
+fn Fitter.is_asked(self, at: Size) -> Bool {
+  @notes[at].is_owed or (@sees_sludge(at) and not @notes[at].is_left)
+}
 
 fn Fitter.read(edit self, at: Size, sample: Sample) {
   reading = Reading { feel: sample.feel, flow: sample.flow, back: sample.back }
@@ -51,7 +67,10 @@ fn Fitter.leave(edit self, at: Size) {
 }
 
 fn Fitter.begin_round(edit self) {
-  @notes = @notes.map(note => Note { is_left: note.is_left and note.sample?.feel != :hot })
+  @notes = List.filled_by(3, at => Note {
+    is_owed: @is_asked(at),
+    is_left: @notes[at].is_left and @notes[at].sample?.feel != :hot,
+  })
 }
 
 fn Fitter.do(edit self, act: Act) {
@@ -65,6 +84,7 @@ fn Fitter.do(edit self, act: Act) {
     :mend(place) => if @job.suspicion(Int(place)) is some(fault) {
       @job.mend(Int(place), fault)
       @begin_round()
+      @notes[Int(place)].is_owed = false
     }
     :turn(place) => {
       from = @job.valve(Int(place)).open
@@ -99,7 +119,7 @@ test "whatever a fitter does, the questions and the cards agree with the noteboo
   for act in acts {
     fitter.do(act)
     for at, note in fitter.notes {
-      if note.is_left { expect fitter.job.suspicion(at) != :sludge }
+      expect (fitter.job.suspicion(at) == :sludge) == fitter.is_asked(at)
     }
 
     check_card(fitter)
