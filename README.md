@@ -21,9 +21,15 @@ It's written in Stet, whose pages are experimental. **The advice has been tried 
 
 ## Sludge
 
+**There are two signs.** A radiator that's cold at the bottom, with its flow pipe at 30 °C or more, is suspected of sludge if either shows:
+
+1. Its return pipe is at 30 °C or more, and keeps two thirds of the flow pipe's heat above the room.
+2. Its return pipe is no more than 5.0 °C cooler than that of some radiator that's hot all over in the same round. The step names the first such radiator, and gives both returns.
+
 **Sludge that's left** stays under "Still to do" on every later card, and isn't asked about again, until that radiator is read as hot all over. It never passes over air or a stuck valve there, and dealing with one of those doesn't lose it.
 
 - Correcting the reading that suggested it, in the same round, takes it back, unless the new reading suggests it too. Correcting a later reading doesn't.
+- "The reading that suggested it" is taken to be that radiator's own. Correcting the hot radiator that it was compared with ends a suspicion, but doesn't take back sludge that has already been left.
 - If a reading of hot all over is corrected in the same round, the sludge is back on the card.
 
 ## What's proved

@@ -10,14 +10,22 @@ pub table Fault | label: Str    | repair: Str {
 
 pub Fault is Json
 
+// Two return pipes that are within 5 °C have much the same water behind them.
+const like_returns = 50
+
 // Water that's moving briskly gets to the return pipe with at least two thirds of its heat.
 fn is_brisk(reading: Reading) -> Bool {
   reading.back >= warm_pipe and 3 * (reading.back - room) >= 2 * (reading.flow - room)
 }
 
-// The fault that a reading points to. `should_be_hot` says that the heating is known to be on, and
-// that this radiator's lockshield is open.
-pub fn diagnose(reading: Reading, should_be_hot: Bool) -> Fault? {
+// Whether `other` is hot all over on about as little water as this radiator has.
+pub fn keeps_up_with(reading: Reading, other: Reading) -> Bool {
+  other.feel == :hot and other.back - reading.back <= like_returns
+}
+
+// The fault that a reading points to, beside the others in its `round`. `should_be_hot` says that
+// the heating is known to be on, and that this radiator's lockshield is open.
+pub fn diagnose(reading: Reading, round: [Reading], should_be_hot: Bool) -> Fault? {
   // A cold top is never put down to balance, and nor is a radiator that's cold when it shouldn't
   // be.
   claim if reading.feel == :cold_top { result == :air }
@@ -36,6 +44,9 @@ pub fn diagnose(reading: Reading, should_be_hot: Bool) -> Fault? {
 
     // A starved radiator is cold at the bottom too, but then its return pipe is cool as well.
     :cold_bottom if is_brisk(reading) => :sludge
+
+    // In a house with a wide drop every return pipe is cool, so go by the radiators that are hot.
+    :cold_bottom if round.any(other => keeps_up_with(reading, other)) => :sludge
     else => none
   }
 }

@@ -1,7 +1,8 @@
+import ./helpers { felt }
 import ./reading { Feel }
 
 fn found(feel: Feel, flow: Int, back: Int) -> Fault? {
-  diagnose(Reading { feel, flow: flow * 10, back: back * 10 }, true)
+  diagnose(Reading { feel, flow: flow * 10, back: back * 10 }, [], true)
 }
 
 test "a cold top means air, whatever the pipes read" {
@@ -9,9 +10,18 @@ test "a cold top means air, whatever the pipes read" {
   expect found(:cold_top, 55, 30) == :air
 }
 
-test "a cold bottom is sludge only while the return pipe stays hot" {
+test "by itself, a cold bottom is sludge only while the return pipe stays hot" {
   expect found(:cold_bottom, 69, 52) == :sludge
   expect found(:cold_bottom, 69, 51) is none
+}
+
+test "a cold bottom is compared only with radiators that are hot, and only if it's fed" {
+  silted = felt(:cold_bottom, 70, 45)
+  expect diagnose(silted, [felt(:hot, 70, 60), felt(:hot, 70, 50)], true) == :sludge
+  expect diagnose(silted, [felt(:hot, 70, 35)], true) == :sludge
+  expect diagnose(silted, [felt(:hot, 70, 51), felt(:lukewarm, 70, 45), silted], true) is none
+  expect diagnose(felt(:cold_bottom, 30, 28), [felt(:hot, 40, 30)], true) == :sludge
+  expect diagnose(felt(:cold_bottom, 29, 28), [felt(:hot, 40, 30)], true) == :stuck
 }
 
 test "a cold radiator has a stuck valve, unless water is passing through it" {
@@ -27,5 +37,5 @@ test "a radiator that's only short of water has no fault" {
 }
 
 test "a radiator that's turned off isn't stuck" {
-  expect diagnose(Reading { feel: :cold, flow: 190, back: 190 }, false) is none
+  expect diagnose(Reading { feel: :cold, flow: 190, back: 190 }, [], false) is none
 }

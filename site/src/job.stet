@@ -1,7 +1,7 @@
 // One visit to one house. Every change to a valve or a reading goes through the methods here, so
 // the claims in this file hold whatever the page does.
 import json { Json }
-import ./fault { Fault, diagnose }
+import ./fault { Fault, diagnose, keeps_up_with }
 import ./job_v1 { JobV1 }
 import ./radiator { Radiator }
 import ./reading { Reading, warm_pipe }
@@ -89,12 +89,12 @@ pub fn Room.has_sludge_left(self) -> Bool {
   @sludge is not none and @reading()?.feel != :hot
 }
 
-fn Room.suspicion(self, has_heat: Bool) -> Fault? {
+fn Room.suspicion(self, readings: [Reading], has_heat: Bool) -> Fault? {
   match @finding {
     :unread => none
     :owed(fault) => fault
     :read(reading) => {
-      fault = diagnose(reading, has_heat and not @radiator.valve.is_shut())
+      fault = diagnose(reading, readings, has_heat and not @radiator.valve.is_shut())
       if fault == @excused or (fault == :sludge and @has_sludge_left()) { none } else { fault }
     }
   }
@@ -145,14 +145,21 @@ pub fn Job.suspicion(self, at: Size) -> Fault? {
     (result == :sludge) == (shows_sludge(reading, @readings()) and not room.has_sludge_left())
   }
 
-  @rooms[at].suspicion(@has_heat())
+  @rooms[at].suspicion(@readings(), @has_heat())
+}
+
+// The first room that's hot all over on about as little water as this one has.
+pub fn Job.hot_match(self, at: Size) -> Size? {
+  reading = try @rooms[at].reading()
+  @rooms.find_where(room => room.finding is :read(other) and keeps_up_with(reading, other))
 }
 
 pub fn Job.has_suspicion(self) -> Bool {
   claim result == any at in 0..@rooms.size { @suspicion(at) is not none }
 
+  readings = @readings()
   has_heat = @has_heat()
-  @rooms.any(room => room.suspicion(has_heat) is not none)
+  @rooms.any(room => room.suspicion(readings, has_heat) is not none)
 }
 
 // Takes a reading that was begun in `round`. A second one in the same round corrects the first.
@@ -166,15 +173,17 @@ pub fn Job.record(edit self, at: Size, reading: Reading, round: Int) {
   claim @rooms[at].excused is none or @rooms[at].excused == old @rooms[at].excused
 
   // Sludge is taken back only by correcting the reading that suggested it.
-  claim @rooms[at].sludge == old @rooms[at].sludge
-    or (old @rooms[at].sludge == :fresh and @rooms[at].sludge is none)
-  claim if succeeds and @rooms[at].sludge == :fresh { reading.feel == :cold_bottom }
+  claim if succeeds and old @rooms[at].sludge == :fresh and not shows_sludge(reading, @readings()) {
+    @rooms[at].sludge is none
+  } else {
+    @rooms[at].sludge == old @rooms[at].sludge
+  }
 
   if round != @round { fail Refusal.out_of_date }
   if @rooms[at].finding is :owed(_) { fail Refusal.fault_first }
+  @rooms[at].finding = :read(reading)
+  fault = diagnose(reading, @readings(), true)
   edit room = @rooms[at]
-  room.finding = :read(reading)
-  fault = diagnose(reading, true)
   if fault != room.excused { room.excused = none }
   if fault != :sludge and room.sludge == :fresh { room.sludge = none }
 }
@@ -288,10 +297,11 @@ fn Job.begin_round(edit self, work: Work) {
     @history.push(Round { readings: @readings(), log_size: @log.size })
   }
 
+  readings = @readings()
   has_heat = @has_heat()
   @rooms = @rooms.map(room => Room {
     ..room,
-    finding: if room.suspicion(has_heat) is some(fault) { :owed(fault) } else { :unread },
+    finding: if room.suspicion(readings, has_heat) is some(fault) { :owed(fault) } else { :unread },
     sludge: if room.has_sludge_left() { :standing } else { none },
   })
 

@@ -105,3 +105,12 @@ test "a hot reading that's corrected doesn't lose sludge that was left" {
   read_all(edit job, [hot, felt(:lukewarm, 70, 62)])
   expect job.rooms[1].has_sludge_left()
 }
+
+test "correcting the hot radiator takes back the suspicion, but not sludge that's been left" {
+  var job = job_with([12, 12], [felt(:hot, 70, 50), felt(:cold_bottom, 70, 45)])
+  expect job.suspicion(1) == :sludge
+  is_left = each(false, true)
+  if is_left { job.excuse(1, :sludge) }
+  read_all(edit job, [hot])
+  expect job.suspicion(1) is none and job.rooms[1].has_sludge_left() == is_left
+}

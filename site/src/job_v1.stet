@@ -44,6 +44,6 @@ pub fn JobV1.upgraded_rooms(self) -> List<Room> {
 fn JobV1.left_sludge(self, at: Size) -> LeftSludge {
   began = @log.find_last_where(work => work is not :excused(_, _)) else return :fresh
   before = @history.last_where(round => round.log_size == began) else return :standing
-  was_clear = before.readings.get(at) is some(reading) and diagnose(reading, true) != :sludge
+  was_clear = before.readings.get(at) is some(reading) and diagnose(reading, [], true) != :sludge
   if was_clear and @log[began..].has(:excused(at, :sludge)) { :fresh } else { :standing }
 }

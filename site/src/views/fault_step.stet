@@ -1,7 +1,7 @@
 // What to do about a suspected fault, or about a house with no heat at all.
 import ../fault { Fault }
 import ../job { Job }
-import ../reading { Reading, degrees }
+import ../reading { degrees }
 import ../valve { Valve }
 import ./heading { Heading }
 
@@ -42,22 +42,29 @@ fn guide(fault: Fault, valve: Valve) -> Guide {
   }
 }
 
-fn evidence(fault: Fault, found: Reading?) -> Text {
-  reading = found else return "This showed before the last adjustment, and hasn't been seen to yet."
+fn evidence(job: Job, at: Size, fault: Fault) -> Text {
+  reading = job.rooms[at].reading()
+    else return "This showed before the last adjustment, and hasn't been seen to yet."
   match fault {
     :air if reading.feel == :cold =>
       "It's cold although hot water is passing along the bottom, so it's probably full of air."
     :air => "It's cold at the top. Air rises, and keeps the hot water from getting up there."
     :stuck => "Next to no water is getting through, though the heating is on and its lockshield is open. Its return pipe is at {degrees(reading.back)} °C."
-    :sludge => "It's cold at the bottom, yet its return pipe is at {degrees(reading.back)} °C. So it has water enough, and something is lying in it."
+    :sludge => "It's cold at the bottom, yet its return pipe is at {degrees(reading.back)} °C. So it has water enough, and something is lying in it.{comparison(job, at)}"
   }
+}
+
+fn comparison(job: Job, at: Size) -> Text {
+  other = job.hot_match(at) else return ""
+  reading = job.rooms[other].reading() else panic("a hot radiator has been read")
+  " For comparison, {job.name(other)} is hot all over with its return at {degrees(reading.back)} °C."
 }
 
 pub view FaultStep(job: Job, at: Size, fault: Fault, on.mend, on.excuse) {
   words = guide(fault, job.valve(at))
 
   <Heading over="{fault.label} suspected">"{job.name(at)}: {words.verb}"</Heading>
-  <p class="evidence">{evidence(fault, job.rooms[at].reading())}</p>
+  <p class="evidence">{evidence(job, at, fault)}</p>
   if job.log.has(:mended(at, fault)) {
     <p class="alert warning">
       "You've mended this once already. If it keeps coming back, look for a leak, a worn valve or dirty water."

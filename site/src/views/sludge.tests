@@ -72,6 +72,7 @@ test "sludge that shows beside a hot radiator outlasts the readings, until it's 
   tab.click("Read again")
   tab.click("Read them again")
   expect title(tab) == "Lounge: flush the radiator"
+  expect tab.is_visible("This showed before the last adjustment, and hasn't been seen to yet.")
   tab.click("I've flushed it")
   expect tab.is_visible("Reading 1 of 3") and pictured(tab) == ["not read", "not read", "not read"]
 }
@@ -85,4 +86,21 @@ test "a cold bottom is sludge while its return is within five degrees of a hot r
   tab.click("Go to Lounge")
   enter_reading(tab, bottom, "70", "44.9")
   expect tab.count(css(".flag")) == 0 and tab.is_visible("I've turned it")
+}
+
+test "the step names a hot radiator that shows the sludge, and gives both returns" {
+  tab = begin_job()
+  enter_reading(tab, hot, "70", "60")
+  enter_reading(tab, bottom, "70", "46")
+  enter_reading(tab, hot, "70", "50.5")
+  expect tab.texts(css(".evidence")) == [
+    "It's cold at the bottom, yet its return pipe is at 46.0 °C. So it has water enough, and something is lying in it. For comparison, Bedroom is hot all over with its return at 50.5 °C.",
+  ]
+
+  // This return keeps two thirds of its heat, though it's too cool to match the others.
+  tab.click("Go to Lounge")
+  enter_reading(tab, bottom, "50", "44")
+  expect tab.texts(css(".evidence")) == [
+    "It's cold at the bottom, yet its return pipe is at 44.0 °C. So it has water enough, and something is lying in it.",
+  ]
 }
