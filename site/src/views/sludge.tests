@@ -104,3 +104,30 @@ test "the step names a hot radiator that shows the sludge, and gives both return
     "It's cold at the bottom, yet its return pipe is at 44.0 °C. So it has water enough, and something is lying in it.",
   ]
 }
+
+test "an early card speaks of a cold bottom that shows no sign, on screen, in print and as text" {
+  tab = begin_job()
+  enter_reading(tab, hot, "70", "64")
+  enter_reading(tab, hot, "70", "62")
+  enter_reading(tab, bottom, "66", "38")
+  expect tab.count(css(".flag")) == 0 and tab.is_visible("I've turned it")
+  tab.click("Stop here")
+  line = "Bedroom: cold at the bottom. It may be short of water, or have sludge in it."
+  expect title(tab) == "Balancing isn't finished" and to_do(tab) == [line]
+  tab.click("Copy as text")
+  expect (tab.copied() else "").contains("\nStill to do\n{line}\n\n")
+  tab.set_printing(true)
+  expect tab.is_visible(line) and not tab.is_visible("Copy as text")
+}
+
+test "a balanced card speaks of every cold bottom, and still of the pump" {
+  tab = begin_job()
+  for _ in 0..3 { enter_reading(tab, bottom, "70", "45") }
+  expect title(tab) == "The house is balanced"
+  expect to_do(tab) == [
+    "Hall: cold at the bottom. It may be short of water, or have sludge in it.",
+    "Lounge: cold at the bottom. It may be short of water, or have sludge in it.",
+    "Bedroom: cold at the bottom. It may be short of water, or have sludge in it.",
+    "Every radiator drops by over 20 °C. Try a higher pump speed, and read them again.",
+  ]
+}
