@@ -46,6 +46,16 @@ pub fn write(job: Job) -> Card? {
     }
   }
 
+  // It's never silent about a radiator that's cold at the bottom.
+  claim if result is some(card) {
+    every room in job.rooms {
+      if room.reading()?.feel == :cold_bottom {
+        card.to_do.has(note(room, unexplained))
+          or any fault: Fault { card.to_do.has(note(room, leftover(fault))) }
+      }
+    }
+  }
+
   verdict = try verdict_at(advice.next_step(job))
   rows = List.filled_by(job.rooms.size, at => Row {
     name: job.name(at),
@@ -85,6 +95,8 @@ table leftover(fault: Fault) -> Str {
   :stuck  => "still gets next to no water, though its valve is free. Look for an airlock or a blockage."
   :sludge => "has sludge in it. Flush it, and check the balance afterwards."
 }
+
+const unexplained = "cold at the bottom. It may be short of water, or have sludge in it."
 
 fn repairs(job: Job) -> List<Text> {
   job.log.filter_map(work => if work is :mended(at, fault) {

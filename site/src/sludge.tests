@@ -109,6 +109,11 @@ fn check_card(take fitter: Fitter) {
   for at, note in fitter.notes {
     expect sheet.to_do.count(line => line.starts_with("Room {at}: has sludge in it."))
       == if note.is_left and note.sample?.feel != :hot { 1 } else { 0 }
+
+    // A choked radiator is listed for its valve instead.
+    expect sheet.to_do.has(
+      "Room {at}: cold at the bottom. It may be short of water, or have sludge in it."
+    ) == (note.sample is some(:level | :starved) and not note.is_left)
   }
 }
 
