@@ -26,6 +26,8 @@ It's written in Stet, whose pages are experimental. **The advice has been tried 
 1. Its return pipe is at 30 °C or more, and keeps two thirds of the flow pipe's heat above the room.
 2. Its return pipe is no more than 5.0 °C cooler than that of some radiator that's hot all over in the same round. The step names the first such radiator, and gives both returns.
 
+**Where neither shows, the readings can't tell sludge from a shortage of water,** so balancing goes on. If a card is written while that radiator is cold at the bottom, and "Still to do" has no fault for it, the card says that it may be either.
+
 **Sludge that's left** stays under "Still to do" on every later card, and isn't asked about again, until that radiator is read as hot all over. It never passes over air or a stuck valve there, and dealing with one of those doesn't lose it.
 
 - Correcting the reading that suggested it, in the same round, takes it back, unless the new reading suggests it too. Correcting a later reading doesn't.

@@ -112,10 +112,20 @@ fn to_do_in(room: Room) -> List<Text> {
   var notes = List<Text>()
   if room.excused is some(fault) { notes.push(note(room, leftover(fault))) }
   if room.has_sludge_left() { notes.push(note(room, leftover(:sludge))) }
+
+  // With no sign of sludge, the readings can't tell it from a shortage of water.
+  if notes.is_empty() and room.reading()?.feel == :cold_bottom {
+    notes.push(note(room, unexplained))
+  }
+
   notes
 }
 
 fn to_do(job: Job, verdict: Verdict, rows: [Row]) -> List<Text> {
+  claim every room in job.rooms {
+    every line in to_do_in(room) { result.has(line) }
+  }
+
   var notes = job.rooms.flat_map(to_do_in)
   if verdict == :stalled and rows.min_by(row => row.reading.back) is some(coldest) {
     notes.push(
