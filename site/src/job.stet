@@ -217,7 +217,11 @@ pub fn Job.excuse(edit self, at: Size, fault: Fault) {
   claim if fails { identical(self, old self) } else { @suspicion(at) is none }
   claim every i in 0..@rooms.size { i == at or @rooms[i] == old @rooms[i] }
   claim if fault == :sludge { excuses_nothing(old self, self) }
-  claim if succeeds and fault == :sludge { @rooms[at].has_sludge_left() }
+  claim if succeeds and fault == :sludge {
+    @rooms[at].has_sludge_left()
+      and (@rooms[at].sludge == :fresh) == (@rooms[at].finding is :read(_))
+  }
+
   claim keeps_rooms(old self, self)
   claim every i in 0..@rooms.size { @rooms[i].reading() == old @rooms[i].reading() }
   claim every i in 0..@rooms.size { i == at or @suspicion(i) == old @suspicion(i) }

@@ -131,3 +131,22 @@ test "a balanced card speaks of every cold bottom, and still of the pump" {
     "Every radiator drops by over 20 °C. Try a higher pump speed, and read them again.",
   ]
 }
+
+test "a job that the first version saved keeps the sludge that it had left" {
+  tab = open_tab("/?show=job")
+  rest = `"floor":"ground","kind":"medium","valve":{"travel":12,"open":12}`
+  tab.store(
+    :local,
+    "house",
+    """
+      \{"visit":\{"address":"4 Mill Lane","job":\{"rooms":[
+        \{"radiator":\{"name":"Hall",{rest}},"finding":"unread"},
+        \{"radiator":\{"name":"Lounge",{rest}},"finding":"unread","excused":"sludge"}
+      ],"log":[\{"excused":[1,"sludge"]},"restarted"],"round":2,"history":[]}}}
+      """,
+  )
+  enter_reading(tab, hot, "70", "53")
+  tab.reload()
+  enter_reading(tab, "Lukewarm all over", "70", "52")
+  expect to_do(tab) == [lounge_sludge] and tab.has_text(css(".step-heading p"), "4 Mill Lane · ")
+}
