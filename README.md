@@ -33,6 +33,7 @@ It's written in Stet, whose pages are experimental. **The advice has been tried 
 - Correcting the reading that suggested it, in the same round, takes it back, unless the new reading suggests it too. Correcting a later reading doesn't.
 - "The reading that suggested it" is taken to be that radiator's own. Correcting the hot radiator that it was compared with ends a suspicion, but doesn't take back sludge that has already been left.
 - If a reading of hot all over is corrected in the same round, the sludge is back on the card.
+- A job that an earlier version saved gets its left sludge from its log. Where an unfinished round leaves a doubt, the sludge stays on the card.
 
 ## What's proved
 

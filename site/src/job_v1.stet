@@ -32,18 +32,41 @@ pub fn JobV1.upgraded_rooms(self) -> List<Room> {
   List.filled_by(@rooms.size, at => {
     RoomV1 { radiator, finding, excused } = @rooms[at]
     if excused == :sludge {
-      Room { radiator, finding, sludge: @left_sludge(at) }
+      Room { radiator, finding, sludge: @left_sludge(at) else :standing }
     } else {
-      Room { radiator, finding, excused }
+      Room { radiator, finding, excused, sludge: @left_sludge(at) }
     }
   })
 }
 
-// Sludge is fresh if it was left in this round, and wasn't owed from the round before. If that one
-// wasn't finished, there's no telling, and it's safer for the sludge to stand.
-fn JobV1.left_sludge(self, at: Size) -> LeftSludge {
-  began = @log.find_last_where(work => work is not :excused(_, _)) else return :fresh
-  before = @history.last_where(round => round.log_size == began) else return :standing
-  was_clear = before.readings.get(at) is some(reading) and diagnose(reading, [], true) != :sludge
-  if was_clear and @log[began..].has(:excused(at, :sludge)) { :fresh } else { :standing }
+// Version 1 dropped a room's sludge at any reading without the sign, so this goes by the log. It
+// kept no readings from an unfinished round, and where that leaves a doubt, the sludge stands.
+fn JobV1.left_sludge(self, at: Size) -> LeftSludge? {
+  left = try @log.find_last_where(work => work == :excused(at, :sludge))
+  is_raised_again = @rooms[at].finding == :owed(:sludge) or @log[left..].has(:mended(at, :sludge))
+  was_hot = @history.any(round => round.log_size > left and round.readings.get(at)?.feel == :hot)
+  if is_raised_again or was_hot { return none }
+
+  // It may have been owed from the round before, and then no correction takes it back.
+  if @log[..left].find_last_where(is_adjustment) is some(began) {
+    is_just_mended = @log[began] is :mended(room, _) and room == at
+    if not is_just_mended and not @had_no_sign(at, began) { return :standing }
+  }
+
+  ended = @log[left..].find_where(is_adjustment).map(it => left + it) else @log.size
+  if @had_no_sign(at, ended) { none } else if ended == @log.size { :fresh } else { :standing }
+}
+
+fn is_adjustment(work: Work) -> Bool { work is not :excused(_, _) }
+
+// Whether a room is on record with no sign of sludge, in the round that ends at this point of the
+// log.
+fn JobV1.had_no_sign(self, at: Size, log_size: Size) -> Bool {
+  found = if log_size == @log.size and @rooms[at].finding is :read(reading) {
+    some(reading)
+  } else {
+    (@history.last_where(round => round.log_size == log_size) else return false).readings.get(at)
+  }
+
+  found is some(last) and diagnose(last, [], true) != :sludge
 }

@@ -3,16 +3,20 @@ import ./helpers { felt, read_all, row_of }
 import ./job { Job }
 import ./visit { Visit }
 
-// Each of these is a job of two rooms, as version 1 wrote it. Room 1 has had its sludge left.
+// The parts of a job, as version 1 wrote them.
 const hot = `{"feel":"hot","flow":700,"back":600}`
 const silted = `{"feel":"cold_bottom","flow":700,"back":620}`
+const lukewarm = `{"feel":"lukewarm","flow":700,"back":580}`
+const read_lukewarm = `{"read":{"feel":"lukewarm","flow":700,"back":580}}`
 const left = `{"excused":[1,"sludge"]}`
 const restarted = `"restarted"`
 
+// A job of two rooms, of which room 0 is hot.
 fn saved(
   log: [Str],
   history: Str = "",
   finding: Str = `{"read":{"feel":"cold_bottom","flow":700,"back":620}}`,
+  excused: Str = `"sludge"`,
 ) -> Job {
   first = `{"name":"Room 0","floor":"ground","kind":"medium","valve":{"travel":12,"open":12}}`
   second = first.replace("Room 0", "Room 1")
@@ -20,7 +24,7 @@ fn saved(
   text = """
     \{"address":"","job":\{"rooms":[
       \{"radiator":{first},"finding":\{"read":{hot}}},
-      \{"radiator":{second},"finding":{finding},"excused":"sludge"}
+      \{"radiator":{second},"finding":{finding},"excused":{excused}}
     ],"log":[{log.join(",")}],"round":{round},"history":[{history}]}}
     """
   json.decode<Visit>(text).job
@@ -56,4 +60,28 @@ test "an old job's sludge stands if it came from an earlier round" {
   expect stands(saved([left, restarted], history: earlier(silted, 1), finding: `"unread"`))
   expect stands(saved([restarted, left], history: earlier(silted, 0)))
   expect stands(saved([restarted, left]))
+}
+
+// Version 1 dropped the sludge from its room at any reading without the sign, but not from the log.
+fn is_restored(log: [Str], history: [Text], finding: Str = read_lukewarm) -> Bool {
+  saved(log, history: history.join(","), finding: finding, excused: "null").rooms[1]
+    .has_sludge_left()
+}
+
+test "sludge that had fallen off an old job's card is put back" {
+  expect is_restored([left, restarted], [earlier(silted, 1)])
+  expect is_restored([left, restarted, restarted], [earlier(silted, 1), earlier(lukewarm, 2)])
+  expect is_restored([restarted, left], [earlier(silted, 0)])
+}
+
+test "an old job's sludge isn't put back if it was corrected, flushed, read as hot or is owed" {
+  flushed = `{"mended":[1,"sludge"]}`
+  expect not is_restored([], [])
+  expect not is_restored([left], [])
+  expect not is_restored([left, restarted], [earlier(lukewarm, 1)])
+  expect not is_restored([flushed, left], [earlier(silted, 0)])
+  expect not is_restored([left, restarted, flushed], [earlier(silted, 1), earlier(silted, 2)])
+  expect not is_restored([left, restarted, restarted], [earlier(silted, 1), earlier(hot, 2)])
+  expect not is_restored([left, restarted], [earlier(silted, 1)], finding: "\{\"read\":{hot}}")
+  expect not is_restored([left, restarted], [earlier(silted, 1)], finding: `{"owed":"sludge"}`)
 }
