@@ -41,17 +41,22 @@ These hold for every house and every order of events. They're about what the pag
 
 - **Settings are whole quarter turns within each valve's travel.** The type in valve.stet can hold nothing else. A turn moves one valve, to just the setting that was given.
 - **One path always stays open.** A job has an open lockshield from start to end. No turn shuts a valve, and if one is fully open before a turn, one is after it.
-- **Faults come before balancing.** A cold top is suspected of air. A radiator that's cold all over is suspected too, if its lockshield is open and the heating is on. Either is passed over only once the fitter has looked into it. No turn is advised or accepted while anything is suspected. Mending one radiator, or reading them all again, never loses the suspicion on another.
+- **Faults come before balancing.** A cold top is suspected of air. A radiator that's cold all over is suspected too, if its lockshield is open and the heating is on. Either is passed over only once the fitter has looked there for air or a stuck valve, and leaving sludge never counts as that. No turn is advised or accepted while anything is suspected. Mending one radiator, or reading them all again, never loses the suspicion on another.
+- **A reading raises sludge just when one of the two signs shows,** unless that sludge has already been left.
+- **Sludge that was left is on every card** until that radiator is read as hot all over, or the reading that suggested it is corrected in the same round.
+- **No card is silent about a radiator that's cold at the bottom** in this round. "Still to do" has a fault for it, or says that it may have one.
 - **Readings from before an adjustment are never current.** Each adjustment wipes them all, and one that was begun before it is refused. There's no advice to turn a valve, and no card, until every radiator has been read since.
 - **An advised turn is gentle.** It closes at most half of what's open, and never on the radiator with the coldest return pipe. The job always accepts it.
 - **The card** has every radiator, with its present setting and this round's reading, and says "balanced" only as defined above.
 
-The claims are in fault.stet, job.stet, advice.stet, overview.stet and card.stet, in site/src.
+The claims are in fault.stet, job.stet, job_v1.stet, advice.stet, overview.stet and card.stet, in site/src.
 
 ## What's only tested
 
 - **That the advice helps.** model.stet turns each drop into a flow, fits the resistance of the shared pipes by least squares, and planner.stet searches that model for better settings. In 60 made-up houses, the advice always ends, never leaves the coldest return pipe colder, and balances at least 40. The rest end more even than they began. Those houses have pipes and valves that the model doesn't know, but they share its equations for flow and heat, which are checked against sums done by hand.
-- **Which fault it is,** beyond the above. Sludge is a cold bottom whose return pipe keeps two thirds of its heat. This and the other thresholds are rules of thumb.
+- **Which fault it is,** beyond the above. The signs of sludge and the other thresholds are rules of thumb.
+- **That a card speaks of sludge only where it should,** as when a hot reading has taken it off. Drawn jobs, with corrections, repairs, turns and reloads, are compared with a plain notebook.
+- **Opening a job that an earlier version saved.** Its rooms are proved to keep their valves, readings and faults. Finding left sludge in its log is only tested.
 - **All that's on the screen:** the forms, the picture, the shares and forecasts, the chart, the card's wording, saving, two tabs at once, and phones. Page tests read the figures back, and compare them with ones worked out by hand.
 
 ## Stet's parts
