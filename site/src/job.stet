@@ -126,17 +126,25 @@ pub fn Job.has_heat(self) -> Bool {
 pub fn Job.suspicion(self, at: Size) -> Fault? {
   require at < @rooms.size
   spec room = @rooms[at]
+  spec should_be_hot = room.radiator.valve.open > 0 and is_heating_on(self)
+  claim if room.finding is :unread { result is none }
   claim if room.finding is :owed(fault) { result == fault }
 
-  // The signs of air or a stuck valve are passed over only if the fitter has looked into them.
+  // A reading brings up air or a stuck valve just when it shows the sign, unless the fitter has
+  // looked for that very fault there.
+  claim if room.finding is :read(reading) {
+    (result == :air) == (shows_air(reading) and room.excused != :air)
+      and (result == :stuck) == (shows_stuck(reading) and should_be_hot and room.excused != :stuck)
+  }
+
+  // Whatever the signs are taken to mean, no radiator is left without heat and without a look.
   claim if room.finding is :read(reading) and reading.feel == :cold_top {
     result == :air or room.excused == :air
   }
 
   claim if room.finding is :read(reading)
-      and reading.feel == :cold
-      and room.radiator.valve.open > 0
-      and (any other in @readings() { other.flow >= 300 }) {
+      and (reading.feel == :cold or reading.flow < 300)
+      and should_be_hot {
     result is some(:air | :stuck) or room.excused is some(:air | :stuck)
   }
 
@@ -170,7 +178,11 @@ pub fn Job.record(edit self, at: Size, reading: Reading, round: Int) {
   claim @rooms.size == old @rooms.size and @round == old @round
   claim every i in 0..@rooms.size { i == at or @rooms[i] == old @rooms[i] }
   claim @rooms[at].radiator == old @rooms[at].radiator
-  claim @rooms[at].excused is none or @rooms[at].excused == old @rooms[at].excused
+
+  // A look that found nothing counts for just as long as the readings show that fault's sign.
+  spec looked_for = old @rooms[at].excused
+  spec still_shows = if looked_for == :air { shows_air(reading) } else { shows_stuck(reading) }
+  claim @rooms[at].excused == if fails or still_shows { looked_for } else { none }
 
   // Sludge is taken back only by correcting the reading that suggested it.
   claim if succeeds and old @rooms[at].sludge == :fresh and not shows_sludge(reading, @readings()) {
@@ -202,6 +214,7 @@ pub fn Job.mend(edit self, at: Size, fault: Fault) {
   require at < @rooms.size
   claim succeeds == (old @suspicion(at) == fault)
   claim if fails { identical(self, old self) } else { @is_all_unread() and @round > old @round }
+  claim if succeeds { @suspicion(at) is none }
   claim keeps_rooms(old self, self) and excuses_nothing(old self, self)
   claim every i in 0..@rooms.size { i == at or @suspicion(i) == old @suspicion(i) }
 
@@ -216,6 +229,11 @@ pub fn Job.excuse(edit self, at: Size, fault: Fault) {
   claim succeeds == (old @suspicion(at) == fault)
   claim if fails { identical(self, old self) } else { @suspicion(at) is none }
   claim every i in 0..@rooms.size { i == at or @rooms[i] == old @rooms[i] }
+
+  // A look counts for the fault that was looked for, and no other.
+  claim @rooms[at].excused
+    == if succeeds and fault != :sludge { some(fault) } else { old @rooms[at].excused }
+  claim if fault != :sludge { @rooms[at].sludge == old @rooms[at].sludge }
   claim if fault == :sludge { excuses_nothing(old self, self) }
   claim if succeeds and fault == :sludge {
     @rooms[at].has_sludge_left()
@@ -313,11 +331,30 @@ fn Job.begin_round(edit self, work: Work) {
   @log.push(work)
 }
 
+spec fn is_heating_on(job: Job) -> Bool {
+  any room in job.rooms { room.finding is :read(reading) and reading.flow >= 300 }
+}
+
+spec fn keeps_its_heat(reading: Reading) -> Bool {
+  reading.back >= 300 and 3 * (reading.back - 180) >= 2 * (reading.flow - 180)
+}
+
+// Its top is cold, or all of it is although hot water is passing through.
+spec fn shows_air(reading: Reading) -> Bool {
+  reading.feel == :cold_top or (reading.feel == :cold and keeps_its_heat(reading))
+}
+
+// It's cold all over, or its flow pipe is cold however it feels, and that isn't down to air.
+spec fn shows_stuck(reading: Reading) -> Bool {
+  (reading.feel == :cold or reading.flow < 300) and not shows_air(reading)
+}
+
 // Its bottom is cold, though it has water enough by its own pipes or by a hot radiator's.
 spec fn shows_sludge(reading: Reading, round: [Reading]) -> Bool {
-  keeps_its_heat = reading.back >= 300 and 3 * (reading.back - 180) >= 2 * (reading.flow - 180)
   matches_a_hot_one = any other in round { other.feel == :hot and other.back - reading.back <= 50 }
-  reading.feel == :cold_bottom and reading.flow >= 300 and (keeps_its_heat or matches_a_hot_one)
+  reading.feel == :cold_bottom
+    and reading.flow >= 300
+    and (keeps_its_heat(reading) or matches_a_hot_one)
 }
 
 spec fn keeps_rooms(before: Job, after: Job) -> Bool {

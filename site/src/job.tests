@@ -114,3 +114,20 @@ test "correcting the hot radiator takes back the suspicion, but not sludge that'
   read_all(edit job, [hot])
   expect job.suspicion(1) is none and job.rooms[1].has_sludge_left() == is_left
 }
+
+test "a look for air doesn't pass over a stuck valve, however the radiator then feels" {
+  var job = job_with([12, 12], [hot, airy])
+  job.excuse(1, :air)
+  if each(false, true) { job.restart() }
+  read_all(edit job, [hot, each(dead, felt(:lukewarm, 29, 25), felt(:cold_bottom, 29, 25))])
+  expect job.suspicion(1) == :stuck
+  expect job.turn(close_first) fails Refusal.fault_first
+}
+
+test "a look at a valve doesn't pass over air" {
+  var job = job_with([12, 12], [hot, dead])
+  job.excuse(1, :stuck)
+  if each(false, true) { job.restart() }
+  read_all(edit job, [hot, each(airy, felt(:cold, 70, 67))])
+  expect job.suspicion(1) == :air
+}
