@@ -78,6 +78,8 @@ pub fn Job.new(radiators: [Radiator]) -> Job {
 }
 
 pub fn Room.reading(self) -> Reading? {
+  claim if result is some(reading) { @finding == :read(reading) } else { @finding is not :read(_) }
+
   if @finding is :read(reading) { reading } else { none }
 }
 
@@ -115,10 +117,27 @@ pub fn Job.is_all_unread(self) -> Bool {
 }
 
 // The readings that have been taken since the last adjustment, in the order of the rooms.
-pub fn Job.readings(self) -> List<Reading> { @rooms.filter_map(room => room.reading()) }
+pub fn Job.readings(self) -> List<Reading> {
+  claim result.size == @rooms.count(room => room.finding is :read(_))
+  claim every reading in result {
+    any room in @rooms { room.finding == :read(reading) }
+  }
+
+  claim every room in @rooms {
+    if room.finding is :read(reading) { result.has(reading) }
+  }
+
+  claim if result.size == @rooms.size {
+    every at, room in @rooms { room.finding == :read(result[at]) }
+  }
+
+  @rooms.filter_map(room => room.reading())
+}
 
 // Until one pipe is warm, a cold radiator may only mean that the boiler is off.
 pub fn Job.has_heat(self) -> Bool {
+  claim result == is_heating_on(self)
+
   @rooms.any(room => room.finding is :read(reading) and reading.flow >= warm_pipe)
 }
 
@@ -259,6 +278,8 @@ pub fn Job.excuse(edit self, at: Size, fault: Fault) {
 // Valves may be turned once a full round has shown no fault. A slip with one can then be put right
 // at once, before the next round is begun.
 pub fn Job.may_balance(self) -> Bool {
+  claim result == is_ready_for_a_turn(self)
+
   is_checked = @is_all_read() and @has_heat()
   has_just_turned = @is_all_unread() and @log.last() is some(:turned(_))
   (is_checked or has_just_turned) and not @has_suspicion()
@@ -266,6 +287,15 @@ pub fn Job.may_balance(self) -> Bool {
 
 // No turn shuts a valve, or closes the last one that's fully open.
 pub fn Job.allows(self, turn: Turn) -> Bool {
+  claim result
+    == (turn.room < @rooms.size
+      and turn.from == @valve(turn.room).open
+      and turn.to != turn.from
+      and 0 < turn.to <= @valve(turn.room).travel
+      and if has_full_path(self) {
+        any i in 0..@rooms.size { i != turn.room and @valve(i).open == @valve(i).travel }
+      })
+
   valve = (@rooms.get(turn.room) else return false).radiator.valve
   is_spare = @rooms.count(room => room.radiator.valve.is_fully_open()) > 1
   turn.from == valve.open
@@ -297,8 +327,10 @@ pub fn Job.turn(edit self, turn: Turn) {
     if @valve(i).is_shut() { old @valve(i).is_shut() }
   }
 
+  // Nor on part of a round.
   claim if succeeds {
-    old @readings().size == @rooms.size or old @log.last() is some(:turned(_))
+    old @readings().size == @rooms.size
+      or (old @readings().is_empty() and old @log.last() is some(:turned(_)))
   }
 
   claim if has_full_path(old self) { has_full_path(self) }
@@ -333,6 +365,15 @@ fn Job.begin_round(edit self, work: Work) {
 
 spec fn is_heating_on(job: Job) -> Bool {
   any room in job.rooms { room.finding is :read(reading) and reading.flow >= 300 }
+}
+
+// Nothing is suspected. Either the whole house has been read with the heating on, or a valve has
+// been turned and nothing at all has been read since.
+spec fn is_ready_for_a_turn(job: Job) -> Bool {
+  is_checked = is_heating_on(job) and every room in job.rooms { room.finding is :read(_) }
+  has_just_turned = job.log.last() is some(:turned(_))
+    and every room in job.rooms { room.finding is :unread }
+  (is_checked or has_just_turned) and every at in 0..job.rooms.size { job.suspicion(at) is none }
 }
 
 spec fn keeps_its_heat(reading: Reading) -> Bool {

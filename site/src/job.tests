@@ -37,6 +37,16 @@ test "a slip can be put right straight after a turn, but not halfway through a r
   expect job.history.size == 1
   read_all(edit job, [hot])
   expect not job.may_balance()
+  expect job.turn(Turn { room: 0, from: 7, to: 8 }) fails Refusal.fault_first
+}
+
+test "only a turn may be followed by another with no readings between" {
+  var job = job_with([12, 12], [])
+  expect job.turn(close_first) fails Refusal.fault_first
+  read_all(edit job, [hot, hot])
+  job.turn(close_first)
+  job.restart()
+  expect job.turn(Turn { room: 0, from: 6, to: 7 }) fails Refusal.fault_first
 }
 
 test "mending one fault doesn't lose another, and nor does a new reading" {
