@@ -58,8 +58,34 @@ pub type Job {
   // The water always has a way round.
   claim any room in @rooms { not room.radiator.valve.is_shut() }
 
-  // Whatever else is done, only a new reading takes sludge that was left off the card.
+  // Whatever else is done, only a new reading takes sludge that was left off the card. Only leaving
+  // it puts it there.
   claim every method except [record] { keeps_sludge(old self, self) }
+  claim every method except [record, excuse] { keeps_sludge(self, old self) }
+
+  // Only a turn moves a valve, and only the fitter's word passes over a fault.
+  claim every method except [turn] { keeps_rooms(old self, self) }
+  claim every method except [record, excuse] { excuses_nothing(old self, self) }
+  claim every method except [record, mend, excuse] { keeps_suspicions(old self, self) }
+
+  // The log only grows, a line at a time. A new round begins just when that line is an adjustment.
+  claim every method {
+    @log == old @log or @log.last() is some(work) and @log == old @log + [work]
+  }
+  claim every method {
+    if @log != old @log and @log.last() is not some(:excused(_, _)) {
+      @round == old @round + 1 and @readings().is_empty()
+    } else {
+      @round == old @round
+    }
+  }
+
+  // No reading comes back from the history, or from anywhere else.
+  claim every method except [record] {
+    every at, room in @rooms {
+      room.finding is not :read(_) or room.finding == old @rooms[at].finding
+    }
+  }
 
 pub Job is Json {
   version = 2
@@ -71,6 +97,7 @@ pub Job is Json {
 pub fn Job.new(radiators: [Radiator]) -> Job {
   claim succeeds == (radiators.size >= 2 and any radiator in radiators { radiator.valve.open > 0 })
   claim if succeeds { result.rooms == radiators.map(radiator => Room { radiator }) }
+  claim if succeeds { result.log.is_empty() and result.history.is_empty() }
 
   if radiators.size < 2 { fail Refusal.too_few_radiators }
   if radiators.all(radiator => radiator.valve.is_shut()) { fail Refusal.all_shut }
@@ -194,7 +221,7 @@ pub fn Job.record(edit self, at: Size, reading: Reading, round: Int) {
   require at < @rooms.size
   claim succeeds == (round == old @round and old @rooms[at].finding is not :owed(_))
   claim if fails { identical(self, old self) } else { @rooms[at].finding == :read(reading) }
-  claim @rooms.size == old @rooms.size and @round == old @round
+  claim @rooms.size == old @rooms.size and @round == old @round and @log == old @log
   claim every i in 0..@rooms.size { i == at or @rooms[i] == old @rooms[i] }
   claim @rooms[at].radiator == old @rooms[at].radiator
 
@@ -222,8 +249,7 @@ pub fn Job.record(edit self, at: Size, reading: Reading, round: Int) {
 // Something has changed that the page didn't ask for, such as the pump's speed.
 pub fn Job.restart(edit self) {
   claim @is_all_unread() and @round > old @round
-  claim keeps_rooms(old self, self) and excuses_nothing(old self, self)
-  claim every i in 0..@rooms.size { @suspicion(i) == old @suspicion(i) }
+  claim @log == old @log + [:restarted]
 
   @begin_round(:restarted)
 }
@@ -234,7 +260,7 @@ pub fn Job.mend(edit self, at: Size, fault: Fault) {
   claim succeeds == (old @suspicion(at) == fault)
   claim if fails { identical(self, old self) } else { @is_all_unread() and @round > old @round }
   claim if succeeds { @suspicion(at) is none }
-  claim keeps_rooms(old self, self) and excuses_nothing(old self, self)
+  claim if succeeds { @log == old @log + [:mended(at, fault)] }
   claim every i in 0..@rooms.size { i == at or @suspicion(i) == old @suspicion(i) }
 
   if @suspicion(at) != fault { fail Refusal.no_such_fault }
@@ -259,7 +285,7 @@ pub fn Job.excuse(edit self, at: Size, fault: Fault) {
       and (@rooms[at].sludge == :fresh) == (@rooms[at].finding is :read(_))
   }
 
-  claim keeps_rooms(old self, self)
+  claim if succeeds { @log == old @log + [:excused(at, fault)] }
   claim every i in 0..@rooms.size { @rooms[i].reading() == old @rooms[i].reading() }
   claim every i in 0..@rooms.size { i == at or @suspicion(i) == old @suspicion(i) }
 
@@ -308,14 +334,19 @@ pub fn Job.turn(edit self, turn: Turn) {
   claim succeeds == (old @may_balance() and old @allows(turn))
   claim if fails { identical(self, old self) } else { @is_all_unread() and @round > old @round }
   claim @rooms.size == old @rooms.size
-  claim excuses_nothing(old self, self)
+  claim if succeeds { @log == old @log + [:turned(turn)] }
 
   // Just one valve moves, and it goes where it was told to.
   claim if succeeds {
-    @valve(turn.room) == Valve { ..old @valve(turn.room), open: turn.to }
+    @rooms[turn.room].radiator == Radiator {
+      ..old @rooms[turn.room].radiator,
+      valve: Valve { ..old @valve(turn.room), open: turn.to },
+    }
   }
 
-  claim every i in 0..@rooms.size { i == turn.room or @valve(i) == old @valve(i) }
+  claim every i in 0..@rooms.size {
+    i == turn.room or @rooms[i].radiator == old @rooms[i].radiator
+  }
 
   // Nobody balances around a fault, loses their heat, or has the pump pushing at throttled valves
   // alone.
@@ -342,9 +373,8 @@ pub fn Job.turn(edit self, turn: Turn) {
 }
 
 fn Job.begin_round(edit self, work: Work) {
+  proved require work is not :excused(_, _)
   claim @is_all_unread() and @round > old @round
-  claim keeps_rooms(old self, self) and excuses_nothing(old self, self)
-  claim every i in 0..@rooms.size { @suspicion(i) == old @suspicion(i) }
   claim every room in @rooms { room.sludge != :fresh }
 
   if @is_all_read() {
@@ -406,6 +436,11 @@ spec fn keeps_rooms(before: Job, after: Job) -> Bool {
 spec fn excuses_nothing(before: Job, after: Job) -> Bool {
   after.rooms.size == before.rooms.size
     and every i in 0..after.rooms.size { after.rooms[i].excused == before.rooms[i].excused }
+}
+
+spec fn keeps_suspicions(before: Job, after: Job) -> Bool {
+  after.rooms.size == before.rooms.size
+    and every i in 0..after.rooms.size { after.suspicion(i) == before.suspicion(i) }
 }
 
 spec fn keeps_sludge(before: Job, after: Job) -> Bool {
