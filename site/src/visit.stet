@@ -1,9 +1,9 @@
 // A job as it's saved, with where it is and when things happened.
 import json { Json }
+import ./draft { Taken }
 import ./fault { Fault }
 import ./job { Job, Turn }
 import ./practice
-import ./reading { Reading }
 
 // Pipes take about this long to show what an adjustment has done.
 const settling_time = 10m
@@ -13,7 +13,7 @@ pub Visit is Json { is_saved = true }
 
 // Something that the fitter tells the page.
 pub type Entry =
-  | reading(room: Size, reading: Reading, round: Int)
+  | reading(Taken)
   | practice_readings
   | mended(room: Size, fault: Fault)
   | excused(room: Size, fault: Fault)
@@ -23,7 +23,7 @@ pub type Entry =
 pub fn Visit.enter(edit self, entry: Entry, now: Moment) {
   round_before = @job.round
   match entry {
-    :reading(room, reading, round) => @job.record(room, reading, round)
+    :reading(taken) => @job.record(taken.room, taken.reading, taken.round)
     :practice_readings => practice.behind_the_walls.read_all(edit @job)
     :mended(room, fault) => @job.mend(room, fault)
     :excused(room, fault) => @job.excuse(room, fault)
@@ -31,7 +31,7 @@ pub fn Visit.enter(edit self, entry: Entry, now: Moment) {
     :restarted => @job.restart()
   }
 
-  if entry is :reading(_, _, _) { @read_at = now }
+  if entry is :reading(_) { @read_at = now }
   if @job.round != round_before { @adjusted_at = now }
 }
 

@@ -1,7 +1,8 @@
 // The form for one radiator's reading.
+import ../draft { Draft, Taken }
 import ../job { Job }
 import ../practice
-import ../reading { Feel, Mistake, Reading, degrees }
+import ../reading { Feel, Mistake, Reading }
 import ./panel_art { PanelArt }
 import ./heading { Heading }
 
@@ -14,19 +15,23 @@ table explain(mistake: Mistake) -> Str {
 }
 
 // The caller gives this a new key for each radiator and round, so nothing typed is carried over.
-pub view ReadingStep(job: Job, at: Size, is_practice: Bool, on.save: Reading, children: view()) {
-  var feel = job.rooms[at].reading()?.feel
-  var flow = job.rooms[at].reading().map(it => degrees(it.flow)) else ""
-  var back = job.rooms[at].reading().map(it => degrees(it.back)) else ""
+// If it were, the job would refuse it, since the draft has the round in which it was begun.
+pub view ReadingStep(job: Job, at: Size, is_practice: Bool, on.save: Taken, children: view()) {
+  var draft = Draft(job, at)
   var mistake: Mistake? = none
 
   fn save() {
-    on.save(reading.parse(@feel, @flow, @back)) catch found { @mistake = found }
+    on.save(@draft.finish()) catch found { @mistake = found }
   }
 
   fn measure() {
-    found = practice.behind_the_walls.read(job, at)
-    (@feel, @flow, @back, @mistake) = (found.feel, degrees(found.flow), degrees(found.back), none)
+    @draft.fill(practice.behind_the_walls.read(job, at))
+    @mistake = none
+  }
+
+  fn swap_pipes() {
+    @draft.swap_pipes()
+    @mistake = none
   }
 
   is_correction = job.rooms[at].reading() is not none
@@ -49,7 +54,12 @@ pub view ReadingStep(job: Job, at: Size, is_practice: Bool, on.save: Reading, ch
       <div class="feels">
         for choice in Feel.all {
           <label>
-            <input type="radio" name="feel" checked={@feel == choice} on.change={@feel = choice}/>
+            <input
+              type="radio"
+              name="feel"
+              checked={@draft.feel == choice}
+              on.change={@draft.feel = choice}
+            />
             <svg viewBox="-36 8 72 64" aria-hidden="true">
               <PanelArt kind={:medium} reading={example_of(choice)}/>
             </svg>
@@ -65,7 +75,7 @@ pub view ReadingStep(job: Job, at: Size, is_practice: Bool, on.save: Reading, ch
           inputmode="decimal"
           autocomplete="off"
           placeholder="the hotter one"
-          value={edit @flow}
+          value={edit @draft.flow}
         />
       </label>
       <label>
@@ -74,7 +84,7 @@ pub view ReadingStep(job: Job, at: Size, is_practice: Bool, on.save: Reading, ch
           inputmode="decimal"
           autocomplete="off"
           placeholder="the cooler one"
-          value={edit @back}
+          value={edit @draft.back}
         />
       </label>
     </div>
@@ -82,9 +92,7 @@ pub view ReadingStep(job: Job, at: Size, is_practice: Bool, on.save: Reading, ch
     <div class="row">
       <button class="primary">"Save reading"</button>
       if @mistake == :swapped {
-        <button type="button" on.click={(@flow, @back, @mistake) = (@back, @flow, none)}>
-          "Swap them"
-        </button>
+        <button type="button" on.click={swap_pipes()}>"Swap them"</button>
       } else if is_practice {
         <button type="button" on.click={measure()}>"Measure this one"</button>
       }

@@ -25,7 +25,7 @@ pub view StepView(
       job={job}
       at={at}
       is_practice={is_practice}
-      on.save={on.enter(:reading(at, value, job.round))}
+      on.save={on.enter(:reading(value))}
     >
       if job.rooms[at].reading() is not none {
         <p><button class="link" on.click={on.cancel()}>"Keep it as it is"</button></p>

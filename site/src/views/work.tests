@@ -72,6 +72,19 @@ test "a radiator that was left shut is opened, and not blamed on its valve" {
   expect tab.texts(css(".share")) == ["200%", "0%"]
 }
 
+test "a tab that slept through a turn in another has its reading refused" {
+  tab = begin_job()
+  enter_reading(tab, "Hot all over", "70", "66")
+  other = open_tab("/?show=job", browser: "other")
+  other.store(:local, "house", tab.stored(:local, "house"))
+  enter_reading(other, "Lukewarm all over", "66", "38")
+  other.click("I've turned it")
+  tab.store(:local, "house", other.stored(:local, "house"), is_heard: false)
+  enter_reading(tab, "Lukewarm all over", "66", "38")
+  expect tab.is_visible("That wasn't entered, because the job has moved on.")
+  expect pictured(tab) == ["not read", "not read"] and tab.value("Flow pipe, °C") == ""
+}
+
 test "practising doesn't disturb a real job" {
   tab = begin_job()
   enter_reading(tab, "Hot all over", "70", "66")
