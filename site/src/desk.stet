@@ -1,58 +1,46 @@
 // What's saved in the browser. Other files can change it only through the functions here.
-import json { Json }
 import storage
 import widgets/toasts
-import ./job { Job }
+import ./house { House }
 import ./practice
 import ./radiator { Floor, Radiator }
 import ./survey { Survey }
 import ./visit { Entry, Visit }
 
-// A real house is being surveyed until it has a visit.
-data House { survey: Survey = Survey {}, visit: Visit? = none }
-House is Json { is_saved = true }
-
 // The two are kept apart, so that practising never disturbs a real job.
 live practice_slot = storage.slot("practice", new_practice())
-live house_slot = storage.slot("house", House {})
+live house_slot = storage.slot("house", House())
 
 pub live practice_visit = @practice_slot.value
 pub live real_visit = @house_slot.value.visit
 pub live listed = @house_slot.value.survey
 pub live is_unreadable = @house_slot.is_unreadable
 
-fn new_practice() -> Visit {
-  Visit { address: "The practice house", job: practice.new_job() }
+fn new_practice(first_round: Int = 1) -> Visit {
+  Visit { address: "The practice house", job: practice.new_job(first_round: first_round) }
 }
 
 // The page only offers what the job allows, so a refusal means that another tab got there first.
-pub fn enter(entry: Entry, is_practice: Bool) {
+pub fn enter(entry: Entry, shown_round: Int, is_practice: Bool) {
   now = Clock.now()
   {
     if is_practice {
       @practice_slot.change(visit => visit.enter(entry, now))
     } else {
-      @house_slot.change(house => if edit house.visit is some(visit) { visit.enter(entry, now) })
+      @house_slot.change(house => house.enter(entry, shown_round, now))
     }
   } catch _ {
     toasts.show("That wasn't entered, because the job has moved on.", kind: :warning)
   }
 }
 
-pub fn restart_practice() { @practice_slot.set(new_practice()) }
-
-pub fn begin_job() {
-  @house_slot.change(house => if house.visit is none {
-    house.visit = Visit { address: house.survey.address.trim(), job: Job(house.survey.radiators()) }
-  })
+pub fn restart_practice() {
+  @practice_slot.change(visit => visit = new_practice(first_round: visit.job.round + 1))
 }
 
-// The list of radiators is kept, with the valves as the job has left them.
-pub fn end_job() {
-  @house_slot.change(house => if house.visit.take() is some(visit) {
-    house.survey = Survey.of(visit.address, visit.job.radiators())
-  })
-}
+pub fn begin_job() { @house_slot.change(house => house.begin_job()) }
+
+pub fn end_job(shown_round: Int) { @house_slot.change(house => house.end_job(shown_round)) }
 
 pub fn set_address(address: Str) { @house_slot.change(it => it.survey.address = address) }
 

@@ -94,14 +94,16 @@ pub Job is Json {
   }
 }
 
-pub fn Job.new(radiators: [Radiator]) -> Job {
+pub fn Job.new(radiators: [Radiator], first_round: Int = 1) -> Job {
   claim succeeds == (radiators.size >= 2 and any radiator in radiators { radiator.valve.open > 0 })
   claim if succeeds { result.rooms == radiators.map(radiator => Room { radiator }) }
-  claim if succeeds { result.log.is_empty() and result.history.is_empty() }
+  claim if succeeds {
+    result.round == first_round and result.log.is_empty() and result.history.is_empty()
+  }
 
   if radiators.size < 2 { fail Refusal.too_few_radiators }
   if radiators.all(radiator => radiator.valve.is_shut()) { fail Refusal.all_shut }
-  Job { rooms: radiators.map(radiator => Room { radiator }) }
+  Job { rooms: radiators.map(radiator => Room { radiator }), round: first_round }
 }
 
 pub fn Room.reading(self) -> Reading? {

@@ -34,8 +34,8 @@ pub fn house() -> List<Radiator> {
   ]
 }
 
-pub fn new_job() -> Job {
-  Job(house()) catch _ { panic("the practice house has open radiators") }
+pub fn new_job(first_round: Int = 1) -> Job {
+  Job(house(), first_round: first_round) catch _ { panic("the practice house has open radiators") }
 }
 
 // The house with its faults mended and a round read, so that all that's wrong is the balance.

@@ -30,20 +30,23 @@ pub view Work(visit: Visit, is_practice: Bool) {
   }
 
   fn enter(entry: Entry) {
-    desk.enter(entry, is_practice)
+    desk.enter(entry, @job.round, is_practice)
     go(none)
   }
 
   action ask_to_read_again() {
     skip if running
 
+    // Another tab may begin a new job while a question is open.
+    shown_round = @job.round
     detail = "Do this if anything has changed, such as the pump's speed, or if the readings are old. This round's readings will no longer count."
     if await dialog.confirm(
       "Read every radiator again?",
       detail: detail,
       accept: "Read them again",
     ) {
-      enter(:restarted)
+      desk.enter(:restarted, shown_round, is_practice)
+      go(none)
     }
   }
 
@@ -56,6 +59,7 @@ pub view Work(visit: Visit, is_practice: Bool) {
         go(none)
       }
     } else {
+      shown_round = @job.round
       detail = "Its readings, repairs and card will go, so print the card first. The list of radiators stays, with their settings as they are now, for you to correct or clear."
       if await dialog.confirm(
         "End this job?",
@@ -63,7 +67,7 @@ pub view Work(visit: Visit, is_practice: Bool) {
         accept: "End it",
         is_destructive: true,
       ) {
-        desk.end_job()
+        desk.end_job(shown_round)
       }
     }
   }

@@ -72,17 +72,93 @@ test "a radiator that was left shut is opened, and not blamed on its valve" {
   expect tab.texts(css(".share")) == ["200%", "0%"]
 }
 
-test "a tab that slept through a turn in another has its reading refused" {
-  tab = begin_job()
-  enter_reading(tab, "Hot all over", "70", "66")
+const moved_on = "That wasn't entered, because the job has moved on."
+
+// Takes some steps in a second tab, while the first is frozen and hears nothing of them.
+fn behind_its_back(tab: BrowserTab, steps: fn(BrowserTab), is_heard: Bool = false) {
   other = open_tab("/?show=job", browser: "other")
   other.store(:local, "house", tab.stored(:local, "house"))
-  enter_reading(other, "Lukewarm all over", "66", "38")
-  other.click("I've turned it")
-  tab.store(:local, "house", other.stored(:local, "house"), is_heard: false)
-  enter_reading(tab, "Lukewarm all over", "66", "38")
-  expect tab.is_visible("That wasn't entered, because the job has moved on.")
+  steps(other)
+  tab.store(:local, "house", other.stored(:local, "house"), is_heard: is_heard)
+}
+
+fn end_job(tab: BrowserTab) {
+  tab.click("End the job")
+  tab.click("End it")
+}
+
+test "a tab that slept through a turn in another has its reading refused" {
+  tab = begin_job()
+  behind_its_back(tab, make_first_turn)
+  enter_reading(tab, "Hot all over", "70", "66")
+  expect tab.is_visible(moved_on)
   expect pictured(tab) == ["not read", "not read"] and tab.value("Flow pipe, °C") == ""
+}
+
+test "a reading that was typed in one job isn't taken in the next" {
+  tab = begin_job()
+  tab.click("Hot all over")
+  tab.type("Flow pipe, °C", "70")
+  tab.type("Return pipe, °C", "66")
+  is_heard = each(false, true)
+  behind_its_back(tab, is_heard: is_heard, other => {
+    make_first_turn(other)
+    end_job(other)
+    other.click("Start the readings")
+  })
+
+  if not is_heard {
+    tab.click("Save reading")
+    expect tab.is_visible(moved_on)
+  }
+
+  expect pictured(tab) == ["not read", "not read"] and tab.value("Flow pipe, °C") == ""
+}
+
+test "a reading for a job that has ended is refused aloud" {
+  tab = begin_job()
+  behind_its_back(tab, end_job)
+  enter_reading(tab, "Hot all over", "70", "66")
+  expect tab.is_visible(moved_on) and title(tab) == "List the radiators"
+}
+
+test "a turn that was advised in one job isn't entered in the next" {
+  tab = begin_job()
+  enter_reading(tab, "Hot all over", "70", "66")
+  enter_reading(tab, "Lukewarm all over", "66", "38")
+  behind_its_back(tab, other => {
+    end_job(other)
+    other.click("Remove Porch")
+    add_radiator(other, "Ground floor", "Cellar")
+    other.click("Start the readings")
+    enter_reading(other, "Hot all over", "70", "60")
+    enter_reading(other, "Hot all over", "70", "60")
+  })
+
+  tab.click("I've turned it")
+  expect tab.is_visible(moved_on) and title(tab) == "The house is balanced"
+}
+
+test "a yes to ending one job doesn't end the next" {
+  tab = begin_job()
+  tab.click("End the job")
+  behind_its_back(tab, is_heard: each(false, true), other => {
+    end_job(other)
+    other.click("Start the readings")
+    enter_reading(other, "Hot all over", "70", "60")
+  })
+
+  tab.click("End it")
+  tab.reload()
+  expect pictured(tab) == ["not read", "70.0° → 60.0°"]
+}
+
+test "starting the practice again drops what was typed" {
+  tab = open_tab("/?show=practice")
+  tab.type("Flow pipe, °C", "70")
+  tab.click("Start over")
+  tab.click("Start again")
+  expect tab.value("Flow pipe, °C") == ""
 }
 
 test "practising doesn't disturb a real job" {

@@ -1,0 +1,69 @@
+// A real house, from one job to the next. It's being surveyed whenever it has no visit.
+import json { Json }
+import ./job { Job, Refusal }
+import ./survey { Survey }
+import ./visit { Entry, Visit }
+
+pub type House {
+  pub survey: Survey = Survey {},
+  pub readonly visit: Visit? = none,
+
+  // The last round of the jobs that have ended. The next job counts on from here, so that a tab
+  // which still shows one of them can't pass for being up to date.
+  ended_round: Int = 0,
+}
+  claim every method { @ended_round >= old @ended_round }
+
+  // Once a job has gone, all of its rounds are over.
+  claim every method {
+    if old @visit is some(visit) and @visit is none { @ended_round >= visit.job.round }
+  }
+
+  // Only an entry changes a job, and only ending it loses it.
+  claim every method except [enter, end_job] { old @visit is none or @visit == old @visit }
+
+pub House is Json { is_saved = true }
+
+pub fn House.new() -> House { House {} }
+
+pub fn House.begin_job(edit self) {
+  claim if succeeds and old @visit is none {
+    @visit is some(visit)
+      and visit.job.round > @ended_round
+      and visit.job.radiators() == @survey.radiators()
+      and visit.job.readings().is_empty()
+  }
+
+  if @visit is not none { return }
+  job = Job(@survey.radiators(), first_round: @ended_round + 1)
+  @visit = Visit { address: @survey.address.trim(), job }
+}
+
+// `shown_round` is the round that was on the fitter's screen.
+pub fn House.enter(edit self, entry: Entry, shown_round: Int, now: Moment) {
+  // Nothing that was meant for an earlier job gets in, and nor does a made-up reading.
+  claim if succeeds {
+    shown_round > @ended_round and entry is not :practice_readings
+  }
+
+  claim if succeeds { old @visit is not none and @visit is not none }
+
+  if shown_round <= @ended_round { fail Refusal.out_of_date }
+  if entry is :practice_readings { fail Refusal.not_allowed }
+  edit visit = @visit else fail Refusal.out_of_date
+  visit.enter(entry, now)
+}
+
+// The list of radiators is kept, with the valves as the job has left them.
+pub fn House.end_job(edit self, shown_round: Int) {
+  claim if old @visit is some(visit) and shown_round > old @ended_round {
+    @visit is none and @survey.items.map(item => item.radiator) == visit.job.radiators()
+  } else {
+    identical(self, old self)
+  }
+
+  if shown_round <= @ended_round { return }
+  visit = @visit.take() else return
+  @survey = Survey.of(visit.address, visit.job.radiators())
+  @ended_round = max(@ended_round, visit.job.round)
+}
