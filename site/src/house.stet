@@ -2,7 +2,7 @@
 import json { Json }
 import ./job { Job, Refusal }
 import ./survey { Survey }
-import ./visit { Entry, Visit }
+import ./visit { Entry, Visit, is_noted, is_welcome }
 
 pub type House {
   pub survey: Survey = Survey {},
@@ -46,7 +46,18 @@ pub fn House.enter(edit self, entry: Entry, shown_round: Int, now: Moment) {
     shown_round > @ended_round and entry is not :practice_readings
   }
 
-  claim if succeeds { old @visit is not none and @visit is not none }
+  claim if fails { identical(self, old self) }
+
+  // Whatever else the job has a place for goes in.
+  claim if old @visit is some(before)
+      and shown_round > @ended_round
+      and entry is not :practice_readings {
+    succeeds == is_welcome(before.job, entry)
+  }
+
+  claim if succeeds {
+    old @visit is some(before) and @visit is some(after) and is_noted(before.job, entry, after.job)
+  }
 
   if shown_round <= @ended_round { fail Refusal.out_of_date }
   if entry is :practice_readings { fail Refusal.not_allowed }

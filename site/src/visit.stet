@@ -21,6 +21,31 @@ pub type Entry =
   | restarted
 
 pub fn Visit.enter(edit self, entry: Entry, now: Moment) {
+  claim succeeds == is_welcome(old @job, entry)
+  claim if fails { identical(self, old self) } else { is_noted(old @job, entry, @job) }
+  claim @address == old @address
+
+  // A turn, a repair or "Read again" wipes the readings and starts the wait, and nothing else does.
+  claim if succeeds and entry is :turned(_) | :mended(_, _) | :restarted {
+    @job.readings().is_empty() and @job.round > old @job.round and @adjusted_at == now
+  } else {
+    @job.round == old @job.round and @adjusted_at == old @adjusted_at
+  }
+
+  // No valve moves unless the fitter says so.
+  claim @job.rooms.size == old @job.rooms.size
+  claim every at in 0..@job.rooms.size {
+    @job.valve(at).open
+      == if succeeds and entry is :turned(turn) and turn.room == at {
+        turn.to
+      } else {
+        old @job.valve(at).open
+      }
+  }
+
+  // The card is dated by its last reading.
+  claim @read_at == if succeeds and entry is :reading(_) { some(now) } else { old @read_at }
+
   round_before = @job.round
   match entry {
     :reading(taken) => @job.record(taken.room, taken.reading, taken.round)
@@ -39,4 +64,37 @@ pub fn Visit.enter(edit self, entry: Entry, now: Moment) {
 pub fn Visit.minutes_to_settle(self, now: Moment) -> Int {
   left = (@adjusted_at else return 0) + settling_time - now
   left.ms().clamp(0, settling_time.ms()).ceil_div(60_000)
+}
+
+// Whether the job, as it stands, has a place for this entry.
+pub spec fn is_welcome(job: Job, entry: Entry) -> Bool {
+  match entry {
+    :reading(taken) => taken.room < job.rooms.size
+      and taken.round == job.round
+      and job.rooms[taken.room].finding is not :owed(_)
+    :mended(room, fault) | :excused(room, fault) =>
+      room < job.rooms.size and job.suspicion(room) == fault
+    :turned(turn) => job.may_balance() and job.allows(turn)
+    :practice_readings | :restarted => true
+  }
+}
+
+// The job has just what the fitter said: a reading in its own room, or one more line of the log.
+pub spec fn is_noted(before: Job, entry: Entry, after: Job) -> Bool {
+  match entry {
+    :reading(taken) => after.log == before.log
+      and after.rooms.size == before.rooms.size
+      and every at, room in after.rooms {
+        if at == taken.room {
+          room.finding == :read(taken.reading)
+        } else {
+          room == before.rooms[at]
+        }
+      }
+    :practice_readings => after.log == before.log
+    :mended(room, fault) => after.log == before.log + [:mended(room, fault)]
+    :excused(room, fault) => after.log == before.log + [:excused(room, fault)]
+    :turned(turn) => after.log == before.log + [:turned(turn)]
+    :restarted => after.log == before.log + [:restarted]
+  }
 }
