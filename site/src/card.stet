@@ -28,21 +28,52 @@ pub data Card {
 pub fn write(job: Job) -> Card? {
   claim (result is not none) == advice.is_clear(job)
 
-  // It has every radiator, with its valve as it stands and its reading from this round.
+  // It has every radiator, with its valve as it stands and as it was found, and its reading from
+  // this round.
   claim if result is some(card) {
     card.rows.size == job.rooms.size and every at, row in card.rows {
       row.name == job.name(at)
         and row.valve == job.valve(at)
+        and row.as_found.open == job.as_found(at)
+        and row.as_found.travel == row.valve.travel
         and row.reading == job.rooms[at].reading()
     }
   }
 
-  claim if result is some(card) and card.verdict == :balanced { advice.is_balanced(job.readings()) }
+  claim if result is some(card) {
+    card.spread == spread(job.readings())
+      and (card.verdict == :balanced)
+        == (advice.is_balanced(job.readings()) and every row in card.rows { row.valve.open > 0 })
+  }
+
+  // It has one line for each repair, and no others.
+  claim if result is some(card) {
+    card.repairs.size == job.log.count(work => work is :mended(_, _))
+      and (every work in job.log {
+        if work is :mended(at, fault) {
+          at < job.rooms.size and card.repairs.has("{job.name(at)}: {fault.repair}.")
+        }
+      })
+      and every line in card.repairs {
+        any work in job.log {
+          work is :mended(at, fault)
+            and at < job.rooms.size
+            and line == "{job.name(at)}: {fault.repair}."
+        }
+      }
+  }
 
   // Sludge that was left is still to do, whatever else has been found in that radiator.
   claim if result is some(card) {
     every room in job.rooms {
       if room.has_sludge_left() { card.to_do.has(note(room, leftover(:sludge))) }
+    }
+  }
+
+  // So is air or a stuck valve that was looked for and not found.
+  claim if result is some(card) {
+    every room in job.rooms {
+      if room.excused is some(fault) { card.to_do.has(note(room, leftover(fault))) }
     }
   }
 
@@ -56,11 +87,17 @@ pub fn write(job: Job) -> Card? {
     }
   }
 
+  // No fault is listed that wasn't left, and no doubt is raised of a radiator that isn't cold at
+  // the bottom.
+  claim if result is some(card) {
+    every line in card.to_do { has_grounds(line, job, card.verdict, card.rows) }
+  }
+
   verdict = try verdict_at(advice.next_step(job))
   rows = List.filled_by(job.rooms.size, at => Row {
     name: job.name(at),
     valve: job.valve(at),
-    as_found: as_found(job, at),
+    as_found: Valve { ..job.valve(at), open: job.as_found(at) },
     reading: job.rooms[at].reading() else panic("every radiator has been read"),
   })
 
@@ -80,16 +117,6 @@ table verdict_at(step: Step) -> Verdict? {
   else                      => none
 }
 
-fn as_found(job: Job, at: Size) -> Valve {
-  for work in job.log {
-    if work is :turned(turn) and turn.room == at {
-      return Valve { ..job.valve(at), open: turn.from }
-    }
-  }
-
-  job.valve(at)
-}
-
 table leftover(fault: Fault) -> Str {
   :air    => "still cold at the top, though no air came out. It may be silted up."
   :stuck  => "still gets next to no water, though its valve is free. Look for an airlock or a blockage."
@@ -97,6 +124,13 @@ table leftover(fault: Fault) -> Str {
 }
 
 const unexplained = "cold at the bottom. It may be short of water, or have sludge in it."
+
+const slow_pump =
+  "Every radiator drops by over 20 °C. Try a higher pump speed, and read them again."
+
+fn coolest(row: Row) -> Text {
+  "{row.name}: the coolest radiator, with its return at {degrees(row.reading.back)} °C. If the room is still cold, check its pipes for a restriction."
+}
 
 fn repairs(job: Job) -> List<Text> {
   job.log.filter_map(work => if work is :mended(at, fault) {
@@ -126,18 +160,35 @@ fn to_do(job: Job, verdict: Verdict, rows: [Row]) -> List<Text> {
     every line in to_do_in(room) { result.has(line) }
   }
 
+  claim every line in result { has_grounds(line, job, verdict, rows) }
+
   var notes = job.rooms.flat_map(to_do_in)
   if verdict == :stalled and rows.min_by(row => row.reading.back) is some(coldest) {
-    notes.push(
-      "{coldest.name}: the coolest radiator, with its return at {degrees(coldest.reading.back)} °C. If the room is still cold, check its pipes for a restriction."
-    )
+    notes.push(coolest(coldest))
   }
 
   if verdict != :unfinished and rows.all(row => row.reading.drop() > slow_drop) {
-    notes.push("Every radiator drops by over 20 °C. Try a higher pump speed, and read them again.")
+    notes.push(slow_pump)
   }
 
   notes
+}
+
+// A line under "Still to do" is true of some radiator, or is one of the two hints for a house
+// that's as balanced as it's going to be.
+spec fn has_grounds(line: Str, job: Job, verdict: Verdict, rows: [Row]) -> Bool {
+  is_due = any room in job.rooms {
+    (room.excused is some(fault) and line == note(room, leftover(fault)))
+      or (room.has_sludge_left() and line == note(room, leftover(:sludge)))
+      or (room.reading()?.feel == :cold_bottom and line == note(room, unexplained))
+  }
+
+  is_coolest = any row in rows {
+    line == coolest(row) and every other in rows { row.reading.back <= other.reading.back }
+  }
+
+  is_slow = line == slow_pump and every row in rows { row.reading.flow - row.reading.back > 200 }
+  is_due or (verdict == :stalled and is_coolest) or (verdict != :unfinished and is_slow)
 }
 
 pub fn Card.summary(self) -> Text {

@@ -50,3 +50,32 @@ test "a house that's evenly short of water is sent to the pump" {
   expect write(job_with([12, 12], [slow, slow]))?.to_do
     == ["Every radiator drops by over 20 °C. Try a higher pump speed, and read them again."]
 }
+
+test "air and a stuck valve that weren't found are each listed in their own words" {
+  (airy, dead) = (felt(:cold_top, 70, 60), felt(:cold, 20, 19))
+  var job = job_with([12, 12, 12], [hot, airy, dead])
+  if each(false, true) { job.restart() }
+  job.excuse(1, :air)
+  job.excuse(2, :stuck)
+  read_all(edit job, [hot, airy, dead])
+  expect (write(job) else panic("no card")).to_do[..2] == [
+    "Room 1: still cold at the top, though no air came out. It may be silted up.",
+    "Room 2: still gets next to no water, though its valve is free. Look for an airlock or a blockage.",
+  ]
+
+  job.restart()
+  read_all(edit job, [hot, hot, hot])
+  expect write(job)?.to_do == []
+}
+
+test "a repair that was made twice is listed twice, and a look isn't a repair" {
+  airy = felt(:cold_top, 70, 60)
+  var job = job_with([12, 12, 12], [airy, airy, felt(:cold, 20, 19)])
+  job.excuse(0, :air)
+  job.mend(2, :stuck)
+  job.mend(1, :air)
+  read_all(edit job, [hot, airy, hot])
+  job.mend(1, :air)
+  read_all(edit job, [hot, hot, hot])
+  expect write(job)?.repairs == ["Room 2: valve freed.", "Room 1: bled.", "Room 1: bled."]
+}

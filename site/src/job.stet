@@ -80,6 +80,12 @@ pub type Job {
     }
   }
 
+  // However a valve is turned, the job still knows how it was found.
+  claim every pub method {
+    @rooms.size == old @rooms.size
+      and every at in 0..@rooms.size { @as_found(at) == old @as_found(at) }
+  }
+
   // No reading comes back from the history, or from anywhere else.
   claim every method except [record] {
     every at, room in @rooms {
@@ -99,6 +105,10 @@ pub fn Job.new(radiators: [Radiator], first_round: Int = 1) -> Job {
   claim if succeeds { result.rooms == radiators.map(radiator => Room { radiator }) }
   claim if succeeds {
     result.round == first_round and result.log.is_empty() and result.history.is_empty()
+  }
+
+  claim if succeeds {
+    every at, radiator in radiators { result.as_found(at) == radiator.valve.open }
   }
 
   if radiators.size < 2 { fail Refusal.too_few_radiators }
@@ -131,9 +141,28 @@ fn Room.suspicion(self, readings: [Reading], has_heat: Bool) -> Fault? {
   }
 }
 
-pub fn Job.valve(self, at: Size) -> Valve { @rooms[at].radiator.valve }
+pub fn Job.valve(self, at: Size) -> Valve {
+  require at < @rooms.size
 
-pub fn Job.name(self, at: Size) -> Str { @rooms[at].radiator.name }
+  @rooms[at].radiator.valve
+}
+
+// A valve's setting when the job began.
+pub fn Job.as_found(self, at: Size) -> Quarters {
+  require at < @rooms.size
+
+  if @log.first_where(work => work is :turned(turn) and turn.room == at) is some(:turned(first)) {
+    first.from
+  } else {
+    @valve(at).open
+  }
+}
+
+pub fn Job.name(self, at: Size) -> Str {
+  require at < @rooms.size
+
+  @rooms[at].radiator.name
+}
 
 pub fn Job.radiators(self) -> List<Radiator> { @rooms.map(room => room.radiator) }
 
