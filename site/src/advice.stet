@@ -63,6 +63,12 @@ pub fn next_step(job: Job) -> Step {
   :turn(proposals.first_where(turn => is_wise(job, turn)) else return :stalled)
 }
 
+// The advice owes nothing to the readings of earlier rounds.
+pub proof fn ignores_history(job: Job, other: Job) {
+  require identical(job.rooms, other.rooms) and identical(job.log, other.log)
+  claim next_step(job) == next_step(other)
+}
+
 // What there is to do in a room that the fitter goes to out of turn.
 pub fn step_in(job: Job, at: Size) -> Step {
   if job.rooms[at].finding is :owed(fault) { :mend(at, fault) } else { :read(at) }

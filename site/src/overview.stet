@@ -1,5 +1,6 @@
 // The figures that the page shows for each radiator. They're worked out here, and not in the views,
 // so that they can be tested by themselves and claims can cover them.
+import ./advice
 import ./fault { Fault }
 import ./heat
 import ./job { Job, Turn }
@@ -23,6 +24,13 @@ pub fn lines(job: Job) -> List<Line> {
   // What's shown is the valve as it is now, and a reading only if it's from this round.
   claim every at, line in result {
     line.radiator == job.rooms[at].radiator and line.reading == job.rooms[at].reading()
+  }
+
+  claim every at, line in result { line.suspicion == job.suspicion(at) }
+
+  // No flow or share is shown while a reading is missing, or a fault could be behind it.
+  claim every line in result {
+    advice.is_clear(job) or (line.litres is none and line.share is none)
   }
 
   flows = estimated_flows(job)

@@ -7,6 +7,13 @@ import ./valve { Valve }
 pub data Stage { work: Text, drops: List<Int>, spread: Int, is_balanced: Bool, is_current: Bool }
 
 pub fn stages(job: Job) -> List<Stage> {
+  // A stage is marked as current only if it's this round, and every radiator has been read.
+  claim every stage in result {
+    if stage.is_current {
+      job.readings().size == job.rooms.size and stage.drops == job.readings().map(it => it.drop())
+    }
+  }
+
   var rounds = job.history
   if job.is_all_read() {
     rounds.push(Round { readings: job.readings(), log_size: job.log.size })
