@@ -1,9 +1,7 @@
-import random
-import ./helpers { felt, job_with, read_all }
+import ./helpers { felt, job_with, made_up_house, read_all }
 import ./plumbing { Hidden, Plumbing }
 import ./practice
-import ./radiator { Floor, Kind, Radiator }
-import ./valve { Valve }
+import ./radiator { Radiator }
 
 const greedy = Reading { feel: :hot, flow: 700, back: 660 }
 const starved = Reading { feel: :lukewarm, flow: 660, back: 380 }
@@ -62,31 +60,6 @@ test "the practice house is balanced in seven turns" {
   var job = practice.new_job()
   expect follow(edit job, practice.behind_the_walls) == 7
   expect next_step(job) == :balanced and job.valve(5).is_fully_open()
-}
-
-// A house of 3 to 11 radiators. In every third one, someone has been at the valves.
-fn made_up_house(seed: Int) -> (Job, Plumbing) {
-  var rng = random.new(seed), radiators = List<Radiator>(), rooms = List<Hidden>()
-  tightness = 0.01 + 0.15 * rng.float()
-  for _ in 0..3 + rng.below(9) {
-    travel = 8 + rng.below(13)
-    valve = Valve { travel, open: if seed % 3 == 0 { 2 + rng.below(travel - 1) } else { travel } }
-    radiators.push(Radiator {
-      name: "",
-      floor: Floor.all[rng.below(2)],
-      kind: Kind.all[rng.below(5)],
-      valve,
-    })
-
-    rooms.push(Hidden {
-      pipe: tightness * (0.3 + rng.float()),
-      tails: 0.3 + rng.float(),
-      bite: 1.8 + rng.float(),
-    })
-  }
-
-  (head, boiler) = (20.0 + 25.0 * rng.float(), 0.05 + 0.15 * rng.float())
-  (Job(radiators), Plumbing { head, boiler, riser: tightness / 4.0, rooms })
 }
 
 test "in made-up houses, the advice ends soon, and leaves the coldest radiator no colder" {

@@ -1,6 +1,8 @@
 // Small houses for the tests of the rules.
+import random
 import ./job { Job }
-import ./radiator { Radiator }
+import ./plumbing { Hidden, Plumbing }
+import ./radiator { Floor, Kind, Radiator }
 import ./reading { Feel, Reading }
 import ./valve { Quarters, Valve }
 
@@ -27,4 +29,29 @@ pub fn job_with(settings: [Quarters], readings: [Reading]) -> Job {
   var job = Job(row_of(settings))
   read_all(edit job, readings)
   job
+}
+
+// A house of 3 to 11 radiators. In every third one, someone has been at the valves.
+pub fn made_up_house(seed: Int) -> (Job, Plumbing) {
+  var rng = random.new(seed), radiators = List<Radiator>(), rooms = List<Hidden>()
+  tightness = 0.01 + 0.15 * rng.float()
+  for at in 0..3 + rng.below(9) {
+    travel = 8 + rng.below(13)
+    valve = Valve { travel, open: if seed % 3 == 0 { 2 + rng.below(travel - 1) } else { travel } }
+    radiators.push(Radiator {
+      name: "Room {at}",
+      floor: Floor.all[rng.below(2)],
+      kind: Kind.all[rng.below(5)],
+      valve,
+    })
+
+    rooms.push(Hidden {
+      pipe: tightness * (0.3 + rng.float()),
+      tails: 0.3 + rng.float(),
+      bite: 1.8 + rng.float(),
+    })
+  }
+
+  (head, boiler) = (20.0 + 25.0 * rng.float(), 0.05 + 0.15 * rng.float())
+  (Job(radiators), Plumbing { head, boiler, riser: tightness / 4.0, rooms })
 }

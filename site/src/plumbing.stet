@@ -7,13 +7,12 @@ import ./pipes { Branch, Network }
 import ./reading { Feel, Reading, Tenths, room, warm_pipe }
 import ./valve { Valve }
 
-const boiler_tenths = 700
-
 // What's behind the wall in one room. `pipe` and `tails` are resistances, and `bite` is how sharply
 // the lockshield closes down.
 pub data Hidden { pipe: F64, tails: F64, bite: F64 = 2.0, fault: Fault? = none }
 
-pub data Plumbing { head: F64, boiler: F64, riser: F64, rooms: List<Hidden> }
+// `flow_tenths` is the temperature at which the water leaves the boiler.
+pub data Plumbing { head: F64, boiler: F64, riser: F64, rooms: List<Hidden>, flow_tenths: Tenths = 700 }
 
 // The fault that a room has, until the fitter mends it.
 pub fn Plumbing.fault(self, job: Job, at: Size) -> Fault? {
@@ -54,7 +53,7 @@ pub fn Plumbing.read(self, job: Job, at: Size) -> Reading {
 
   // Slow water cools on its way to the radiator. Air or sludge puts part of the radiator out of
   // use.
-  lead = F64(boiler_tenths - room) * (-0.04 / flow).exp()
+  lead = F64(@flow_tenths - room) * (-0.04 / flow).exp()
   working = if fault is none { 1.0 } else { 0.6 }
   lead_left = lead * (1.0 - heat.cooling(flow / working, job.rooms[at].radiator.kind))
   (hotter, cooler) = (measured(lead), measured(lead_left))
