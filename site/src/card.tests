@@ -79,3 +79,16 @@ test "a repair that was made twice is listed twice, and a look isn't a repair" {
   read_all(edit job, [hot, hot, hot])
   expect write(job)?.repairs == ["Room 2: valve freed.", "Room 1: bled.", "Room 1: bled."]
 }
+
+test "the pump is blamed only if every drop is over twenty degrees" {
+  (slow, edge) = (Reading { feel: :lukewarm, flow: 700, back: 499 }, felt(:lukewarm, 70, 50))
+  expect write(job_with([12, 12], [slow, slow]))?.to_do.size == 1
+  expect write(job_with([12, 12], [slow, edge]))?.to_do == []
+}
+
+test "the copied text has every line of any card" (card: Card) {
+  text = card.text("4 Mill Lane")
+  expect card.rows.all(row => text.contains("\n{row.name}: {row.valve.setting()} (drop "))
+  expect card.repairs.is_empty() or text.contains("\nRepairs\n{card.repairs.join("\n")}\n\n")
+  expect card.to_do.is_empty() or text.contains("\nStill to do\n{card.to_do.join("\n")}\n\n")
+}

@@ -25,3 +25,11 @@ test "the radiators are listed by floor, and then as the pipes reach them" {
   survey.move(2, :first, none)
   expect names(survey) == ["Room 3", "Room 2", "Room 0"]
 }
+
+test "a radiator that's added after a removal isn't mistaken for another" {
+  var survey = Survey.of("", row_of([12, 12]))
+  survey.remove(1)
+  survey.put(none, Radiator { ..survey.items[0].radiator, name: "Porch" })
+  survey.remove(survey.items[1].id)
+  expect names(survey) == ["Room 1"]
+}

@@ -20,6 +20,13 @@ fn make_first_turn(tab: BrowserTab) {
   tab.click("I've turned it")
 }
 
+fn enter_own_turn(tab: BrowserTab, name: Str, setting: Str) {
+  tab.click("Enter my own turn")
+  tab.type("Radiator", name)
+  tab.type("Lockshield", setting)
+  tab.click("Enter this turn")
+}
+
 test "a job won't start without two radiators and a way round" {
   tab = open_tab("/?show=job")
   add_radiator(tab, "Ground floor", "Porch", setting: "shut")
@@ -48,6 +55,60 @@ test "a real job goes from the survey to a card, and leaves its settings for the
   expect tab.texts(css(".item small")) == ["Medium, 1½ turns open", "Medium, fully open"]
   tab.click("Start the readings")
   expect pictured(tab) == ["not read", "not read"]
+}
+
+test "the amount of a turn is the gap between its two settings, whichever way it goes" {
+  tab = begin_job(nursery: "¾ turn open")
+  enter_reading(tab, "Hot all over", "70", "66")
+  enter_reading(tab, "Lukewarm all over", "66", "38")
+  expect title(tab) == "Nursery: open the lockshield by ½ turn"
+  expect tab.texts(css(".way")) == ["Anticlockwise, from ¾ turn open to 1¼ turns open."]
+  tab.click("I've turned it")
+  enter_own_turn(tab, "Nursery", "fully open")
+  enter_own_turn(tab, "Porch", "1¼ turns open")
+  enter_reading(tab, "Hot all over", "70", "66")
+  enter_reading(tab, "Lukewarm all over", "66", "38")
+  expect title(tab) == "Porch: close the lockshield by ½ turn"
+  expect tab.texts(css(".way")) == ["Clockwise, from 1¼ turns open to ¾ turn open."]
+}
+
+test "a card has the fitter's own turns, how each valve was found, and the day of the last reading" {
+  tab = begin_job(nursery: "¾ turn open")
+  enter_reading(tab, "Hot all over", "70", "66")
+  enter_reading(tab, "Lukewarm all over", "66", "38")
+  enter_own_turn(tab, "Nursery", "fully open")
+  enter_own_turn(tab, "Porch", "¼ turn open")
+  tab.visit("/")
+  wait(48h)
+  tab.visit("/?show=job")
+  enter_reading(tab, "Hot all over", "70", "60")
+  enter_reading(tab, "Hot all over", "70", "60")
+  wait(48h)
+  tab.reload()
+  expect tab.texts(css(".step-heading p")) == ["4 Mill Lane · Mar 3, 2027"]
+  expect tab.texts(css(".setting b")) == ["¼ turn open", "fully open"]
+  expect tab.texts(css(".setting small")) == ["was fully open", "was ¾ turn open"]
+}
+
+test "a radiator that's flushed is to be put back to its own setting" {
+  tab = begin_job(nursery: "¾ turn open")
+  enter_reading(tab, "Hot all over", "70", "60")
+  enter_reading(tab, "Cold at the bottom", "70", "62")
+  expect tab.has_text(css(".how"), "put its lockshield back to ¾ turn open.")
+}
+
+test "air and a stuck valve that weren't found are still to do on the card" {
+  tab = begin_job()
+  enter_reading(tab, "Cold at the top", "70", "60")
+  enter_reading(tab, "Lukewarm all over", "29.9", "25")
+  tab.click("Only water came out")
+  tab.click("It was already free")
+  tab.click("Stop here")
+  expect tab.texts(css(".notes h2")) == ["Still to do"]
+  expect tab.texts(css(".notes li")) == [
+    "Porch: still cold at the top, though no air came out. It may be silted up.",
+    "Nursery: still gets next to no water, though its valve is free. Look for an airlock or a blockage.",
+  ]
 }
 
 test "the wait for the pipes to settle counts down, and outlasts a reload" {
