@@ -12,7 +12,7 @@ import ./views/work { Work }
 // The screen is named in the query string, so the site works in any folder of any static host.
 const config = site.Config { base: "./" }
 
-// Nothing that the fitter has entered is thrown away without a yes.
+// No job is ended or started over, and no list is cleared, without a yes.
 claim before desk.end_job(_) { dialog.confirm returned true }
 claim before desk.clear_survey() { dialog.confirm returned true }
 claim before desk.restart_practice() { dialog.confirm returned true }

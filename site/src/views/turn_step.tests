@@ -1,4 +1,4 @@
-import test_tabs { css, open_tab }
+import test_tabs { css, open_tab, role }
 import ../page_helpers { mend_practice_faults, pictured, title }
 
 with test_tabs
@@ -63,4 +63,15 @@ test "a turn in one tab takes the advice and a half-entered turn from another" {
   expect tab.is_visible("Enter this turn")
   open_tab("/?show=practice").click("I've turned it")
   expect not tab.is_visible("Enter this turn") and tab.is_visible("Reading 1 of 6")
+}
+
+test "a turn that can't be saved still wipes the readings, and the fitter is told" {
+  tab = open_tab("/?show=practice")
+  mend_practice_faults(tab)
+  tab.set_storage_full(true)
+  tab.click("I've turned it")
+  expect tab.has_text(role(:alert), "couldn't be saved")
+  expect pictured(tab).all(it => it == "not read")
+  tab.click("Read them all")
+  expect title(tab) == "Hall: close the lockshield by ½ turn"
 }
