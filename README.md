@@ -11,10 +11,21 @@ Choose **Try the practice house** to work through a simulated house in a few min
 
 It's written in Stet, whose pages are experimental. **The advice has been tried only on simulated houses.** It's for two-pipe systems with the boiler on the lowest floor, and takes the rooms to be at 18 °C.
 
+## An open question
+
+**Should the second sign of sludge be narrower?** It often sends a radiator that's only short of water to be flushed. The table counts the radiators in 200 simulated houses that had no sludge but were felt as cold at the bottom, and how many of them were sent. The two hands are made up, so only a trial in real houses can say which is nearer the truth. The sign is left as it was asked for.
+
+| The fitter | Boiler at 60 to 80 °C | Boiler at 45 to 55 °C |
+|-|-|-|
+| Careful, who calls the cases in between lukewarm | 1 of 32 | 8 of 22 |
+| Hasty, who calls each one hot or cold at the bottom | 56 of 90 | 56 of 65 |
+
 ## Where the brief left a choice
 
 - **"One path always stays open"** is taken both ways: some lockshield is always open, and the last one that's fully open is never closed.
 - **A fault is "dealt with"** when the fitter has mended it, or has looked and found nothing. Sludge may also be left for another day. What's left goes on the card. Correcting a mistyped reading in the same round replaces what it suggested.
+- **A look that found nothing** passes over that one fault in that radiator, and stays under "Still to do", until a reading there no longer shows its sign.
+- **A slip with a valve** can be put right by more turns straight after a turn, until the first reading of the next round.
 - **An "adjustment"** is a turn, a repair, or "Read again". Looking into a fault and changing nothing isn't one. Readings don't expire with time, and the ten minutes' wait after an adjustment is advice that isn't enforced.
 - **"A little"** is at most half of what's open.
 - **"Balanced"** means that every radiator has warm water coming in, the drops from flow to return are within 5 °C of each other, and the return pipes are within 10 °C. If the model finds no useful turn before then, or the fitter stops early, the card says so.
@@ -37,27 +48,47 @@ It's written in Stet, whose pages are experimental. **The advice has been tried 
 
 ## What's proved
 
-These hold for every house and every order of events. They're about what the page has been told, since it can't see the valves.
+These hold for every house and every order of events.
 
-- **Settings are whole quarter turns within each valve's travel.** The type in valve.stet can hold nothing else. A turn moves one valve, to just the setting that was given.
+- **Settings are whole quarter turns within each valve's travel.** The type in valve.stet can hold nothing else. Only a turn moves a valve, and it moves one, to just the setting that was given.
 - **One path always stays open.** A job has an open lockshield from start to end. No turn shuts a valve, and if one is fully open before a turn, one is after it.
-- **Faults come before balancing.** A cold top is suspected of air. A radiator that's cold all over is suspected too, if its lockshield is open and the heating is on. Either is passed over only once the fitter has looked there for air or a stuck valve, and leaving sludge never counts as that. No turn is advised or accepted while anything is suspected. Mending one radiator, or reading them all again, never loses the suspicion on another.
+- **A reading raises air or a stuck valve just when it shows the sign,** unless the fitter has looked for that very fault there. A look for one never passes over the other, and leaving sludge passes over neither.
+  - Air shows as a cold top, or as a radiator that's cold all over while its return pipe is at 30 °C or more and keeps two thirds of the heat.
+  - A stuck valve shows as any other radiator that's cold all over, or whose flow pipe is under 30 °C however it feels. Its lockshield has to be open, and some flow pipe in this round at 30 °C or more.
 - **A reading raises sludge just when one of the two signs shows,** unless that sludge has already been left.
-- **Sludge that was left is on every card** until that radiator is read as hot all over, or the reading that suggested it is corrected in the same round.
-- **No card is silent about a radiator that's cold at the bottom** in this round. "Still to do" has a fault for it, or says that it may have one.
-- **Readings from before an adjustment are never current.** Each adjustment wipes them all, and one that was begun before it is refused. There's no advice to turn a valve, and no card, until every radiator has been read since.
+- **Faults come before balancing.** No turn is advised or accepted while anything is suspected. Mending one radiator, or reading them all again, never loses the suspicion on another.
+- **A turn is accepted,** if it keeps those rules and starts from the valve's present setting, just when every radiator has been read with the heating on, or the last work was a turn and nothing has been read since.
+- **Readings from before an adjustment are never current.** Each adjustment wipes them all. What's typed keeps the round in which it was begun, and is refused in any other. There's no advice to turn a valve, no share of the water and no card until every radiator has been read since. Apart from the faults that they raised, earlier rounds' readings make no difference to the advice, and the chart's data never marks them as current.
+- **Each entry is taken as it was given, or refused with nothing changed.** It's taken whenever the rules above allow it. Only an adjustment starts the ten minutes' wait.
+- **A real job takes nothing that was meant for an earlier one,** and can't be filled by the practice house's "Read them all". Ending it keeps its radiators, with their settings as they stand.
 - **An advised turn is gentle.** It closes at most half of what's open, and never on the radiator with the coldest return pipe. The job always accepts it.
-- **The card** has every radiator, with its present setting and this round's reading, and says "balanced" only as defined above.
+- **The card** has every radiator, with its present setting, its setting when the job began, and this round's reading. It has a line for each repair, and no others. It says "balanced" just when that's so as defined above, and no lockshield is shut.
+- **"Still to do" has all that was left.** That's air or a stuck valve that was looked for and not found, while its sign lasts. It's also sludge, until that radiator is read as hot all over, or the reading that suggested it is corrected in the same round.
+- **No card is silent about a radiator that's cold at the bottom** in this round. "Still to do" has a fault for it, or says that it may have one. It lists no fault that wasn't left.
+- **The page asks for a yes** before it ends a job, clears a list or starts the practice over.
 
-The claims are in fault.stet, job.stet, job_v1.stet, advice.stet, overview.stet and card.stet, in site/src.
+The claims are in site/src, mostly in job.stet, visit.stet, house.stet, draft.stet, advice.stet and card.stet.
+
+### Where the proofs stop
+
+- They're about what the page has been told, since it can't see the valves. They cover calls that return, and nothing proves that the page never panics.
+- They end at the values that the views are given and send back. That a form keeps one draft from the moment it opens, and that each button sends the right entry with the round that's on the screen, is only tested. So are the words for each fault and repair, turning typed text into degrees, and what the practice house reads. The claims about a yes rest on Stet's experimental model of a page.
+- They don't cover the browser's storage. If a save fails, the page says so and carries on. But a browser that's killed can lose its last minute of saves, and two tabs that save within milliseconds can lose one. A turn that's lost in one of these ways brings back the readings from before it.
+
+### What's checked at run time
+
+A saved job is checked as it's opened: its settings are within their travel, its pipes are from 0 to 100 °C with the flow no cooler than the return, and it has two radiators and an open lockshield. One that fails is set aside, and the page says so. Its log and history aren't checked against its rooms.
 
 ## What's only tested
 
-- **That the advice helps.** model.stet turns each drop into a flow, fits the resistance of the shared pipes by least squares, and planner.stet searches that model for better settings. In 60 made-up houses, the advice always ends, never leaves the coldest return pipe colder, and balances at least 40. The rest end more even than they began. Those houses have pipes and valves that the model doesn't know, but they share its equations for flow and heat, which are checked against sums done by hand.
-- **Which fault it is,** beyond the above. The signs of sludge and the other thresholds are rules of thumb.
-- **That a card speaks of sludge only where it should,** as when a hot reading has taken it off. Drawn jobs, with corrections, repairs, turns and reloads, are compared with a plain notebook.
+- **That the advice helps,** or that it advises a turn at all. model.stet turns each drop into a flow, fits the resistance of the shared pipes by least squares, and planner.stet searches that model for better settings. The made-up houses have pipes and valves that the model doesn't know, but they share its equations for flow and heat, which are checked against sums done by hand.
+  - In 60 plain houses, the advice ends within three turns a radiator, never leaves the coldest return pipe colder, and balances at least 40. The rest end more even than they began.
+  - 200 rough houses have three floors, faults, shut lockshields, a boiler at 45 to 80 °C, and a thermometer that's up to 1 °C out. The advice balances 167 with a careful hand and 166 with a hasty one, and leaves the rest no less even. It ends within five turns a radiator, and leaves the coldest return pipe at most 1 °C colder.
+- **That the signs find the real faults.** They're rules of thumb. In the rough houses, no air or stuck valve is left when balancing begins, nobody is sent to bleed a radiator with no air in it, and every fault that remains has its radiator under "Still to do". Needless flushes are counted in the table above.
+- **Sludge over a whole job.** Drawn jobs, with corrections, repairs, turns and reloads, are also compared with a plain notebook.
 - **Opening a job that an earlier version saved.** Its rooms are proved to keep their valves, readings and faults. Finding left sludge in its log is only tested.
-- **All that's on the screen:** the forms, the picture, the shares and forecasts, the chart, the card's wording, saving, two tabs at once, and phones. Page tests read the figures back, and compare them with ones worked out by hand.
+- **The list of radiators:** that names differ, and that they're put in the order of the pipes.
+- **All that's on the screen:** the forms, the picture, the shares and forecasts, the chart, the card's wording and copied text, saving, two tabs at once, a tab that has slept, and phones. Page tests read the figures back, and compare them with ones worked out by hand.
 
 ## Stet's parts
 
