@@ -12,7 +12,13 @@ import ./valve { Valve }
 pub data Hidden { pipe: F64, tails: F64, bite: F64 = 2.0, fault: Fault? = none }
 
 // `flow_tenths` is the temperature at which the water leaves the boiler.
-pub data Plumbing { head: F64, boiler: F64, riser: F64, rooms: List<Hidden>, flow_tenths: Tenths = 700 }
+pub data Plumbing {
+  head: F64,
+  boiler: F64,
+  riser: F64,
+  rooms: List<Hidden>,
+  flow_tenths: Tenths = 700,
+}
 
 // The fault that a room has, until the fitter mends it.
 pub fn Plumbing.fault(self, job: Job, at: Size) -> Fault? {
