@@ -107,6 +107,12 @@ test "a radiator that's stone cold with a free valve is still given water from a
   expect next_step(job) == :turn(Turn { room: 0, from: 12, to: 6 })
 }
 
+test "a radiator that's stone cold behind a nearly shut lockshield has it opened first" {
+  var job = job_with([12, 12, 1], [felt(:hot, 70, each(55, 57)), felt(:hot, 70, 55), dead])
+  job.excuse(2, :stuck)
+  expect next_step(job) == :turn(Turn { room: 2, from: 1, to: 12 })
+}
+
 test "the advice gives up on a turn that has twice been taken back" {
   var job = job_with([2, 12], [greedy, starved])
   for _ in 0..2 {
