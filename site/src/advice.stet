@@ -38,6 +38,15 @@ pub fn next_step(job: Job) -> Step {
 
   claim if result is :open_shut(turn) { job.valve(turn.room).is_shut() }
 
+  // Nobody is told to give up, or to close a valve, while a radiator that gets no water has a
+  // lockshield that could be opened further.
+  claim if result is :stalled or (result is :turn(turn) and turn.to < turn.from) {
+    every room in job.rooms {
+      room.radiator.valve.open == room.radiator.valve.travel
+        or (room.finding is :read(reading) and reading.feel != :cold and reading.flow >= 300)
+    }
+  }
+
   claim (result is :balanced)
     == (is_clear(job)
       and is_balanced(job.readings())
