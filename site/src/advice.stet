@@ -1,7 +1,7 @@
 // Decides what the fitter is asked to do next. The planner may propose any turn, and the checks
 // here decide whether it's shown.
 import ./fault { Fault }
-import ./job { Job, Turn }
+import ./job { Job, Room, Turn }
 import ./model
 import ./planner
 import ./reading { Reading, spread }
@@ -66,6 +66,11 @@ pub fn next_step(job: Job) -> Step {
     return :open_shut(Turn { room, from: 0, to: job.valve(room).travel })
   }
 
+  // The model can't tell a blockage from a lockshield that's too tight, but opening it can.
+  if job.rooms.find_where(is_choked) is some(room) {
+    return :turn(Turn { room, from: job.valve(room).open, to: job.valve(room).travel })
+  }
+
   readings = job.readings()
   if is_balanced(readings) { return :balanced }
   proposals = planner.proposals(model.fit(job.radiators(), readings))
@@ -99,6 +104,12 @@ pub fn is_balanced(readings: [Reading]) -> Bool {
 
   spread(readings) <= balanced_spread
     and readings.all(a => a.is_fed() and readings.all(b => a.back - b.back <= balanced_returns))
+}
+
+fn is_choked(room: Room) -> Bool {
+  room.finding is :read(reading)
+    and not reading.is_fed()
+    and not room.radiator.valve.is_fully_open()
 }
 
 fn is_wise(job: Job, turn: Turn) -> Bool {
