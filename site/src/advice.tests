@@ -113,6 +113,20 @@ test "a radiator that's stone cold behind a nearly shut lockshield has it opened
   expect next_step(job) == :turn(Turn { room: 2, from: 1, to: 12 })
 }
 
+test "a greedy radiator with the only fully open valve is closed once another is fully open" {
+  readings = [greedy, felt(:hot, 70, 58)]
+  var job = job_with([12, 11], readings)
+  expect next_step(job) == :turn(Turn { room: 1, from: 11, to: 12 })
+  job.turn(Turn { room: 1, from: 11, to: 12 })
+  read_all(edit job, readings)
+  expect next_step(job) == :turn(Turn { room: 0, from: 12, to: 6 })
+}
+
+test "a starved radiator is opened a little, where the only other way is to close the last path" {
+  expect next_step(job_with([12, 1], [felt(:hot, 70, 55), starved]))
+    == :turn(Turn { room: 1, from: 1, to: 2 })
+}
+
 test "the advice gives up on a turn that has twice been taken back" {
   var job = job_with([2, 12], [greedy, starved])
   for _ in 0..2 {
