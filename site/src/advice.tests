@@ -1,7 +1,9 @@
+import random
 import ./helpers { felt, job_with, made_up_house, read_all }
 import ./plumbing { Hidden, Plumbing }
 import ./practice
 import ./radiator { Radiator }
+import ./valve { Quarters }
 
 const greedy = Reading { feel: :hot, flow: 700, back: 660 }
 const starved = Reading { feel: :lukewarm, flow: 660, back: 380 }
@@ -82,6 +84,31 @@ test "in made-up houses, the advice ends soon, and leaves the coldest radiator n
   expect balanced >= 40
 }
 
+// The spread that the advice ends with, if the valves are found with these settings.
+fn final_spread(radiators: [Radiator], settings: [Quarters], plumbing: Plumbing) -> Int {
+  var found: List<Radiator> = radiators
+  for at, open in settings { found[at].valve.open = open }
+  var job = Job(found)
+  expect follow(edit job, plumbing) <= 4 * job.rooms.size
+  spread(job.readings())
+}
+
+test "a house that's found with one valve fully open ends nearly as even as with all of them" {
+  set_time_limit(5m)
+  for seed in 0..60 {
+    (house, plumbing) = made_up_house(seed)
+    radiators = house.radiators()
+    var rng = random.stream(seed, 2), settings = List<Quarters>()
+    for radiator in radiators { settings.push(rng.between(1, radiator.valve.travel - 1)) }
+
+    // The first radiator is the nearest on its floor, and so is often the greediest.
+    full = if seed % 2 == 0 { 0 } else { rng.below(radiators.size) }
+    settings[full] = radiators[full].valve.travel
+    from_open = final_spread(radiators, radiators.map(it => it.valve.travel), plumbing)
+    expect final_spread(radiators, settings, plumbing) <= max(from_open, balanced_spread) + 30
+  }
+}
+
 test "the rest of the house isn't starved for a radiator that's blocked" {
   tails = each(30.0, 300.0, 30_000.0)
   var job = job_with([12, 12, 12], [])
@@ -124,7 +151,7 @@ test "a greedy radiator with the only fully open valve is closed once another is
 
 test "a starved radiator is opened a little, where the only other way is to close the last path" {
   expect next_step(job_with([12, 1], [felt(:hot, 70, 55), starved]))
-    == :turn(Turn { room: 1, from: 1, to: 2 })
+    == :turn(Turn { room: 1, from: 1, to: 3 })
 }
 
 test "the advice gives up on a turn that has twice been taken back" {
