@@ -83,7 +83,7 @@ A saved job is checked as it's opened: its settings are within their travel, its
 
 - **That the advice helps,** or that it advises a turn at all. model.stet turns each drop into a flow, fits the resistance of the shared pipes by least squares, and planner.stet searches that model for better settings. The made-up houses have pipes and valves that the model doesn't know, but they share its equations for flow and heat, which are checked against sums done by hand.
   - In 60 plain houses, the advice ends within three turns a radiator, never leaves the coldest return pipe colder, and balances at least 40. The rest end more even than they began.
-  - 200 rough houses have three floors, faults, shut lockshields, a boiler at 45 to 80 °C, and a thermometer that's up to 1 °C out. The advice balances 167 with a careful hand and 166 with a hasty one, and leaves the rest no less even. It ends within five turns a radiator, and leaves the coldest return pipe at most 1 °C colder.
+  - 200 rough houses have three floors, faults, shut lockshields, a boiler at 45 to 80 °C, and a thermometer that's up to 1 °C out. The advice balances 167 with a careful hand and 168 with a hasty one, and leaves the rest no less even. It ends within five turns a radiator, and leaves the coldest return pipe at most 1 °C colder.
 - **That the signs find the real faults.** They're rules of thumb. In the rough houses, no air or stuck valve is left when balancing begins, nobody is sent to bleed a radiator with no air in it, and every fault that remains has its radiator under "Still to do". Needless flushes are counted in the table above.
 - **Sludge over a whole job.** Drawn jobs, with corrections, repairs, turns and reloads, are also compared with a plain notebook.
 - **Opening a job that an earlier version saved.** Its rooms are proved to keep their valves, readings and faults. Finding left sludge in its log is only tested.

@@ -73,8 +73,12 @@ pub fn next_step(job: Job) -> Step {
 
   readings = job.readings()
   if is_balanced(readings) { return :balanced }
-  proposals = planner.proposals(model.fit(job.radiators(), readings))
-  :turn(proposals.first_where(turn => is_wise(job, turn)) else return :stalled)
+  fitted = model.fit(job.radiators(), readings)
+  if planner.proposals(fitted).first_where(it => is_wise(job, it)) is some(turn) {
+    return :turn(turn)
+  }
+
+  :turn(planner.ways_round(fitted).first_where(it => is_wise(job, it)) else return :stalled)
 }
 
 // The advice owes nothing to the readings of earlier rounds.

@@ -2,11 +2,14 @@
 // against the rules before it's shown.
 import ./heat
 import ./job { Turn }
-import ./model { Model }
+import ./model { Model, shares }
 import ./valve { Quarters }
 
 // A plan isn't worth more rounds of readings unless it lowers the discomfort by this part.
 const least_gain = 0.03
+
+// Opening one valve so that another can be closed takes several rounds, so it has to gain more.
+const least_gain_to_free_a_valve = 0.1
 
 // No radiator is throttled until its water loses more than this part of its heat. Otherwise the
 // whole house could be made cold, for the sake of matching one radiator that can't be helped.
@@ -46,11 +49,18 @@ fn is_starved(model: Model, settings: [Quarters], at: Size) -> Bool {
   heat.cooling(model.flows(settings)[at], model.radiators[at].kind) > most_cooling
 }
 
+fn with_fully_open(model: Model, at: Size) -> List<Quarters> {
+  with_setting(model.settings(), at, model.radiators[at].valve.travel)
+}
+
 // Where each valve should end up, found by giving each in turn its best setting, a few times over.
-fn best_settings(model: Model) -> List<Quarters> {
-  var best = model.settings(), least = discomfort(model, best)
+// The one that's `kept_open` ends up fully open.
+fn best_settings(model: Model, kept_open: Size? = none) -> List<Quarters> {
+  var best = if kept_open is some(at) { with_fully_open(model, at) } else { model.settings() }
+  var least = discomfort(model, best)
   for _ in 0..6 {
     for at, radiator in model.radiators {
+      if at == kept_open { continue }
       for open in 1..=radiator.valve.travel {
         tried = with_setting(best, at, open)
         if open < best[at] and is_starved(model, tried, at) { continue }
@@ -63,12 +73,38 @@ fn best_settings(model: Model) -> List<Quarters> {
   best
 }
 
-// The turns that would bring the house nearer to its best settings, with the most helpful first.
-pub fn proposals(model: Model) -> List<Turn> {
-  now = model.settings()
-  best = best_settings(model)
-  if discomfort(model, best) > discomfort(model, now) * (1.0 - least_gain) { return [] }
+// The part of the discomfort that these settings would take away.
+fn gain(model: Model, settings: [Quarters]) -> F64 {
+  1.0 - discomfort(model, settings) / discomfort(model, model.settings())
+}
 
+// The turns that would bring the house nearer to its best settings, with the most helpful first.
+pub fn proposals(model: Model) -> List<Turn> { turns_towards(model, best_settings(model)) }
+
+// The best settings may need the last fully open valve to be closed. These turns make the most of
+// leaving it as it is, and the last of them frees it, by opening another all the way.
+pub fn ways_round(model: Model) -> List<Turn> {
+  rooms = List.filled_by(model.radiators.size, at => Size(at))
+  [last] = rooms.filter(at => model.radiators[at].valve.is_fully_open()) else return []
+  var turns = turns_towards(model, best_settings(model, kept_open: last))
+
+  // The one to open is the one that would then take the least water for its size.
+  room = rooms.filter(at => at != last).min_by(at => {
+    shares(model.radiators, model.flows(with_fully_open(model, at)))[at]
+  }) else panic("a job has two rooms")
+
+  if gain(model, best_settings(model, kept_open: room)) >= least_gain_to_free_a_valve {
+    valve = model.radiators[room].valve
+    turns.push(Turn { room, from: valve.open, to: valve.travel })
+  }
+
+  turns
+}
+
+fn turns_towards(model: Model, best: [Quarters]) -> List<Turn> {
+  if gain(model, best) < least_gain { return [] }
+
+  now = model.settings()
   var scored = List<(F64, Turn)>()
   for room, from in now {
     to = max(best[room], from.ceil_div(2))

@@ -179,7 +179,7 @@ test "in rough houses, a careful hand sends one starved radiator in six to be fl
 test "in rough houses, a hasty hand sends most starved radiators to be flushed" {
   set_time_limit(5m)
   expect tally_of(:hasty) == Tally {
-    balanced: 166,
+    balanced: 168,
     cool: Flushes { starved: 65, flushed: 56 },
     hot: Flushes { starved: 90, flushed: 56 },
   }

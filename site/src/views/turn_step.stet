@@ -29,6 +29,11 @@ pub view TurnStep(job: Job, turn: Turn, on.done) {
   if valve.is_shut() {
     <p>"This lockshield is shut, so its radiator gets no water to balance."</p>
   } else {
+    if turn.to == valve.travel and last_fully_open(job) is some(last) {
+      <p class="reason">
+        "{job.name(last)} has the only lockshield that's fully open, which keeps a clear path for the pump. After this turn, it can be closed if need be."
+      </p>
+    }
     <Forecast job={job} turn={turn}/>
   }
   <div class="row">
@@ -37,6 +42,12 @@ pub view TurnStep(job: Job, turn: Turn, on.done) {
   <small class="muted">
     "One turn changes the flow everywhere, so every radiator is then read again."
   </small>
+}
+
+fn last_fully_open(job: Job) -> Size? {
+  valves = job.radiators().map(radiator => radiator.valve)
+  if valves.count(valve => valve.is_fully_open()) > 1 { return none }
+  valves.find_where(valve => valve.is_fully_open())
 }
 
 view Forecast(job: Job, turn: Turn) {

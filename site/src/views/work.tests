@@ -72,6 +72,18 @@ test "the amount of a turn is the gap between its two settings, whichever way it
   expect tab.texts(css(".way")) == ["Clockwise, from 1¼ turns open to ¾ turn open."]
 }
 
+test "the page says why a valve is opened when it's another that takes too much" {
+  tab = begin_job(nursery: "2¾ turns open")
+  enter_reading(tab, "Hot all over", "70", "66")
+  enter_reading(tab, "Hot all over", "70", "58")
+  expect title(tab) == "Nursery: open the lockshield by ¼ turn"
+  expect tab.has_text(css(".reason"), "Porch has the only lockshield that's fully open")
+  tab.click("I've turned it")
+  enter_reading(tab, "Hot all over", "70", "66")
+  enter_reading(tab, "Hot all over", "70", "58")
+  expect title(tab) == "Porch: close the lockshield by 1½ turns" and tab.count(css(".reason")) == 0
+}
+
 test "a card has the fitter's own turns, how each valve was found, and the day of the last reading" {
   tab = begin_job(nursery: "¾ turn open")
   enter_reading(tab, "Hot all over", "70", "66")
