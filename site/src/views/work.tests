@@ -168,6 +168,29 @@ test "a tab that slept through a turn in another has its reading refused" {
   expect pictured(tab) == ["not read", "not read"] and tab.value("Flow pipe, °C") == ""
 }
 
+test "a turn that's refused was still made, so the readings from before it go" {
+  tab = begin_job()
+  enter_reading(tab, "Hot all over", "70", "66")
+  enter_reading(tab, "Lukewarm all over", "66", "38")
+  behind_its_back(tab, other => {
+    other.click("Read again")
+    other.click("Read them again")
+    enter_reading(other, "Hot all over", "70", "65")
+  })
+
+  tab.click("I've turned it")
+  expect pictured(tab) == ["not read", "not read"]
+}
+
+test "a repair that's refused was still made, so the readings from before it go" {
+  tab = begin_job()
+  enter_reading(tab, "Cold at the top", "70", "66")
+  enter_reading(tab, "Lukewarm all over", "66", "38")
+  behind_its_back(tab, other => other.click("Only water came out"))
+  tab.click("I let the air out")
+  expect pictured(tab) == ["not read", "not read"]
+}
+
 test "a reading that was typed in one job isn't taken in the next" {
   tab = begin_job()
   tab.click("Hot all over")
