@@ -48,6 +48,12 @@ pub fn House.enter(edit self, entry: Entry, shown_round: Int, now: Moment) {
 
   claim if fails { identical(self, old self) }
 
+  // Once the fitter has told of a turn or a repair in this job, no earlier reading is current,
+  // whether or not the job had a place for it.
+  claim if shown_round > @ended_round and entry is :turned(_) | :mended(_, _) {
+    @visit is none or (@visit is some(visit) and visit.job.readings().is_empty())
+  }
+
   // Whatever else the job has a place for goes in.
   claim if old @visit is some(before)
       and shown_round > @ended_round
