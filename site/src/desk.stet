@@ -7,6 +7,8 @@ import ./radiator { Floor, Radiator }
 import ./survey { Survey }
 import ./visit { Entry, Visit }
 
+const moved_on = "That wasn't entered, because the job has moved on."
+
 // The two are kept apart, so that practising never disturbs a real job.
 live practice_slot = storage.slot("practice", new_practice())
 live house_slot = storage.slot("house", House())
@@ -26,11 +28,20 @@ pub fn enter(entry: Entry, shown_round: Int, is_practice: Bool) {
   {
     if is_practice {
       @practice_slot.change(visit => visit.enter(entry, now))
-    } else {
-      @house_slot.change(house => house.enter(entry, shown_round, now))
+    } else if @house_slot.change(it => it.enter(entry, shown_round, now)) == :restarted_instead {
+      toasts.show("{moved_on} {what_to_check(entry)}", kind: :warning, duration: 0s)
     }
   } catch _ {
-    toasts.show("That wasn't entered, because the job has moved on.", kind: :warning)
+    toasts.show(moved_on, kind: :warning)
+  }
+}
+
+fn what_to_check(entry: Entry) -> Text {
+  if entry is :turned(turn) and @real_visit is some(visit) {
+    job = visit.job
+    "{job.name(turn.room)}: see that the lockshield is {job.valve(turn.room).setting()}. Then read every radiator again."
+  } else {
+    "Read every radiator again."
   }
 }
 

@@ -39,8 +39,12 @@ pub fn House.begin_job(edit self) {
   @visit = Visit { address: @survey.address.trim(), job }
 }
 
+// A turn or a repair has been made by the time that it's entered. So if the job has no place for
+// one, it begins a new round instead.
+pub type Outcome = entered | restarted_instead
+
 // `shown_round` is the round that was on the fitter's screen.
-pub fn House.enter(edit self, entry: Entry, shown_round: Int, now: Moment) {
+pub fn House.enter(edit self, entry: Entry, shown_round: Int, now: Moment) -> Outcome {
   // Nothing that was meant for an earlier job gets in, and nor does a made-up reading.
   claim if succeeds {
     shown_round > @ended_round and entry is not :practice_readings
@@ -51,24 +55,34 @@ pub fn House.enter(edit self, entry: Entry, shown_round: Int, now: Moment) {
   // Once the fitter has told of a turn or a repair in this job, no earlier reading is current,
   // whether or not the job had a place for it.
   claim if shown_round > @ended_round and entry is :turned(_) | :mended(_, _) {
-    @visit is none or (@visit is some(visit) and visit.job.readings().is_empty())
+    if @visit is some(visit) { visit.job.readings().is_empty() }
   }
 
   // Whatever else the job has a place for goes in.
   claim if old @visit is some(before)
       and shown_round > @ended_round
       and entry is not :practice_readings {
-    succeeds == is_welcome(before.job, entry)
+    (succeeds and result == :entered) == is_welcome(before.job, entry)
   }
 
   claim if succeeds {
-    old @visit is some(before) and @visit is some(after) and is_noted(before.job, entry, after.job)
+    old @visit is some(before) and @visit is some(after) and match result {
+      :entered => is_noted(before.job, entry, after.job)
+      :restarted_instead =>
+        entry is :turned(_) | :mended(_, _) and is_noted(before.job, :restarted, after.job)
+    }
   }
 
   if shown_round <= @ended_round { fail Refusal.out_of_date }
   if entry is :practice_readings { fail Refusal.not_allowed }
   edit visit = @visit else fail Refusal.out_of_date
-  visit.enter(entry, now)
+  visit.enter(entry, now) catch refusal {
+    if entry is not :turned(_) | :mended(_, _) { fail refusal }
+    visit.enter(:restarted, now)
+    return :restarted_instead
+  }
+
+  :entered
 }
 
 // The list of radiators is kept, with the valves as the job has left them.

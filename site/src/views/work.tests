@@ -180,6 +180,12 @@ test "a turn that's refused was still made, so the readings from before it go" {
 
   tab.click("I've turned it")
   expect pictured(tab) == ["not read", "not read"]
+
+  // The page doesn't have the turn, so it asks for the valve to be put back.
+  wait(30s)
+  expect tab.is_visible(
+    "{moved_on} Porch: see that the lockshield is fully open. Then read every radiator again."
+  )
 }
 
 test "a repair that's refused was still made, so the readings from before it go" {
@@ -189,6 +195,7 @@ test "a repair that's refused was still made, so the readings from before it go"
   behind_its_back(tab, other => other.click("Only water came out"))
   tab.click("I let the air out")
   expect pictured(tab) == ["not read", "not read"]
+  expect tab.is_visible("{moved_on} Read every radiator again.")
 }
 
 test "a reading that was typed in one job isn't taken in the next" {
