@@ -256,6 +256,54 @@ test "a yes to ending one job doesn't end the next" {
   expect pictured(tab) == ["not read", "70.0° → 60.0°"]
 }
 
+const list_changed = "That wasn't done, because the list was changed or used in another tab."
+
+// The nursery is listed first, and the porch comes before it in a job.
+fn list_two() -> BrowserTab {
+  tab = open_tab("/?show=job")
+  add_radiator(tab, "First floor", "Nursery")
+  add_radiator(tab, "Ground floor", "Porch")
+  tab
+}
+
+fn do_a_job(tab: BrowserTab) {
+  tab.click("Start the readings")
+  make_first_turn(tab)
+  end_job(tab)
+}
+
+test "a list that slept through a job doesn't remove the wrong radiator" {
+  tab = list_two()
+  behind_its_back(tab, do_a_job)
+  tab.click("Remove Nursery")
+  expect tab.texts(css(".item b")) == ["Porch", "Nursery"] and tab.is_visible(list_changed)
+}
+
+test "a form that was open all through a job doesn't change what the job left" {
+  tab = list_two()
+  tab.click("Change Porch")
+  behind_its_back(tab, do_a_job, is_heard: each(false, true))
+  tab.type("Name", "Lobby")
+  tab.click("Save radiator")
+  expect tab.texts(css(".item")) == ["Porch Medium, 1½ turns open", "Nursery Medium, fully open"]
+  expect tab.is_visible(list_changed)
+}
+
+test "a yes to clearing one list doesn't clear another" {
+  tab = list_two()
+  tab.click("Clear this house")
+  behind_its_back(tab, do_a_job, is_heard: each(false, true))
+  tab.click("Clear it")
+  expect tab.texts(css(".item b")) == ["Porch", "Nursery"] and tab.is_visible(list_changed)
+}
+
+test "a radiator that's added too late for a job is refused aloud" {
+  tab = list_two()
+  behind_its_back(tab, other => other.click("Start the readings"))
+  add_radiator(tab, "Ground floor", "Study")
+  expect tab.is_visible("Reading 1 of 2") and tab.is_visible(list_changed)
+}
+
 test "starting the practice again drops what was typed" {
   tab = open_tab("/?show=practice")
   tab.type("Flow pipe, °C", "70")
