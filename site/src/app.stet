@@ -14,7 +14,7 @@ const config = site.Config { base: "./" }
 
 // No job is ended or started over, and no list is cleared, without a yes.
 claim before desk.end_job(_) { dialog.confirm returned true }
-claim before desk.clear_survey() { dialog.confirm returned true }
+claim before desk.clear_survey(_) { dialog.confirm returned true }
 claim before desk.restart_practice() { dialog.confirm returned true }
 
 type Screen = welcome | practice | job

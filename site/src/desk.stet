@@ -4,7 +4,7 @@ import widgets/toasts
 import ./house { House }
 import ./practice
 import ./radiator { Floor, Radiator }
-import ./survey { Survey }
+import ./survey { Change, Item }
 import ./visit { Entry, Visit }
 
 const moved_on = "That wasn't entered, because the job has moved on."
@@ -53,16 +53,22 @@ pub fn begin_job() { @house_slot.change(house => house.begin_job()) }
 
 pub fn end_job(shown_round: Int) { @house_slot.change(house => house.end_job(shown_round)) }
 
-pub fn set_address(address: Str) { @house_slot.change(it => it.survey.address = address) }
+fn change_list(change: Change, shown: List<Item>) {
+  @house_slot.change(house => house.change_list(change, shown))
+}
 
-pub fn put_radiator(id: Int?, radiator: Radiator) {
-  @house_slot.change(it => it.survey.put(id, radiator))
+pub fn set_address(address: Str) { change_list(:address(address), @listed.items) }
+
+// `shown` is the list as it was when the form was opened.
+pub fn put_radiator(id: Int?, radiator: Radiator, shown: List<Item>) {
+  change_list(:put(id, radiator), shown)
 }
 
 pub fn move_radiator(id: Int, floor: Floor, before: Int?) {
-  @house_slot.change(it => it.survey.move(id, floor, before))
+  change_list(:move(id, floor, before), @listed.items)
 }
 
-pub fn remove_radiator(id: Int) { @house_slot.change(it => it.survey.remove(id)) }
+pub fn remove_radiator(id: Int) { change_list(:remove(id), @listed.items) }
 
-pub fn clear_survey() { @house_slot.change(it => it.survey = Survey {}) }
+// `shown` is the list as it was when the question was asked.
+pub fn clear_survey(shown: List<Item>) { change_list(:clear, shown) }

@@ -1,11 +1,11 @@
 // A real house, from one job to the next. It's being surveyed whenever it has no visit.
 import json { Json }
 import ./job { Job, Refusal }
-import ./survey { Survey }
+import ./survey { Change, Item, Survey }
 import ./visit { Entry, Visit, is_noted, is_welcome }
 
 pub type House {
-  pub survey: Survey = Survey {},
+  pub readonly survey: Survey = Survey {},
   pub readonly visit: Visit? = none,
 
   // The last round of the jobs that have ended. The next job counts on from here, so that a tab
@@ -22,9 +22,22 @@ pub type House {
   // Only an entry changes a job, and only ending it loses it.
   claim every method except [enter, end_job] { old @visit is none or @visit == old @visit }
 
+  // Ending a job writes over the list, so any change to it before then would be lost.
+  claim every method except [end_job] { old @visit is none or @survey == old @survey }
+
 pub House is Json { is_saved = true }
 
 pub fn House.new() -> House { House {} }
+
+// `shown` is the list that was on the fitter's screen.
+pub fn House.change_list(edit self, change: Change, shown: [Item]) {
+  // A change is made only to the list that it was meant for. There, only a name can be refused.
+  spec is_as_shown = old @visit is none and old @survey.items == shown
+  claim if succeeds { is_as_shown } else { identical(self, old self) }
+  claim if is_as_shown and change is not :put(_, _) { succeeds }
+
+  @survey.apply(change)
+}
 
 pub fn House.begin_job(edit self) {
   claim if succeeds and old @visit is none {

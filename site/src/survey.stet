@@ -12,6 +12,13 @@ pub Survey is Json
 
 pub type Problem = no_name | long_name | same_name
 
+pub type Change =
+  | address(Text)
+  | put(id: Int?, radiator: Radiator)
+  | move(id: Int, floor: Floor, before: Int?)
+  | remove(id: Int)
+  | clear
+
 pub fn Survey.of(address: Str, radiators: [Radiator]) -> Survey {
   items = List.filled_by(radiators.size, at => Item { id: at + 1, radiator: radiators[at] })
   Survey { address, items, next_id: items.size + 1 }
@@ -29,9 +36,21 @@ pub fn Survey.radiators(self) -> List<Radiator> {
   @items.map(item => item.radiator).sorted_by(radiator => Int(radiator.floor))
 }
 
+pub fn Survey.apply(edit self, change: Change) {
+  claim if fails { change is :put(_, _) and identical(self, old self) }
+
+  match change {
+    :address(address) => @address = address
+    :put(id, radiator) => @put(id, radiator)
+    :move(id, floor, before) => @move(id, floor, before)
+    :remove(id) => @remove(id)
+    :clear => self = Survey {}
+  }
+}
+
 // Changes the radiator that has this id, or adds one. The advice goes by name, so two can't share
 // one.
-pub fn Survey.put(edit self, id: Int?, entered: Radiator) {
+fn Survey.put(edit self, id: Int?, entered: Radiator) {
   name = unicode.trim(entered.name)
   if name.is_empty() { fail Problem.no_name }
   if name.char_count() > longest_name { fail Problem.long_name }
@@ -50,10 +69,10 @@ pub fn Survey.put(edit self, id: Int?, entered: Radiator) {
   }
 }
 
-pub fn Survey.remove(edit self, id: Int) { @items.retain(item => item.id != id) }
+fn Survey.remove(edit self, id: Int) { @items.retain(item => item.id != id) }
 
 // Puts a radiator on a floor, just before another one, or else at the far end.
-pub fn Survey.move(edit self, id: Int, floor: Floor, before: Int?) {
+fn Survey.move(edit self, id: Int, floor: Floor, before: Int?) {
   var item = @items.remove(@items.find_where(it => it.id == id) else return)
   item.radiator.floor = floor
   @items.insert(@items.find_where(it => it.id == before) else @items.size, item)

@@ -21,6 +21,9 @@ pub view RadiatorForm(id: Int?, first: Radiator, on.close) {
   var open: Quarters = first.valve.open
   var problem: Problem? = none
 
+  // Another tab may change the list while the form is open.
+  var listed_at_first = desk.listed.items
+
   live valve = Valve { travel: @travel, open: @open }
 
   // A valve that was fully open stays so, and no setting is left beyond the end of the travel.
@@ -29,12 +32,8 @@ pub view RadiatorForm(id: Int?, first: Radiator, on.close) {
   }
 
   fn save() {
-    desk.put_radiator(id, Radiator {
-      name: @name,
-      floor: @floor,
-      kind: @kind,
-      valve: @valve,
-    }) catch found {
+    radiator = Radiator { name: @name, floor: @floor, kind: @kind, valve: @valve }
+    desk.put_radiator(id, radiator, @listed_at_first) catch found {
       @problem = found
       return
     }

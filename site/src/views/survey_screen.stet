@@ -52,13 +52,14 @@ pub view SurveyScreen(listed: Survey) {
   action ask_to_clear() {
     skip if running
 
+    shown = listed.items
     if await dialog.confirm(
       "Clear this house?",
       detail: "Its address and all of its radiators will go.",
       accept: "Clear it",
       is_destructive: true,
     ) {
-      desk.clear_survey()
+      desk.clear_survey(shown)
     }
   }
 
