@@ -2,12 +2,14 @@
 import storage
 import widgets/toasts
 import ./house { House }
+import ./job { Refusal }
 import ./practice
 import ./radiator { Floor, Radiator }
 import ./survey { Change, Item }
 import ./visit { Entry, Visit }
 
 const moved_on = "That wasn't entered, because the job has moved on."
+const list_changed = "That wasn't done, because the list was changed or used in another tab."
 
 // The two are kept apart, so that practising never disturbs a real job.
 live practice_slot = storage.slot("practice", new_practice())
@@ -54,7 +56,9 @@ pub fn begin_job() { @house_slot.change(house => house.begin_job()) }
 pub fn end_job(shown_round: Int) { @house_slot.change(house => house.end_job(shown_round)) }
 
 fn change_list(change: Change, shown: List<Item>) {
-  @house_slot.change(house => house.change_list(change, shown))
+  @house_slot.change(house => house.change_list(change, shown)) catch Refusal(_) {
+    toasts.show(list_changed, kind: :warning)
+  }
 }
 
 pub fn set_address(address: Str) { change_list(:address(address), @listed.items) }

@@ -36,6 +36,7 @@ pub fn House.change_list(edit self, change: Change, shown: [Item]) {
   claim if succeeds { is_as_shown } else { identical(self, old self) }
   claim if is_as_shown and change is not :put(_, _) { succeeds }
 
+  if @visit is not none or @survey.items != shown { fail Refusal.out_of_date }
   @survey.apply(change)
 }
 
