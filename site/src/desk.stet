@@ -11,14 +11,29 @@ import ./visit { Entry, Visit }
 const moved_on = "That wasn't entered, because the job has moved on."
 const list_changed = "That wasn't done, because the list was changed or used in another tab."
 
-// The two are kept apart, so that practising never disturbs a real job.
+// This is kept apart, so that practising never disturbs a real job.
 live practice_slot = storage.slot("practice", new_practice())
-live house_slot = storage.slot("house", House())
+
+// Earlier versions kept the real house here. It stands in until the first save, and isn't copied as
+// the page opens, since that could write over a newer one that's being put back after a crash.
+live earlier_slot = storage.slot("house", House())
+
+// `:unsent` is the one area that outlasts a crash. A turn that was lost would be asked for again.
+live house_slot = storage.slot("house", @earlier_slot.value, area: :unsent)
+
+// Once the house has moved, the copy that's left behind has readings that are out of date.
+task empty_earlier_slot {
+  run while @house_slot.found is not none and not @house_slot.has_failed
+
+  if @earlier_slot.value != House() { @earlier_slot.set(House()) }
+}
 
 pub live practice_visit = @practice_slot.value
 pub live real_visit = @house_slot.value.visit
 pub live listed = @house_slot.value.survey
-pub live is_unreadable = @house_slot.is_unreadable
+
+pub live is_unreadable =
+  @house_slot.is_unreadable or (@house_slot.found is none and @earlier_slot.is_unreadable)
 
 fn new_practice(first_round: Int = 1) -> Visit {
   Visit { address: "The practice house", job: practice.new_job(first_round: first_round) }

@@ -1,5 +1,7 @@
 // What's kept in the browser, through a crash and from an earlier version.
-import test_tabs { BrowserTab, open_tab }
+import json
+import test_tabs { BrowserTab, css, open_blank_tab, open_tab }
+import ./helpers { felt, job_with }
 import ./page_helpers { add_radiator, enter_reading, pictured }
 
 with test_tabs
@@ -21,4 +23,47 @@ test "a turn outlasts a browser that's killed, so it isn't asked for twice" {
   enter_reading(tab, "Lukewarm all over", "66", "38")
   kill_after(tab, () => tab.click("I've turned it"))
   expect pictured(tab) == ["not read", "not read"]
+}
+
+const old_readings: List<Text> = ["70.0° → 66.0°", "66.0° → 38.0°"]
+
+// A job that's due its first turn.
+fn saved_house() -> Text {
+  job = job_with([12, 12], [felt(:hot, 70, 66), felt(:lukewarm, 66, 38)])
+  "\{\"visit\":{json.encode(Visit { address: "", job })}}"
+}
+
+fn open_with(earlier: Str) -> BrowserTab {
+  tab = open_blank_tab()
+  tab.store(:local, "house", earlier)
+  tab.visit("/?show=job")
+  tab
+}
+
+test "a job that an earlier version saved carries on, and leaves no copy with old readings" {
+  tab = open_with(saved_house())
+  expect pictured(tab) == old_readings and tab.stored(:unsent, "house") is none
+  if each(false, true) {
+    kill_after(tab, () => tab.click("I've turned it"))
+  } else {
+    tab.click("I've turned it")
+  }
+
+  expect tab.stored(:local, "house") == json.encode(House())
+  tab.reload()
+  expect pictured(tab) == ["not read", "not read"]
+}
+
+test "a job that an earlier version saved is kept for as long as it can't be moved" {
+  tab = open_with(saved_house())
+  tab.set_storage_full(true)
+  tab.click("I've turned it")
+  expect tab.stored(:local, "house") == saved_house()
+}
+
+test "a job that can't be read isn't thrown away when a new one is begun" {
+  tab = open_with("not a job")
+  expect tab.has_text(css(".alert"), "couldn't be read")
+  add_radiator(tab, "Ground floor", "Porch")
+  expect tab.count(css(".alert")) == 0 and tab.stored(:local, "house") == "not a job"
 }

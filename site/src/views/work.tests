@@ -150,9 +150,9 @@ const moved_on = "That wasn't entered, because the job has moved on."
 // Takes some steps in a second tab, while the first is frozen and hears nothing of them.
 fn behind_its_back(tab: BrowserTab, steps: fn(BrowserTab), is_heard: Bool = false) {
   other = open_tab("/?show=job", browser: "other")
-  other.store(:local, "house", tab.stored(:local, "house"))
+  other.store(:unsent, "house", tab.stored(:unsent, "house"))
   steps(other)
-  tab.store(:local, "house", other.stored(:local, "house"), is_heard: is_heard)
+  tab.store(:unsent, "house", other.stored(:unsent, "house"), is_heard: is_heard)
 }
 
 fn end_job(tab: BrowserTab) {
