@@ -1,8 +1,9 @@
 // What's kept in the browser, through a crash and from an earlier version.
 import json
 import test_tabs { BrowserTab, css, open_blank_tab, open_tab }
-import ./helpers { felt, job_with }
-import ./page_helpers { add_radiator, enter_reading, pictured }
+import ./helpers { felt, job_with, read_all }
+import ./job { Turn }
+import ./page_helpers { add_radiator, enter_reading, pictured, title }
 
 with test_tabs
 
@@ -66,4 +67,29 @@ test "a job that can't be read isn't thrown away when a new one is begun" {
   expect tab.has_text(css(".alert"), "couldn't be read")
   add_radiator(tab, "Ground floor", "Porch")
   expect tab.count(css(".alert")) == 0 and tab.stored(:local, "house") == "not a job"
+}
+
+test "a saved job whose record doesn't fit its rooms is set aside, and the page says so" {
+  var job = job_with([12, 12], [felt(:cold_top, 70, 66), felt(:lukewarm, 66, 38)])
+  job.mend(0, :air)
+  read_all(edit job, [felt(:hot, 70, 66), felt(:lukewarm, 66, 38)])
+  job.turn(Turn { room: 0, from: 12, to: 6 })
+  read_all(edit job, [felt(:hot, 70, 60), felt(:hot, 70, 60)])
+  saved = "\{\"ended_round\":0,\"visit\":{json.encode(Visit { address: "", job })}}"
+  tab = open_tab("/?show=job")
+  tab.store(:unsent, "house", saved)
+  expect title(tab) == "The house is balanced"
+
+  (sound, damaged) = each(
+    (`"mended":[0`, `"mended":[2`),
+    (`"room":0`, `"room":2`),
+    (`"from":12`, `"from":13`),
+    (`"to":6`, `"to":13`),
+    (`"log_size":1`, `"log_size":3`),
+    (`"log_size":0`, `"log_size":2`),
+    (`"ended_round":0`, `"ended_round":3`),
+  )
+
+  tab.store(:unsent, "house", saved.replace(sound, damaged))
+  expect title(tab) == "List the radiators" and tab.has_text(css(".alert"), "couldn't be read")
 }
