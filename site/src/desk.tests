@@ -87,9 +87,11 @@ test "a saved job whose record doesn't fit its rooms is set aside, and the page 
     (`"to":6`, `"to":13`),
     (`"log_size":1`, `"log_size":3`),
     (`"log_size":0`, `"log_size":2`),
+    (`"readings":[`, `"readings":[{"feel":"hot","flow":700,"back":600},`),
     (`"ended_round":0`, `"ended_round":3`),
   )
 
   tab.store(:unsent, "house", saved.replace(sound, damaged))
+  tab.reload()
   expect title(tab) == "List the radiators" and tab.has_text(css(".alert"), "couldn't be read")
 }

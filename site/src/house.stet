@@ -12,6 +12,7 @@ pub type House {
   // which still shows one of them can't pass for being up to date.
   ended_round: Int = 0,
 }
+  claim if @visit is some(visit) { visit.job.round > @ended_round }
   claim every method { @ended_round >= old @ended_round }
 
   // Once a job has gone, all of its rounds are over.

@@ -58,6 +58,11 @@ pub type Job {
   // The water always has a way round.
   claim any room in @rooms { not room.radiator.valve.is_shut() }
 
+  // The record fits the rooms. A saved job is checked for this too, as it's opened.
+  // allow(slow-guard): a house has tens of radiators, and a job has tens of lines in its log.
+  claim every work in @log { work.fits(@rooms.map(room => room.radiator)) }
+  claim is_in_order(@history, @rooms.size, @log.size)
+
   // Whatever else is done, only a new reading takes sludge that was left off the card. Only leaving
   // it puts it there.
   claim every method except [record] { keeps_sludge(old self, self) }
@@ -114,6 +119,31 @@ pub fn Job.new(radiators: [Radiator], first_round: Int = 1) -> Job {
   if radiators.size < 2 { fail Refusal.too_few_radiators }
   if radiators.all(radiator => radiator.valve.is_shut()) { fail Refusal.all_shut }
   Job { rooms: radiators.map(radiator => Room { radiator }), round: first_round }
+}
+
+pub fn Work.fits(self, radiators: [Radiator]) -> Bool {
+  match self {
+    :turned(turn) =>
+      turn.room < radiators.size and max(turn.from, turn.to) <= radiators[turn.room].valve.travel
+    :mended(room, _) | :excused(room, _) => room < radiators.size
+    :restarted => true
+  }
+}
+
+// Each round has a reading for every room, and they follow one another through the log.
+pub fn is_in_order(history: [Round], rooms: Size, log_size: Size) -> Bool {
+  claim result == every at, round in history {
+    round.readings.size == rooms
+      and round.log_size <= log_size
+      and (at == 0 or history[at - 1].log_size <= round.log_size)
+  }
+
+  for at, round in history {
+    if round.readings.size != rooms or round.log_size > log_size { return false }
+    if at > 0 and history[at - 1].log_size > round.log_size { return false }
+  }
+
+  true
 }
 
 pub fn Room.reading(self) -> Reading? {
@@ -404,7 +434,7 @@ pub fn Job.turn(edit self, turn: Turn) {
 }
 
 fn Job.begin_round(edit self, work: Work) {
-  proved require work is not :excused(_, _)
+  proved require work is not :excused(_, _) and work.fits(@radiators())
   claim @is_all_unread() and @round > old @round
   claim every room in @rooms { room.sludge != :fresh }
 

@@ -1,7 +1,7 @@
 // Reads a job that was saved in version 1, which has sludge that was left in a room's `excused`.
 import json { Json }
 import ./fault { Fault, diagnose }
-import ./job { Finding, LeftSludge, Room, Round, Work }
+import ./job { Finding, LeftSludge, Room, Round, Work, is_in_order }
 import ./radiator { Radiator }
 
 data RoomV1 { radiator: Radiator, finding: Finding = :unread, excused: Fault? = none }
@@ -14,6 +14,9 @@ pub type JobV1 {
 }
   claim @rooms.size >= 2
   claim any room in @rooms { not room.radiator.valve.is_shut() }
+  // allow(slow-guard): a house has tens of radiators, and a job has tens of lines in its log.
+  claim every work in @log { work.fits(@rooms.map(room => room.radiator)) }
+  claim is_in_order(@history, @rooms.size, @log.size)
 
 pub JobV1 is Json
 
