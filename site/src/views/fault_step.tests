@@ -29,6 +29,19 @@ test "a fault that's looked into and left keeps the readings" {
   expect pictured(tab) == before and title(tab) == "Bathroom: bleed the radiator"
 }
 
+test "a thermostatic head that had to be turned up is entered as a repair" {
+  tab = open_tab("/?show=practice")
+  for button in ["Read them all", "Leave it for another day", "Only water came out"] {
+    tab.click(button)
+  }
+
+  expect title(tab) == "Front bedroom: free the valve"
+  expect tab.texts(css(".panel > .row button"))
+    == ["I freed it, or turned the head up", "It was free, with the head right up"]
+  tab.click("I freed it, or turned the head up")
+  expect pictured(tab).all(it => it == "not read")
+}
+
 test "a double click mends only one fault" {
   tab = open_tab("/?show=practice")
   tab.click("Read them all")
