@@ -18,7 +18,11 @@ pub fn pictured(tab: BrowserTab) -> List<Text> { tab.texts(css(".caption .figure
 // Gets the practice house as far as its first turn.
 pub fn mend_practice_faults(tab: BrowserTab) {
   for button in [
-    "Read them all", "I've flushed it", "I let the air out", "I freed it", "Read them all",
+    "Read them all",
+    "I've flushed it",
+    "I let the air out",
+    "I freed it, or turned the head up",
+    "Read them all",
   ] {
     tab.click(button)
   }

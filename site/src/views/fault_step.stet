@@ -5,6 +5,7 @@ import ../reading { degrees }
 import ../valve { Valve }
 import ./heading { Heading }
 
+// `excused` keeps the readings, so its words have to rule out whatever the steps may have changed.
 data Guide { verb: Text, steps: List<Text>, mended: Text, excused: Text }
 
 fn guide(fault: Fault, valve: Valve) -> Guide {
@@ -25,9 +26,10 @@ fn guide(fault: Fault, valve: Valve) -> Guide {
         "Check that the thermostatic head is turned right up, and then take it off.",
         "Press the pin underneath with something flat. It should spring back by a few millimetres.",
         "If it doesn't, tap the valve's body and work the pin gently. Never pull the pin out.",
+        "Put the head back on, turned right up.",
       ],
-      mended: "I freed it",
-      excused: "It was already free",
+      mended: "I freed it, or turned the head up",
+      excused: "It was already free and turned up",
     }
     :sludge => Guide {
       verb: "flush the radiator",

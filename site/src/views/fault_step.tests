@@ -15,7 +15,7 @@ test "each fault is seen to in turn, and a repair wipes the readings but not the
   // Going to a room with a fault that's still owed leads to the fault, and not to a reading.
   tab.click("Go to Front bedroom")
   expect title(tab) == "Front bedroom: free the valve"
-  tab.click("I freed it")
+  tab.click("I freed it, or turned the head up")
   tab.click("I let the air out")
   tab.click("Read them all")
   expect tab.count(css(".flag")) == 0
@@ -36,8 +36,8 @@ test "a thermostatic head that had to be turned up is entered as a repair" {
   }
 
   expect title(tab) == "Front bedroom: free the valve"
-  expect tab.texts(css(".panel > .row button"))
-    == ["I freed it, or turned the head up", "It was free, with the head right up"]
+  expect tab.texts(css(".panel > div.row button"))
+    == ["I freed it, or turned the head up", "It was already free and turned up"]
   tab.click("I freed it, or turned the head up")
   expect pictured(tab).all(it => it == "not read")
 }
@@ -64,7 +64,12 @@ test "what was typed before a repair in another tab isn't kept" {
   tab.click("Go to Kitchen")
   tab.type("Flow pipe, °C", "66")
   other = open_tab("/?show=practice")
-  for button in ["I let the air out", "I've flushed it", "I let the air out", "I freed it"] {
+  for button in [
+    "I let the air out",
+    "I've flushed it",
+    "I let the air out",
+    "I freed it, or turned the head up",
+  ] {
     other.click(button)
   }
 

@@ -21,7 +21,11 @@ test "a turn is advised once the faults are mended, and then fresh readings are 
 test "no turn can be entered while a fault is suspected" {
   tab = open_tab("/?show=practice")
   tab.click("Read them all")
-  for button in ["Leave it for another day", "Only water came out", "It was already free"] {
+  for button in [
+    "Leave it for another day",
+    "Only water came out",
+    "It was already free and turned up",
+  ] {
     expect not tab.is_visible("Enter my own turn") and not tab.is_visible("I've turned it")
     tab.click(button)
   }

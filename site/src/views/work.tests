@@ -114,7 +114,7 @@ test "air and a stuck valve that weren't found are still to do on the card" {
   enter_reading(tab, "Cold at the top", "70", "60")
   enter_reading(tab, "Lukewarm all over", "29.9", "25")
   tab.click("Only water came out")
-  tab.click("It was already free")
+  tab.click("It was already free and turned up")
   tab.click("Stop here")
   expect tab.texts(css(".notes h2")) == ["Still to do"]
   expect tab.texts(css(".notes li")) == [
