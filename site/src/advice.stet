@@ -27,6 +27,11 @@ pub fn next_step(job: Job) -> Step {
   claim if result is :mend(at, fault) { at < job.rooms.size and job.suspicion(at) == fault }
   claim if result is :turn(turn) | :open_shut(turn) { job.may_balance() and job.allows(turn) }
 
+  // Nobody is sent to the boiler until every pipe has been read, and none is warm.
+  claim if result is :start_heating {
+    every room in job.rooms { room.finding is :read(reading) and reading.flow < 300 }
+  }
+
   // No turn is advised, and no job ends, on an old reading or with a fault still to see to.
   claim (result is :turn(_) | :open_shut(_) | :balanced | :stalled) == is_clear(job)
 
