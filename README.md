@@ -11,7 +11,7 @@ Choose **Try the practice house** to work through a simulated house in a few min
 
 It's written in Stet, whose pages are experimental. **The advice has been tried only on simulated houses.** It's for two-pipe systems with the boiler on the lowest floor, and takes the rooms to be at 18 °C.
 
-## An open question
+## Open questions
 
 **Should the second sign of sludge be narrower?** It often sends a radiator that's only short of water to be flushed. The table counts the radiators in 200 simulated houses that had no sludge but were felt as cold at the bottom, and how many of them were sent. The two hands are made up, so only a trial in real houses can say which is nearer the truth. The sign is left as it was asked for.
 
@@ -20,14 +20,22 @@ It's written in Stet, whose pages are experimental. **The advice has been tried 
 | Careful, who calls the cases in between lukewarm | 1 of 32 | 8 of 22 |
 | Hasty, who calls each one hot or cold at the bottom | 56 of 90 | 56 of 65 |
 
+**Should a blocked radiator count as the path that's left fully open?** It does now, even after its valve was looked at and it still gets no water. So the only radiator that works can be closed to ¼ turn, though never shut. The alternative is to keep one fully open among those that get water, which would leave less to push towards a radiator that's only starved.
+
+**Should the clock ever refuse a reading?** One that's typed seconds after a turn is taken, with a warning, and last week's round still gives advice and a card. The alternatives are to enforce the ten minutes, and to ask for a new round after some hours.
+
+**Should a flush bring back the question of air?** If only water came out of a radiator, it isn't asked about again while its top stays cold, even after another has been drained and refilled. It's listed under "Still to do". The alternative is to ask again after each flush.
+
+**Should removing a radiator ask first?** One tap on its cross loses it, with its counted turns. The alternative is a question, or an Undo.
+
 ## Where the brief left a choice
 
 - **"One path always stays open"** is taken both ways: some lockshield is always open, and the last one that's fully open is never closed.
 - **A fault is "dealt with"** when the fitter has mended it, or has looked and found nothing. Sludge may also be left for another day. What's left goes on the card. Correcting a mistyped reading in the same round replaces what it suggested.
 - **A look that found nothing** passes over that one fault in that radiator, and stays under "Still to do", until a reading there no longer shows its sign.
 - **A slip with a valve** can be put right by more turns straight after a turn, until the first reading of the next round.
-- **An "adjustment"** is a turn, a repair, or "Read again". Looking into a fault and changing nothing isn't one. Readings don't expire with time, and the ten minutes' wait after an adjustment is advice that isn't enforced.
-- **"A little"** is at most half of what's open.
+- **An "adjustment"** is a turn, a repair, or "Read again". Turning up a thermostatic head is a repair. Looking into a fault and changing nothing isn't one. Readings don't expire with time, and the ten minutes' wait after an adjustment is advice that isn't enforced.
+- **"A little"** is at most half of what's open. The advice may also open a valve, by any amount. It opens one fully if it's shut, if its radiator gets no water, or so that the last one that's fully open can be closed.
 - **"Balanced"** means that every radiator has warm water coming in, the drops from flow to return are within 5 °C of each other, and the return pipes are within 10 °C. If the model finds no useful turn before then, or the fitter stops early, the card says so.
 
 ## Sludge
@@ -59,8 +67,10 @@ These hold for every house and every order of events.
 - **Faults come before balancing.** No turn is advised or accepted while anything is suspected. Mending one radiator, or reading them all again, never loses the suspicion on another.
 - **A turn is accepted,** if it keeps those rules and starts from the valve's present setting, just when every radiator has been read with the heating on, or the last work was a turn and nothing has been read since.
 - **Readings from before an adjustment are never current.** Each adjustment wipes them all. What's typed keeps the round in which it was begun, and is refused in any other. There's no advice to turn a valve, no share of the water and no card until every radiator has been read since. Apart from the faults that they raised, earlier rounds' readings make no difference to the advice, and the chart's data never marks them as current.
-- **Each entry is taken as it was given, or refused with nothing changed.** It's taken whenever the rules above allow it. Only an adjustment starts the ten minutes' wait.
+- **Each entry is taken as it was given,** whenever the rules above allow it. Otherwise it's refused with nothing changed, with one exception. A turn or a repair has been made by the time that it's entered, so in a real job one that can't be taken wipes the readings all the same. Only an adjustment starts the ten minutes' wait.
 - **A real job takes nothing that was meant for an earlier one,** and can't be filled by the practice house's "Read them all". Ending it keeps its radiators, with their settings as they stand.
+- **A change to the list of radiators is refused** if a job is under way, or if the list isn't the one that it was meant for. What the change does to the list is only tested.
+- **The advice neither gives up nor closes a valve** while a radiator that's cold all over, or whose flow pipe is under 30 °C, has a lockshield that could be opened further.
 - **An advised turn is gentle.** It closes at most half of what's open, and never on the radiator with the coldest return pipe. The job always accepts it.
 - **The card** has every radiator, with its present setting, its setting when the job began, and this round's reading. It has a line for each repair, and no others. It says "balanced" just when that's so as defined above, and no lockshield is shut.
 - **"Still to do" has all that was left.** That's air or a stuck valve that was looked for and not found, while its sign lasts. It's also sludge, until that radiator is read as hot all over, or the reading that suggested it is corrected in the same round.
@@ -72,23 +82,25 @@ The claims are in site/src, mostly in job.stet, visit.stet, house.stet, draft.st
 ### Where the proofs stop
 
 - They're about what the page has been told, since it can't see the valves. They cover calls that return, and nothing proves that the page never panics.
-- They end at the values that the views are given and send back. That a form keeps one draft from the moment it opens, and that each button sends the right entry with the round that's on the screen, is only tested. So are the words for each fault and repair, turning typed text into degrees, and what the practice house reads. The claims about a yes rest on Stet's experimental model of a page.
-- They don't cover the browser's storage. If a save fails, the page says so and carries on. But a browser that's killed can lose its last minute of saves, and two tabs that save within milliseconds can lose one. A turn that's lost in one of these ways brings back the readings from before it.
+- They end at the values that the views are given and send back. That a form keeps one draft from the moment it opens, and that each button sends the right entry with the round or the list that's on the screen, is only tested. So are the words for each fault and repair, turning typed text into degrees, and what the practice house reads. The claims about a yes rest on Stet's experimental model of a page.
+- They don't cover the browser's storage. A real job is kept in the area that outlasts a crash, and the practice house isn't. If a save fails, the page says so and carries on, but a reload then goes back to the last one that worked. Two tabs that save within milliseconds can lose one. A turn that's lost in either way brings back the readings from before it.
+- A turn or a repair that was meant for a job that has ended is refused, and leaves the next job's readings alone, since that may be another house.
 
 ### What's checked at run time
 
-A saved job is checked as it's opened: its settings are within their travel, its pipes are from 0 to 100 °C with the flow no cooler than the return, and it has two radiators and an open lockshield. One that fails is set aside, and the page says so. Its log and history aren't checked against its rooms.
+A saved job is checked as it's opened: its settings are within their travel, its pipes are from 0 to 100 °C with the flow no cooler than the return, it has two radiators and an open lockshield, and its log and history fit its rooms. One that fails is set aside, and the page says so.
 
 ## What's only tested
 
 - **That the advice helps,** or that it advises a turn at all. model.stet turns each drop into a flow, fits the resistance of the shared pipes by least squares, and planner.stet searches that model for better settings. The made-up houses have pipes and valves that the model doesn't know, but they share its equations for flow and heat, which are checked against sums done by hand.
   - In 60 plain houses, the advice ends within three turns a radiator, never leaves the coldest return pipe colder, and balances at least 40. The rest end more even than they began.
+  - The same houses are also balanced from just one valve fully open, with the rest set at random. That takes at most four turns a radiator, and ends with a spread that's at most 3 °C wider than if they had all been open, or than a balanced house's.
   - 200 rough houses have three floors, faults, shut lockshields, a boiler at 45 to 80 °C, and a thermometer that's up to 1 °C out. The advice balances 167 with a careful hand and 168 with a hasty one, and leaves the rest no less even. It ends within five turns a radiator, and leaves the coldest return pipe at most 1 °C colder.
 - **That the signs find the real faults.** They're rules of thumb. In the rough houses, no air or stuck valve is left when balancing begins, nobody is sent to bleed a radiator with no air in it, and every fault that remains has its radiator under "Still to do". Needless flushes are counted in the table above.
 - **Sludge over a whole job.** Drawn jobs, with corrections, repairs, turns and reloads, are also compared with a plain notebook.
-- **Opening a job that an earlier version saved.** Its rooms are proved to keep their valves, readings and faults. Finding left sludge in its log is only tested.
+- **Opening a job that an earlier version saved.** Its rooms are proved to keep their valves, readings and faults. Finding left sludge in its log is only tested, and so is moving it to the area that outlasts a crash. That happens at its first save, after which an earlier version no longer sees it.
 - **The list of radiators:** that names differ, and that they're put in the order of the pipes.
-- **All that's on the screen:** the forms, the picture, the shares and forecasts, the chart, the card's wording and copied text, saving, two tabs at once, a tab that has slept, and phones. Page tests read the figures back, and compare them with ones worked out by hand.
+- **All that's on the screen:** the forms, the picture, the shares and forecasts, the chart, the card's wording and copied text, saving, a browser that's killed, two tabs at once, a tab that has slept, and phones. Page tests read the figures back, and compare them with ones worked out by hand.
 
 ## Stet's parts
 
