@@ -12,6 +12,13 @@ pub fn enter_reading(tab: BrowserTab, feel: Str, flow: Str, back: Str) {
   tab.click("Save reading")
 }
 
+pub fn enter_own_turn(tab: BrowserTab, name: Str, setting: Str) {
+  tab.click("Enter my own turn")
+  tab.type("Radiator", name)
+  tab.type("Lockshield", setting)
+  tab.click("Enter this turn")
+}
+
 // What the picture says of each radiator's pipes, from the top floor down.
 pub fn pictured(tab: BrowserTab) -> List<Text> { tab.texts(css(".caption .figures")) }
 

@@ -1,5 +1,5 @@
 import test_tabs { BrowserTab, css, open_tab, wait }
-import ../page_helpers { add_radiator, enter_reading, pictured, title }
+import ../page_helpers { add_radiator, enter_own_turn, enter_reading, pictured, title }
 
 with test_tabs
 
@@ -18,13 +18,6 @@ fn make_first_turn(tab: BrowserTab) {
   enter_reading(tab, "Lukewarm all over", "66", "38")
   expect title(tab) == "Porch: close the lockshield by 1½ turns"
   tab.click("I've turned it")
-}
-
-fn enter_own_turn(tab: BrowserTab, name: Str, setting: Str) {
-  tab.click("Enter my own turn")
-  tab.type("Radiator", name)
-  tab.type("Lockshield", setting)
-  tab.click("Enter this turn")
 }
 
 test "a job won't start without two radiators and a way round" {

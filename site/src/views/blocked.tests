@@ -1,0 +1,84 @@
+// A real job in which the bedroom gets next to no water.
+import test_tabs { BrowserTab, css, open_tab, role }
+import ../page_helpers { add_radiator, enter_own_turn, enter_reading, pictured, title }
+
+with test_tabs
+
+const hot = "Hot all over"
+
+// The two ways in which a radiator is found to be blocked.
+table Blockage | feel: Str         | flow: Str | back: Str | look: Str                           | to_do: Str {
+  free_valve   | "Cold all over"   | "19"      | "18"      | "It was already free and turned up" | "still gets next to no water"
+  no_air       | "Cold at the top" | "22"      | "19"      | "Only water came out"               | "still cold at the top"
+}
+
+fn read_bedroom(tab: BrowserTab, blockage: Blockage) {
+  enter_reading(tab, blockage.feel, blockage.flow, blockage.back)
+}
+
+// Each of `working` is a name, a setting and a return pipe. The bedroom comes last, fully open.
+fn find_blockage(blockage: Blockage, working: [(Str, Str, Str)]) -> BrowserTab {
+  tab = open_tab("/?show=job")
+  for (name, setting, _) in working { add_radiator(tab, "Ground floor", name, setting: setting) }
+  add_radiator(tab, "Ground floor", "Bedroom")
+  tab.click("Start the readings")
+  for (_, _, back) in working { enter_reading(tab, hot, "70", back) }
+  read_bedroom(tab, blockage)
+  tab.click(blockage.look)
+  tab
+}
+
+fn expect_refusal(tab: BrowserTab, name: Str, setting: Str) {
+  tab.click("Enter my own turn")
+  tab.type("Radiator", name)
+  tab.type("Lockshield", setting)
+  expect tab.is_disabled("Enter this turn")
+  expect tab.has_text(role(:alert), "Bedroom is blocked")
+  tab.click("Cancel")
+}
+
+test "the only radiator that works stays fully open" {
+  blockage = each(Blockage.free_valve, Blockage.no_air)
+  tab = find_blockage(blockage, [("Hall", "fully open", "62")])
+  expect title(tab) == "No further turn is likely to help"
+  expect tab.texts(css(".setting b")) == ["fully open", "fully open"]
+  expect tab.texts(css(".notes h2")) == ["Still to do"]
+  expect tab.texts(css(".notes li"))[0].starts_with("Bedroom: {blockage.to_do}")
+  expect_refusal(tab, "Hall", "2¾ turns open")
+}
+
+test "the only radiator that works can be opened, but not closed any further" {
+  tab = find_blockage(each(Blockage.free_valve, Blockage.no_air), [("Hall", "1½ turns open", "60")])
+  expect title(tab) == "No further turn is likely to help"
+  expect_refusal(tab, "Hall", "1¼ turns open")
+  enter_own_turn(tab, "Hall", "fully open")
+  expect pictured(tab) == ["not read", "not read"]
+  expect tab.texts(css(".readings td", text: "fully open")).size == 2
+}
+
+fn close_the_hall(blockage: Blockage) -> BrowserTab {
+  tab = find_blockage(blockage, [("Hall", "fully open", "62"), ("Lounge", "fully open", "62")])
+  enter_own_turn(tab, "Hall", "1½ turns open")
+  expect pictured(tab) == ["not read", "not read", "not read"]
+  tab
+}
+
+test "of two radiators that work, only one can be closed, even straight after a turn" {
+  blockage = each(Blockage.free_valve, Blockage.no_air)
+  tab = close_the_hall(blockage)
+  expect_refusal(tab, "Lounge", "1½ turns open")
+  tab.reload()
+  expect_refusal(tab, "Lounge", "1½ turns open")
+  for _ in 0..2 { enter_reading(tab, hot, "70", "62") }
+  read_bedroom(tab, blockage)
+  expect_refusal(tab, "Lounge", "1½ turns open")
+}
+
+test "a radiator that has come to life is a path again" {
+  tab = close_the_hall(each(Blockage.free_valve, Blockage.no_air))
+  enter_reading(tab, hot, "70", "60")
+  enter_reading(tab, hot, "70", "62")
+  enter_reading(tab, "Lukewarm all over", "60", "40")
+  enter_own_turn(tab, "Lounge", "1½ turns open")
+  expect tab.texts(css(".readings td", text: "1½ turns open")).size == 2
+}
