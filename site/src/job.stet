@@ -368,8 +368,33 @@ pub fn Job.may_balance(self) -> Bool {
   claim result == is_ready_for_a_turn(self)
 
   is_checked = @is_all_read() and @has_heat()
-  has_just_turned = @is_all_unread() and @log.last() is some(:turned(_))
-  (is_checked or has_just_turned) and not @has_suspicion()
+  (is_checked or @has_just_turned()) and not @has_suspicion()
+}
+
+fn Job.has_just_turned(self) -> Bool { @is_all_unread() and @log.last() is some(:turned(_)) }
+
+// Next to no water gets through this radiator, so it's no path for the pump. A turn wipes the
+// readings but clears no blockage, so until the next reading, this stays as it was before the turn.
+pub fn Job.is_blocked(self, at: Size) -> Bool {
+  require at < @rooms.size
+  spec room = @rooms[at]
+  claim if not (@readings().is_empty() and @log.last() is some(:turned(_))) {
+    result
+      == (room.excused == :stuck
+        or (room.radiator.valve.open > 0 and room.finding is :read(reading) and reading.flow < 300))
+  }
+
+  latest = if @has_just_turned() { @reading_before_turns(at) } else { @rooms[at].reading() }
+  @rooms[at].excused == :stuck
+    or (not @valve(at).is_shut() and latest is some(reading) and reading.flow < warm_pipe)
+}
+
+// A room's reading in the last full round, unless its lockshield was shut then.
+fn Job.reading_before_turns(self, at: Size) -> Reading? {
+  round = try @history.last()
+  was_shut =
+    @log[round.log_size..].any(work => work is :turned(turn) and turn.room == at and turn.from == 0)
+  if was_shut { none } else { round.readings[at] }
 }
 
 // No turn shuts a valve, or closes the last one that's fully open.
@@ -426,6 +451,16 @@ pub fn Job.turn(edit self, turn: Turn) {
   }
 
   claim if has_full_path(old self) { has_full_path(self) }
+
+  // While a radiator is blocked, closing a valve leaves the pump a clear path through another. That
+  // holds for a run of turns too, since none changes which radiators are blocked.
+  claim if succeeds and turn.to < turn.from and any i in 0..@rooms.size { @is_blocked(i) } {
+    any i in 0..@rooms.size {
+      i != turn.room and @valve(i).open == @valve(i).travel and not @is_blocked(i)
+    }
+  }
+
+  claim every i in 0..@rooms.size { @is_blocked(i) == old @is_blocked(i) }
 
   if not @may_balance() { fail Refusal.fault_first }
   if not @allows(turn) { fail Refusal.not_allowed }
