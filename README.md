@@ -20,8 +20,6 @@ It's written in Stet, whose pages are experimental. **The advice has been tried 
 | Careful, who calls the cases in between lukewarm | 1 of 32 | 8 of 22 |
 | Hasty, who calls each one hot or cold at the bottom | 56 of 90 | 56 of 65 |
 
-**Should a blocked radiator count as the path that's left fully open?** It does now, even after its valve was looked at and it still gets no water. So the only radiator that works can be closed to ¼ turn, though never shut. The alternative is to keep one fully open among those that get water, which would leave less to push towards a radiator that's only starved.
-
 **Should the clock ever refuse a reading?** One that's typed seconds after a turn is taken, with a warning, and last week's round still gives advice and a card. The alternatives are to enforce the ten minutes, and to ask for a new round after some hours.
 
 **Should a flush bring back the question of air?** If only water came out of a radiator, it isn't asked about again while its top stays cold, even after another has been drained and refilled. It's listed under "Still to do". The alternative is to ask again after each flush.
@@ -30,13 +28,23 @@ It's written in Stet, whose pages are experimental. **The advice has been tried 
 
 ## Where the brief left a choice
 
-- **"One path always stays open"** is taken both ways: some lockshield is always open, and the last one that's fully open is never closed.
+- **"One path always stays open"** is taken both ways: some lockshield is always open, and the last one that's fully open is never closed. A blocked radiator is no path, as below.
 - **A fault is "dealt with"** when the fitter has mended it, or has looked and found nothing. Sludge may also be left for another day. What's left goes on the card. Correcting a mistyped reading in the same round replaces what it suggested.
 - **A look that found nothing** passes over that one fault in that radiator, and stays under "Still to do", until a reading there no longer shows its sign.
 - **A slip with a valve** can be put right by more turns straight after a turn, until the first reading of the next round.
 - **An "adjustment"** is a turn, a repair, or "Read again". Turning up a thermostatic head is a repair. Looking into a fault and changing nothing isn't one. Readings don't expire with time, and the ten minutes' wait after an adjustment is advice that isn't enforced.
-- **"A little"** is at most half of what's open. The advice may also open a valve, by any amount. It opens one fully if it's shut, if its radiator gets no water, or so that the last one that's fully open can be closed.
+- **"A little"** is at most half of what's open. The advice may also open a valve, by any amount. It opens one fully if it's shut, if its radiator gets no water, or so that another can be closed.
 - **"Balanced"** means that every radiator has warm water coming in, the drops from flow to return are within 5 °C of each other, and the return pipes are within 10 °C. If the model finds no useful turn before then, or the fitter stops early, the card says so.
+
+## Blocked radiators
+
+**A radiator is blocked** while "Still to do" would say that it gets next to no water, or while its lockshield is open and this round has its flow pipe under 30 °C.
+
+**While any is blocked, a lockshield may be closed only if another, on a radiator that isn't blocked, is left fully open.** That goes for advised turns and the fitter's own, whose form says why one is refused. Any valve can still be opened, and the advice may open one fully so that another can be closed. If no useful turn is left, the card says so.
+
+- A turn wipes the readings, but clears no blockage. So a radiator that was blocked before a turn still is straight after it, until the next round is begun.
+- One that was read with its lockshield shut isn't blocked by that reading, even once it has been opened.
+- A saved job opens whatever its valves are set to. The rule holds for its turns from then on.
 
 ## Sludge
 
@@ -60,6 +68,7 @@ These hold for every house and every order of events.
 
 - **Settings are whole quarter turns within each valve's travel.** The type in valve.stet can hold nothing else. Only a turn moves a valve, and it moves one, to just the setting that was given.
 - **One path always stays open.** A job has an open lockshield from start to end. No turn shuts a valve, and if one is fully open before a turn, one is after it.
+- **While a radiator is blocked, no turn closes a lockshield** unless another, on a radiator that isn't blocked, stays fully open. "Blocked" is just as defined above, and no turn changes which radiators are.
 - **A reading raises air or a stuck valve just when it shows the sign,** unless the fitter has looked for that very fault there. A look for one never passes over the other, and leaving sludge passes over neither.
   - Air shows as a cold top, or as a radiator that's cold all over while its return pipe is at 30 °C or more and keeps two thirds of the heat.
   - A stuck valve shows as any other radiator that's cold all over, or whose flow pipe is under 30 °C however it feels. Its lockshield has to be open, and some flow pipe in this round at 30 °C or more.
@@ -95,6 +104,7 @@ A saved job is checked as it's opened: its settings are within their travel, its
 - **That the advice helps,** or that it advises a turn at all. model.stet turns each drop into a flow, fits the resistance of the shared pipes by least squares, and planner.stet searches that model for better settings. The made-up houses have pipes and valves that the model doesn't know, but they share its equations for flow and heat, which are checked against sums done by hand.
   - In 60 plain houses, the advice ends within three turns a radiator, never leaves the coldest return pipe colder, and balances at least 40. The rest end more even than they began.
   - The same houses are also balanced from just one valve fully open, with the rest set at random. That takes at most four turns a radiator, and ends with a spread that's at most 3 °C wider than if they had all been open, or than a balanced house's.
+  - With one radiator blocked in each of them, the advice ends within three turns a radiator.
   - 200 rough houses have three floors, faults, shut lockshields, a boiler at 45 to 80 °C, and a thermometer that's up to 1 °C out. The advice balances 167 with a careful hand and 168 with a hasty one, and leaves the rest no less even. It ends within five turns a radiator, and leaves the coldest return pipe at most 1 °C colder.
 - **That the signs find the real faults.** They're rules of thumb. In the rough houses, no air or stuck valve is left when balancing begins, nobody is sent to bleed a radiator with no air in it, and every fault that remains has its radiator under "Still to do". Needless flushes are counted in the table above.
 - **Sludge over a whole job.** Drawn jobs, with corrections, repairs, turns and reloads, are also compared with a plain notebook.

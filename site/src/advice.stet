@@ -83,7 +83,8 @@ pub fn next_step(job: Job) -> Step {
     return :turn(turn)
   }
 
-  :turn(planner.ways_round(fitted).first_where(it => is_wise(job, it)) else return :stalled)
+  ways_round = planner.ways_round(fitted, blockages(job))
+  :turn(ways_round.first_where(it => is_wise(job, it)) else return :stalled)
 }
 
 // The advice owes nothing to the readings of earlier rounds.
@@ -121,8 +122,10 @@ fn is_choked(room: Room) -> Bool {
     and not room.radiator.valve.is_fully_open()
 }
 
+fn blockages(job: Job) -> List<Bool> { job.rooms.map(room => room.is_blocked()) }
+
 fn is_wise(job: Job, turn: Turn) -> Bool {
-  if not job.allows(turn) { return false }
+  if not job.allows_given(turn, blockages(job)) { return false }
 
   // A quarter turn can be too coarse, and the advice mustn't go to and fro for ever. A turn is
   // offered a second time in case the first was entered by mistake.

@@ -129,9 +129,43 @@ test "the rest of the house isn't starved for a radiator that's blocked" {
 }
 
 test "a radiator that's stone cold with a free valve is still given water from a greedy one" {
-  var job = job_with([12, 12], [greedy, dead])
-  job.excuse(1, :stuck)
+  var job = job_with([12, 12, 12], [greedy, felt(:hot, 70, 58), dead])
+  job.excuse(2, :stuck)
   expect next_step(job) == :turn(Turn { room: 0, from: 12, to: 6 })
+}
+
+test "beside a blocked radiator, a greedy one is closed once another is fully open" {
+  readings = [greedy, felt(:hot, 70, 58), dead]
+  from = each(12, 10)
+  var job = job_with([from, 11, 12], readings)
+  job.excuse(2, :stuck)
+  expect next_step(job) == :turn(Turn { room: 1, from: 11, to: 12 })
+  job.turn(Turn { room: 1, from: 11, to: 12 })
+  read_all(edit job, readings)
+  expect next_step(job) == :turn(Turn { room: 0, from, to: from / 2 })
+}
+
+test "a house in which every radiator is blocked gets no turn" {
+  var job = job_with([12, 12], [felt(:cold, 70, 20), dead])
+  for at in 0..2 { job.excuse(at, :stuck) }
+  expect next_step(job) == :stalled
+}
+
+test "in made-up houses with a blocked radiator, the advice ends soon, and leaves a clear path" {
+  set_time_limit(5m)
+  for seed in 0..60 {
+    (house, pipes) = made_up_house(seed)
+    var job = house, plumbing = pipes
+    blocked = seed % job.rooms.size
+    plumbing.rooms[blocked].tails = 1e9
+    expect follow(edit job, plumbing) <= 3 * job.rooms.size
+    expect next_step(job) == :stalled and job.rooms[blocked].excused == :stuck
+
+    // A house that's found with no clear path can keep its settings, if they're good enough.
+    if job.log.any(work => work is :turned(turn) and turn.to < turn.from) {
+      expect job.rooms.any(room => room.excused is none and room.radiator.valve.is_fully_open())
+    }
+  }
 }
 
 test "a radiator that's stone cold behind a nearly shut lockshield has it opened first" {

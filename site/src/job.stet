@@ -51,6 +51,7 @@ pub type Job {
   pub readonly round: Int = 1,
 
   // The full sets of readings from earlier rounds. They're shown as history, and never advised on.
+  // Straight after a turn, the last of them also says which radiators are blocked.
   pub readonly history: List<Round> = [],
 }
   claim @rooms.size >= 2
@@ -158,6 +159,12 @@ pub fn Room.has_sludge_left(self) -> Bool {
     == (@sludge is not none and not (@finding is :read(reading) and reading.feel == :hot))
 
   @sludge is not none and @reading()?.feel != :hot
+}
+
+// By this round alone, next to no water gets through this radiator, so it's no path for the pump.
+pub fn Room.is_blocked(self) -> Bool {
+  @excused == :stuck
+    or (not @radiator.valve.is_shut() and @finding is :read(reading) and reading.flow < warm_pipe)
 }
 
 fn Room.suspicion(self, readings: [Reading], has_heat: Bool) -> Fault? {
@@ -373,8 +380,8 @@ pub fn Job.may_balance(self) -> Bool {
 
 fn Job.has_just_turned(self) -> Bool { @is_all_unread() and @log.last() is some(:turned(_)) }
 
-// Next to no water gets through this radiator, so it's no path for the pump. A turn wipes the
-// readings but clears no blockage, so until the next reading, this stays as it was before the turn.
+// A turn wipes the readings but clears no blockage. So until the next reading, a radiator that was
+// blocked before the turn still is.
 pub fn Job.is_blocked(self, at: Size) -> Bool {
   require at < @rooms.size
   spec room = @rooms[at]
@@ -384,20 +391,27 @@ pub fn Job.is_blocked(self, at: Size) -> Bool {
         or (room.radiator.valve.open > 0 and room.finding is :read(reading) and reading.flow < 300))
   }
 
-  latest = if @has_just_turned() { @reading_before_turns(at) } else { @rooms[at].reading() }
-  @rooms[at].excused == :stuck
-    or (not @valve(at).is_shut() and latest is some(reading) and reading.flow < warm_pipe)
+  @rooms[at].is_blocked() or (@has_just_turned() and @had_cold_flow(at))
 }
 
-// A room's reading in the last full round, unless its lockshield was shut then.
-fn Job.reading_before_turns(self, at: Size) -> Reading? {
-  round = try @history.last()
-  was_shut =
-    @log[round.log_size..].any(work => work is :turned(turn) and turn.room == at and turn.from == 0)
-  if was_shut { none } else { round.readings[at] }
+// Whether the last full round had a room's flow pipe cold, although its lockshield was open then.
+fn Job.had_cold_flow(self, at: Size) -> Bool {
+  round = @history.last() else return false
+  was_shut = @valve(at).is_shut()
+    or @log[round.log_size..].any(it => it is :turned(turn) and turn.room == at and turn.from == 0)
+  not was_shut and round.readings[at].flow < warm_pipe
 }
 
-// No turn shuts a valve, or closes the last one that's fully open.
+pub fn Job.blockages(self) -> List<Bool> { List.filled_by(@rooms.size, at => @is_blocked(at)) }
+
+// The radiators that give the pump a clear path: they're fully open, and aren't blocked.
+pub fn clear_paths(radiators: [Radiator], blockages: [Bool]) -> List<Size> {
+  rooms = List.filled_by(radiators.size, at => Size(at))
+  rooms.filter(at => radiators[at].valve.is_fully_open() and not blockages[at])
+}
+
+// No turn shuts a valve, or closes the last one that's fully open. While a radiator is blocked,
+// none is closed unless there's a clear path through another.
 pub fn Job.allows(self, turn: Turn) -> Bool {
   claim result
     == (turn.room < @rooms.size
@@ -406,14 +420,24 @@ pub fn Job.allows(self, turn: Turn) -> Bool {
       and 0 < turn.to <= @valve(turn.room).travel
       and if has_full_path(self) {
         any i in 0..@rooms.size { i != turn.room and @valve(i).open == @valve(i).travel }
+      }
+      and if turn.to < turn.from and any i in 0..@rooms.size { @is_blocked(i) } {
+        any i in 0..@rooms.size {
+          i != turn.room and @valve(i).open == @valve(i).travel and not @is_blocked(i)
+        }
       })
 
+  @allows_given(turn, @blockages())
+}
+
+// The advice has a full round to go by, and calls this so as to read nothing of the history.
+pub fn Job.allows_given(self, turn: Turn, blockages: [Bool]) -> Bool {
   valve = (@rooms.get(turn.room) else return false).radiator.valve
-  is_spare = @rooms.count(room => room.radiator.valve.is_fully_open()) > 1
+  needs_a_path = turn.to < turn.from and (valve.is_fully_open() or blockages.has(true))
   turn.from == valve.open
     and turn.to != turn.from
     and 1 <= turn.to <= valve.travel
-    and (is_spare or not valve.is_fully_open())
+    and (not needs_a_path or clear_paths(@radiators(), blockages).any(at => at != turn.room))
 }
 
 pub fn Job.turn(edit self, turn: Turn) {

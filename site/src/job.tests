@@ -30,6 +30,29 @@ test "a turn stays within the travel, and leaves a way round" {
   expect job.turn(Turn { room: 1, from: 12, to: 11 }) fails Refusal.not_allowed
 }
 
+test "a radiator with no air in it is blocked only while its flow pipe is under thirty degrees" {
+  flow = each(299, 300)
+  var job = job_with([10, 12], [hot, Reading { feel: :cold_top, flow, back: 250 }])
+  job.excuse(1, :air)
+  expect job.allows(Turn { room: 0, from: 10, to: 9 }) == (flow == 300)
+  job.turn(Turn { room: 0, from: 10, to: 11 })
+  expect job.allows(Turn { room: 0, from: 11, to: 9 }) == (flow == 300)
+}
+
+test "a radiator that's cold behind a shut lockshield isn't blocked, even once that's opened" {
+  var job = job_with([12, 0], [hot, dead])
+  expect not job.is_blocked(1)
+  job.turn(Turn { room: 1, from: 0, to: 12 })
+  expect not job.is_blocked(1) and job.allows(close_first)
+}
+
+test "a blocked radiator's own lockshield is closed only beside a clear path" {
+  first = each(12, 11)
+  var job = job_with([first, 12, 12], [hot, dead, dead])
+  for at in 1..3 { job.excuse(at, :stuck) }
+  expect job.allows(Turn { room: 1, from: 12, to: 6 }) == (first == 12)
+}
+
 test "a slip can be put right straight after a turn, but not halfway through a round" {
   var job = job_with([12, 12], [hot, hot])
   job.turn(close_first)
@@ -64,7 +87,7 @@ test "mending one fault doesn't lose another, and nor does a new reading" {
 }
 
 test "a fault that was looked into stays excused until its signs have gone" {
-  var job = job_with([12, 12], [hot, dead])
+  var job = job_with([12, 12, 12], [hot, dead, hot])
   job.excuse(1, :stuck)
   job.turn(close_first)
   read_all(edit job, [hot, dead])

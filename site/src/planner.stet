@@ -1,7 +1,7 @@
 // Searches the model for better settings. Nothing here is trusted: advice.stet checks each turn
 // against the rules before it's shown.
 import ./heat
-import ./job { Turn }
+import ./job { Turn, clear_paths }
 import ./model { Model, shares }
 import ./valve { Quarters }
 
@@ -81,17 +81,22 @@ fn gain(model: Model, settings: [Quarters]) -> F64 {
 // The turns that would bring the house nearer to its best settings, with the most helpful first.
 pub fn proposals(model: Model) -> List<Turn> { turns_towards(model, best_settings(model)) }
 
-// The best settings may need the last fully open valve to be closed. These turns make the most of
-// leaving it as it is, and the last of them frees it, by opening another all the way.
-pub fn ways_round(model: Model) -> List<Turn> {
-  rooms = List.filled_by(model.radiators.size, at => Size(at))
-  [last] = rooms.filter(at => model.radiators[at].valve.is_fully_open()) else return []
-  var turns = turns_towards(model, best_settings(model, kept_open: last))
+// The best settings may need a valve to be closed that can't be, for want of a clear path through
+// another. These turns make the most of leaving the last path as it is, and the last of them makes
+// a new one, by opening a valve all the way.
+pub fn ways_round(model: Model, blockages: [Bool]) -> List<Turn> {
+  paths = clear_paths(model.radiators, blockages)
+  var turns = match paths {
+    [last] => turns_towards(model, best_settings(model, kept_open: last))
+    [] if blockages.has(true) => List<Turn>()
+    else => return []
+  }
 
   // The one to open is the one that would then take the least water for its size.
-  room = rooms.filter(at => at != last).min_by(at => {
+  rooms = List.filled_by(model.radiators.size, at => Size(at))
+  room = rooms.filter(at => not blockages[at] and not paths.has(at)).min_by(at => {
     shares(model.radiators, model.flows(with_fully_open(model, at)))[at]
-  }) else panic("a job has two rooms")
+  }) else return turns
 
   if gain(model, best_settings(model, kept_open: room)) >= least_gain_to_free_a_valve {
     valve = model.radiators[room].valve

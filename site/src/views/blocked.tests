@@ -82,3 +82,48 @@ test "a radiator that has come to life is a path again" {
   enter_own_turn(tab, "Lounge", "1½ turns open")
   expect tab.texts(css(".readings td", text: "1½ turns open")).size == 2
 }
+
+test "the page says why a valve is opened fully beside a blocked radiator" {
+  (hall, reason) = each(
+    (
+      "fully open",
+      "Hall has the only lockshield that's fully open on a radiator that isn't blocked, which keeps a clear path for the pump. After this turn, it can be closed if need be.",
+    ),
+    (
+      "2½ turns open",
+      "Bedroom is blocked, so the pump has no clear path. This turn makes one, so that other lockshields can be closed if need be.",
+    ),
+  )
+
+  tab = find_blockage(:free_valve, [("Hall", hall, "66"), ("Lounge", "2¾ turns open", "58")])
+  expect title(tab) == "Lounge: open the lockshield by ¼ turn"
+  expect tab.texts(css(".reason")) == [reason]
+}
+
+test "opening a blocked radiator's lockshield isn't said to free another" {
+  tab = find_blockage(:free_valve, [("Hall", "fully open", "62")])
+  enter_own_turn(tab, "Bedroom", "1 turn open")
+  enter_reading(tab, hot, "70", "62")
+  read_bedroom(tab, :free_valve)
+  expect title(tab) == "Bedroom: open the lockshield by 2 turns" and tab.count(css(".reason")) == 0
+}
+
+test "a job that was saved with its only working radiator throttled opens, and goes no further" {
+  tab = open_tab("/?show=job")
+  rest = `"floor":"ground","kind":"medium","valve":{"travel":12`
+  readings = `{"feel":"hot","flow":700,"back":620},{"feel":"cold_top","flow":220,"back":190}`
+  tab.store(
+    :unsent,
+    "house",
+    """
+      \{"visit":\{"address":"","job":\{"stet_version":2,"rooms":[
+        \{"radiator":\{"name":"Hall",{rest},"open":6}},"finding":"unread"},
+        \{"radiator":\{"name":"Bedroom",{rest},"open":12}},"finding":"unread","excused":"air"}
+      ],"log":[\{"excused":[1,"air"]},\{"turned":\{"room":0,"from":12,"to":6}}],"round":2,
+      "history":[\{"readings":[{readings}],"log_size":1}]}}}
+      """,
+  )
+  expect tab.texts(css(".readings td", text: "1½ turns open")).size == 1
+  expect tab.texts(css(".stages .work")) == ["As found"]
+  expect_refusal(tab, "Hall", "¾ turn open")
+}

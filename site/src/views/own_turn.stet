@@ -31,7 +31,11 @@ pub view OwnTurn(job: Job, first_room: Size, on.turn: Turn, on.close) {
       </label>
       if @to != @valve.open and not job.allows(@turn) {
         <p class="alert warning" role="alert">
-          "This is the last lockshield that's fully open. Leave it so, to keep one clear path for the pump."
+          if job.blockages().find(true) is some(blocked) {
+            "{job.name(blocked)} is blocked, so it's no clear path for the pump. This lockshield can be closed only if another is left fully open, on a radiator that isn't blocked."
+          } else {
+            "This is the last lockshield that's fully open. Leave it so, to keep one clear path for the pump."
+          }
         </p>
       } else {
         <p class="muted">"The page has it as {@valve.setting()}."</p>

@@ -1,5 +1,5 @@
 // The advice to turn one valve.
-import ../job { Job, Turn }
+import ../job { Job, Turn, clear_paths }
 import ../overview
 import ../valve { Valve, turns }
 import ./gauges { Dial, Notches, ShareBar }
@@ -29,11 +29,7 @@ pub view TurnStep(job: Job, turn: Turn, on.done) {
   if valve.is_shut() {
     <p>"This lockshield is shut, so its radiator gets no water to balance."</p>
   } else {
-    if turn.to == valve.travel and last_fully_open(job) is some(last) {
-      <p class="reason">
-        "{job.name(last)} has the only lockshield that's fully open, which keeps a clear path for the pump. After this turn, it can be closed if need be."
-      </p>
-    }
+    if what_it_frees(job, turn) is some(reason) { <p class="reason">{reason}</p> }
     <Forecast job={job} turn={turn}/>
   }
   <div class="row">
@@ -44,10 +40,18 @@ pub view TurnStep(job: Job, turn: Turn, on.done) {
   </small>
 }
 
-fn last_fully_open(job: Job) -> Size? {
-  valves = job.radiators().map(radiator => radiator.valve)
-  if valves.count(valve => valve.is_fully_open()) > 1 { return none }
-  valves.find_where(valve => valve.is_fully_open())
+// A turn that makes a new path for the pump may let another valve be closed.
+fn what_it_frees(job: Job, turn: Turn) -> Text? {
+  if turn.to != job.valve(turn.room).travel or job.is_blocked(turn.room) { return none }
+  blockages = job.blockages()
+  paths = clear_paths(job.radiators(), blockages)
+  if paths is [last] {
+    among = if blockages.has(true) { " on a radiator that isn't blocked" } else { "" }
+    return "{job.name(last)} has the only lockshield that's fully open{among}, which keeps a clear path for the pump. After this turn, it can be closed if need be."
+  }
+
+  if not paths.is_empty() { return none }
+  "{job.name(try blockages.find(true))} is blocked, so the pump has no clear path. This turn makes one, so that other lockshields can be closed if need be."
 }
 
 view Forecast(job: Job, turn: Turn) {

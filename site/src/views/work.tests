@@ -108,11 +108,11 @@ test "air and a stuck valve that weren't found are still to do on the card" {
   enter_reading(tab, "Lukewarm all over", "29.9", "25")
   tab.click("Only water came out")
   tab.click("It was already free and turned up")
-  tab.click("Stop here")
   expect tab.texts(css(".notes h2")) == ["Still to do"]
   expect tab.texts(css(".notes li")) == [
     "Porch: still cold at the top, though no air came out. It may be silted up.",
     "Nursery: still gets next to no water, though its valve is free. Look for an airlock or a blockage.",
+    "Nursery: the coolest radiator, with its return at 25.0 °C. If the room is still cold, check its pipes for a restriction.",
   ]
 }
 
