@@ -6,7 +6,7 @@ with test_tabs
 
 const hot = "Hot all over"
 const bottom = "Cold at the bottom"
-const lounge_sludge = "Lounge: has sludge in it. Flush it, and check the balance afterwards."
+const lounge_sludge = "Lounge: suspected of sludge. Flush it, and check the balance afterwards."
 
 // Three medium radiators on the ground floor, each with three turns of travel and fully open.
 fn begin_job() -> BrowserTab {
@@ -94,7 +94,7 @@ test "the step names a hot radiator that shows the sludge, and gives both return
   enter_reading(tab, bottom, "70", "46")
   enter_reading(tab, hot, "70", "50.5")
   expect tab.texts(css(".evidence")) == [
-    "It's cold at the bottom, yet its return pipe is at 46.0 °C. So it has water enough, and something is lying in it. For comparison, Bedroom is hot all over with its return at 50.5 °C.",
+    "It's cold at the bottom, yet its return pipe is at 46.0 °C. It may have sludge in it, or only be short of water. If in doubt, leave it, and see whether balancing warms it. For comparison, Bedroom is hot all over with its return at 50.5 °C.",
   ]
 
   // This return keeps two thirds of its heat, though it's too cool to match the others.
@@ -102,6 +102,23 @@ test "the step names a hot radiator that shows the sludge, and gives both return
   enter_reading(tab, bottom, "50", "44")
   expect tab.texts(css(".evidence")) == [
     "It's cold at the bottom, yet its return pipe is at 44.0 °C. So it has water enough, and something is lying in it.",
+  ]
+}
+
+test "the step is sure of sludge only if the radiator's own pipes show it" {
+  tab = begin_job()
+  enter_reading(tab, hot, "50", "42")
+  enter_reading(tab, hot, "50", "38")
+  enter_reading(tab, bottom, "49", "33.5")
+  expect title(tab) == "Bedroom: flush the radiator"
+  expect tab.texts(css(".evidence")) == [
+    "It's cold at the bottom, yet its return pipe is at 33.5 °C. It may have sludge in it, or only be short of water. If in doubt, leave it, and see whether balancing warms it. For comparison, Lounge is hot all over with its return at 38.0 °C.",
+  ]
+
+  tab.click("Go to Bedroom")
+  enter_reading(tab, bottom, "49", "40")
+  expect tab.texts(css(".evidence")) == [
+    "It's cold at the bottom, yet its return pipe is at 40.0 °C. So it has water enough, and something is lying in it. For comparison, Hall is hot all over with its return at 42.0 °C.",
   ]
 }
 
