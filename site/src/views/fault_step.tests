@@ -1,5 +1,7 @@
 import test_tabs { css, open_tab }
+import ../helpers { job_with }
 import ../page_helpers { enter_reading, pictured, title }
+import ../reading { Reading }
 
 with test_tabs
 
@@ -75,4 +77,18 @@ test "what was typed before a repair in another tab isn't kept" {
 
   tab.click("Go to Kitchen")
   expect tab.value("Flow pipe, °C") == ""
+}
+
+test "whatever its pipes read, a radiator is said to have water enough only if they show it" {
+  for flow in 300..=900 by 30 {
+    for back in 180..=flow {
+      silted = Reading { feel: :cold_bottom, flow, back }
+      job = job_with([12, 12], [Reading { ..silted, feel: :hot }, silted])
+      expect job.suspicion(1) == :sludge
+      words = evidence(job, 1, :sludge)
+      keeps_its_heat = back >= 300 and 3 * (back - 180) >= 2 * (flow - 180)
+      expect words.contains("water enough") == keeps_its_heat
+      expect words.contains("only be short of water") == not keeps_its_heat
+    }
+  }
 }
