@@ -13,13 +13,6 @@ It's written in Stet, whose pages are experimental. **The advice has been tried 
 
 ## Open questions
 
-**Should the second sign of sludge be narrower?** It often sends a radiator that's only short of water to be flushed. The table counts the radiators in 200 simulated houses that had no sludge but were felt as cold at the bottom, and how many of them were sent. The two hands are made up, so only a trial in real houses can say which is nearer the truth. The sign is left as it was asked for.
-
-| The fitter | Boiler at 60 to 80 °C | Boiler at 45 to 55 °C |
-|-|-|-|
-| Careful, who calls the cases in between lukewarm | 1 of 32 | 8 of 22 |
-| Hasty, who calls each one hot or cold at the bottom | 56 of 90 | 56 of 65 |
-
 **Should the clock ever refuse a reading?** One that's typed seconds after a turn is taken, with a warning, and last week's round still gives advice and a card. The alternatives are to enforce the ten minutes, and to ask for a new round after some hours.
 
 **Should a flush bring back the question of air?** If only water came out of a radiator, it isn't asked about again while its top stays cold, even after another has been drained and refilled. It's listed under "Still to do". The alternative is to ask again after each flush.
@@ -53,9 +46,16 @@ It's written in Stet, whose pages are experimental. **The advice has been tried 
 1. Its return pipe is at 30 °C or more, and keeps two thirds of the flow pipe's heat above the room.
 2. Its return pipe is no more than 5.0 °C cooler than that of some radiator that's hot all over in the same round. The step names the first such radiator, and gives both returns.
 
+**The second sign has a limit: it often shows in a radiator that's only short of water.** So where it shows alone, the step says that it may be either, and to leave it if in doubt. The table counts the radiators in 200 simulated houses that had no sludge but were felt as cold at the bottom, and how many of them were sent to be flushed. The two hands are made up, so only a trial in real houses can say which is nearer the truth.
+
+| The fitter | Boiler at 60 to 80 °C | Boiler at 45 to 55 °C |
+|-|-|-|
+| Careful, who calls the cases in between lukewarm | 1 of 32 | 8 of 22 |
+| Hasty, who calls each one hot or cold at the bottom | 56 of 90 | 56 of 65 |
+
 **Where neither shows, the readings can't tell sludge from a shortage of water,** so balancing goes on. If a card is written while that radiator is cold at the bottom, and "Still to do" has no fault for it, the card says that it may be either.
 
-**Sludge that's left** stays under "Still to do" on every later card, and isn't asked about again, until that radiator is read as hot all over. It never passes over air or a stuck valve there, and dealing with one of those doesn't lose it.
+**Sludge that's left** stays under "Still to do" on every later card, as "suspected of sludge", and isn't asked about again, until that radiator is read as hot all over. It never passes over air or a stuck valve there, and dealing with one of those doesn't lose it.
 
 - Correcting the reading that suggested it, in the same round, takes it back, unless the new reading suggests it too. Correcting a later reading doesn't.
 - "The reading that suggested it" is taken to be that radiator's own. Correcting the hot radiator that it was compared with ends a suspicion, but doesn't take back sludge that has already been left.

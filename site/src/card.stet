@@ -120,7 +120,7 @@ table verdict_at(step: Step) -> Verdict? {
 table leftover(fault: Fault) -> Str {
   :air    => "still cold at the top, though no air came out. It may be silted up."
   :stuck  => "still gets next to no water, though its valve is free. Look for an airlock or a blockage."
-  :sludge => "has sludge in it. Flush it, and check the balance afterwards."
+  :sludge => "suspected of sludge. Flush it, and check the balance afterwards."
 }
 
 const unexplained = "cold at the bottom. It may be short of water, or have sludge in it."

@@ -32,7 +32,7 @@ test "the card has the last setting, the first, the repairs and what's left" {
     Room 0: bled.
 
     Still to do
-    Room 1: has sludge in it. Flush it, and check the balance afterwards.
+    Room 1: suspected of sludge. Flush it, and check the balance afterwards.
 
     To restore a setting, shut the lockshield clockwise, and then open it by the turns shown.
     """

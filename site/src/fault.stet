@@ -14,7 +14,7 @@ pub Fault is Json
 const like_returns = 50
 
 // Water that's moving briskly gets to the return pipe with at least two thirds of its heat.
-fn is_brisk(reading: Reading) -> Bool {
+pub fn is_brisk(reading: Reading) -> Bool {
   reading.back >= warm_pipe and 3 * (reading.back - room) >= 2 * (reading.flow - room)
 }
 

@@ -37,7 +37,9 @@ fn earlier(second: Str, log_size: Int) -> Text {
 // Whether the card has the sludge, once room 1 has been read as lukewarm in this round.
 fn stands(take job: Job) -> Bool {
   job.record(1, felt(:lukewarm, 70, 58), job.round)
-  (card.write(job) else panic("no card")).to_do.any(line => line.starts_with("Room 1: has sludge"))
+  (card.write(job) else panic("no card")).to_do.any(
+    line => line.starts_with("Room 1: suspected of sludge")
+  )
 }
 
 test "an old job opens with all that it had" {
@@ -47,7 +49,7 @@ test "an old job opens with all that it had" {
   expect job.log == [:excused(1, :sludge), :restarted] and job.round == 2
   expect job.history == [Round { readings, log_size: 1 }]
   expect card.write(job)?.to_do
-    == ["Room 1: has sludge in it. Flush it, and check the balance afterwards."]
+    == ["Room 1: suspected of sludge. Flush it, and check the balance afterwards."]
 }
 
 test "an old job's sludge goes if the reading that suggested it is corrected" {

@@ -107,7 +107,7 @@ fn check_card(take fitter: Fitter) {
 
   sheet = card.write(fitter.job) else return
   for at, note in fitter.notes {
-    expect sheet.to_do.count(line => line.starts_with("Room {at}: has sludge in it."))
+    expect sheet.to_do.count(line => line.starts_with("Room {at}: suspected of sludge."))
       == if note.is_left and note.sample?.feel != :hot { 1 } else { 0 }
 
     // A choked radiator is listed for its valve instead.

@@ -1,7 +1,7 @@
 // What to do about a suspected fault, or about a house with no heat at all.
-import ../fault { Fault }
+import ../fault { Fault, is_brisk }
 import ../job { Job }
-import ../reading { degrees }
+import ../reading { Reading, degrees }
 import ../valve { Valve }
 import ./heading { Heading }
 
@@ -52,7 +52,16 @@ fn evidence(job: Job, at: Size, fault: Fault) -> Text {
       "It's cold although hot water is passing along the bottom, so it's probably full of air."
     :air => "It's cold at the top. Air rises, and keeps the hot water from getting up there."
     :stuck => "Next to no water is getting through, though the heating is on and its lockshield is open. Its return pipe is at {degrees(reading.back)} °C."
-    :sludge => "It's cold at the bottom, yet its return pipe is at {degrees(reading.back)} °C. So it has water enough, and something is lying in it.{comparison(job, at)}"
+    :sludge => "It's cold at the bottom, yet its return pipe is at {degrees(reading.back)} °C. {inference(reading)}{comparison(job, at)}"
+  }
+}
+
+// A return that only keeps up with a hot radiator's is often seen in one that's short of water.
+fn inference(reading: Reading) -> Str {
+  if is_brisk(reading) {
+    "So it has water enough, and something is lying in it."
+  } else {
+    "It may have sludge in it, or only be short of water. If in doubt, leave it, and see whether balancing warms it."
   }
 }
 

@@ -1,7 +1,6 @@
 import test_tabs { css, open_tab }
 import ../helpers { job_with }
 import ../page_helpers { enter_reading, pictured, title }
-import ../reading { Reading }
 
 with test_tabs
 
