@@ -52,6 +52,22 @@ test "a radiator can be dragged to another floor" {
   expect tab.texts(css(".storey:last-child .caption b")) == ["Study"]
 }
 
+test "a radiator is removed only after a yes to a question that names it" {
+  tab = open_tab("/?show=job")
+  add_radiator(tab, "Ground floor", "Hall")
+  add_radiator(tab, "Ground floor", "Lounge", setting: "1¼ turns open")
+  add_radiator(tab, "Ground floor", "Bedroom")
+  before = tab.stored(:unsent, "house")
+  tab.click("Remove Lounge")
+  expect tab.is_visible("Remove Lounge?")
+  if each(false, true) { tab.press("escape") } else { tab.click("Cancel") }
+  expect listed(tab) == ["Hall", "Lounge", "Bedroom"] and tab.stored(:unsent, "house") == before
+  expect tab.texts(css(".item small"))[1] == "Medium, 1¼ turns open"
+  tab.click("Remove Lounge")
+  tab.click("Remove it")
+  expect listed(tab) == ["Hall", "Bedroom"]
+}
+
 test "a double click removes only one radiator" {
   tab = open_tab("/?show=job")
   for name in ["Porch", "Study"] { add_radiator(tab, "Ground floor", name) }
