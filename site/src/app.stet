@@ -12,8 +12,9 @@ import ./views/work { Work }
 // The screen is named in the query string, so the site works in any folder of any static host.
 const config = site.Config { base: "./" }
 
-// No job is ended or started over, and no list is cleared, without a yes.
+// No job is ended or started over, and no radiator or list is lost, without a yes.
 claim before desk.end_job(_) { dialog.confirm returned true }
+claim before desk.remove_radiator(_) { dialog.confirm returned true }
 claim before desk.clear_survey(_) { dialog.confirm returned true }
 claim before desk.restart_practice() { dialog.confirm returned true }
 
