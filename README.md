@@ -17,8 +17,6 @@ It's written in Stet, whose pages are experimental. **The advice has been tried 
 
 **Should a flush bring back the question of air?** If only water came out of a radiator, it isn't asked about again while its top stays cold, even after another has been drained and refilled. It's listed under "Still to do". The alternative is to ask again after each flush.
 
-**Should removing a radiator ask first?** One tap on its cross loses it, with its counted turns. The alternative is a question, or an Undo.
-
 ## Where the brief left a choice
 
 - **"One path always stays open"** is taken both ways: some lockshield is always open, and the last one that's fully open is never closed. A blocked radiator is no path, as below.
@@ -84,7 +82,7 @@ These hold for every house and every order of events.
 - **The card** has every radiator, with its present setting, its setting when the job began, and this round's reading. It has a line for each repair, and no others. It says "balanced" just when that's so as defined above, and no lockshield is shut.
 - **"Still to do" has all that was left.** That's air or a stuck valve that was looked for and not found, while its sign lasts. It's also sludge, until that radiator is read as hot all over, or the reading that suggested it is corrected in the same round.
 - **No card is silent about a radiator that's cold at the bottom** in this round. "Still to do" has a fault for it, or says that it may have one. It lists no fault that wasn't left.
-- **The page asks for a yes** before it ends a job, clears a list or starts the practice over.
+- **The page asks for a yes** before it ends a job, removes a radiator, clears a list or starts the practice over.
 
 The claims are in site/src, mostly in job.stet, visit.stet, house.stet, draft.stet, advice.stet and card.stet.
 
@@ -109,7 +107,7 @@ A saved job is checked as it's opened: its settings are within their travel, its
 - **That the signs find the real faults.** They're rules of thumb. In the rough houses, no air or stuck valve is left when balancing begins, nobody is sent to bleed a radiator with no air in it, and every fault that remains has its radiator under "Still to do". Needless flushes are counted in the table above.
 - **Sludge over a whole job.** Drawn jobs, with corrections, repairs, turns and reloads, are also compared with a plain notebook.
 - **Opening a job that an earlier version saved.** Its rooms are proved to keep their valves, readings and faults. Finding left sludge in its log is only tested, and so is moving it to the area that outlasts a crash. That happens at its first save, after which an earlier version no longer sees it.
-- **The list of radiators:** that names differ, and that they're put in the order of the pipes.
+- **The list of radiators:** that names differ, that they're put in the order of the pipes, and that the question before a removal names the radiator that goes.
 - **All that's on the screen:** the forms, the picture, the shares and forecasts, the chart, the card's wording and copied text, saving, a browser that's killed, two tabs at once, a tab that has slept, and phones. Page tests read the figures back, and compare them with ones worked out by hand.
 
 ## Stet's parts

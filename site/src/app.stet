@@ -14,7 +14,7 @@ const config = site.Config { base: "./" }
 
 // No job is ended or started over, and no radiator or list is lost, without a yes.
 claim before desk.end_job(_) { dialog.confirm returned true }
-claim before desk.remove_radiator(_) { dialog.confirm returned true }
+claim before desk.remove_radiator(_, _) { dialog.confirm returned true }
 claim before desk.clear_survey(_) { dialog.confirm returned true }
 claim before desk.restart_practice() { dialog.confirm returned true }
 

@@ -87,7 +87,7 @@ pub fn move_radiator(id: Int, floor: Floor, before: Int?) {
   change_list(:move(id, floor, before), @listed.items)
 }
 
-pub fn remove_radiator(id: Int) { change_list(:remove(id), @listed.items) }
+// In these two, `shown` is the list as it was when the question was asked.
+pub fn remove_radiator(id: Int, shown: List<Item>) { change_list(:remove(id), shown) }
 
-// `shown` is the list as it was when the question was asked.
 pub fn clear_survey(shown: List<Item>) { change_list(:clear, shown) }

@@ -49,6 +49,20 @@ pub view SurveyScreen(listed: Survey) {
     Window.focus("step-title")
   }
 
+  action ask_to_remove(item: Item) {
+    skip if running
+
+    shown = listed.items
+    if await dialog.confirm(
+      "Remove {item.radiator.name}?",
+      detail: "Its size and its counted turns will go with it.",
+      accept: "Remove it",
+      is_destructive: true,
+    ) {
+      desk.remove_radiator(item.id, shown)
+    }
+  }
+
   action ask_to_clear() {
     skip if running
 
@@ -91,7 +105,11 @@ pub view SurveyScreen(listed: Survey) {
           </button>
           <sortable.Column board={@board} index={at} label={floor.label} class="items">
             view row(item) {
-              <ItemRow item={item} on.change={@editing = (item.id, item.radiator)}/>
+              <ItemRow
+                item={item}
+                on.change={@editing = (item.id, item.radiator)}
+                on.remove={ask_to_remove(item)}
+              />
             }
           </sortable.Column>
         </div>
@@ -121,7 +139,7 @@ pub view SurveyScreen(listed: Survey) {
   </main>
 }
 
-view ItemRow(item: Item, on.change) {
+view ItemRow(item: Item, on.change, on.remove) {
   radiator = item.radiator
 
   <div class="item">
@@ -131,11 +149,7 @@ view ItemRow(item: Item, on.change) {
     <button class="ghost icon" aria-label="Change {radiator.name}" on.click={on.change()}>
       <Icon name={icons.pencil}/>
     </button>
-    <button
-      class="ghost icon"
-      aria-label="Remove {radiator.name}"
-      on.click={desk.remove_radiator(item.id)}
-    >
+    <button class="ghost icon" aria-label="Remove {radiator.name}" on.click={on.remove()}>
       <Icon name={icons.x}/>
     </button>
   </div>

@@ -16,6 +16,7 @@ test "radiators are added, changed and removed, and the picture follows" {
   tab.type("Size", "Large, 1,700 W")
   tab.click("Save radiator")
   tab.click("Remove Study")
+  tab.click("Remove it")
   tab.reload()
   expect tab.texts(css(".item small")) == ["Large, 1¼ turns open", "Medium, fully open"]
   expect tab.texts(css(".caption b")) == ["Nursery", "Porch"]
@@ -72,6 +73,8 @@ test "a double click removes only one radiator" {
   tab = open_tab("/?show=job")
   for name in ["Porch", "Study"] { add_radiator(tab, "Ground floor", name) }
   tab.double_click("Remove Porch")
+  expect listed(tab) == ["Porch", "Study"]
+  tab.double_click("Remove it")
   expect listed(tab) == ["Study"]
 }
 

@@ -225,6 +225,7 @@ test "a turn that was advised in one job isn't entered in the next" {
   behind_its_back(tab, other => {
     end_job(other)
     other.click("Remove Porch")
+    other.click("Remove it")
     add_radiator(other, "Ground floor", "Cellar")
     other.click("Start the readings")
     enter_reading(other, "Hot all over", "70", "60")
@@ -269,6 +270,15 @@ test "a list that slept through a job doesn't remove the wrong radiator" {
   tab = list_two()
   behind_its_back(tab, do_a_job)
   tab.click("Remove Nursery")
+  tab.click("Remove it")
+  expect tab.texts(css(".item b")) == ["Porch", "Nursery"] and tab.is_visible(list_changed)
+}
+
+test "a yes to removing one radiator doesn't remove another" {
+  tab = list_two()
+  tab.click("Remove Nursery")
+  behind_its_back(tab, do_a_job, is_heard: each(false, true))
+  tab.click("Remove it")
   expect tab.texts(css(".item b")) == ["Porch", "Nursery"] and tab.is_visible(list_changed)
 }
 
