@@ -64,9 +64,9 @@ pub type Job {
   claim every work in @log { work.fits(@rooms.map(room => room.radiator)) }
   claim is_in_order(@history, @rooms.size, @log.size)
 
-  // Whatever else is done, only a new reading takes sludge that was left off the card. Only leaving
-  // it puts it there.
-  claim every method except [record] { keeps_sludge(old self, self) }
+  // Whatever else is done, only a new reading or a flush takes sludge that was left off the card.
+  // Only leaving it puts it there.
+  claim every method except [record, mend] { keeps_sludge(old self, self) }
   claim every method except [record, excuse] { keeps_sludge(self, old self) }
 
   // Only a turn moves a valve, and only the fitter's word passes over a fault.
@@ -323,17 +323,31 @@ pub fn Job.restart(edit self) {
 }
 
 // The fitter has bled, freed or flushed a radiator, which changes the flow through all of them.
+// Sludge that was left can be flushed at any time.
 pub fn Job.mend(edit self, at: Size, fault: Fault) {
   require at < @rooms.size
-  claim succeeds == (old @suspicion(at) == fault)
+  claim succeeds
+    == (old @suspicion(at) == fault or (fault == :sludge and old @rooms[at].has_sludge_left()))
   claim if fails { identical(self, old self) } else { @is_all_unread() and @round > old @round }
-  claim if succeeds { @suspicion(at) is none }
   claim if succeeds { @log == old @log + [:mended(at, fault)] }
-  claim every i in 0..@rooms.size { i == at or @suspicion(i) == old @suspicion(i) }
 
-  if @suspicion(at) != fault { fail Refusal.no_such_fault }
+  // It ends that one fault in that one radiator, whether it was suspected or left.
+  claim every i in 0..@rooms.size {
+    @suspicion(i)
+      == if succeeds and i == at and old @suspicion(i) == fault { none } else { old @suspicion(i) }
+  }
+
+  claim every i in 0..@rooms.size {
+    @rooms[i].has_sludge_left()
+      == (old @rooms[i].has_sludge_left() and not (succeeds and i == at and fault == :sludge))
+  }
+
+  is_left = fault == :sludge and @rooms[at].has_sludge_left()
+  if @suspicion(at) != fault and not is_left { fail Refusal.no_such_fault }
   @begin_round(:mended(at, fault))
-  @rooms[at].finding = :unread
+  edit room = @rooms[at]
+  if room.finding == :owed(fault) { room.finding = :unread }
+  if is_left { room.sludge = none }
 }
 
 // The fitter has looked into a fault and changed nothing, so the readings still stand.

@@ -148,6 +148,20 @@ test "correcting the hot radiator takes back the suspicion, but not sludge that'
   expect job.suspicion(1) is none and job.rooms[1].has_sludge_left() == is_left
 }
 
+test "flushing sludge that was left doesn't lose air in that radiator, or ask about it again" {
+  var job = job_with([12, 12], [hot, felt(:cold_bottom, 70, 62)])
+  job.excuse(1, :sludge)
+  job.restart()
+  read_all(edit job, [hot, airy])
+  has_looked = each(false, true)
+  if has_looked { job.excuse(1, :air) }
+  job.mend(1, :sludge)
+  expect job.readings().is_empty() and not job.rooms[1].has_sludge_left()
+  expect job.mend(1, :sludge) fails Refusal.no_such_fault
+  if has_looked { read_all(edit job, [hot, airy]) }
+  expect job.suspicion(1) == if has_looked { none } else { some(Fault.air) }
+}
+
 test "a look for air doesn't pass over a stuck valve, however the radiator then feels" {
   var job = job_with([12, 12], [hot, airy])
   job.excuse(1, :air)

@@ -2,7 +2,7 @@
 import json
 import ./card
 import ./helpers { job_with }
-import ./job { Job, Turn }
+import ./job { Job, Refusal, Turn }
 import ./reading { Feel, Reading }
 import ./visit { Visit }
 
@@ -26,6 +26,7 @@ type Act =
   | leave(Place)
   | leave_all
   | mend(Place)
+  | flush(Place)
   | turn(Place)
   | read_again
   | reload
@@ -67,10 +68,22 @@ fn Fitter.leave(edit self, at: Size) {
 }
 
 fn Fitter.begin_round(edit self) {
-  @notes = List.filled_by(3, at => Note {
-    is_owed: @is_asked(at),
-    is_left: @notes[at].is_left and @notes[at].sample?.feel != :hot,
-  })
+  @notes = List.filled_by(3, at => Note { is_owed: @is_asked(at), is_left: @has_left(at) })
+}
+
+fn Fitter.has_left(self, at: Size) -> Bool {
+  @notes[at].is_left and @notes[at].sample?.feel != :hot
+}
+
+fn Fitter.flush(edit self, at: Size) {
+  if not @is_asked(at) and not @has_left(at) {
+    expect @job.mend(at, :sludge) fails Refusal.no_such_fault
+    return
+  }
+
+  @job.mend(at, :sludge)
+  @begin_round()
+  @notes[at] = Note {}
 }
 
 fn Fitter.do(edit self, act: Act) {
@@ -86,6 +99,7 @@ fn Fitter.do(edit self, act: Act) {
       @begin_round()
       @notes[Int(place)].is_owed = false
     }
+    :flush(place) => @flush(Int(place))
     :turn(place) => {
       from = @job.valve(Int(place)).open
       @job.turn(Turn { room: Int(place), from, to: from - 1 }) catch _ { return }
@@ -108,7 +122,7 @@ fn check_card(take fitter: Fitter) {
   sheet = card.write(fitter.job) else return
   for at, note in fitter.notes {
     expect sheet.to_do.count(line => line.starts_with("Room {at}: suspected of sludge."))
-      == if note.is_left and note.sample?.feel != :hot { 1 } else { 0 }
+      == if fitter.has_left(at) { 1 } else { 0 }
 
     // A choked radiator is listed for its valve instead.
     expect sheet.to_do.has(

@@ -72,8 +72,9 @@ pub spec fn is_welcome(job: Job, entry: Entry) -> Bool {
     :reading(taken) => taken.room < job.rooms.size
       and taken.round == job.round
       and job.rooms[taken.room].finding is not :owed(_)
-    :mended(room, fault) | :excused(room, fault) =>
-      room < job.rooms.size and job.suspicion(room) == fault
+    :mended(room, fault) => room < job.rooms.size
+      and (job.suspicion(room) == fault or (fault == :sludge and job.rooms[room].has_sludge_left()))
+    :excused(room, fault) => room < job.rooms.size and job.suspicion(room) == fault
     :turned(turn) => job.may_balance() and job.allows(turn)
     :practice_readings | :restarted => true
   }
