@@ -53,8 +53,9 @@ It's written in Stet, whose pages are experimental. **The advice has been tried 
 
 **Where neither shows, the readings can't tell sludge from a shortage of water,** so balancing goes on. If a card is written while that radiator is cold at the bottom, and "Still to do" has no fault for it, the card says that it may be either.
 
-**Sludge that's left** stays under "Still to do" on every later card, as "suspected of sludge", and isn't asked about again, until that radiator is read as hot all over. It never passes over air or a stuck valve there, and dealing with one of those doesn't lose it.
+**Sludge that's left** stays under "Still to do" on every later card, as "suspected of sludge", and isn't asked about again, until it's entered as flushed, or that radiator is read as hot all over. It never passes over air or a stuck valve there, and dealing with one of those doesn't lose it.
 
+- On every card, its line has a button, "I've flushed it", on the screen only. That's a repair like any other: it wipes all readings, starts the wait, and is listed under "Repairs". It takes that radiator's sludge off "Still to do", and nothing else. If a sign shows there again, sludge is suspected afresh.
 - Correcting the reading that suggested it, in the same round, takes it back, unless the new reading suggests it too. Correcting a later reading doesn't.
 - "The reading that suggested it" is taken to be that radiator's own. Correcting the hot radiator that it was compared with ends a suspicion, but doesn't take back sludge that has already been left.
 - If a reading of hot all over is corrected in the same round, the sludge is back on the card.
@@ -80,7 +81,8 @@ These hold for every house and every order of events.
 - **The advice neither gives up nor closes a valve** while a radiator that's cold all over, or whose flow pipe is under 30 °C, has a lockshield that could be opened further.
 - **An advised turn is gentle.** It closes at most half of what's open, and never on the radiator with the coldest return pipe. The job always accepts it.
 - **The card** has every radiator, with its present setting, its setting when the job began, and this round's reading. It has a line for each repair, and no others. It says "balanced" just when that's so as defined above, and no lockshield is shut.
-- **"Still to do" has all that was left.** That's air or a stuck valve that was looked for and not found, while its sign lasts. It's also sludge, until that radiator is read as hot all over, or the reading that suggested it is corrected in the same round.
+- **"Still to do" has all that was left.** That's air or a stuck valve that was looked for and not found, while its sign lasts. It's also sludge, until it's entered as flushed, that radiator is read as hot all over, or the reading that suggested it is corrected in the same round.
+- **Sludge that was left can be entered as flushed at any time.** Its line on the card offers that for its own radiator, and no other line does. The flush is an adjustment, and ends no other fault, whether suspected or left.
 - **No card is silent about a radiator that's cold at the bottom** in this round. "Still to do" has a fault for it, or says that it may have one. It lists no fault that wasn't left.
 - **The page asks for a yes** before it ends a job, removes a radiator, clears a list or starts the practice over.
 
@@ -105,7 +107,7 @@ A saved job is checked as it's opened: its settings are within their travel, its
   - With one radiator blocked in each of them, the advice ends within three turns a radiator.
   - 200 rough houses have three floors, faults, shut lockshields, a boiler at 45 to 80 °C, and a thermometer that's up to 1 °C out. The advice balances 167 with a careful hand and 168 with a hasty one, and leaves the rest no less even. It ends within five turns a radiator, and leaves the coldest return pipe at most 1 °C colder.
 - **That the signs find the real faults.** They're rules of thumb. In the rough houses, no air or stuck valve is left when balancing begins, nobody is sent to bleed a radiator with no air in it, and every fault that remains has its radiator under "Still to do". Needless flushes are counted in the table above.
-- **Sludge over a whole job.** Drawn jobs, with corrections, repairs, turns and reloads, are also compared with a plain notebook.
+- **Sludge over a whole job.** Drawn jobs, with corrections, repairs, flushes, turns and reloads, are also compared with a plain notebook.
 - **Opening a job that an earlier version saved.** Its rooms are proved to keep their valves, readings and faults. Finding left sludge in its log is only tested, and so is moving it to the area that outlasts a crash. That happens at its first save, after which an earlier version no longer sees it.
 - **The list of radiators:** that names differ, that they're put in the order of the pipes, and that the question before a removal names the radiator that goes.
 - **All that's on the screen:** the forms, the picture, the shares and forecasts, the chart, the card's wording and copied text, saving, a browser that's killed, two tabs at once, a tab that has slept, and phones. Page tests read the figures back, and compare them with ones worked out by hand.

@@ -16,12 +16,15 @@ pub table Verdict | title: Str {
 
 pub data Row { name: Text, valve: Valve, as_found: Valve, reading: Reading }
 
+// A line under "Still to do". If it's for sludge that was left, `to_flush` is the radiator.
+pub data Task { words: Text, to_flush: Size? = none }
+
 pub data Card {
   verdict: Verdict,
   rows: List<Row>,
   spread: Int,
   repairs: List<Text>,
-  to_do: List<Text>,
+  to_do: List<Task>,
 }
 
 // There's no card while a radiator is unread, or a fault is still to be seen to.
@@ -63,10 +66,11 @@ pub fn write(job: Job) -> Card? {
       }
   }
 
-  // Sludge that was left is still to do, whatever else has been found in that radiator.
+  // Sludge that was left is still to do, whatever else has been found in that radiator, and its
+  // line offers the flush.
   claim if result is some(card) {
-    every room in job.rooms {
-      if room.has_sludge_left() { card.to_do.has(note(room, leftover(:sludge))) }
+    every at, room in job.rooms {
+      if room.has_sludge_left() { card.to_do.has(sludge_note(room, at)) }
     }
   }
 
@@ -79,16 +83,17 @@ pub fn write(job: Job) -> Card? {
 
   // It's never silent about a radiator that's cold at the bottom.
   claim if result is some(card) {
-    every room in job.rooms {
+    every at, room in job.rooms {
       if room.reading()?.feel == :cold_bottom {
         card.to_do.has(note(room, unexplained))
+          or card.to_do.has(sludge_note(room, at))
           or any fault: Fault { card.to_do.has(note(room, leftover(fault))) }
       }
     }
   }
 
-  // No fault is listed that wasn't left, and no doubt is raised of a radiator that isn't cold at
-  // the bottom.
+  // No fault is listed or flush offered that wasn't left, and no doubt is raised of a radiator that
+  // isn't cold at the bottom.
   claim if result is some(card) {
     every line in card.to_do { has_grounds(line, job, card.verdict, card.rows) }
   }
@@ -140,12 +145,22 @@ fn repairs(job: Job) -> List<Text> {
   })
 }
 
-fn note(room: Room, words: Str) -> Text { "{room.radiator.name}: {words}" }
+fn note(room: Room, words: Str) -> Task {
+  claim result.to_flush is none
 
-fn to_do_in(room: Room) -> List<Text> {
-  var notes = List<Text>()
+  Task { words: "{room.radiator.name}: {words}" }
+}
+
+fn sludge_note(room: Room, at: Size) -> Task {
+  claim result.to_flush == at
+
+  Task { ..note(room, leftover(:sludge)), to_flush: at }
+}
+
+fn to_do_in(room: Room, at: Size) -> List<Task> {
+  var notes = List<Task>()
   if room.excused is some(fault) { notes.push(note(room, leftover(fault))) }
-  if room.has_sludge_left() { notes.push(note(room, leftover(:sludge))) }
+  if room.has_sludge_left() { notes.push(sludge_note(room, at)) }
 
   // With no sign of sludge, the readings can't tell it from a shortage of water.
   if notes.is_empty() and room.reading()?.feel == :cold_bottom {
@@ -155,20 +170,33 @@ fn to_do_in(room: Room) -> List<Text> {
   notes
 }
 
-fn to_do(job: Job, verdict: Verdict, rows: [Row]) -> List<Text> {
+fn to_do(job: Job, verdict: Verdict, rows: [Row]) -> List<Task> {
   claim every room in job.rooms {
-    every line in to_do_in(room) { result.has(line) }
+    if room.excused is some(fault) { result.has(note(room, leftover(fault))) }
+  }
+
+  claim every at, room in job.rooms {
+    if room.has_sludge_left() { result.has(sludge_note(room, at)) }
+  }
+
+  claim every room in job.rooms {
+    if room.excused is none
+        and not room.has_sludge_left()
+        and room.reading()?.feel == :cold_bottom {
+      result.has(note(room, unexplained))
+    }
   }
 
   claim every line in result { has_grounds(line, job, verdict, rows) }
 
-  var notes = job.rooms.flat_map(to_do_in)
+  var notes = List<Task>()
+  for at, room in job.rooms { notes += to_do_in(room, at) }
   if verdict == :stalled and rows.min_by(row => row.reading.back) is some(coldest) {
-    notes.push(coolest(coldest))
+    notes.push(Task { words: coolest(coldest) })
   }
 
   if verdict != :unfinished and rows.all(row => row.reading.drop() > slow_drop) {
-    notes.push(slow_pump)
+    notes.push(Task { words: slow_pump })
   }
 
   notes
@@ -176,24 +204,28 @@ fn to_do(job: Job, verdict: Verdict, rows: [Row]) -> List<Text> {
 
 // A line under "Still to do" is true of some radiator, or is one of the two hints for a house
 // that's as balanced as it's going to be.
-spec fn has_grounds(line: Str, job: Job, verdict: Verdict, rows: [Row]) -> Bool {
-  is_due = any room in job.rooms {
+spec fn has_grounds(line: Task, job: Job, verdict: Verdict, rows: [Row]) -> Bool {
+  is_due = any at, room in job.rooms {
     (room.excused is some(fault) and line == note(room, leftover(fault)))
-      or (room.has_sludge_left() and line == note(room, leftover(:sludge)))
+      or (room.has_sludge_left() and line == sludge_note(room, at))
       or (room.reading()?.feel == :cold_bottom and line == note(room, unexplained))
   }
 
   is_coolest = any row in rows {
-    line == coolest(row) and every other in rows { row.reading.back <= other.reading.back }
+    line == Task { words: coolest(row) }
+      and every other in rows { row.reading.back <= other.reading.back }
   }
 
-  is_slow = line == slow_pump and every row in rows { row.reading.flow - row.reading.back > 200 }
+  is_slow = line == Task { words: slow_pump }
+    and every row in rows { row.reading.flow - row.reading.back > 200 }
   is_due or (verdict == :stalled and is_coolest) or (verdict != :unfinished and is_slow)
 }
 
 pub fn Card.summary(self) -> Text {
   "The temperature drops differ by up to {degrees(@spread)} °C."
 }
+
+pub fn Card.to_do_words(self) -> List<Text> { @to_do.map(task => task.words) }
 
 pub const how_to_reset =
   "To restore a setting, shut the lockshield clockwise, and then open it by the turns shown."
@@ -206,7 +238,7 @@ pub fn Card.text(self, heading: Str) -> Text {
   }
 
   if not @repairs.is_empty() { lines += ["", "Repairs"] + @repairs }
-  if not @to_do.is_empty() { lines += ["", "Still to do"] + @to_do }
+  if not @to_do.is_empty() { lines += ["", "Still to do"] + @to_do_words() }
   lines += ["", how_to_reset]
   lines.join("\n")
 }

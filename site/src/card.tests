@@ -42,12 +42,13 @@ test "a house that can't be balanced names its coolest radiator" {
   card = write(job_with([1, 12], [hot, felt(:lukewarm, 66, 40)])) else panic("no card")
   expect card.verdict == :stalled
   expect card.to_do.size == 1
-    and card.to_do[0].starts_with("Room 1: the coolest radiator, with its return at 40.0 °C.")
+    and card.to_do_words()[0]
+      .starts_with("Room 1: the coolest radiator, with its return at 40.0 °C.")
 }
 
 test "a house that's evenly short of water is sent to the pump" {
   slow = felt(:lukewarm, 70, 45)
-  expect write(job_with([12, 12], [slow, slow]))?.to_do
+  expect write(job_with([12, 12], [slow, slow]))?.to_do_words()
     == ["Every radiator drops by over 20 °C. Try a higher pump speed, and read them again."]
 }
 
@@ -58,7 +59,7 @@ test "air and a stuck valve that weren't found are each listed in their own word
   job.excuse(1, :air)
   job.excuse(2, :stuck)
   read_all(edit job, [hot, airy, dead])
-  expect (write(job) else panic("no card")).to_do[..2] == [
+  expect (write(job) else panic("no card")).to_do_words()[..2] == [
     "Room 1: still cold at the top, though no air came out. It may be silted up.",
     "Room 2: still gets next to no water, though its valve is free. Look for an airlock or a blockage.",
   ]
@@ -90,5 +91,6 @@ test "the copied text has every line of any card" (card: Card) {
   text = card.text("4 Mill Lane")
   expect card.rows.all(row => text.contains("\n{row.name}: {row.valve.setting()} (drop "))
   expect card.repairs.is_empty() or text.contains("\nRepairs\n{card.repairs.join("\n")}\n\n")
-  expect card.to_do.is_empty() or text.contains("\nStill to do\n{card.to_do.join("\n")}\n\n")
+  expect card.to_do.is_empty()
+    or text.contains("\nStill to do\n{card.to_do_words().join("\n")}\n\n")
 }

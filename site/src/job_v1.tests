@@ -37,9 +37,8 @@ fn earlier(second: Str, log_size: Int) -> Text {
 // Whether the card has the sludge, once room 1 has been read as lukewarm in this round.
 fn stands(take job: Job) -> Bool {
   job.record(1, felt(:lukewarm, 70, 58), job.round)
-  (card.write(job) else panic("no card")).to_do.any(
-    line => line.starts_with("Room 1: suspected of sludge")
-  )
+  (card.write(job) else panic("no card")).to_do_words()
+    .any(line => line.starts_with("Room 1: suspected of sludge"))
 }
 
 test "an old job opens with all that it had" {
@@ -48,7 +47,7 @@ test "an old job opens with all that it had" {
   expect job.radiators() == row_of([12, 12]) and job.readings() == readings
   expect job.log == [:excused(1, :sludge), :restarted] and job.round == 2
   expect job.history == [Round { readings, log_size: 1 }]
-  expect card.write(job)?.to_do
+  expect card.write(job)?.to_do_words()
     == ["Room 1: suspected of sludge. Flush it, and check the balance afterwards."]
 }
 

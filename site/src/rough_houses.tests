@@ -140,7 +140,7 @@ fn Fitter.do_job(edit self) {
   for at, row in sheet.rows {
     expect not row.valve.is_shut()
     if @plumbing.fault(@job, at) is not none {
-      expect sheet.to_do.any(line => line.starts_with("{row.name}: "))
+      expect sheet.to_do_words().any(line => line.starts_with("{row.name}: "))
     }
   }
 }

@@ -121,13 +121,13 @@ fn check_card(take fitter: Fitter) {
 
   sheet = card.write(fitter.job) else return
   for at, note in fitter.notes {
-    expect sheet.to_do.count(line => line.starts_with("Room {at}: suspected of sludge."))
+    expect sheet.to_do_words().count(line => line.starts_with("Room {at}: suspected of sludge."))
       == if fitter.has_left(at) { 1 } else { 0 }
 
     // A choked radiator is listed for its valve instead.
-    expect sheet.to_do.has(
-      "Room {at}: cold at the bottom. It may be short of water, or have sludge in it."
-    ) == (note.sample is some(:level | :starved) and not note.is_left)
+    expect sheet.to_do_words()
+        .has("Room {at}: cold at the bottom. It may be short of water, or have sludge in it.")
+      == (note.sample is some(:level | :starved) and not note.is_left)
   }
 }
 

@@ -17,6 +17,7 @@
 .notes h2 { margin: 0; font: 700 0.95rem var(--font-sans); }
 .notes ul { margin: 0.2rem 0 0; padding-left: 1.2rem; font-size: 0.95rem; }
 .notes li { margin: 0; }
+.notes button { display: flex; margin-block: 0.3rem 0.6rem; }
 
 @media (max-width: 30rem) {
   .setting { grid-template-columns: 1fr; gap: 0.15rem; }

@@ -17,7 +17,7 @@ const columns: List<data_table.Column> = [
   data_table.column("drop", "Drop", sortable: false, width: 64, numeric: true),
 ]
 
-pub view SettingsCard(sheet: Card, heading: Text) {
+pub view SettingsCard(sheet: Card, heading: Text, on.flush: Size) {
   live rows = List.filled_by(sheet.rows.size, at => {
     row = sheet.rows[at]
     Cells {
@@ -56,8 +56,29 @@ pub view SettingsCard(sheet: Card, heading: Text) {
       }
     }
   </data_table.Table>
-  <Notes title="Repairs" notes={sheet.repairs}/>
-  <Notes title="Still to do" notes={sheet.to_do}/>
+  if not sheet.repairs.is_empty() {
+    <Notes title="Repairs">
+      for at, repair in sheet.repairs key at { <li>{repair}</li> }
+    </Notes>
+  }
+  if not sheet.to_do.is_empty() {
+    <Notes title="Still to do">
+      for at, line in sheet.to_do key at {
+        <li>
+          <span id="to-do-{at}">{line.words}</span>
+          if line.to_flush is some(room) {
+            <button
+              class="small screen-only"
+              aria-describedby="to-do-{at}"
+              on.click={on.flush(room)}
+            >
+              "I've flushed it"
+            </button>
+          }
+        </li>
+      }
+    </Notes>
+  }
   <small class="muted">{card.how_to_reset}</small>
   <p class="screen-only">
     "Before you go, refit the lockshields' caps and set the thermostatic heads back."
@@ -70,13 +91,9 @@ pub view SettingsCard(sheet: Card, heading: Text) {
   </div>
 }
 
-view Notes(title: Str, notes: List<Text>) {
-  if not notes.is_empty() {
-    <div class="notes">
-      <h2>{title}</h2>
-      <ul>
-        for at, note in notes key at { <li>{note}</li> }
-      </ul>
-    </div>
-  }
+view Notes(title: Str, children: view()) {
+  <div class="notes">
+    <h2>{title}</h2>
+    <ul>children()</ul>
+  </div>
 }

@@ -48,6 +48,26 @@ test "stopping early gives a card that says so" {
   expect tab.is_visible("I've turned it")
 }
 
+test "sludge can be flushed from an early card, and the practice house is then rid of it" {
+  tab = open_tab("/?show=practice")
+  for button in [
+    "Read them all",
+    "Leave it for another day",
+    "I let the air out",
+    "I freed it, or turned the head up",
+    "Read them all",
+    "Stop here",
+    "I've flushed it",
+    "Read them all",
+    "Stop here",
+  ] {
+    tab.click(button)
+  }
+
+  expect tab.texts(css(".notes li"))
+    == ["Bathroom: bled.", "Front bedroom: valve freed.", "Living room: flushed."]
+}
+
 test "only the card is printed" {
   tab = open_tab("/?show=practice")
   mend_practice_faults(tab)

@@ -1,5 +1,5 @@
 // Sludge in a real job, from the readings to the card.
-import test_tabs { BrowserTab, css, open_tab }
+import test_tabs { BrowserTab, css, in_row, open_tab }
 import ../page_helpers { add_radiator, enter_reading, pictured, title }
 
 with test_tabs
@@ -16,7 +16,7 @@ fn begin_job() -> BrowserTab {
   tab
 }
 
-fn to_do(tab: BrowserTab) -> List<Text> { tab.texts(css(".notes li")) }
+fn to_do(tab: BrowserTab) -> List<Text> { tab.texts(css(".notes li span")) }
 
 // Leaves the Lounge's sludge, makes a turn, and reads a second round in which it has this feel.
 fn leave_and_read_again(lounge: Str) -> BrowserTab {
@@ -146,6 +146,73 @@ test "a balanced card speaks of every cold bottom, and still of the pump" {
     "Lounge: cold at the bottom. It may be short of water, or have sludge in it.",
     "Bedroom: cold at the bottom. It may be short of water, or have sludge in it.",
     "Every radiator drops by over 20 °C. Try a higher pump speed, and read them again.",
+  ]
+}
+
+const flushed = "I've flushed it"
+
+fn notes(tab: BrowserTab) -> List<Text> { tab.texts(css(".notes h2, .notes li")) }
+
+fn read_round(tab: BrowserTab, feels: [Str]) {
+  for feel in feels { enter_reading(tab, feel, "70", "50") }
+}
+
+fn leave_the_lounge() -> BrowserTab {
+  tab = begin_job()
+  read_round(tab, [hot, bottom, hot])
+  tab.click("Leave it for another day")
+  tab
+}
+
+test "the card offers the flush on the screen, and not in print or as text" {
+  tab = leave_the_lounge()
+  expect to_do(tab) == [lounge_sludge] and tab.is_visible(flushed)
+  tab.click("Copy as text")
+  copied = tab.copied() else ""
+  expect copied.contains("\nStill to do\n{lounge_sludge}\n\n") and not copied.contains(flushed)
+  tab.set_printing(true)
+  expect tab.is_visible(lounge_sludge) and not tab.is_visible(flushed)
+}
+
+test "a flush that's entered on the card is a repair like any other" {
+  tab = leave_the_lounge()
+  tab.double_click(flushed)
+  expect pictured(tab) == ["not read", "not read", "not read"]
+  expect tab.has_text(css(".alert"), "Give the pipes 10 more minutes")
+  read_round(tab, [hot, "Lukewarm all over", hot])
+  expect title(tab) == "The house is balanced" and notes(tab) == ["Repairs", "Lounge: flushed."]
+}
+
+test "a sign that shows after a flush is suspected afresh" {
+  tab = leave_the_lounge()
+  tab.click(flushed)
+  read_round(tab, [hot, bottom, hot])
+  expect title(tab) == "Lounge: flush the radiator"
+}
+
+test "flushing one radiator leaves another's sludge on the card" {
+  tab = begin_job()
+  read_round(tab, [hot, bottom, bottom])
+  for _ in 0..2 { tab.click("Leave it for another day") }
+  expect tab.count(css(".notes button")) == 2
+  tab.click(in_row(lounge_sludge.replace("Lounge", "Bedroom"), flushed))
+  tab.reload()
+  read_round(tab, [hot, bottom, hot])
+  expect tab.texts(css(".notes:has(+ .notes) li")) == ["Bedroom: flushed."]
+  expect title(tab) == "The house is balanced" and to_do(tab) == [lounge_sludge]
+}
+
+test "a flush leaves the radiator's other line on the card, and doesn't ask about air again" {
+  tab = leave_and_read_again("Cold at the top")
+  tab.click("Only water came out")
+  expect tab.count(css(".notes button")) == 1
+  tab.click(flushed)
+  read_round(tab, [hot, "Cold at the top", hot])
+  expect notes(tab) == [
+    "Repairs",
+    "Lounge: flushed.",
+    "Still to do",
+    "Lounge: still cold at the top, though no air came out. It may be silted up.",
   ]
 }
 

@@ -55,7 +55,11 @@ pub view StepView(
       on.done={on.enter(:turned(turn))}
     />
     else => if card.write(job) is some(sheet) {
-      <SettingsCard sheet={sheet} heading={card_heading(visit, is_practice)}/>
+      <SettingsCard
+        sheet={sheet}
+        heading={card_heading(visit, is_practice)}
+        on.flush={on.enter(:mended(value, :sludge))}
+      />
     }
   }
 }

@@ -191,6 +191,30 @@ test "a repair that's refused was still made, so the readings from before it go"
   expect tab.is_visible("{moved_on} Read every radiator again.")
 }
 
+test "a flush on a card that's out of date wipes the readings, whether or not it's taken" {
+  tab = begin_job()
+  enter_reading(tab, "Hot all over", "70", "60")
+  enter_reading(tab, "Cold at the bottom", "70", "60")
+  tab.click("Leave it for another day")
+  is_flushed_already = each(false, true)
+  behind_its_back(tab, other => {
+    if is_flushed_already {
+      other.click("I've flushed it")
+    } else {
+      other.click("Read again")
+      other.click("Read them again")
+    }
+
+    enter_reading(other, "Hot all over", "70", "61")
+  })
+
+  tab.click("I've flushed it")
+  expect pictured(tab) == ["not read", "not read"]
+  expect tab.is_visible("{moved_on} Read every radiator again.") == is_flushed_already
+  for _ in 0..2 { enter_reading(tab, "Lukewarm all over", "70", "60") }
+  expect tab.texts(css(".notes li")) == ["Nursery: flushed."]
+}
+
 test "a reading that was typed in one job isn't taken in the next" {
   tab = begin_job()
   tab.click("Hot all over")
