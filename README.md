@@ -11,19 +11,16 @@ Choose **Try the practice house** to work through a simulated house in a few min
 
 It's written in Stet, whose pages are experimental. **The advice has been tried only on simulated houses.** It's for two-pipe systems with the boiler on the lowest floor, and takes the rooms to be at 18 °C.
 
-## Open questions
-
-**Should the clock ever refuse a reading?** One that's typed seconds after a turn is taken, with a warning, and last week's round still gives advice and a card. The alternatives are to enforce the ten minutes, and to ask for a new round after some hours.
-
-**Should a flush bring back the question of air?** If only water came out of a radiator, it isn't asked about again while its top stays cold, even after another has been drained and refilled. It's listed under "Still to do". The alternative is to ask again after each flush.
-
 ## Where the brief left a choice
 
 - **"One path always stays open"** is taken both ways: some lockshield is always open, and the last one that's fully open is never closed. A blocked radiator is no path, as below.
 - **A fault is "dealt with"** when the fitter has mended it, or has looked and found nothing. Sludge may also be left for another day. What's left goes on the card. Correcting a mistyped reading in the same round replaces what it suggested.
 - **A look that found nothing** passes over that one fault in that radiator, and stays under "Still to do", until a reading there no longer shows its sign.
 - **A slip with a valve** can be put right by more turns straight after a turn, until the first reading of the next round.
-- **An "adjustment"** is a turn, a repair, or "Read again". Turning up a thermostatic head is a repair. Looking into a fault and changing nothing isn't one. Readings don't expire with time, and the ten minutes' wait after an adjustment is advice that isn't enforced.
+- **An "adjustment"** is a turn, a repair, or "Read again". Turning up a thermostatic head is a repair. Looking into a fault and changing nothing isn't one.
+- **The clock never refuses a reading,** as the owner has decided. Readings don't expire with time, and the ten minutes' wait after an adjustment is advice that isn't enforced.
+- **A flush doesn't bring back the question of air,** as the owner has decided. If only water came out of a radiator, it isn't asked about again while its top stays cold.
+- **Removing a radiator asks first,** and names it. A no changes nothing.
 - **"A little"** is at most half of what's open. The advice may also open a valve, by any amount. It opens one fully if it's shut, if its radiator gets no water, or so that another can be closed.
 - **"Balanced"** means that every radiator has warm water coming in, the drops from flow to return are within 5 °C of each other, and the return pipes are within 10 °C. If the model finds no useful turn before then, or the fitter stops early, the card says so.
 
@@ -33,7 +30,7 @@ It's written in Stet, whose pages are experimental. **The advice has been tried 
 
 **While any is blocked, a lockshield may be closed only if another, on a radiator that isn't blocked, is left fully open.** That goes for advised turns and the fitter's own, whose form says why one is refused. Any valve can still be opened, and the advice may open one fully so that another can be closed. If no useful turn is left, the card says so.
 
-- A turn wipes the readings, but clears no blockage. So a radiator that was blocked before a turn still is straight after it, until the next round is begun.
+- A turn wipes the readings, but clears no blockage. So a radiator that was blocked before a turn still is straight after it, until the first reading of the next round.
 - One that was read with its lockshield shut isn't blocked by that reading, even once it has been opened.
 - A saved job opens whatever its valves are set to. The rule holds for its turns from then on.
 
@@ -60,6 +57,8 @@ It's written in Stet, whose pages are experimental. **The advice has been tried 
 - "The reading that suggested it" is taken to be that radiator's own. Correcting the hot radiator that it was compared with ends a suspicion, but doesn't take back sludge that has already been left.
 - If a reading of hot all over is corrected in the same round, the sludge is back on the card.
 - A job that an earlier version saved gets its left sludge from its log. Where an unfinished round leaves a doubt, the sludge stays on the card.
+
+The owner has decided to keep the two signs, the way that corrections are treated, and which hot radiator is named.
 
 ## What's proved
 
@@ -90,6 +89,8 @@ The claims are in site/src, mostly in job.stet, visit.stet, house.stet, draft.st
 
 ### Where the proofs stop
 
+The owner has accepted these limits.
+
 - They're about what the page has been told, since it can't see the valves. They cover calls that return, and nothing proves that the page never panics.
 - They end at the values that the views are given and send back. That a form keeps one draft from the moment it opens, and that each button sends the right entry with the round or the list that's on the screen, is only tested. So are the words for each fault and repair, turning typed text into degrees, and what the practice house reads. The claims about a yes rest on Stet's experimental model of a page.
 - They don't cover the browser's storage. A real job is kept in the area that outlasts a crash, and the practice house isn't. If a save fails, the page says so and carries on, but a reload then goes back to the last one that worked. Two tabs that save within milliseconds can lose one. A turn that's lost in either way brings back the readings from before it.
@@ -110,7 +111,7 @@ A saved job is checked as it's opened: its settings are within their travel, its
 - **Sludge over a whole job.** Drawn jobs, with corrections, repairs, flushes, turns and reloads, are also compared with a plain notebook.
 - **Opening a job that an earlier version saved.** Its rooms are proved to keep their valves, readings and faults. Finding left sludge in its log is only tested, and so is moving it to the area that outlasts a crash. That happens at its first save, after which an earlier version no longer sees it.
 - **The list of radiators:** that names differ, that they're put in the order of the pipes, and that the question before a removal names the radiator that goes.
-- **All that's on the screen:** the forms, the picture, the shares and forecasts, the chart, the card's wording and copied text, saving, a browser that's killed, two tabs at once, a tab that has slept, and phones. Page tests read the figures back, and compare them with ones worked out by hand.
+- **All that's on the screen:** the forms, the reason given for a turn or a refusal, how sure the sludge step's words are, the picture, the shares and forecasts, the chart, the card's wording and copied text, saving, a browser that's killed, two tabs at once, a tab that has slept, and phones. Page tests read the figures back, and compare them with ones worked out by hand.
 
 ## Stet's parts
 
