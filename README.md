@@ -24,6 +24,21 @@ It's written in Stet, whose pages are experimental. **The advice has been tried 
 - **"A little"** is at most half of what's open. The advice may also open a valve, by any amount. It opens one fully if it's shut, if its radiator gets no water, or so that another can be closed.
 - **"Balanced"** means that every radiator has warm water coming in, the drops from flow to return are within 5 °C of each other, and the return pipes are within 10 °C. If the model finds no useful turn before then, or the fitter stops early, the card says so.
 
+## A pass
+
+A pass is several turns for one wait and one round of readings. Single turns, and the advice for them, are the same with it or without.
+
+**"Plan a pass" is offered** beside an advised turn, if two or more lockshields are worth turning. It isn't while a lockshield that's shut, or whose radiator gets no water, is still to be opened.
+
+**The plan** lists each turn, and forecasts every radiator's share after them all. Openings come first and then closings, each in the order of the list, and no lockshield is in it twice. Each turn keeps the rules for an advised one, and those for an open path and for blocked radiators, given the turns before it.
+
+**Going round** is one valve at a time. Each turn is entered as it's made, so the first wipes the readings, and the wait counts from the last. If none is made, the readings stand.
+
+- Skipping a turn drops any later one that the rules would then refuse. The page names it and says why, until the next entry, even if the pass is then over. A later skip doesn't bring it back.
+- The heading counts the turns that were made and those still to come. So skipping the first of three leads to "Pass: turn 1 of 2".
+- Anything else that's entered ends the pass for good, and so does ending the job. Picking a room or opening a form enters nothing, and the fitter can go back to the pass.
+- A pass's buttons count only for the pass as it was on the screen, and are refused if another tab has moved it on. That goes for "Start the pass" too, even if the other tab's pass has ended. In a real job, a refused "I've turned it" wipes the readings as any refused turn does, and that ends the pass.
+
 ## Blocked radiators
 
 **A radiator is blocked** while "Still to do" would say that it gets next to no water, or while its lockshield is open and this round has its flow pipe under 30 °C.
