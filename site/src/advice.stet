@@ -1,8 +1,9 @@
 // Decides what the fitter is asked to do next. The planner may propose any turn, and the checks
 // here decide whether it's shown.
 import ./fault { Fault }
-import ./job { Job, Room, Turn }
+import ./job { Job, Room, Turn, is_allowed }
 import ./model
+import ./pass
 import ./planner
 import ./reading { Reading, spread }
 
@@ -87,10 +88,63 @@ pub fn next_step(job: Job) -> Step {
   :turn(ways_round.first_where(it => is_wise(job, it)) else return :stalled)
 }
 
+// Several turns to make in place of the one that's advised, if two or more are worth making.
+pub fn plan_pass(job: Job) -> List<Turn>? {
+  // It's planned only from a full round with no fault waiting, and beside an advised turn.
+  claim if result is some(turns) {
+    turns.size >= 2 and is_clear(job) and next_step(job) is :turn(_)
+  }
+
+  // A lockshield that's shut, or whose radiator gets no water, is opened first.
+  claim if result is not none {
+    every room in job.rooms {
+      room.radiator.valve.open == room.radiator.valve.travel
+        or (room.radiator.valve.open > 0
+          and room.finding is :read(reading)
+          and reading.feel != :cold
+          and reading.flow >= 300)
+    }
+  }
+
+  // No valve is in it twice. Openings come before closings, each in the order of the list.
+  claim if result is some(turns) {
+    every later in 0..turns.size {
+      every earlier in 0..later {
+        (a, b) = (turns[earlier], turns[later])
+        a.room != b.room
+          and if (a.to < a.from) == (b.to < b.from) { a.room < b.room } else { b.to < b.from }
+      }
+    }
+  }
+
+  // A valve is closed a little at a time, and never on the coldest radiator, or one with no water.
+  claim if result is some(turns) {
+    every turn in turns {
+      turn.room < job.rooms.size
+        and 2 * turn.to >= turn.from
+        and if turn.to < turn.from {
+          own = job.readings()[turn.room]
+          own.is_fed() and any reading in job.readings() { reading.back < own.back }
+        }
+    }
+  }
+
+  claim if result is some(turns) { pass.are_allowed(turns, job.radiators(), job.blockages()) }
+
+  if next_step(job) is not :turn(_) or job.rooms.any(is_choked) { return none }
+  fitted = model.fit(job.radiators(), job.readings())
+  turns = planner.pass(fitted, blockages(job), it => suits_a_pass(job, it))
+  is_sound = turns.all(it => suits_a_pass(job, it))
+    and pass.is_in_order(turns)
+    and pass.are_allowed(turns, job.radiators(), blockages(job))
+  if is_sound and turns.size >= 2 { turns } else { none }
+}
+
 // The advice owes nothing to the readings of earlier rounds.
 pub proof fn ignores_history(job: Job, other: Job) {
   require identical(job.rooms, other.rooms) and identical(job.log, other.log)
   claim next_step(job) == next_step(other)
+  claim plan_pass(job) == plan_pass(other)
 }
 
 // What there is to do in a room that the fitter goes to out of turn.
@@ -125,12 +179,20 @@ fn is_choked(room: Room) -> Bool {
 fn blockages(job: Job) -> List<Bool> { job.rooms.map(room => room.is_blocked()) }
 
 fn is_wise(job: Job, turn: Turn) -> Bool {
-  if not job.allows_given(turn, blockages(job)) { return false }
+  is_allowed(turn, job.radiators(), blockages(job)) and is_gentle(job, turn)
+}
 
+fn is_gentle(job: Job, turn: Turn) -> Bool {
   // A quarter turn can be too coarse, and the advice mustn't go to and fro for ever. A turn is
   // offered a second time in case the first was entered by mistake.
   if job.log.count(work => work == :turned(turn)) >= 2 { return false }
   if turn.to > turn.from { return true }
   readings = job.readings()
   2 * turn.to >= turn.from and readings.any(other => other.back < readings[turn.room].back)
+}
+
+// A radiator with no water would only have its lockshield opened again after the next round.
+fn suits_a_pass(job: Job, turn: Turn) -> Bool {
+  reading = job.rooms.get(turn.room)?.reading() else return false
+  is_gentle(job, turn) and (reading.is_fed() or not turn.is_closing())
 }

@@ -1,5 +1,5 @@
 import random
-import ./helpers { felt, job_with, made_up_house, read_all }
+import ./helpers { felt, half_close, job_with, made_up_house, read_all, three_greedy }
 import ./plumbing { Hidden, Plumbing }
 import ./practice
 import ./radiator { Radiator }
@@ -205,4 +205,57 @@ test "any readings at all get an answer" (rooms: List<(Radiator, Reading)>) {
   read_all(edit job, rooms.map(room => room.1))
   while next_step(job) is :mend(at, fault) { job.excuse(at, fault) }
   if next_step(job) is :turn(turn) | :open_shut(turn) { job.turn(turn) }
+}
+
+test "a pass trims each greedy radiator, and leaves the cold one alone" {
+  expect plan_pass(job_with([12, 12, 12, 12], three_greedy()))
+    == [half_close(0), half_close(1), half_close(2)]
+}
+
+test "a pass opens before it closes, which frees the only valve that's fully open" {
+  expect plan_pass(job_with([12, 8, 8, 6], three_greedy())) == [
+    Turn { room: 3, from: 6, to: 12 },
+    half_close(0),
+    half_close(1, from: 8),
+    half_close(2, from: 8),
+  ]
+}
+
+test "a pass waits for a fault, and then leaves a clear path beside a blocked radiator" {
+  var job = job_with([12, 12, 12, 12], three_greedy()[..3] + [felt(:cold, 19, 18)])
+  expect plan_pass(job) is none
+  job.excuse(3, :stuck)
+  expect plan_pass(job) == [half_close(0), half_close(1)]
+}
+
+test "there's no pass for one turn, on part of a round, or in a balanced house" {
+  expect plan_pass(job_with([12, 12], [greedy, starved])) is none
+  expect plan_pass(job_with([12, 12, 12, 12], three_greedy()[..3])) is none
+  expect plan_pass(job_with([12, 12, 12], [greedy, greedy, greedy])) is none
+}
+
+test "there's no pass while a radiator with no water has a lockshield to open" {
+  open = each(0, 11)
+  var job = job_with([12, 12, 12, open], three_greedy()[..3] + [dead])
+  if open > 0 { job.excuse(3, :stuck) }
+  expect next_step(job) is :turn(turn) | :open_shut(turn) and turn.room == 3
+  expect plan_pass(job) is none
+}
+
+test "a pass leaves out a turn that has twice been taken back" {
+  var job = job_with([12, 12, 12, 12], three_greedy())
+  for _ in 0..2 {
+    job.turn(half_close(1))
+    job.turn(Turn { room: 1, from: 6, to: 12 })
+  }
+
+  read_all(edit job, three_greedy())
+  expect plan_pass(job) == [half_close(0), half_close(2)]
+}
+
+test "whatever the readings, the job takes each turn of a pass" (rooms: List<(Radiator, Reading)>) {
+  var job = Job(rooms.map(room => room.0)) catch _ { return }
+  read_all(edit job, rooms.map(room => room.1))
+  while next_step(job) is :mend(at, fault) { job.excuse(at, fault) }
+  for turn in plan_pass(job) else [] { job.turn(turn) }
 }

@@ -1,6 +1,6 @@
 // Small houses for the tests of the rules.
 import random
-import ./job { Job }
+import ./job { Job, Turn }
 import ./plumbing { Hidden, Plumbing }
 import ./radiator { Floor, Kind, Radiator }
 import ./reading { Feel, Reading }
@@ -30,6 +30,13 @@ pub fn job_with(settings: [Quarters], readings: [Reading]) -> Job {
   read_all(edit job, readings)
   job
 }
+
+// Three greedy radiators, and then one that's short of water.
+pub fn three_greedy() -> List<Reading> {
+  [felt(:hot, 70, 66), felt(:hot, 70, 66), felt(:hot, 70, 65), felt(:lukewarm, 68, 46)]
+}
+
+pub fn half_close(room: Size, from: Quarters = 12) -> Turn { Turn { room, from, to: from / 2 } }
 
 // A house of 3 to 11 radiators. In every third one, someone has been at the valves.
 pub fn made_up_house(seed: Int) -> (Job, Plumbing) {

@@ -122,6 +122,8 @@ pub fn Job.new(radiators: [Radiator], first_round: Int = 1) -> Job {
   Job { rooms: radiators.map(radiator => Room { radiator }), round: first_round }
 }
 
+pub fn Turn.is_closing(self) -> Bool { @to < @from }
+
 pub fn Work.fits(self, radiators: [Radiator]) -> Bool {
   match self {
     :turned(turn) =>
@@ -441,17 +443,17 @@ pub fn Job.allows(self, turn: Turn) -> Bool {
         }
       })
 
-  @allows_given(turn, @blockages())
+  is_allowed(turn, @radiators(), @blockages())
 }
 
 // The advice has a full round to go by, and calls this so as to read nothing of the history.
-pub fn Job.allows_given(self, turn: Turn, blockages: [Bool]) -> Bool {
-  valve = (@rooms.get(turn.room) else return false).radiator.valve
+pub fn is_allowed(turn: Turn, radiators: [Radiator], blockages: [Bool]) -> Bool {
+  valve = (radiators.get(turn.room) else return false).valve
   needs_a_path = turn.to < turn.from and (valve.is_fully_open() or blockages.has(true))
   turn.from == valve.open
     and turn.to != turn.from
     and 1 <= turn.to <= valve.travel
-    and (not needs_a_path or clear_paths(@radiators(), blockages).any(at => at != turn.room))
+    and (not needs_a_path or clear_paths(radiators, blockages).any(at => at != turn.room))
 }
 
 pub fn Job.turn(edit self, turn: Turn) {

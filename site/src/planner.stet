@@ -3,6 +3,7 @@
 import ./heat
 import ./job { Turn, clear_paths }
 import ./model { Model, shares }
+import ./pass { are_allowed }
 import ./valve { Quarters }
 
 // A plan isn't worth more rounds of readings unless it lowers the discomfort by this part.
@@ -10,6 +11,9 @@ const least_gain = 0.03
 
 // Opening one valve so that another can be closed takes several rounds, so it has to gain more.
 const least_gain_to_free_a_valve = 0.1
+
+// One more turn in a pass costs no wait, so it only has to gain this much.
+const least_gain_in_a_pass = 0.002
 
 // No radiator is throttled until its water loses more than this part of its heat. Otherwise the
 // whole house could be made cold, for the sake of matching one radiator that can't be helped.
@@ -92,18 +96,21 @@ pub fn ways_round(model: Model, blockages: [Bool]) -> List<Turn> {
     else => return []
   }
 
-  // The one to open is the one that would then take the least water for its size.
-  rooms = List.filled_by(model.radiators.size, at => Size(at))
-  room = rooms.filter(at => not blockages[at] and not paths.has(at)).min_by(at => {
-    shares(model.radiators, model.flows(with_fully_open(model, at)))[at]
-  }) else return turns
-
+  room = best_path(model, at => not blockages[at] and not paths.has(at)) else return turns
   if gain(model, best_settings(model, kept_open: room)) >= least_gain_to_free_a_valve {
     valve = model.radiators[room].valve
     turns.push(Turn { room, from: valve.open, to: valve.travel })
   }
 
   turns
+}
+
+// The valve to have fully open is the one that would then take the least water for its size.
+fn best_path(model: Model, is_candidate: fn(Size) -> Bool) -> Size? {
+  rooms = List.filled_by(model.radiators.size, at => Size(at))
+  rooms.filter(is_candidate).min_by(at => {
+    shares(model.radiators, model.flows(with_fully_open(model, at)))[at]
+  })
 }
 
 fn turns_towards(model: Model, best: [Quarters]) -> List<Turn> {
@@ -119,4 +126,44 @@ fn turns_towards(model: Model, best: [Quarters]) -> List<Turn> {
 
   scored.sort_with((a, b) => a.0 < b.0)
   scored.map(it => it.1)
+}
+
+// The turns that take the whole house towards its best settings at once. A valve for which
+// `is_gentle` refuses the turn is left as it is.
+pub fn pass(model: Model, blockages: [Bool], is_gentle: fn(Turn) -> Bool) -> List<Turn> {
+  var goal = step_towards(model, best_settings(model), is_gentle)
+  if not keeps_a_path(model, goal, blockages) {
+    kept_open = best_path(model, at => not blockages[at])
+    goal = step_towards(model, best_settings(model, kept_open: kept_open), is_gentle)
+  }
+
+  // The closings are weighed first, since an opening may be there only to allow one of them.
+  for turn in reverse turns_to(model, goal) {
+    without = with_setting(goal, turn.room, turn.from)
+    is_slight = gain(model, goal) - gain(model, without) < least_gain_in_a_pass
+    if is_slight and keeps_a_path(model, without, blockages) { goal = without }
+  }
+
+  if gain(model, goal) > 0.0 { turns_to(model, goal) } else { [] }
+}
+
+fn step_towards(model: Model, best: [Quarters], is_gentle: fn(Turn) -> Bool) -> List<Quarters> {
+  var settings = model.settings()
+  for room, from in model.settings() {
+    to = max(best[room], from.ceil_div(2))
+    if is_gentle(Turn { room, from, to }) { settings[room] = to }
+  }
+
+  settings
+}
+
+// The openings come first, since they can make the path that a closing needs.
+fn turns_to(model: Model, goal: [Quarters]) -> List<Turn> {
+  now = model.settings()
+  turns = List.filled_by(now.size, room => Turn { room, from: now[room], to: goal[room] })
+  turns.filter(it => it.to > it.from) + turns.filter(it => it.is_closing())
+}
+
+fn keeps_a_path(model: Model, goal: [Quarters], blockages: [Bool]) -> Bool {
+  are_allowed(turns_to(model, goal), model.radiators, blockages)
 }
