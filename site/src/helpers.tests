@@ -38,11 +38,12 @@ pub fn three_greedy() -> List<Reading> {
 
 pub fn half_close(room: Size, from: Quarters = 12) -> Turn { Turn { room, from, to: from / 2 } }
 
-// A house of 3 to 11 radiators. In every third one, someone has been at the valves.
-pub fn made_up_house(seed: Int) -> (Job, Plumbing) {
+// A house of `size` radiators, or else of 3 to 11. In every third one, someone has been at the
+// valves.
+pub fn made_up_house(seed: Int, size: Int? = none) -> (Job, Plumbing) {
   var rng = random.new(seed), radiators = List<Radiator>(), rooms = List<Hidden>()
   tightness = 0.01 + 0.15 * rng.float()
-  for at in 0..3 + rng.below(9) {
+  for at in 0..(size else (3 + rng.below(9))) {
     travel = 8 + rng.below(13)
     valve = Valve { travel, open: if seed % 3 == 0 { 2 + rng.below(travel - 1) } else { travel } }
     radiators.push(Radiator {

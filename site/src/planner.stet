@@ -15,6 +15,10 @@ const least_gain_to_free_a_valve = 0.1
 // One more turn in a pass costs no wait, so it only has to gain this much.
 const least_gain_in_a_pass = 0.002
 
+// A pass leaves a valve alone unless its best setting would change its radiator's cooling by this
+// much, which is about 2 °C. Otherwise it would chase the thermometer's error all round the house.
+const least_effect_in_a_pass = 0.04
+
 // No radiator is throttled until its water loses more than this part of its heat. Otherwise the
 // whole house could be made cold, for the sake of matching one radiator that can't be helped.
 const most_cooling = 0.4
@@ -49,8 +53,12 @@ fn with_setting(settings: [Quarters], at: Size, open: Quarters) -> List<Quarters
   changed
 }
 
+fn cooling(model: Model, settings: [Quarters], at: Size) -> F64 {
+  heat.cooling(model.flows(settings)[at], model.radiators[at].kind)
+}
+
 fn is_starved(model: Model, settings: [Quarters], at: Size) -> Bool {
-  heat.cooling(model.flows(settings)[at], model.radiators[at].kind) > most_cooling
+  cooling(model, settings, at) > most_cooling
 }
 
 fn with_fully_open(model: Model, at: Size) -> List<Quarters> {
@@ -131,10 +139,9 @@ fn turns_towards(model: Model, best: [Quarters]) -> List<Turn> {
 // The turns that take the whole house towards its best settings at once. A valve for which
 // `is_gentle` refuses the turn is left as it is.
 pub fn pass(model: Model, blockages: [Bool], is_gentle: fn(Turn) -> Bool) -> List<Turn> {
-  var goal = step_towards(model, best_settings(model), is_gentle)
+  var goal = step_towards(model, none, is_gentle)
   if not keeps_a_path(model, goal, blockages) {
-    kept_open = best_path(model, at => not blockages[at])
-    goal = step_towards(model, best_settings(model, kept_open: kept_open), is_gentle)
+    goal = step_towards(model, best_path(model, at => not blockages[at]), is_gentle)
   }
 
   // The closings are weighed first, since an opening may be there only to allow one of them.
@@ -147,11 +154,14 @@ pub fn pass(model: Model, blockages: [Bool], is_gentle: fn(Turn) -> Bool) -> Lis
   if gain(model, goal) > 0.0 { turns_to(model, goal) } else { [] }
 }
 
-fn step_towards(model: Model, best: [Quarters], is_gentle: fn(Turn) -> Bool) -> List<Quarters> {
+fn step_towards(model: Model, kept_open: Size?, is_gentle: fn(Turn) -> Bool) -> List<Quarters> {
+  best = best_settings(model, kept_open: kept_open)
   var settings = model.settings()
   for room, from in model.settings() {
     to = max(best[room], from.ceil_div(2))
-    if is_gentle(Turn { room, from, to }) { settings[room] = to }
+    effect = cooling(model, best, room) - cooling(model, with_setting(best, room, from), room)
+    is_needed = effect.abs() >= least_effect_in_a_pass or room == kept_open
+    if is_needed and is_gentle(Turn { room, from, to }) { settings[room] = to }
   }
 
   settings
