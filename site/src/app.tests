@@ -26,7 +26,7 @@ fn saved_mansion() -> Text {
   }))
 
   read_all(edit job, List.filled_by(30, at => felt(:hot, 70, 67 - at)))
-  "\{\"visit\":{json.encode(Visit { address: "", job })}}"
+  "\{\"visit\":{json.encode(Visit("", job))}}"
 }
 
 fn fits(tab: BrowserTab) -> Bool { not tab.overflows_horizontally(css("html")) }

@@ -36,7 +36,7 @@ pub live is_unreadable =
   @house_slot.is_unreadable or (@house_slot.found is none and @earlier_slot.is_unreadable)
 
 fn new_practice(first_round: Int = 1) -> Visit {
-  Visit { address: "The practice house", job: practice.new_job(first_round: first_round) }
+  Visit("The practice house", practice.new_job(first_round: first_round))
 }
 
 // The page only offers what the job allows, so a refusal means that another tab got there first.
@@ -54,7 +54,7 @@ pub fn enter(entry: Entry, shown_round: Int, is_practice: Bool) {
 }
 
 fn what_to_check(entry: Entry) -> Text {
-  if entry is :turned(turn) and @real_visit is some(visit) {
+  if entry.turn() is some(turn) and @real_visit is some(visit) {
     job = visit.job
     "{job.name(turn.room)}: see that the lockshield is {job.valve(turn.room).setting()}. Then read every radiator again."
   } else {

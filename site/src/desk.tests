@@ -31,7 +31,7 @@ const old_readings: List<Text> = ["70.0° → 66.0°", "66.0° → 38.0°"]
 // A job that's due its first turn.
 fn saved_house() -> Text {
   job = job_with([12, 12], [felt(:hot, 70, 66), felt(:lukewarm, 66, 38)])
-  "\{\"visit\":{json.encode(Visit { address: "", job })}}"
+  "\{\"visit\":{json.encode(Visit("", job))}}"
 }
 
 fn open_with(earlier: Str) -> BrowserTab {
@@ -75,7 +75,7 @@ test "a saved job whose record doesn't fit its rooms is set aside, and the page 
   read_all(edit job, [felt(:hot, 70, 66), felt(:lukewarm, 66, 38)])
   job.turn(Turn { room: 0, from: 12, to: 6 })
   read_all(edit job, [felt(:hot, 70, 60), felt(:hot, 70, 60)])
-  saved = "\{\"ended_round\":0,\"visit\":{json.encode(Visit { address: "", job })}}"
+  saved = "\{\"ended_round\":0,\"visit\":{json.encode(Visit("", job))}}"
   tab = open_tab("/?show=job")
   tab.store(:unsent, "house", saved)
   expect title(tab) == "The house is balanced"

@@ -5,10 +5,7 @@ import ./visit { Entry, Visit }
 const now = Moment.from_ms(0)
 
 test "a reading that was typed before an adjustment is refused, even if it's finished after it" {
-  var visit = Visit {
-    address: "",
-    job: job_with([12, 12], [felt(:cold_top, 70, 60), felt(:hot, 70, 60)]),
-  }
+  var visit = Visit("", job_with([12, 12], [felt(:cold_top, 70, 60), felt(:hot, 70, 60)]))
 
   var draft = Draft(visit.job, 1)
   draft.back = "55"
@@ -20,10 +17,7 @@ test "a reading that was typed before an adjustment is refused, even if it's fin
 }
 
 test "a reading is still taken after a look that changed nothing" {
-  var visit = Visit {
-    address: "",
-    job: job_with([12, 12], [felt(:cold_top, 70, 60), felt(:hot, 70, 60)]),
-  }
+  var visit = Visit("", job_with([12, 12], [felt(:cold_top, 70, 60), felt(:hot, 70, 60)]))
 
   var draft = Draft(visit.job, 1)
   draft.back = "55"

@@ -51,7 +51,7 @@ pub fn House.begin_job(edit self) {
 
   if @visit is not none { return }
   job = Job(@survey.radiators(), first_round: @ended_round + 1)
-  @visit = Visit { address: @survey.address.trim(), job }
+  @visit = Visit(@survey.address.trim(), job)
 }
 
 // A turn or a repair has been made by the time that it's entered. So if the job has no place for
@@ -69,7 +69,7 @@ pub fn House.enter(edit self, entry: Entry, shown_round: Int, now: Moment) -> Ou
 
   // Once the fitter has told of a turn or a repair in this job, no earlier reading is current,
   // whether or not the job had a place for it.
-  claim if shown_round > @ended_round and entry is :turned(_) | :mended(_, _) {
+  claim if shown_round > @ended_round and entry is :turned(_) | :pass_turned(_) | :mended(_, _) {
     if @visit is some(visit) { visit.job.readings().is_empty() }
   }
 
@@ -77,14 +77,14 @@ pub fn House.enter(edit self, entry: Entry, shown_round: Int, now: Moment) -> Ou
   claim if old @visit is some(before)
       and shown_round > @ended_round
       and entry is not :practice_readings {
-    (succeeds and result == :entered) == is_welcome(before.job, entry)
+    (succeeds and result == :entered) == is_welcome(before, entry)
   }
 
   claim if succeeds {
     old @visit is some(before) and @visit is some(after) and match result {
       :entered => is_noted(before.job, entry, after.job)
-      :restarted_instead =>
-        entry is :turned(_) | :mended(_, _) and is_noted(before.job, :restarted, after.job)
+      :restarted_instead => entry is :turned(_) | :pass_turned(_) | :mended(_, _)
+        and is_noted(before.job, :restarted, after.job)
     }
   }
 
@@ -92,7 +92,7 @@ pub fn House.enter(edit self, entry: Entry, shown_round: Int, now: Moment) -> Ou
   if entry is :practice_readings { fail Refusal.not_allowed }
   edit visit = @visit else fail Refusal.out_of_date
   visit.enter(entry, now) catch refusal {
-    if entry is not :turned(_) | :mended(_, _) { fail refusal }
+    if entry is not :turned(_) | :pass_turned(_) | :mended(_, _) { fail refusal }
     visit.enter(:restarted, now)
     return :restarted_instead
   }

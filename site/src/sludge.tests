@@ -109,7 +109,7 @@ fn Fitter.do(edit self, act: Act) {
       @job.restart()
       @begin_round()
     }
-    :reload => @job = json.decode<Visit>(json.encode(Visit { address: "", job: @job })).job
+    :reload => @job = json.decode<Visit>(json.encode(Visit("", @job))).job
   }
 }
 

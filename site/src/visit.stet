@@ -1,17 +1,34 @@
 // A job as it's saved, with where it is and when things happened.
 import json { Json }
+import ./advice
 import ./draft { Taken }
 import ./fault { Fault }
-import ./job { Job, Turn }
+import ./job { Job, Refusal, Turn }
+import ./pass { Pass }
 import ./practice
 
 // Pipes take about this long to show what an adjustment has done.
 const settling_time = 10m
 
-pub data Visit { address: Text, job: Job, adjusted_at: Moment? = none, read_at: Moment? = none }
+pub type Visit {
+  pub readonly address: Text,
+  pub readonly job: Job,
+  pub readonly adjusted_at: Moment? = none,
+  pub readonly read_at: Moment? = none,
+  pub readonly pass: Pass? = none,
+  pub readonly passes_started: Int = 0,
+
+  // If the last entry was a skip, these are the turns that fell with it.
+  pub readonly dropped: List<Turn> = [],
+}
+  claim if @pass is some(pass) { pass.fits(@job) }
+  claim every turn in @dropped { turn.room < @job.rooms.size }
+
 pub Visit is Json { is_saved = true }
 
-// Something that the fitter tells the page.
+pub fn Visit.new(address: Str, take job: Job) -> Visit { Visit { address, job } }
+
+// Something that the fitter tells the page. A pass's entries have the pass as it was on the screen.
 pub type Entry =
   | reading(Taken)
   | practice_readings
@@ -19,14 +36,33 @@ pub type Entry =
   | excused(room: Size, fault: Fault)
   | turned(Turn)
   | restarted
+  | pass_started(Pass)
+  | pass_turned(Pass)
+  | pass_skipped(Pass)
+  | pass_ended(Pass)
+
+// The turn that the fitter says has been made, in a pass or out of one.
+pub fn Entry.turn(self) -> Turn? {
+  match self {
+    :turned(turn) => turn
+    :pass_turned(shown) => shown.next_turn()
+    else => none
+  }
+}
+
+// The pass that could be started now.
+pub fn Visit.plan(self) -> Pass? {
+  if @pass is not none { return none }
+  Pass { round: @job.round, number: @passes_started + 1, turns: try advice.plan_pass(@job) }
+}
 
 pub fn Visit.enter(edit self, entry: Entry, now: Moment) {
-  claim succeeds == is_welcome(old @job, entry)
+  claim succeeds == is_welcome(old self, entry)
   claim if fails { identical(self, old self) } else { is_noted(old @job, entry, @job) }
   claim @address == old @address
 
   // A turn, a repair or "Read again" wipes the readings and starts the wait, and nothing else does.
-  claim if succeeds and entry is :turned(_) | :mended(_, _) | :restarted {
+  claim if succeeds and entry is :turned(_) | :pass_turned(_) | :mended(_, _) | :restarted {
     @job.readings().is_empty() and @job.round > old @job.round and @adjusted_at == now
   } else {
     @job.round == old @job.round and @adjusted_at == old @adjusted_at
@@ -36,7 +72,7 @@ pub fn Visit.enter(edit self, entry: Entry, now: Moment) {
   claim @job.rooms.size == old @job.rooms.size
   claim every at in 0..@job.rooms.size {
     @job.valve(at).open
-      == if succeeds and entry is :turned(turn) and turn.room == at {
+      == if succeeds and entry.turn() is some(turn) and turn.room == at {
         turn.to
       } else {
         old @job.valve(at).open
@@ -46,6 +82,12 @@ pub fn Visit.enter(edit self, entry: Entry, now: Moment) {
   // The card is dated by its last reading.
   claim @read_at == if succeeds and entry is :reading(_) { some(now) } else { old @read_at }
 
+  if entry is :pass_turned(shown) | :pass_skipped(shown) | :pass_ended(shown) and @pass != shown {
+    fail Refusal.out_of_date
+  }
+
+  // Any entry that doesn't carry the pass on ends it.
+  var pass: Pass? = none, dropped = List<Turn>()
   round_before = @job.round
   match entry {
     :reading(taken) => @job.record(taken.room, taken.reading, taken.round)
@@ -54,8 +96,19 @@ pub fn Visit.enter(edit self, entry: Entry, now: Moment) {
     :excused(room, fault) => @job.excuse(room, fault)
     :turned(turn) => @job.turn(turn)
     :restarted => @job.restart()
+    :pass_started(plan) => {
+      if @plan() != plan { fail Refusal.out_of_date }
+      (pass, @passes_started) = (plan, plan.number)
+    }
+    :pass_turned(shown) => {
+      @job.turn(shown.next_turn())
+      pass = shown.after_turn()
+    }
+    :pass_skipped(shown) => (pass, dropped) = shown.after_skip(@job)
+    :pass_ended(_) => {}
   }
 
+  (@pass, @dropped) = (pass, dropped)
   if entry is :reading(_) { @read_at = now }
   if @job.round != round_before { @adjusted_at = now }
 }
@@ -67,7 +120,8 @@ pub fn Visit.minutes_to_settle(self, now: Moment) -> Int {
 }
 
 // Whether the job, as it stands, has a place for this entry.
-pub spec fn is_welcome(job: Job, entry: Entry) -> Bool {
+pub spec fn is_welcome(visit: Visit, entry: Entry) -> Bool {
+  job = visit.job
   match entry {
     :reading(taken) => taken.room < job.rooms.size
       and taken.round == job.round
@@ -77,6 +131,8 @@ pub spec fn is_welcome(job: Job, entry: Entry) -> Bool {
     :excused(room, fault) => room < job.rooms.size and job.suspicion(room) == fault
     :turned(turn) => job.may_balance() and job.allows(turn)
     :practice_readings | :restarted => true
+    :pass_started(plan) => visit.plan() == plan
+    :pass_turned(shown) | :pass_skipped(shown) | :pass_ended(shown) => visit.pass == shown
   }
 }
 
@@ -97,5 +153,7 @@ pub spec fn is_noted(before: Job, entry: Entry, after: Job) -> Bool {
     :excused(room, fault) => after.log == before.log + [:excused(room, fault)]
     :turned(turn) => after.log == before.log + [:turned(turn)]
     :restarted => after.log == before.log + [:restarted]
+    :pass_turned(shown) => after.log == before.log + [:turned(shown.turns[0])]
+    :pass_started(_) | :pass_skipped(_) | :pass_ended(_) => identical(after, before)
   }
 }
