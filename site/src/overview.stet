@@ -55,20 +55,24 @@ fn estimated_flows(job: Job) -> List<F64> {
   })
 }
 
-// What the model expects a turn to do to one radiator's share of the water.
+// What the model expects some turns to do to one radiator's share of the water.
 pub data Shift { key at: Size, now: Int, expected: Int }
 
-// The shifts for the radiator that's turned, and for the worst off of the others.
-pub fn forecast(job: Job, turn: Turn) -> List<Shift> {
+// Every radiator's shift, once all of the turns have been made.
+pub fn shifts(job: Job, turns: [Turn]) -> List<Shift> {
   radiators = job.radiators()
   fitted = model.fit(radiators, job.readings())
   var settings = fitted.settings()
   now = model.shares(radiators, fitted.flows(settings))
-  settings[turn.room] = turn.to
+  for turn in turns { settings[turn.room] = turn.to }
   expected = model.shares(radiators, fitted.flows(settings))
+  List.filled_by(now.size, at => Shift { at, now: now[at], expected: expected[at] })
+}
 
-  shifts = List.filled_by(now.size, at => Shift { at, now: now[at], expected: expected[at] })
+// The shifts for the radiator that's turned, and for the worst off of the others.
+pub fn forecast(job: Job, turn: Turn) -> List<Shift> {
+  all = shifts(job, [turn])
   neediest =
-    shifts.filter(it => it.at != turn.room).min_by(it => it.now) else panic("a job has two rooms")
-  [shifts[turn.room], neediest]
+    all.filter(it => it.at != turn.room).min_by(it => it.now) else panic("a job has two rooms")
+  [all[turn.room], neediest]
 }

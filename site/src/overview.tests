@@ -1,4 +1,4 @@
-import ./helpers { felt, job_with }
+import ./helpers { felt, half_close, job_with }
 
 test "a forecast agrees with one that was worked out by hand" {
   // Equal readings leave the pipes blameless, so the two share the water by their own resistances.
@@ -7,4 +7,12 @@ test "a forecast agrees with one that was worked out by hand" {
   job = job_with([12, 12], [felt(:hot, 70, 60), felt(:hot, 70, 60)])
   expect forecast(job, Turn { room: 1, from: 12, to: 6 })
     == [Shift { at: 1, now: 100, expected: 85 }, Shift { at: 0, now: 100, expected: 115 }]
+}
+
+test "a pass's forecast has every radiator, after all of its turns" {
+  // As above, each of the two that are half closed gets 0.739 of the third's flow, so the fair
+  // share is 0.826 of that.
+  job = job_with([12, 12, 12], List.filled(3, felt(:hot, 70, 60)))
+  expect shifts(job, [half_close(0), half_close(2)]).map(it => (it.now, it.expected))
+    == [(100, 89), (100, 121), (100, 89)]
 }

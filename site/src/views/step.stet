@@ -14,7 +14,9 @@ pub view StepView(
   step: Step,
   is_practice: Bool,
   is_stopped: Bool,
+  has_plan: Bool,
   on.enter: Entry,
+  on.plan,
   on.cancel,
 ) {
   job = visit.job
@@ -53,7 +55,9 @@ pub view StepView(
       job={job}
       turn={turn}
       on.done={on.enter(:turned(turn))}
-    />
+    >
+      if has_plan { <button on.click={on.plan()}>"Plan a pass"</button> }
+    </TurnStep>
     else => if card.write(job) is some(sheet) {
       <SettingsCard
         sheet={sheet}

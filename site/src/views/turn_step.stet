@@ -1,11 +1,12 @@
 // The advice to turn one valve.
 import ../job { Job, Turn, clear_paths }
-import ../overview
+import ../overview { Shift }
 import ../valve { Valve, turns }
 import ./gauges { Dial, Notches, ShareBar }
 import ./heading { Heading }
 
-pub view TurnStep(job: Job, turn: Turn, on.done) {
+// `children` are any buttons besides the one for having made it.
+pub view TurnStep(job: Job, turn: Turn, on.done, children: view()) {
   valve = job.valve(turn.room)
   is_closing = turn.to < turn.from
 
@@ -30,10 +31,11 @@ pub view TurnStep(job: Job, turn: Turn, on.done) {
     <p>"This lockshield is shut, so its radiator gets no water to balance."</p>
   } else {
     if what_it_frees(job, turn) is some(reason) { <p class="reason">{reason}</p> }
-    <Forecast job={job} turn={turn}/>
+    <Forecast job={job} shifts={overview.forecast(job, turn)}/>
   }
   <div class="row">
     <button class="primary" on.click={on.done()}>"I've turned it"</button>
+    children()
   </div>
   <small class="muted">
     "One turn changes the flow everywhere, so every radiator is then read again."
@@ -54,10 +56,10 @@ fn what_it_frees(job: Job, turn: Turn) -> Text? {
   "{job.name(try blockages.find(true))} is blocked, so the pump has no clear path. This turn makes one, so that other lockshields can be closed if need be."
 }
 
-view Forecast(job: Job, turn: Turn) {
+pub view Forecast(job: Job, shifts: List<Shift>) {
   <div class="forecast">
     <h2>"Water, against a fair share of 100%"</h2>
-    for shift in overview.forecast(job, turn) {
+    for shift in shifts {
       <div class="shift">
         <b>{job.name(shift.at)}</b>
         <span>"{shift.now}% now, about {shift.expected}% after"</span>

@@ -7,11 +7,12 @@ import ../overview
 import ../visit { Entry, Visit }
 import ./house { House }
 import ./own_turn { OwnTurn }
+import ./pass_step { PlanStep }
 import ./record { Progress, Readings }
 import ./step { StepView }
 
 // What the fitter has chosen to do in place of the advised step.
-type Detour = room(Size) | own_turn | early_card
+type Detour = room(Size) | own_turn | early_card | plan
 
 pub view Work(visit: Visit, is_practice: Bool) {
   // A detour is kept with the round that it began in, so that any adjustment ends it.
@@ -23,6 +24,8 @@ pub view Work(visit: Visit, is_practice: Bool) {
   live step = if @detour is some(:room(at)) { advice.step_in(@job, at) } else { @advised }
   live lines = overview.lines(@job)
   live is_stopped = @detour == :early_card
+  live plan = visit.plan()
+  live shown_plan = if @detour == :plan { @plan } else { none }
 
   fn go(next: Detour?) {
     @chosen = next.map(it => (it, @job.round))
@@ -76,20 +79,26 @@ pub view Work(visit: Visit, is_practice: Bool) {
     <div class="screen-only">
       <House
         lines={@lines}
-        current={if @is_stopped { none } else { room_of(@step) }}
+        current={if @is_stopped or @shown_plan is not none { none } else { room_of(@step) }}
         is_pickable={true}
         on.pick={go(:room(value))}
       />
     </div>
     <section class="panel" aria-label="Next step">
-      <StepView
-        visit={visit}
-        step={@step}
-        is_practice={is_practice}
-        is_stopped={@is_stopped}
-        on.enter={enter(value)}
-        on.cancel={go(none)}
-      />
+      if @shown_plan is some(shown) {
+        <PlanStep job={@job} plan={shown} on.cancel={go(none)}/>
+      } else {
+        <StepView
+          visit={visit}
+          step={@step}
+          is_practice={is_practice}
+          is_stopped={@is_stopped}
+          has_plan={@plan is not none}
+          on.enter={enter(value)}
+          on.plan={go(:plan)}
+          on.cancel={go(none)}
+        />
+      }
       <footer class="row screen-only">
         if @is_stopped {
           <button class="ghost small" on.click={go(none)}>"Carry on balancing"</button>
