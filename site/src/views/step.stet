@@ -29,6 +29,12 @@ pub view StepView(
       is_practice={is_practice}
       on.save={on.enter(:reading(value))}
     >
+      if visit.pass is not none {
+        <div class="aside">
+          "Saving a reading ends the pass."
+          <button on.click={on.cancel()}>"Back to the pass"</button>
+        </div>
+      }
       if job.rooms[at].reading() is not none {
         <p><button class="link" on.click={on.cancel()}>"Keep it as it is"</button></p>
       } else if is_practice {

@@ -7,10 +7,25 @@ import ./heading { Heading }
 
 // `children` are any buttons besides the one for having made it.
 pub view TurnStep(job: Job, turn: Turn, on.done, children: view()) {
-  valve = job.valve(turn.room)
-  is_closing = turn.to < turn.from
+  <HowToTurn job={job} turn={turn} over="Turn one valve"/>
+  if not job.valve(turn.room).is_shut() {
+    <Forecast job={job} shifts={overview.forecast(job, turn)}/>
+  }
+  <div class="row">
+    <button class="primary" on.click={on.done()}>"I've turned it"</button>
+    children()
+  </div>
+  <small class="muted">
+    "One turn changes the flow everywhere, so every radiator is then read again."
+  </small>
+}
 
-  <Heading over="Turn one valve">
+// This shows nothing that comes from a reading, so it's true at any point in a pass.
+pub view HowToTurn(job: Job, turn: Turn, over: Str) {
+  valve = job.valve(turn.room)
+  is_closing = turn.is_closing()
+
+  <Heading over={over}>
     "{job.name(turn.room)}: {if is_closing { "close" } else { "open" }} the lockshield by {turns((turn.to - turn.from).abs())}"
   </Heading>
   <div class="turn">
@@ -29,17 +44,9 @@ pub view TurnStep(job: Job, turn: Turn, on.done, children: view()) {
   </div>
   if valve.is_shut() {
     <p>"This lockshield is shut, so its radiator gets no water to balance."</p>
-  } else {
-    if what_it_frees(job, turn) is some(reason) { <p class="reason">{reason}</p> }
-    <Forecast job={job} shifts={overview.forecast(job, turn)}/>
+  } else if what_it_frees(job, turn) is some(reason) {
+    <p class="reason">{reason}</p>
   }
-  <div class="row">
-    <button class="primary" on.click={on.done()}>"I've turned it"</button>
-    children()
-  </div>
-  <small class="muted">
-    "One turn changes the flow everywhere, so every radiator is then read again."
-  </small>
 }
 
 // A turn that makes a new path for the pump may let another valve be closed.

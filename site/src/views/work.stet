@@ -7,7 +7,7 @@ import ../overview
 import ../visit { Entry, Visit }
 import ./house { House }
 import ./own_turn { OwnTurn }
-import ./pass_step { PlanStep }
+import ./pass_step { Dropped, PassStep, PlanStep }
 import ./record { Progress, Readings }
 import ./step { StepView }
 
@@ -20,12 +20,14 @@ pub view Work(visit: Visit, is_practice: Bool) {
 
   live job = visit.job
   live detour = if @chosen is some((detour, round)) and round == @job.round { detour } else { none }
-  live advised = advice.next_step(@job)
+  live advised: Step =
+    if visit.pass is some(pass) { :turn(pass.next_turn()) } else { advice.next_step(@job) }
   live step = if @detour is some(:room(at)) { advice.step_in(@job, at) } else { @advised }
   live lines = overview.lines(@job)
-  live is_stopped = @detour == :early_card
+  live is_stopped = @detour == :early_card and visit.pass is none
   live plan = visit.plan()
   live shown_plan = if @detour == :plan { @plan } else { none }
+  live shown_pass = if @detour is some(:room(_)) { none } else { visit.pass }
 
   fn go(next: Detour?) {
     @chosen = next.map(it => (it, @job.round))
@@ -85,8 +87,16 @@ pub view Work(visit: Visit, is_practice: Bool) {
       />
     </div>
     <section class="panel" aria-label="Next step">
-      if @shown_plan is some(shown) {
-        <PlanStep job={@job} plan={shown} on.cancel={go(none)}/>
+      if @detour is none { <Dropped job={@job} turns={visit.dropped}/> }
+      if @shown_pass is some(pass) {
+        <PassStep key={pass} job={@job} pass={pass} on.enter={enter(value)}/>
+      } else if @shown_plan is some(shown) {
+        <PlanStep
+          job={@job}
+          plan={shown}
+          on.start={enter(:pass_started(shown))}
+          on.cancel={go(none)}
+        />
       } else {
         <StepView
           visit={visit}
@@ -102,7 +112,7 @@ pub view Work(visit: Visit, is_practice: Bool) {
       <footer class="row screen-only">
         if @is_stopped {
           <button class="ghost small" on.click={go(none)}>"Carry on balancing"</button>
-        } else if @step is :turn(_) | :open_shut(_) {
+        } else if visit.pass is none and @step is :turn(_) | :open_shut(_) {
           <button class="ghost small" on.click={go(:early_card)}>"Stop here"</button>
         }
         if @job.may_balance() {
