@@ -42,6 +42,11 @@ test "every screen fits a small phone" {
   expect fits(tab)
   mend_practice_faults(tab)
   expect fits(tab) and not tab.overflows_horizontally(css(".readings .figures"))
+  for button in ["Plan a pass", "Start the pass", "End the pass here"] {
+    tab.click(button)
+    expect fits(tab)
+  }
+
   tab.click("Stop here")
   expect fits(tab) and not tab.overflows_horizontally(css(".settings"))
 }
@@ -56,6 +61,18 @@ test "a very large house gets advice and a full card, and still fits" {
   expect tab.count(css(".setting")) == 30 and fits(tab)
 }
 
+test "a very large house gets a pass, which still fits" {
+  set_time_limit(120s)
+  tab = open_tab("/?show=job")
+  tab.resize(340, 700)
+  tab.store(:local, "house", saved_mansion())
+  tab.click("Plan a pass")
+  expect tab.count(css(".plan li")) >= 10 and tab.count(css(".shift")) == 30 and fits(tab)
+  tab.click("Start the pass")
+  tab.click("I've turned it")
+  expect tab.has_text(css(".step-heading"), "Pass: turn 2 of ") and fits(tab)
+}
+
 test "a saved job that breaks a rule is set aside, and the page says so" {
   tab = open_tab("/?show=job")
   tab.store(:local, "house", saved_mansion().replace(`"open":40`, `"open":0`))
@@ -65,6 +82,11 @@ test "a saved job that breaks a rule is set aside, and the page says so" {
 test "pressing things at random breaks nothing" {
   set_time_limit(120s)
   tab = open_tab("/?show=practice")
-  if each(false, true) { mend_practice_faults(tab) }
+  stage = each(0..3)
+  if stage > 0 { mend_practice_faults(tab) }
+  if stage > 1 {
+    for button in ["Plan a pass", "Start the pass"] { tab.click(button) }
+  }
+
   tab.run_random_steps(60)
 }

@@ -1,5 +1,5 @@
 // Steps that the page tests share.
-import test_tabs { BrowserTab, css }
+import test_tabs { BrowserTab, css, open_tab }
 
 with test_tabs
 
@@ -40,4 +40,14 @@ pub fn add_radiator(tab: BrowserTab, floor: Str, name: Str, setting: Str = "full
   tab.type("Name", name)
   tab.type("Its setting now", setting)
   tab.click("Save radiator")
+}
+
+pub const moved_on = "That wasn't entered, because the job has moved on."
+
+// Takes some steps in a second tab, while the first is frozen and hears nothing of them.
+pub fn behind_its_back(tab: BrowserTab, steps: fn(BrowserTab), is_heard: Bool = false) {
+  other = open_tab("/?show=job", browser: "other")
+  other.store(:unsent, "house", tab.stored(:unsent, "house"))
+  steps(other)
+  tab.store(:unsent, "house", other.stored(:unsent, "house"), is_heard: is_heard)
 }

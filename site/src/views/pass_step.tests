@@ -1,6 +1,9 @@
 // Passes, in a real job with three greedy radiators and a cold bedroom.
 import test_tabs { BrowserTab, css, open_tab, role, wait }
-import ../page_helpers { add_radiator, enter_own_turn, enter_reading, pictured, title }
+import ../page_helpers {
+  add_radiator, behind_its_back, enter_own_turn, enter_reading, mend_practice_faults, moved_on,
+  pictured, title,
+}
 
 with test_tabs
 
@@ -250,4 +253,72 @@ test "before its first turn, a pass is ended by a correction, by reading again o
   }
 
   expect_as_read(tab)
+}
+
+test "a second tab follows a pass as it's made" {
+  tab = read_four()
+  start_pass(tab)
+  other = open_tab("/?show=job")
+  tab.click("I've turned it")
+  expect heading(other).starts_with("Pass: turn 2 of 3")
+  tab.click("End the pass here")
+  expect heading(other) == "Reading 1 of 4 · Hall"
+}
+
+test "a tab that slept through a pass can't enter its turn again, or bring it back" {
+  set_time_limit(120s)
+  tab = read_four()
+  start_pass(tab)
+  behind_its_back(tab, other => {
+    other.click("I've turned it")
+    other.click("End the pass here")
+  })
+
+  button = each("I've turned it", "Skip this one", "End the pass here")
+  tab.click(button)
+  what_to_check = " Hall: see that the lockshield is {half}. Then read every radiator again."
+  expect tab.is_visible(moved_on + if button == "I've turned it" { what_to_check } else { "" })
+  expect heading(tab) == "Reading 1 of 4 · Hall" and settings(tab) == [half, full, full, full]
+  read_greedy_three(tab)
+  read_bedroom(tab)
+  expect tab.texts(css(".stages .work")) == ["As found", "Hall to {half}"]
+}
+
+test "a turn that was made for a pass that has ended still wipes the readings" {
+  tab = read_four()
+  start_pass(tab)
+  behind_its_back(tab, other => other.click("End the pass here"))
+  tab.click("I've turned it")
+  expect pictured(tab) == unread and settings(tab) == [full, full, full, full]
+  expect tab.is_visible(
+    "{moved_on} Hall: see that the lockshield is fully open. Then read every radiator again."
+  )
+}
+
+test "a plan that was left on the screen doesn't bring back a pass that has ended" {
+  tab = read_four()
+  tab.click("Plan a pass")
+  behind_its_back(tab, other => {
+    start_pass(other)
+    other.click("End the pass here")
+  })
+
+  tab.click("Start the pass")
+  expect tab.is_visible(moved_on)
+  expect_as_read(tab)
+}
+
+test "the practice house can be balanced in passes" {
+  tab = open_tab("/?show=practice")
+  mend_practice_faults(tab)
+  var waits = 0
+  while tab.is_visible("I've turned it") {
+    if tab.is_visible("Plan a pass") { start_pass(tab) }
+    while tab.is_visible("I've turned it") { tab.click("I've turned it") }
+    tab.click("Read them all")
+    waits += 1
+  }
+
+  // It takes seven with single turns.
+  expect title(tab) == "The house is balanced" and waits == 2
 }

@@ -20,8 +20,12 @@ pub view Work(visit: Visit, is_practice: Bool) {
 
   live job = visit.job
   live detour = if @chosen is some((detour, round)) and round == @job.round { detour } else { none }
-  live advised: Step =
-    if visit.pass is some(pass) { :turn(pass.next_turn()) } else { advice.next_step(@job) }
+  live advised: Step = if visit.pass is some(pass) {
+    :turn(pass.next_turn())
+  } else {
+    advice.next_step(@job)
+  }
+
   live step = if @detour is some(:room(at)) { advice.step_in(@job, at) } else { @advised }
   live lines = overview.lines(@job)
   live is_stopped = @detour == :early_card and visit.pass is none

@@ -1,5 +1,7 @@
 import test_tabs { BrowserTab, css, open_tab, wait }
-import ../page_helpers { add_radiator, enter_own_turn, enter_reading, pictured, title }
+import ../page_helpers {
+  add_radiator, behind_its_back, enter_own_turn, enter_reading, moved_on, pictured, title,
+}
 
 with test_tabs
 
@@ -136,16 +138,6 @@ test "a radiator that was left shut is opened, and not blamed on its valve" {
   expect tab.texts(css(".way")) == ["Anticlockwise, from shut to fully open."]
   expect tab.attribute(css(".dial .spindle"), "style") == "--turn: -1080deg;"
   expect tab.texts(css(".share")) == ["200%", "0%"]
-}
-
-const moved_on = "That wasn't entered, because the job has moved on."
-
-// Takes some steps in a second tab, while the first is frozen and hears nothing of them.
-fn behind_its_back(tab: BrowserTab, steps: fn(BrowserTab), is_heard: Bool = false) {
-  other = open_tab("/?show=job", browser: "other")
-  other.store(:unsent, "house", tab.stored(:unsent, "house"))
-  steps(other)
-  tab.store(:unsent, "house", other.stored(:unsent, "house"), is_heard: is_heard)
 }
 
 fn end_job(tab: BrowserTab) {
