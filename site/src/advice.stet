@@ -135,9 +135,11 @@ pub fn plan_pass(job: Job) -> List<Turn>? {
   fitted = model.fit(job.radiators(), job.readings())
   turns = planner.pass(fitted, blockages(job), it => suits_a_pass(job, it))
   is_sound = turns.all(it => suits_a_pass(job, it))
-    and pass.is_in_order(turns)
+    and turns == turns.sorted_by(it => (it.is_closing(), it.room))
     and pass.are_allowed(turns, job.radiators(), blockages(job))
-  if is_sound and turns.size >= 2 { turns } else { none }
+  if not is_sound or turns.size < 2 { return none }
+  proof pass.has_each_valve_once(turns, job.radiators(), blockages(job))
+  turns
 }
 
 // The advice owes nothing to the readings of earlier rounds.

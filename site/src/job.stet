@@ -446,14 +446,32 @@ pub fn Job.allows(self, turn: Turn) -> Bool {
   is_allowed(turn, @radiators(), @blockages())
 }
 
-// The advice has a full round to go by, and calls this so as to read nothing of the history.
-pub fn is_allowed(turn: Turn, radiators: [Radiator], blockages: [Bool]) -> Bool {
+// The advice has a full round to go by, and calls this so as to read nothing of the history. In a
+// pass, `earlier` are the turns of other valves that are to be made first.
+pub fn is_allowed(
+  turn: Turn,
+  radiators: [Radiator],
+  blockages: [Bool],
+  earlier: [Turn] = [],
+) -> Bool {
+  require blockages.size == radiators.size
+
   valve = (radiators.get(turn.room) else return false).valve
   needs_a_path = turn.to < turn.from and (valve.is_fully_open() or blockages.has(true))
+  has_a_path = any at, other in radiators {
+    at != turn.room and not blockages[at] and ends_fully_open(other.valve, at, earlier)
+  }
+
   turn.from == valve.open
     and turn.to != turn.from
     and 1 <= turn.to <= valve.travel
-    and (not needs_a_path or clear_paths(radiators, blockages).any(at => at != turn.room))
+    and earlier.all(it => it.room != turn.room)
+    and (not needs_a_path or has_a_path)
+}
+
+fn ends_fully_open(valve: Valve, at: Size, turns: [Turn]) -> Bool {
+  turns.any(it => it.room == at and it.to == valve.travel)
+    or (valve.is_fully_open() and turns.all(it => it.room != at))
 }
 
 pub fn Job.turn(edit self, turn: Turn) {

@@ -11,9 +11,7 @@ pub fn Pass.next_turn(self) -> Turn { @turns[0] }
 
 // Whether the job would take each turn that's still to come.
 pub fn Pass.fits(self, job: Job) -> Bool {
-  job.may_balance()
-    and is_in_order(@turns)
-    and are_allowed(@turns, job.radiators(), job.blockages())
+  job.may_balance() and are_allowed(@turns, job.radiators(), job.blockages())
 }
 
 pub fn Pass.after_turn(self) -> Pass? {
@@ -22,40 +20,88 @@ pub fn Pass.after_turn(self) -> Pass? {
 
 // What's left of the pass once its next turn is skipped, and the later turns that fall with it.
 pub fn Pass.after_skip(self, job: Job) -> (Pass?, List<Turn>) {
+  require @fits(job)
+  claim if result.0 is some(pass) {
+    pass.fits(job) and pass == Pass { ..self, turns: pass.turns }
+  }
+
+  claim every turn in result.1 { turn.room < job.rooms.size }
+
+  proof has_each_valve_once(@turns, job.radiators(), job.blockages())
   turns = allowed(@turns[1..], job.radiators(), job.blockages())
   dropped = @turns[1..].filter(turn => not turns.has(turn))
   (if turns.is_empty() { none } else { Pass { ..self, turns } }, dropped)
 }
 
-// Openings come first and then closings, each in the order of the list. No valve comes twice.
-pub fn is_in_order(turns: [Turn]) -> Bool {
-  every later, turn in turns {
-    turns[..later].all(earlier => {
-      earlier.room != turn.room
-        and (earlier.is_closing(), earlier.room) < (turn.is_closing(), turn.room)
-    })
-  }
-}
-
 // Whether the rules allow each turn, once those before it have been made.
 pub fn are_allowed(turns: [Turn], radiators: [Radiator], blockages: [Bool]) -> Bool {
-  first = turns.first() else return true
-  is_allowed(first, radiators, blockages)
-    and are_allowed(turns[1..], after(first, radiators), blockages)
+  every at, turn in turns { is_allowed(turn, radiators, blockages, earlier: turns[..at]) }
 }
 
 // Leaves out each turn that the rules would refuse, once those that are kept before it are made.
 fn allowed(turns: [Turn], radiators: [Radiator], blockages: [Bool]) -> List<Turn> {
-  first = turns.first() else return []
-  if is_allowed(first, radiators, blockages) {
-    [first] + allowed(turns[1..], after(first, radiators), blockages)
-  } else {
-    allowed(turns[1..], radiators, blockages)
+  require blockages.size == radiators.size
+  claim are_allowed(result, radiators, blockages)
+  claim every turn in result { turns.has(turn) }
+
+  var kept = List<Turn>()
+  for turn in turns {
+    invariant every at, earlier in kept {
+      is_allowed(earlier, radiators, blockages, earlier: kept[..at])
+    }
+
+    if is_allowed(turn, radiators, blockages, earlier: kept) { kept.push(turn) }
+  }
+
+  kept
+}
+
+pub proof fn has_each_valve_once(turns: [Turn], radiators: [Radiator], blockages: [Bool]) {
+  require blockages.size == radiators.size and are_allowed(turns, radiators, blockages)
+  claim every turn in turns { turn.room < radiators.size }
+  claim every later in 0..turns.size {
+    every earlier in 0..later { turns[earlier].room != turns[later].room }
   }
 }
 
-fn after(turn: Turn, radiators: [Radiator]) -> List<Radiator> {
-  var turned: List<Radiator> = radiators
-  turned[turn.room].valve.open = turn.to
-  turned
+// Once the first turn has been made, the rest are allowed just as they were with it still to come.
+pub proof fn rest_is_allowed(
+  turns: [Turn],
+  before: [Radiator],
+  after: [Radiator],
+  blockages: [Bool],
+) {
+  require turns.size > 0 and blockages.size == before.size and are_allowed(turns, before, blockages)
+  require is_made(turns[0], before, after)
+  claim are_allowed(turns[1..], after, blockages)
+
+  has_each_valve_once(turns, before, blockages)
+  prove every at in 0..turns.size - 1 {
+    is_allowed(turns[1..][at], after, blockages, earlier: turns[1..][..at])
+  } by {
+    prove is_allowed(turns[at + 1], before, blockages, earlier: turns[..at + 1])
+    stays_allowed(turns[at + 1], turns[..at + 1], turns[1..][..at], before, after, blockages)
+  }
+}
+
+proof fn stays_allowed(
+  turn: Turn,
+  all: [Turn],
+  rest: [Turn],
+  before: [Radiator],
+  after: [Radiator],
+  blockages: [Bool],
+) {
+  require all.size > 0 and rest == all[1..]
+  require blockages.size == before.size and is_made(all[0], before, after)
+  require every other in rest { other.room != all[0].room }
+  require is_allowed(turn, before, blockages, earlier: all)
+  claim is_allowed(turn, after, blockages, earlier: rest)
+}
+
+spec fn is_made(turn: Turn, before: [Radiator], after: [Radiator]) -> Bool {
+  after.size == before.size and every at in 0..before.size {
+    after[at].valve.travel == before[at].valve.travel
+      and after[at].valve.open == if at == turn.room { turn.to } else { before[at].valve.open }
+  }
 }

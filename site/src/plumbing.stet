@@ -68,6 +68,8 @@ pub fn Plumbing.read(self, job: Job, at: Size) -> Reading {
 
 // Takes every reading that's still wanted.
 pub fn Plumbing.read_all(self, edit job: Job) {
+  claim succeeds
+
   for at in 0..job.rooms.size {
     if job.rooms[at].finding is :unread { job.record(at, @read(job, at), job.round) }
   }

@@ -3,8 +3,8 @@ import json { Json }
 import ./advice
 import ./draft { Taken }
 import ./fault { Fault }
-import ./job { Job, Refusal, Turn }
-import ./pass { Pass }
+import ./job { Job, Refusal, Turn, is_allowed }
+import ./pass { Pass, has_each_valve_once, rest_is_allowed }
 import ./practice
 
 // Pipes take about this long to show what an adjustment has done.
@@ -22,6 +22,9 @@ pub type Visit {
   pub readonly dropped: List<Turn> = [],
 }
   claim if @pass is some(pass) { pass.fits(@job) }
+
+  // From a pass's first turn on, there's no reading to show or to advise on.
+  claim if @pass is some(pass) and pass.made > 0 { @job.is_all_unread() }
   claim every turn in @dropped { turn.room < @job.rooms.size }
 
 pub Visit is Json { is_saved = true }
@@ -82,8 +85,41 @@ pub fn Visit.enter(edit self, entry: Entry, now: Moment) {
   // The card is dated by its last reading.
   claim @read_at == if succeeds and entry is :reading(_) { some(now) } else { old @read_at }
 
+  // A pass begins just as it's planned from this round, under a number that none has had before.
+  claim if succeeds and entry is :pass_started(plan) {
+    old @pass is none
+      and @pass == plan
+      and advice.plan_pass(@job) == plan.turns
+      and plan.number == @passes_started == old @passes_started + 1
+  } else {
+    @passes_started == old @passes_started
+  }
+
+  // Any other entry but its own turn or skip ends it.
+  claim if succeeds and entry is not :pass_started(_) | :pass_turned(_) | :pass_skipped(_) {
+    @pass is none
+  }
+
+  // A turn leaves the rest of the pass as it was. After a skip, each later turn is kept or named.
+  claim if succeeds and entry is :pass_turned(shown) { @turns_to_come() == shown.turns[1..] }
+  claim if succeeds and entry is :pass_skipped(shown) {
+    every turn in shown.turns[1..] { @turns_to_come().has(turn) != @dropped.has(turn) }
+  }
+
+  // Either way it only loses turns, and never comes back to the valve that it has just offered.
+  claim if succeeds
+      and entry is :pass_turned(shown) | :pass_skipped(shown)
+      and @pass is some(pass) {
+    pass.number == shown.number
+      and every turn in pass.turns { shown.turns.has(turn) and turn.room != shown.turns[0].room }
+  }
+
   if entry is :pass_turned(shown) | :pass_skipped(shown) | :pass_ended(shown) and @pass != shown {
     fail Refusal.out_of_date
+  }
+
+  if @pass is some(current) {
+    proof has_each_valve_once(current.turns, @job.radiators(), @job.blockages())
   }
 
   // Any entry that doesn't carry the pass on ends it.
@@ -101,7 +137,11 @@ pub fn Visit.enter(edit self, entry: Entry, now: Moment) {
       (pass, @passes_started) = (plan, plan.number)
     }
     :pass_turned(shown) => {
+      spec before = @job
+      proof offers_a_safe_turn(self, shown)
       @job.turn(shown.next_turn())
+      prove @job.blockages() == before.blockages()
+      proof rest_is_allowed(shown.turns, before.radiators(), @job.radiators(), @job.blockages())
       pass = shown.after_turn()
     }
     :pass_skipped(shown) => (pass, dropped) = shown.after_skip(@job)
@@ -111,6 +151,31 @@ pub fn Visit.enter(edit self, entry: Entry, now: Moment) {
   (@pass, @dropped) = (pass, dropped)
   if entry is :reading(_) { @read_at = now }
   if @job.round != round_before { @adjusted_at = now }
+}
+
+spec fn Visit.turns_to_come(self) -> [Turn] {
+  if @pass is some(pass) { pass.turns } else { [] }
+}
+
+// Whatever has been made or skipped, the turn that a pass offers can't leave the pump pushing at
+// throttled or blocked radiators alone.
+pub proof fn offers_a_safe_turn(visit: Visit, pass: Pass) {
+  require visit.pass == pass
+
+  spec job = visit.job
+  spec turn = pass.next_turn()
+  claim job.may_balance() and job.allows(turn) and turn.to > 0
+  claim if turn.to < turn.from and job.valve(turn.room).is_fully_open() {
+    any at in 0..job.rooms.size { at != turn.room and job.valve(at).is_fully_open() }
+  }
+
+  claim if turn.to < turn.from and any at in 0..job.rooms.size { job.is_blocked(at) } {
+    any at in 0..job.rooms.size {
+      at != turn.room and job.valve(at).is_fully_open() and not job.is_blocked(at)
+    }
+  }
+
+  prove is_allowed(turn, job.radiators(), job.blockages(), earlier: pass.turns[..0])
 }
 
 // The minutes until the pipes have settled, rounded up.
