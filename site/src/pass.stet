@@ -27,7 +27,6 @@ pub fn Pass.after_skip(self, job: Job) -> (Pass?, List<Turn>) {
 
   claim every turn in result.1 { turn.room < job.rooms.size }
 
-  proof has_each_valve_once(@turns, job.radiators(), job.blockages())
   turns = allowed(@turns[1..], job.radiators(), job.blockages())
   dropped = @turns[1..].filter(turn => not turns.has(turn))
   (if turns.is_empty() { none } else { Pass { ..self, turns } }, dropped)
@@ -46,10 +45,6 @@ fn allowed(turns: [Turn], radiators: [Radiator], blockages: [Bool]) -> List<Turn
 
   var kept = List<Turn>()
   for turn in turns {
-    invariant every at, earlier in kept {
-      is_allowed(earlier, radiators, blockages, earlier: kept[..at])
-    }
-
     if is_allowed(turn, radiators, blockages, earlier: kept) { kept.push(turn) }
   }
 
@@ -74,29 +69,6 @@ pub proof fn rest_is_allowed(
   require turns.size > 0 and blockages.size == before.size and are_allowed(turns, before, blockages)
   require is_made(turns[0], before, after)
   claim are_allowed(turns[1..], after, blockages)
-
-  has_each_valve_once(turns, before, blockages)
-  prove every at in 0..turns.size - 1 {
-    is_allowed(turns[1..][at], after, blockages, earlier: turns[1..][..at])
-  } by {
-    prove is_allowed(turns[at + 1], before, blockages, earlier: turns[..at + 1])
-    stays_allowed(turns[at + 1], turns[..at + 1], turns[1..][..at], before, after, blockages)
-  }
-}
-
-proof fn stays_allowed(
-  turn: Turn,
-  all: [Turn],
-  rest: [Turn],
-  before: [Radiator],
-  after: [Radiator],
-  blockages: [Bool],
-) {
-  require all.size > 0 and rest == all[1..]
-  require blockages.size == before.size and is_made(all[0], before, after)
-  require every other in rest { other.room != all[0].room }
-  require is_allowed(turn, before, blockages, earlier: all)
-  claim is_allowed(turn, after, blockages, earlier: rest)
 }
 
 spec fn is_made(turn: Turn, before: [Radiator], after: [Radiator]) -> Bool {

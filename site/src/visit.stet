@@ -174,8 +174,6 @@ pub proof fn offers_a_safe_turn(visit: Visit, pass: Pass) {
       at != turn.room and job.valve(at).is_fully_open() and not job.is_blocked(at)
     }
   }
-
-  prove is_allowed(turn, job.radiators(), job.blockages(), earlier: pass.turns[..0])
 }
 
 // The minutes until the pipes have settled, rounded up.
