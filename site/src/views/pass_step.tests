@@ -265,6 +265,15 @@ test "a second tab follows a pass as it's made" {
   expect heading(other) == "Reading 1 of 4 · Hall"
 }
 
+test "a second tab that had the plan open is told of a turn that's dropped" {
+  tab = read_four([full, "2 turns open", "2 turns open", half])
+  other = open_tab("/?show=job")
+  other.click("Plan a pass")
+  start_pass(tab)
+  tab.click("Skip this one")
+  expect other.has_text(role(:alert), "Hall's turn is dropped")
+}
+
 test "a tab that slept through a pass can't enter its turn again, or bring it back" {
   set_time_limit(120s)
   tab = read_four()

@@ -91,7 +91,7 @@ pub view Work(visit: Visit, is_practice: Bool) {
       />
     </div>
     <section class="panel" aria-label="Next step">
-      if @detour is none { <Dropped job={@job} turns={visit.dropped}/> }
+      if @detour is none or @shown_pass is not none { <Dropped job={@job} turns={visit.dropped}/> }
       if @shown_pass is some(pass) {
         <PassStep key={pass} job={@job} pass={pass} on.enter={enter(value)}/>
       } else if @shown_plan is some(shown) {
