@@ -1,6 +1,6 @@
 # The Last Cold Radiator
 
-A heating fitter's troubleshooter, in a web page with no server. It tells air, sludge and stuck valves from poor balance, advises one lockshield turn at a time, and ends with a card of settings for the whole house.
+A heating fitter's troubleshooter, in a web page with no server. It tells air, sludge and stuck valves from poor balance, advises one lockshield turn at a time or a pass of several, and ends with a card of settings for the whole house.
 
 Choose **Try the practice house** to work through a simulated house in a few minutes, or **Start a real job** and list the radiators. Then say how each radiator feels and what its two pipes read, do the one thing that the page asks, and read them again. The job is saved in the browser as you go.
 
@@ -28,9 +28,9 @@ It's written in Stet, whose pages are experimental. **The advice has been tried 
 
 A pass is several turns for one wait and one round of readings. Single turns, and the advice for them, are the same with it or without.
 
-**"Plan a pass" is offered** beside an advised turn, if two or more lockshields are worth turning. It isn't while a lockshield that's shut, or whose radiator gets no water, is still to be opened.
+**"Plan a pass" is offered** beside an advised turn, if two or more lockshields are worth turning. One is, if its turn helps the model's balance and its best setting would change its drop by about 2 °C or more, or if it's opened so that another can be closed. A pass isn't offered while a lockshield that's shut, or whose radiator gets no water, is still to be opened.
 
-**The plan** lists each turn, and forecasts every radiator's share after them all. Openings come first and then closings, each in the order of the list, and no lockshield is in it twice. Each turn keeps the rules for an advised one, and those for an open path and for blocked radiators, given the turns before it.
+**The plan** lists each turn, and forecasts every radiator's share after them all. Openings come first and then closings, each in the order of the list, and no lockshield is in it twice. Each turn keeps the rules for an advised one, and those for an open path and for blocked radiators, given the turns before it. It closes no radiator that gets no water. It needn't have the single turn that's advised.
 
 **Going round** is one valve at a time. Each turn is entered as it's made, so the first wipes the readings, and the wait counts from the last. If none is made, the readings stand.
 
@@ -38,6 +38,17 @@ A pass is several turns for one wait and one round of readings. Single turns, an
 - The heading counts the turns that were made and those still to come. So skipping the first of three leads to "Pass: turn 1 of 2".
 - Anything else that's entered ends the pass for good, and so does ending the job. Picking a room or opening a form enters nothing, and the fitter can go back to the pass.
 - A pass's buttons count only for the pass as it was on the screen, and are refused if another tab has moved it on. That goes for "Start the pass" too, even if the other tab's pass has ended. In a real job, a refused "I've turned it" wipes the readings as any refused turn does, and that ends the pass.
+
+**It takes about a quarter of the waits,** for a few more turns. These are the totals for 200 made-up houses of ten radiators, with every pass taken that's offered.
+
+| The thermometer | The fitter takes | Waits | Turns | Houses balanced |
+|-|-|-|-|-|
+| Exact, to the half degree | Single turns | 3,562 | 3,562 | 91 |
+| | Passes | 864 | 3,846 | 101 |
+| Up to 1 °C out | Single turns | 3,951 | 3,951 | 107 |
+| | Passes | 1,103 | 4,554 | 113 |
+
+"Balanced" goes by the readings, so a thermometer that's out passes some houses by luck.
 
 ## Blocked radiators
 
@@ -87,33 +98,37 @@ These hold for every house and every order of events.
   - A stuck valve shows as any other radiator that's cold all over, or whose flow pipe is under 30 °C however it feels. Its lockshield has to be open, and some flow pipe in this round at 30 °C or more.
 - **A reading raises sludge just when one of the two signs shows,** unless that sludge has already been left.
 - **Faults come before balancing.** No turn is advised or accepted while anything is suspected. Mending one radiator, or reading them all again, never loses the suspicion on another.
-- **A turn is accepted,** if it keeps those rules and starts from the valve's present setting, just when every radiator has been read with the heating on, or the last work was a turn and nothing has been read since.
+- **A turn is accepted,** if it keeps those rules and starts from the valve's present setting, just when every radiator has been read with the heating on, or the last work was a turn and nothing has been read since. One that's entered as part of a pass is accepted just when that pass is as it was shown.
 - **Readings from before an adjustment are never current.** Each adjustment wipes them all. What's typed keeps the round in which it was begun, and is refused in any other. There's no advice to turn a valve, no share of the water and no card until every radiator has been read since. Apart from the faults that they raised, earlier rounds' readings make no difference to the advice, and the chart's data never marks them as current.
 - **Each entry is taken as it was given,** whenever the rules above allow it. Otherwise it's refused with nothing changed, with one exception. A turn or a repair has been made by the time that it's entered, so in a real job one that can't be taken wipes the readings all the same. Only an adjustment starts the ten minutes' wait.
 - **A real job takes nothing that was meant for an earlier one,** and can't be filled by the practice house's "Read them all". Ending it keeps its radiators, with their settings as they stand.
 - **A change to the list of radiators is refused** if a job is under way, or if the list isn't the one that it was meant for. What the change does to the list is only tested.
 - **The advice neither gives up nor closes a valve** while a radiator that's cold all over, or whose flow pipe is under 30 °C, has a lockshield that could be opened further.
 - **An advised turn is gentle.** It closes at most half of what's open, and never on the radiator with the coldest return pipe. The job always accepts it.
+- **A pass is planned only from a full round of current readings,** with no fault waiting, and no lockshield to open that's shut or whose radiator gets no water. It's started just as it's planned from them.
+- **A plan keeps its rules.** It has two or more turns, in the order given above, and no lockshield twice. Each is as gentle as an advised turn, and keeps the rules for an open path and for blocked radiators after those before it. That's checked on every plan, and one that fails isn't offered. That a pass is offered at all is only tested.
+- **Once started, a pass only loses turns.** None is added, changed or offered twice. A turn leaves the rest as they were, and a skip either keeps each later turn or lists it as dropped. That it drops no more than it has to, and keeps the order, is only tested. Any other entry that's taken ends the pass, and a job never starts the same one again.
+- **Whatever is skipped, the turn that a pass offers keeps the rules** for an open path and for blocked radiators, and the job accepts it. It wipes the readings as any turn does, so there's then no new advice, share or card until every radiator has been read.
 - **The card** has every radiator, with its present setting, its setting when the job began, and this round's reading. It has a line for each repair, and no others. It says "balanced" just when that's so as defined above, and no lockshield is shut.
 - **"Still to do" has all that was left.** That's air or a stuck valve that was looked for and not found, while its sign lasts. It's also sludge, until it's entered as flushed, that radiator is read as hot all over, or the reading that suggested it is corrected in the same round.
 - **Sludge that was left can be entered as flushed at any time.** Its line on the card offers that for its own radiator, and no other line does. The flush is an adjustment, and ends no other fault, whether suspected or left.
 - **No card is silent about a radiator that's cold at the bottom** in this round. "Still to do" has a fault for it, or says that it may have one. It lists no fault that wasn't left.
 - **The page asks for a yes** before it ends a job, removes a radiator, clears a list or starts the practice over.
 
-The claims are in site/src, mostly in job.stet, visit.stet, house.stet, draft.stet, advice.stet and card.stet.
+The claims are in site/src, mostly in job.stet, visit.stet, house.stet, draft.stet, advice.stet, pass.stet and card.stet.
 
 ### Where the proofs stop
 
 The owner has accepted these limits.
 
 - They're about what the page has been told, since it can't see the valves. They cover calls that return, and nothing proves that the page never panics.
-- They end at the values that the views are given and send back. That a form keeps one draft from the moment it opens, and that each button sends the right entry with the round or the list that's on the screen, is only tested. So are the words for each fault and repair, turning typed text into degrees, and what the practice house reads. The claims about a yes rest on Stet's experimental model of a page.
+- They end at the values that the views are given and send back. That a form keeps one draft from the moment it opens, and that each button sends the right entry with the round, the pass or the list that's on the screen, is only tested. So are the words for each fault and repair, turning typed text into degrees, and what the practice house reads. The claims about a yes rest on Stet's experimental model of a page.
 - They don't cover the browser's storage. A real job is kept in the area that outlasts a crash, and the practice house isn't. If a save fails, the page says so and carries on, but a reload then goes back to the last one that worked. Two tabs that save within milliseconds can lose one. A turn that's lost in either way brings back the readings from before it.
 - A turn or a repair that was meant for a job that has ended is refused, and leaves the next job's readings alone, since that may be another house.
 
 ### What's checked at run time
 
-A saved job is checked as it's opened: its settings are within their travel, its pipes are from 0 to 100 °C with the flow no cooler than the return, it has two radiators and an open lockshield, and its log and history fit its rooms. One that fails is set aside, and the page says so.
+A saved job is checked as it's opened: its settings are within their travel, its pipes are from 0 to 100 °C with the flow no cooler than the return, it has two radiators and an open lockshield, its log and history fit its rooms, and it would take each turn that its pass has to come. One that fails is set aside, and the page says so.
 
 ## What's only tested
 
@@ -122,11 +137,13 @@ A saved job is checked as it's opened: its settings are within their travel, its
   - The same houses are also balanced from just one valve fully open, with the rest set at random. That takes at most four turns a radiator, and ends with a spread that's at most 3 °C wider than if they had all been open, or than a balanced house's.
   - With one radiator blocked in each of them, the advice ends within three turns a radiator.
   - 200 rough houses have three floors, faults, shut lockshields, a boiler at 45 to 80 °C, and a thermometer that's up to 1 °C out. The advice balances 167 with a careful hand and 168 with a hasty one, and leaves the rest no less even. It ends within five turns a radiator, and leaves the coldest return pipe at most 1 °C colder.
+  - With every pass taken, a careful hand balances 170 of the rough houses, within the same bounds but one. The coldest return pipe can end up to 2 °C colder, where a pass closes a valve a little too far. The houses of ten radiators are in the table above, and those that aren't balanced end no less even.
 - **That the signs find the real faults.** They're rules of thumb. In the rough houses, no air or stuck valve is left when balancing begins, nobody is sent to bleed a radiator with no air in it, and every fault that remains has its radiator under "Still to do". Needless flushes are counted in the table above.
 - **Sludge over a whole job.** Drawn jobs, with corrections, repairs, flushes, turns and reloads, are also compared with a plain notebook.
+- **A pass over a whole round.** Drawn passes, with skips, reloads and presses from a tab that's out of date, are also compared with a plain list.
 - **Opening a job that an earlier version saved.** Its rooms are proved to keep their valves, readings and faults. Finding left sludge in its log is only tested, and so is moving it to the area that outlasts a crash. That happens at its first save, after which an earlier version no longer sees it.
 - **The list of radiators:** that names differ, that they're put in the order of the pipes, and that the question before a removal names the radiator that goes.
-- **All that's on the screen:** the forms, the reason given for a turn or a refusal, how sure the sludge step's words are, the picture, the shares and forecasts, the chart, the card's wording and copied text, saving, a browser that's killed, two tabs at once, a tab that has slept, and phones. Page tests read the figures back, and compare them with ones worked out by hand.
+- **All that's on the screen:** the forms, the reason given for a turn, a refusal or a dropped turn, the plan, a double tap, how sure the sludge step's words are, the picture, the shares and forecasts, the chart, the card's wording and copied text, saving, a browser that's killed, two tabs at once, a tab that has slept, and phones. Page tests read the figures back, and compare them with ones worked out by hand.
 
 ## Stet's parts
 
