@@ -36,6 +36,7 @@ A pass is several turns for one wait and one round of readings. Single turns, an
 
 - Skipping a turn drops any later one that the rules would then refuse. The page names it and says why, until the next entry, even if the pass is then over. A later skip doesn't bring it back.
 - The heading counts the turns that were made and those still to come. So skipping the first of three leads to "Pass: turn 1 of 2".
+- "It won't turn" marks that lockshield as seized, and is otherwise a skip.
 - Anything else that's entered ends the pass for good, and so does ending the job. Picking a room or opening a form enters nothing, and the fitter can go back to the pass.
 - A pass's buttons count only for the pass as it was on the screen, and are refused if another tab has moved it on. That goes for "Start the pass" too, even if the other tab's pass has ended. In a real job, a refused "I've turned it" wipes the readings as any refused turn does, and that ends the pass.
 
@@ -49,6 +50,20 @@ A pass is several turns for one wait and one round of readings. Single turns, an
 | | Passes | 1,103 | 4,554 | 113 |
 
 "Balanced" goes by the readings, so a thermometer that's out passes some houses by luck.
+
+## A seized lockshield
+
+**"It won't turn" marks a lockshield as seized,** at its present setting. It's on every step that asks for one to be turned: a single turn, a turn in a pass, and a flush, for which the lockshield has to be shut. Nothing has moved, so it wipes no reading and starts no wait. The page goes on with the other valves, or gives the card if none is worth turning.
+
+**A seized lockshield is in no later advice or plan,** and the advice counts on it staying where it is. Its radiator is still read in every round. If it's fully open and its radiator isn't blocked, it's a clear path like any other.
+
+**If it's seized shut, the rest are balanced among themselves.** The coldest radiator, which is never closed, is then the coldest of the rest. Once they're balanced, the card says "No further turn is likely to help". Its hints about the coolest radiator and the pump go by the rest too, but the shares, the chart and the spread of the drops still cover the whole house.
+
+**Every card has a line for it** under "Still to do", with its setting. **The mark lasts** until the fitter enters a turn of that lockshield, or the job ends.
+
+- A mark ends no suspicion. The step for sludge stays, and says how to flush the radiator without turning its lockshield.
+- A turn that clears a mark keeps the same rules as any other, so it can't close the last lockshield that's fully open.
+- A mark from a tab that's out of date is refused if that lockshield's setting has changed, or a pass has been started or moved on. The readings stand.
 
 ## Blocked radiators
 
