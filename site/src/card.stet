@@ -81,6 +81,13 @@ pub fn write(job: Job) -> Card? {
     }
   }
 
+  // So is each lockshield that's marked as seized.
+  claim if result is some(card) {
+    every room in job.rooms {
+      if room.is_seized { card.to_do.has(seized_note(room)) }
+    }
+  }
+
   // It's never silent about a radiator that's cold at the bottom.
   claim if result is some(card) {
     every at, room in job.rooms {
@@ -92,8 +99,8 @@ pub fn write(job: Job) -> Card? {
     }
   }
 
-  // No fault is listed or flush offered that wasn't left, and no doubt is raised of a radiator that
-  // isn't cold at the bottom.
+  // No fault is listed or flush offered that wasn't left, no lockshield is listed that isn't
+  // marked, and no doubt is raised of a radiator that isn't cold at the bottom.
   claim if result is some(card) {
     every line in card.to_do { has_grounds(line, job, card.verdict, card.rows) }
   }
@@ -157,6 +164,12 @@ fn sludge_note(room: Room, at: Size) -> Task {
   Task { ..note(room, leftover(:sludge)), to_flush: at }
 }
 
+fn seized_note(room: Room) -> Task {
+  valve = room.radiator.valve
+  state = if valve.is_shut() { "seized shut" } else { "seized, {valve.setting()}" }
+  note(room, "lockshield {state}. Free or replace the lockshield, and don't force it.")
+}
+
 fn to_do_in(room: Room, at: Size) -> List<Task> {
   var notes = List<Task>()
   if room.excused is some(fault) { notes.push(note(room, leftover(fault))) }
@@ -167,6 +180,7 @@ fn to_do_in(room: Room, at: Size) -> List<Task> {
     notes.push(note(room, unexplained))
   }
 
+  if room.is_seized { notes.push(seized_note(room)) }
   notes
 }
 
@@ -185,6 +199,10 @@ fn to_do(job: Job, verdict: Verdict, rows: [Row]) -> List<Task> {
         and room.reading()?.feel == :cold_bottom {
       result.has(note(room, unexplained))
     }
+  }
+
+  claim every room in job.rooms {
+    if room.is_seized { result.has(seized_note(room)) }
   }
 
   claim every line in result { has_grounds(line, job, verdict, rows) }
@@ -209,6 +227,7 @@ spec fn has_grounds(line: Task, job: Job, verdict: Verdict, rows: [Row]) -> Bool
     (room.excused is some(fault) and line == note(room, leftover(fault)))
       or (room.has_sludge_left() and line == sludge_note(room, at))
       or (room.reading()?.feel == :cold_bottom and line == note(room, unexplained))
+      or (room.is_seized and line == seized_note(room))
   }
 
   is_coolest = any row in rows {

@@ -94,3 +94,24 @@ test "the copied text has every line of any card" (card: Card) {
   expect card.to_do.is_empty()
     or text.contains("\nStill to do\n{card.to_do_words().join("\n")}\n\n")
 }
+
+const free_it = "Free or replace the lockshield, and don't force it."
+
+test "each seized lockshield has a line with its setting, even in a balanced house" {
+  var job = job_with([12, 6, 12], [hot, hot, hot])
+  for at in [1, 0, 1] { job.seize(at) }
+  expect write(job)?.verdict == :balanced
+  expect write(job)?.to_do_words() == [
+    "Room 0: lockshield seized, fully open. {free_it}",
+    "Room 1: lockshield seized, 1½ turns open. {free_it}",
+  ]
+}
+
+test "a seized lockshield doesn't stand in for the doubt about a cold bottom" {
+  var job = job_with([12, 12], [hot, felt(:cold_bottom, 70, 40)])
+  job.seize(1)
+  expect write(job)?.to_do_words() == [
+    "Room 1: cold at the bottom. It may be short of water, or have sludge in it.",
+    "Room 1: lockshield seized, fully open. {free_it}",
+  ]
+}

@@ -17,11 +17,13 @@ pub type LeftSludge = fresh | standing
 
 // `excused` is air or a stuck valve that the fitter has looked for and not found. It lasts while
 // the signs do. Sludge is kept apart, since a turn can take its signs away and leave it there.
+// `is_seized` says that its lockshield won't turn.
 pub data Room {
   radiator: Radiator,
   finding: Finding = :unread,
   excused: Fault? = none,
   sludge: LeftSludge? = none,
+  is_seized: Bool = false,
 } where excused != :sludge
 
 pub data Turn { room: Size, from: Quarters, to: Quarters }
@@ -73,6 +75,9 @@ pub type Job {
   claim every method except [turn] { keeps_rooms(old self, self) }
   claim every method except [record, excuse] { excuses_nothing(old self, self) }
   claim every method except [record, mend, excuse] { keeps_suspicions(old self, self) }
+
+  // A mark of seized comes only from the fitter's word, and lasts until that valve is turned.
+  claim every method except [seize, turn] { keeps_marks(old self, self) }
 
   // The log only grows, a line at a time. A new round begins just when that line is an adjustment.
   claim every method {
@@ -204,6 +209,11 @@ pub fn Job.name(self, at: Size) -> Str {
 }
 
 pub fn Job.radiators(self) -> List<Radiator> { @rooms.map(room => room.radiator) }
+
+// The rooms whose lockshields are marked as seized.
+pub fn Job.seized(self) -> List<Size> {
+  List.filled_by(@rooms.size, at => Size(at)).filter(at => @rooms[at].is_seized)
+}
 
 pub fn Job.is_all_read(self) -> Bool { @rooms.all(room => room.finding is :read(_)) }
 
@@ -385,6 +395,15 @@ pub fn Job.excuse(edit self, at: Size, fault: Fault) {
   @log.push(:excused(at, fault))
 }
 
+// A lockshield won't turn. That isn't logged, since no work was done, and a line after a turn
+// would stop the next turn from following it.
+pub fn Job.seize(edit self, at: Size) {
+  require at < @rooms.size
+  claim is_only_marked(old self, at, self)
+
+  @rooms[at].is_seized = true
+}
+
 // Valves may be turned once a full round has shown no fault. A slip with one can then be put right
 // at once, before the next round is begun.
 pub fn Job.may_balance(self) -> Bool {
@@ -492,6 +511,11 @@ pub fn Job.turn(edit self, turn: Turn) {
     i == turn.room or @rooms[i].radiator == old @rooms[i].radiator
   }
 
+  // That one is no longer seized, and the other marks stay.
+  claim every i in 0..@rooms.size {
+    @rooms[i].is_seized == (old @rooms[i].is_seized and not (succeeds and i == turn.room))
+  }
+
   // Nobody balances around a fault, loses their heat, or has the pump pushing at throttled valves
   // alone.
   claim if succeeds {
@@ -524,6 +548,7 @@ pub fn Job.turn(edit self, turn: Turn) {
   if not @allows(turn) { fail Refusal.not_allowed }
   @begin_round(:turned(turn))
   @rooms[turn.room].radiator.valve.open = turn.to
+  @rooms[turn.room].is_seized = false
 }
 
 fn Job.begin_round(edit self, work: Work) {
@@ -590,6 +615,22 @@ spec fn keeps_rooms(before: Job, after: Job) -> Bool {
 spec fn excuses_nothing(before: Job, after: Job) -> Bool {
   after.rooms.size == before.rooms.size
     and every i in 0..after.rooms.size { after.rooms[i].excused == before.rooms[i].excused }
+}
+
+spec fn keeps_marks(before: Job, after: Job) -> Bool {
+  after.rooms.size == before.rooms.size
+    and every i in 0..after.rooms.size { after.rooms[i].is_seized == before.rooms[i].is_seized }
+}
+
+// One lockshield has been marked as seized. Every valve, reading and fault is as it was.
+pub spec fn is_only_marked(before: Job, at: Size, after: Job) -> Bool {
+  after.log == before.log
+    and after.round == before.round
+    and after.history == before.history
+    and after.rooms.size == before.rooms.size
+    and every i, room in before.rooms {
+      after.rooms[i] == Room { ..room, is_seized: room.is_seized or i == at }
+    }
 }
 
 spec fn keeps_suspicions(before: Job, after: Job) -> Bool {

@@ -178,3 +178,25 @@ test "a look at a valve doesn't pass over air" {
   read_all(edit job, [hot, each(airy, felt(:cold, 70, 67))])
   expect job.suspicion(1) == :air
 }
+
+test "a mark of seized lasts through readings, repairs and other turns, until its own turn" {
+  var job = job_with([12, 12, 12], [hot, airy, hot])
+  for at in 0..2 { job.seize(at) }
+  expect job.readings() == [hot, airy, hot] and job.suspicion(1) == :air
+  job.mend(1, :air)
+  job.restart()
+  read_all(edit job, [hot, hot, hot])
+  job.turn(Turn { ..close_first, room: 2 })
+  expect job.turn(Turn { ..close_first, to: 0 }) fails Refusal.not_allowed
+  expect json.decode<Job>(json.encode(job)).seized() == [0, 1]
+  job.turn(close_first)
+  expect job.seized() == [1]
+}
+
+test "a mark between two turns doesn't stop the second, or hide a blockage" {
+  var job = job_with([12, 12, 12], [hot, hot, felt(:cold_top, 29, 25)])
+  job.excuse(2, :air)
+  job.turn(close_first)
+  job.seize(1)
+  expect job.may_balance() and job.blockages() == [false, false, true]
+}
