@@ -28,6 +28,9 @@ pub fn next_step(job: Job) -> Step {
   claim if result is :mend(at, fault) { at < job.rooms.size and job.suspicion(at) == fault }
   claim if result is :turn(turn) | :open_shut(turn) { job.may_balance() and job.allows(turn) }
 
+  // Nobody is asked to force a lockshield.
+  claim if result is :turn(turn) { not job.rooms[turn.room].is_seized }
+
   // Nobody is sent to the boiler until every pipe has been read, and none is warm.
   claim if result is :start_heating {
     every room in job.rooms { room.finding is :read(reading) and reading.flow < 300 }
@@ -49,6 +52,7 @@ pub fn next_step(job: Job) -> Step {
   claim if result is :stalled or (result is :turn(turn) and turn.to < turn.from) {
     every room in job.rooms {
       room.radiator.valve.open == room.radiator.valve.travel
+        or room.is_seized
         or (room.finding is :read(reading) and reading.feel != :cold and reading.flow >= 300)
     }
   }
@@ -79,7 +83,7 @@ pub fn next_step(job: Job) -> Step {
 
   readings = job.readings()
   if is_balanced(readings) { return :balanced }
-  fitted = model.fit(job.radiators(), readings)
+  fitted = model.fit(job.radiators(), readings, seized: job.seized())
   if planner.proposals(fitted).first_where(it => is_wise(job, it)) is some(turn) {
     return :turn(turn)
   }
@@ -95,14 +99,22 @@ pub fn plan_pass(job: Job) -> List<Turn>? {
     turns.size >= 2 and is_clear(job) and next_step(job) is :turn(_)
   }
 
-  // A lockshield that's shut, or whose radiator gets no water, is opened first.
+  // A lockshield that's shut, or whose radiator gets no water, is opened first if it will turn.
   claim if result is not none {
     every room in job.rooms {
       room.radiator.valve.open == room.radiator.valve.travel
+        or room.is_seized
         or (room.radiator.valve.open > 0
           and room.finding is :read(reading)
           and reading.feel != :cold
           and reading.flow >= 300)
+    }
+  }
+
+  // No seized lockshield is in it.
+  claim if result is some(turns) {
+    every turn in turns {
+      turn.room < job.rooms.size and not job.rooms[turn.room].is_seized
     }
   }
 
@@ -132,7 +144,7 @@ pub fn plan_pass(job: Job) -> List<Turn>? {
   claim if result is some(turns) { pass.are_allowed(turns, job.radiators(), job.blockages()) }
 
   if next_step(job) is not :turn(_) or job.rooms.any(is_choked) { return none }
-  fitted = model.fit(job.radiators(), job.readings())
+  fitted = model.fit(job.radiators(), job.readings(), seized: job.seized())
   turns = planner.pass(fitted, blockages(job), it => suits_a_pass(job, it))
   is_sound = turns.all(it => suits_a_pass(job, it))
     and turns == turns.sorted_by(it => (it.is_closing(), it.room))
@@ -176,6 +188,7 @@ fn is_choked(room: Room) -> Bool {
   room.finding is :read(reading)
     and not reading.is_fed()
     and not room.radiator.valve.is_fully_open()
+    and not room.is_seized
 }
 
 fn blockages(job: Job) -> List<Bool> { job.rooms.map(room => room.is_blocked()) }
@@ -185,6 +198,8 @@ fn is_wise(job: Job, turn: Turn) -> Bool {
 }
 
 fn is_gentle(job: Job, turn: Turn) -> Bool {
+  if job.rooms[turn.room].is_seized { return false }
+
   // A quarter turn can be too coarse, and the advice mustn't go to and fro for ever. A turn is
   // offered a second time in case the first was entered by mistake.
   if job.log.count(work => work == :turned(turn)) >= 2 { return false }

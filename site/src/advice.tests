@@ -1,5 +1,5 @@
 import random
-import ./helpers { felt, half_close, job_with, made_up_house, read_all, three_greedy }
+import ./helpers { felt, half_close, job_with, made_up_house, read_all, three_greedy, with_seized }
 import ./plumbing { Hidden, Plumbing }
 import ./practice
 import ./radiator { Radiator }
@@ -258,4 +258,34 @@ test "whatever the readings, the job takes each turn of a pass" (rooms: List<(Ra
   read_all(edit job, rooms.map(room => room.1))
   while next_step(job) is :mend(at, fault) { job.excuse(at, fault) }
   for turn in plan_pass(job) else [] { job.turn(turn) }
+}
+
+test "the advice and a pass go on without a seized lockshield, until none is worth turning" {
+  job = job_with([12, 12, 12, 12], three_greedy())
+  expect next_step(job) == :turn(half_close(2))
+  expect next_step(with_seized(job, [2])) is :turn(turn) and turn.room < 2 and turn.is_closing()
+  expect plan_pass(with_seized(job, [2])) == [half_close(0), half_close(1)]
+  expect next_step(with_seized(job, [0, 1, 2])) == :stalled
+}
+
+test "a radiator with no water doesn't hold up the rest, if its lockshield won't open further" {
+  var job = job_with([12, 12, 12, 3], three_greedy()[..3] + [dead])
+  job.excuse(3, :stuck)
+  expect next_step(job) == :turn(Turn { room: 3, from: 3, to: 12 })
+  job.seize(3)
+  expect next_step(job) is :turn(turn) and turn.is_closing()
+  expect plan_pass(job) == [half_close(0), half_close(1)]
+}
+
+test "a new path is made through another valve, if the best one for it is seized" {
+  job = job_with([12, 11, 11], [greedy, felt(:hot, 70, 59), felt(:hot, 70, 58)])
+  expect next_step(job) == :turn(Turn { room: 2, from: 11, to: 12 })
+  expect next_step(with_seized(job, [2])) == :turn(Turn { room: 1, from: 11, to: 12 })
+  expect plan_pass(with_seized(job, [2])) == [Turn { room: 1, from: 11, to: 12 }, half_close(0)]
+}
+
+test "no valve is opened to free one that's seized" {
+  job = job_with([12, 11], [greedy, felt(:hot, 70, 58)])
+  expect next_step(job) == :turn(Turn { room: 1, from: 11, to: 12 })
+  expect next_step(with_seized(job, [0])) == :stalled
 }

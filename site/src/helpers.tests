@@ -31,6 +31,11 @@ pub fn job_with(settings: [Quarters], readings: [Reading]) -> Job {
   job
 }
 
+pub fn with_seized(take job: Job, rooms: [Size]) -> Job {
+  for at in rooms { job.seize(at) }
+  job
+}
+
 // Three greedy radiators, and then one that's short of water.
 pub fn three_greedy() -> List<Reading> {
   [felt(:hot, 70, 66), felt(:hot, 70, 66), felt(:hot, 70, 65), felt(:lukewarm, 68, 46)]

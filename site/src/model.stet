@@ -22,6 +22,9 @@ const most_shared_loss = 0.9
 pub type Model {
   pub readonly radiators: List<Radiator>,
   pub readonly is_fed: List<Bool>,
+
+  // The radiators whose lockshields won't turn.
+  pub readonly seized: List<Size>,
   network: Network,
 
   // How many times stiffer each radiator's own way round is than the usual one.
@@ -57,7 +60,7 @@ fn fit_line(losses: [F64], pressures: [F64]) -> (F64, F64) {
 
 // Each flow says what pressure is left across its radiator, and the way that this falls off along
 // the pipes says how tight they are. What that doesn't explain is put down to the radiator itself.
-pub fn fit(radiators: [Radiator], readings: [Reading]) -> Model {
+pub fn fit(radiators: [Radiator], readings: [Reading], seized: [Size] = []) -> Model {
   require readings.size == radiators.size
   require radiators.all(radiator => not radiator.valve.is_shut())
 
@@ -72,6 +75,7 @@ pub fn fit(radiators: [Radiator], readings: [Reading]) -> Model {
   Model {
     radiators,
     is_fed: readings.map(reading => reading.is_fed()),
+    seized,
     network: Network { ..network_of(radiators, pipe), head, boiler },
     stiffness: List.filled_by(count, at => (supply - pipe * losses[at]) / pressures[at]),
   }

@@ -66,13 +66,13 @@ fn with_fully_open(model: Model, at: Size) -> List<Quarters> {
 }
 
 // Where each valve should end up, found by giving each in turn its best setting, a few times over.
-// The one that's `kept_open` ends up fully open.
+// The one that's `kept_open` ends up fully open, and any that's seized stays as it is.
 fn best_settings(model: Model, kept_open: Size? = none) -> List<Quarters> {
   var best = if kept_open is some(at) { with_fully_open(model, at) } else { model.settings() }
   var least = discomfort(model, best)
   for _ in 0..6 {
     for at, radiator in model.radiators {
-      if at == kept_open { continue }
+      if at == kept_open or model.seized.has(at) { continue }
       for open in 1..=radiator.valve.travel {
         tried = with_setting(best, at, open)
         if open < best[at] and is_starved(model, tried, at) { continue }
@@ -99,7 +99,8 @@ pub fn proposals(model: Model) -> List<Turn> { turns_towards(model, best_setting
 pub fn ways_round(model: Model, blockages: [Bool]) -> List<Turn> {
   paths = clear_paths(model.radiators, blockages)
   var turns = match paths {
-    [last] => turns_towards(model, best_settings(model, kept_open: last))
+    // A seized valve can't be closed, however many other paths are made.
+    [last] if not model.seized.has(last) => turns_towards(model, best_settings(model, kept_open: last))
     [] if blockages.has(true) => List<Turn>()
     else => return []
   }
@@ -116,7 +117,7 @@ pub fn ways_round(model: Model, blockages: [Bool]) -> List<Turn> {
 // The valve to have fully open is the one that would then take the least water for its size.
 fn best_path(model: Model, is_candidate: fn(Size) -> Bool) -> Size? {
   rooms = List.filled_by(model.radiators.size, at => Size(at))
-  rooms.filter(is_candidate).min_by(at => {
+  rooms.filter(at => is_candidate(at) and not model.seized.has(at)).min_by(at => {
     shares(model.radiators, model.flows(with_fully_open(model, at)))[at]
   })
 }
