@@ -29,7 +29,7 @@ pub fn next_step(job: Job) -> Step {
   claim if result is :turn(turn) | :open_shut(turn) { job.may_balance() and job.allows(turn) }
 
   // Nobody is asked to force a lockshield.
-  claim if result is :turn(turn) { not job.rooms[turn.room].is_seized }
+  claim if result is :turn(turn) | :open_shut(turn) { not job.rooms[turn.room].is_seized }
 
   // Nobody is sent to the boiler until every pipe has been read, and none is warm.
   claim if result is :start_heating {
@@ -39,10 +39,10 @@ pub fn next_step(job: Job) -> Step {
   // No turn is advised, and no job ends, on an old reading or with a fault still to see to.
   claim (result is :turn(_) | :open_shut(_) | :balanced | :stalled) == is_clear(job)
 
-  // A valve is closed a little at a time, and never on the coldest radiator.
+  // A valve is closed a little at a time, and never on the coldest radiator that's open.
   claim if result is :turn(turn) { 2 * turn.to >= job.valve(turn.room).open }
   claim if result is :turn(turn) and turn.to < turn.from {
-    any reading in job.readings() { reading.back < job.readings()[turn.room].back }
+    any reading in job.open_readings() { reading.back < job.readings()[turn.room].back }
   }
 
   claim if result is :open_shut(turn) { job.valve(turn.room).is_shut() }
@@ -62,6 +62,9 @@ pub fn next_step(job: Job) -> Step {
       and is_balanced(job.readings())
       and every room in job.rooms { room.radiator.valve.open > 0 })
 
+  // No balance is upset for the sake of a radiator that's seized shut.
+  claim if result is :turn(_) { not is_balanced(job.open_readings()) }
+
   // A fault from an earlier round comes first. Otherwise the round is finished, to find them all.
   if not job.rooms.any(room => room.finding is :owed(_)) {
     if job.rooms.find_where(room => room.finding is :unread) is some(at) { return :read(at) }
@@ -72,7 +75,8 @@ pub fn next_step(job: Job) -> Step {
     if job.suspicion(at) is some(fault) { return :mend(at, fault) }
   }
 
-  if job.rooms.find_where(room => room.radiator.valve.is_shut()) is some(room) {
+  if job.rooms.find_where(room => room.radiator.valve.is_shut() and not room.is_seized)
+      is some(room) {
     return :open_shut(Turn { room, from: 0, to: job.valve(room).travel })
   }
 
@@ -81,9 +85,11 @@ pub fn next_step(job: Job) -> Step {
     return :turn(Turn { room, from: job.valve(room).open, to: job.valve(room).travel })
   }
 
-  readings = job.readings()
-  if is_balanced(readings) { return :balanced }
-  fitted = model.fit(job.radiators(), readings, seized: job.seized())
+  if is_balanced(job.open_readings()) {
+    return if job.rooms.any(room => room.radiator.valve.is_shut()) { :stalled } else { :balanced }
+  }
+
+  fitted = model.fit(job.radiators(), job.readings(), seized: job.seized())
   if planner.proposals(fitted).first_where(it => is_wise(job, it)) is some(turn) {
     return :turn(turn)
   }
@@ -136,7 +142,7 @@ pub fn plan_pass(job: Job) -> List<Turn>? {
         and 2 * turn.to >= turn.from
         and if turn.to < turn.from {
           own = job.readings()[turn.room]
-          own.is_fed() and any reading in job.readings() { reading.back < own.back }
+          own.is_fed() and any reading in job.open_readings() { reading.back < own.back }
         }
     }
   }
@@ -204,8 +210,8 @@ fn is_gentle(job: Job, turn: Turn) -> Bool {
   // offered a second time in case the first was entered by mistake.
   if job.log.count(work => work == :turned(turn)) >= 2 { return false }
   if turn.to > turn.from { return true }
-  readings = job.readings()
-  2 * turn.to >= turn.from and readings.any(other => other.back < readings[turn.room].back)
+  own = job.readings()[turn.room]
+  2 * turn.to >= turn.from and job.open_readings().any(other => other.back < own.back)
 }
 
 // A radiator with no water would only have its lockshield opened again after the next round.

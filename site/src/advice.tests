@@ -289,3 +289,23 @@ test "no valve is opened to free one that's seized" {
   expect next_step(job) == :turn(Turn { room: 1, from: 11, to: 12 })
   expect next_step(with_seized(job, [0])) == :stalled
 }
+
+test "beside a lockshield that's seized shut, the rest are balanced among themselves" {
+  readings = [greedy, greedy, felt(:lukewarm, 68, 46), dead]
+  job = with_seized(job_with([12, 12, 12, 0], readings), [3])
+  expect next_step(job) is :turn(turn) and turn.room < 2 and turn.is_closing()
+  expect plan_pass(job) == [half_close(0), half_close(1)]
+
+  // These could be more even, but a house of just these three would be left as balanced.
+  near_enough = [felt(:hot, 70, 65), felt(:hot, 70, 65), felt(:hot, 70, 60)]
+  expect next_step(with_seized(job_with([12, 12, 12, 0], near_enough + [dead]), [3])) == :stalled
+}
+
+test "a house with a lockshield that's seized shut isn't balanced, even if that radiator is hot" {
+  expect next_step(with_seized(job_with([12, 0], [greedy, greedy]), [1])) == :stalled
+}
+
+test "the coldest radiator that's open isn't closed, though one that's seized shut is colder" {
+  job = with_seized(job_with([12, 12, 0], [greedy, starved, dead]), [2])
+  expect is_wise(job, half_close(0)) and not is_wise(job, half_close(1))
+}

@@ -209,11 +209,15 @@ fn to_do(job: Job, verdict: Verdict, rows: [Row]) -> List<Task> {
 
   var notes = List<Task>()
   for at, room in job.rooms { notes += to_do_in(room, at) }
-  if verdict == :stalled and rows.min_by(row => row.reading.back) is some(coldest) {
+
+  // The hints leave out a radiator that's seized shut, since its own line says why it's cold.
+  open = rows.filter(row => not row.valve.is_shut())
+  is_uneven = verdict == :stalled and not advice.is_balanced(job.open_readings())
+  if is_uneven and open.min_by(row => row.reading.back) is some(coldest) {
     notes.push(Task { words: coolest(coldest) })
   }
 
-  if verdict != :unfinished and rows.all(row => row.reading.drop() > slow_drop) {
+  if verdict != :unfinished and open.all(row => row.reading.drop() > slow_drop) {
     notes.push(Task { words: slow_pump })
   }
 
@@ -231,12 +235,15 @@ spec fn has_grounds(line: Task, job: Job, verdict: Verdict, rows: [Row]) -> Bool
   }
 
   is_coolest = any row in rows {
-    line == Task { words: coolest(row) }
-      and every other in rows { row.reading.back <= other.reading.back }
+    line == Task { words: coolest(row) } and row.valve.open > 0 and every other in rows {
+      other.valve.open == 0 or row.reading.back <= other.reading.back
+    }
   }
 
-  is_slow = line == Task { words: slow_pump }
-    and every row in rows { row.reading.flow - row.reading.back > 200 }
+  is_slow = line == Task { words: slow_pump } and every row in rows {
+    row.valve.open == 0 or row.reading.flow - row.reading.back > 200
+  }
+
   is_due or (verdict == :stalled and is_coolest) or (verdict != :unfinished and is_slow)
 }
 

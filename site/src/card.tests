@@ -1,4 +1,4 @@
-import ./helpers { felt, job_with, read_all }
+import ./helpers { felt, job_with, read_all, with_seized }
 import ./job { Turn }
 
 const hot = Reading { feel: :hot, flow: 700, back: 600 }
@@ -114,4 +114,22 @@ test "a seized lockshield doesn't stand in for the doubt about a cold bottom" {
     "Room 1: cold at the bottom. It may be short of water, or have sludge in it.",
     "Room 1: lockshield seized, fully open. {free_it}",
   ]
+}
+
+test "beside a lockshield that's seized shut, the hints go by the other radiators" {
+  (slow, dead) = (felt(:lukewarm, 70, 45), felt(:cold, 19, 18))
+  (rest, hints): (List<Reading>, List<Text>) = each(
+    ([hot, hot], []),
+    ([slow, slow], [slow_pump]),
+    (
+      [hot, slow],
+      [
+        "Room 1: the coolest radiator, with its return at 45.0 °C. If the room is still cold, check its pipes for a restriction.",
+      ],
+    ),
+  )
+
+  card = write(with_seized(job_with([1, 12, 0], rest + [dead]), [2])) else panic("no card")
+  expect card.verdict == :stalled
+  expect card.to_do_words() == ["Room 2: lockshield seized shut. {free_it}"] + hints
 }

@@ -241,6 +241,19 @@ pub fn Job.readings(self) -> List<Reading> {
   @rooms.filter_map(room => room.reading())
 }
 
+// The same, without those of the radiators whose lockshields are shut.
+pub fn Job.open_readings(self) -> List<Reading> {
+  claim every reading in result {
+    any room in @rooms { room.radiator.valve.open > 0 and room.finding == :read(reading) }
+  }
+
+  claim every room in @rooms {
+    if room.radiator.valve.open > 0 and room.finding is :read(reading) { result.has(reading) }
+  }
+
+  @rooms.filter_map(room => if room.radiator.valve.is_shut() { none } else { room.reading() })
+}
+
 // Until one pipe is warm, a cold radiator may only mean that the boiler is off.
 pub fn Job.has_heat(self) -> Bool {
   claim result == is_heating_on(self)

@@ -58,17 +58,33 @@ fn fit_line(losses: [F64], pressures: [F64]) -> (F64, F64) {
   (mean_pressure + pipe * mean_loss, pipe)
 }
 
+// The flow that each reading points to.
+pub fn flows_from(radiators: [Radiator], readings: [Reading]) -> List<F64> {
+  List.filled_by(readings.size, at => {
+    if radiators[at].valve.is_shut() {
+      0.0
+    } else {
+      heat.flow_from(readings[at], radiators[at].kind)
+    }
+  })
+}
+
 // Each flow says what pressure is left across its radiator, and the way that this falls off along
 // the pipes says how tight they are. What that doesn't explain is put down to the radiator itself.
 pub fn fit(radiators: [Radiator], readings: [Reading], seized: [Size] = []) -> Model {
   require readings.size == radiators.size
-  require radiators.all(radiator => not radiator.valve.is_shut())
+  require every at, radiator in radiators { not radiator.valve.is_shut() or seized.has(at) }
 
   count = radiators.size
-  flows = List.filled_by(count, at => heat.flow_from(readings[at], radiators[at].kind))
+  flows = flows_from(radiators, readings)
   pressures = List.filled_by(count, at => usual_resistance(radiators[at].valve) * flows[at].powi(2))
   losses = network_of(radiators, 1.0).shared_losses(flows)
-  (supply, pipe) = fit_line(losses, pressures)
+
+  // A shut radiator has no flow, and so says nothing of the pressure across it.
+  open = List.filled_by(count, at => Size(at)).filter(at => not radiators[at].valve.is_shut())
+  (supply, pipe) = fit_line(open.map(at => losses[at]), open.map(at => pressures[at]))
+  var stiffness = List.filled(count, 1.0)
+  for at in open { stiffness[at] = (supply - pipe * losses[at]) / pressures[at] }
 
   head = max(usual_head, supply * 1.5)
   boiler = (head - supply) / flows.sum().powi(2)
@@ -77,7 +93,7 @@ pub fn fit(radiators: [Radiator], readings: [Reading], seized: [Size] = []) -> M
     is_fed: readings.map(reading => reading.is_fed()),
     seized,
     network: Network { ..network_of(radiators, pipe), head, boiler },
-    stiffness: List.filled_by(count, at => (supply - pipe * losses[at]) / pressures[at]),
+    stiffness,
   }
 }
 

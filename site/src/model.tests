@@ -46,3 +46,10 @@ test "a fair share goes by a radiator's output" {
   // Of 3.6 litres a minute, 700 W is due 1.4 and 1,100 W is due 2.2.
   expect shares(radiators, [2.5, 1.1]) == [179, 50]
 }
+
+test "a radiator that's seized shut takes no water, and at the far end it changes nothing" {
+  readings = [felt(:hot, 70, 65), felt(:hot, 70, 60), felt(:lukewarm, 68, 40)]
+  without = fit(row_of([12, 9, 12]), readings).flows([6, 9, 12])
+  model = fit(row_of([12, 9, 12, 0]), readings + [felt(:cold, 19, 18)], seized: [3])
+  for at, flow in model.flows([6, 9, 12, 0]) { expect flow.is_near((without + [0.0])[at], 1e-9) }
+}

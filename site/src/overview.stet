@@ -2,7 +2,6 @@
 // so that they can be tested by themselves and claims can cover them.
 import ./advice
 import ./fault { Fault }
-import ./heat
 import ./job { Job, Turn }
 import ./model
 import ./radiator { Radiator }
@@ -48,11 +47,7 @@ pub fn lines(job: Job) -> List<Line> {
 // A fault makes a radiator's drop say little about its flow, so there are none until all is clear.
 fn estimated_flows(job: Job) -> List<F64> {
   if not job.is_all_read() or not job.may_balance() { return [] }
-  readings = job.readings()
-  List.filled_by(readings.size, at => {
-    radiator = job.rooms[at].radiator
-    if radiator.valve.is_shut() { 0.0 } else { heat.flow_from(readings[at], radiator.kind) }
-  })
+  model.flows_from(job.radiators(), job.readings())
 }
 
 // What the model expects some turns to do to one radiator's share of the water.
@@ -61,7 +56,7 @@ pub data Shift { key at: Size, now: Int, expected: Int }
 // Every radiator's shift, once all of the turns have been made.
 pub fn shifts(job: Job, turns: [Turn]) -> List<Shift> {
   radiators = job.radiators()
-  fitted = model.fit(radiators, job.readings())
+  fitted = model.fit(radiators, job.readings(), seized: job.seized())
   var settings = fitted.settings()
   now = model.shares(radiators, fitted.flows(settings))
   for turn in turns { settings[turn.room] = turn.to }
@@ -69,10 +64,10 @@ pub fn shifts(job: Job, turns: [Turn]) -> List<Shift> {
   List.filled_by(now.size, at => Shift { at, now: now[at], expected: expected[at] })
 }
 
-// The shifts for the radiator that's turned, and for the worst off of the others.
+// The shifts for the radiator that's turned, and for the worst off of the others that are open.
 pub fn forecast(job: Job, turn: Turn) -> List<Shift> {
   all = shifts(job, [turn])
-  neediest =
-    all.filter(it => it.at != turn.room).min_by(it => it.now) else panic("a job has two rooms")
+  others = all.filter(it => it.at != turn.room and not job.valve(it.at).is_shut())
+  neediest = others.min_by(it => it.now) else return [all[turn.room]]
   [all[turn.room], neediest]
 }

@@ -32,13 +32,12 @@ const ordinary_cooling = 0.22
 // unlike each other they all are. The two are weighed as worked best on made-up houses.
 fn discomfort(model: Model, settings: [Quarters]) -> F64 {
   flows = model.flows(settings)
-  coolings = List.filled_by(flows.size, at => {
-    if model.is_fed[at] {
-      heat.cooling(flows[at], model.radiators[at].kind)
-    } else {
-      ordinary_cooling
-    }
-  })
+  var coolings = List<F64>()
+  for at, radiator in model.radiators {
+    // Nothing can be done for one that's seized shut, so the rest are judged among themselves.
+    if radiator.valve.is_shut() { continue }
+    coolings.push(if model.is_fed[at] { heat.cooling(flows[at], radiator.kind) } else { ordinary_cooling })
+  }
 
   count = F64(coolings.size)
   mean = coolings.sum() / count
