@@ -51,3 +51,45 @@ pub fn behind_its_back(tab: BrowserTab, steps: fn(BrowserTab), is_heard: Bool = 
   steps(other)
   tab.store(:unsent, "house", other.stored(:unsent, "house"), is_heard: is_heard)
 }
+
+// The rest are for a real job with three greedy radiators and a cold bedroom.
+pub const full = "fully open"
+pub const half = "1½ turns open"
+pub const as_read: List<Text> = ["70.0° → 66.0°", "70.0° → 66.0°", "70.0° → 65.0°", "68.0° → 46.0°"]
+pub const unread: List<Text> = ["not read", "not read", "not read", "not read"]
+
+pub fn list_four(settings: [Str]) -> BrowserTab {
+  tab = open_tab("/?show=job")
+  for at, name in ["Hall", "Lounge", "Study", "Bedroom"] {
+    add_radiator(tab, "Ground floor", name, setting: settings[at])
+  }
+
+  tab.click("Start the readings")
+  tab
+}
+
+pub fn read_greedy_three(tab: BrowserTab) {
+  for back in ["66", "66", "65"] { enter_reading(tab, "Hot all over", "70", back) }
+}
+
+pub fn read_bedroom(tab: BrowserTab) { enter_reading(tab, "Lukewarm all over", "68", "46") }
+
+pub fn read_four(settings: [Str] = [full, full, full, full]) -> BrowserTab {
+  tab = list_four(settings)
+  read_greedy_three(tab)
+  read_bedroom(tab)
+  tab
+}
+
+pub fn settings(tab: BrowserTab) -> List<Text> { tab.texts(css(".readings td:nth-child(2)")) }
+
+pub fn planned(tab: BrowserTab) -> List<Text> { tab.texts(css(".plan li")) }
+
+pub fn start_pass(tab: BrowserTab) {
+  tab.click("Plan a pass")
+  tab.click("Start the pass")
+}
+
+pub fn heading(tab: BrowserTab) -> Text {
+  "{tab.texts(css(".step-heading p")).join("")} · {title(tab)}"
+}

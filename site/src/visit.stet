@@ -3,9 +3,10 @@ import json { Json }
 import ./advice
 import ./draft { Taken }
 import ./fault { Fault }
-import ./job { Job, Refusal, Turn, is_allowed }
+import ./job { Job, Refusal, Turn, is_allowed, is_only_marked }
 import ./pass { Pass, has_each_valve_once, rest_is_allowed }
 import ./practice
+import ./valve { Quarters }
 
 // Pipes take about this long to show what an adjustment has done.
 const settling_time = 10m
@@ -38,6 +39,7 @@ pub type Entry =
   | mended(room: Size, fault: Fault)
   | excused(room: Size, fault: Fault)
   | turned(Turn)
+  | seized(room: Size, open: Quarters)
   | restarted
   | pass_started(Pass)
   | pass_turned(Pass)
@@ -49,6 +51,14 @@ pub fn Entry.turn(self) -> Turn? {
   match self {
     :turned(turn) => turn
     :pass_turned(shown) => shown.next_turn()
+    else => none
+  }
+}
+
+// The room whose lockshield the fitter says won't turn.
+spec fn Entry.seized_room(self) -> Size? {
+  match self {
+    :seized(room, _) => room
     else => none
   }
 }
@@ -79,6 +89,16 @@ pub fn Visit.enter(edit self, entry: Entry, now: Moment) {
         turn.to
       } else {
         old @job.valve(at).open
+      }
+  }
+
+  // Nor is one marked as seized, and only turning it takes the mark away.
+  claim every at, room in @job.rooms {
+    room.is_seized
+      == if succeeds and entry.turn()?.room == at {
+        false
+      } else {
+        old @job.rooms[at].is_seized or (succeeds and entry.seized_room() == at)
       }
   }
 
@@ -131,6 +151,10 @@ pub fn Visit.enter(edit self, entry: Entry, now: Moment) {
     :mended(room, fault) => @job.mend(room, fault)
     :excused(room, fault) => @job.excuse(room, fault)
     :turned(turn) => @job.turn(turn)
+    :seized(room, open) => {
+      if @pass is not none or @job.valve(room).open != open { fail Refusal.out_of_date }
+      @job.seize(room)
+    }
     :restarted => @job.restart()
     :pass_started(plan) => {
       if @plan() != plan { fail Refusal.out_of_date }
@@ -193,13 +217,16 @@ pub spec fn is_welcome(visit: Visit, entry: Entry) -> Bool {
       and (job.suspicion(room) == fault or (fault == :sludge and job.rooms[room].has_sludge_left()))
     :excused(room, fault) => room < job.rooms.size and job.suspicion(room) == fault
     :turned(turn) => job.may_balance() and job.allows(turn)
+    :seized(room, open) =>
+      visit.pass is none and room < job.rooms.size and job.valve(room).open == open
     :practice_readings | :restarted => true
     :pass_started(plan) => visit.plan() == plan
     :pass_turned(shown) | :pass_skipped(shown) | :pass_ended(shown) => visit.pass == shown
   }
 }
 
-// The job has just what the fitter said: a reading in its own room, or one more line of the log.
+// The job has just what the fitter said: a reading or a mark in its own room, or one more line of
+// the log.
 pub spec fn is_noted(before: Job, entry: Entry, after: Job) -> Bool {
   match entry {
     :reading(taken) => after.log == before.log
@@ -215,6 +242,7 @@ pub spec fn is_noted(before: Job, entry: Entry, after: Job) -> Bool {
     :mended(room, fault) => after.log == before.log + [:mended(room, fault)]
     :excused(room, fault) => after.log == before.log + [:excused(room, fault)]
     :turned(turn) => after.log == before.log + [:turned(turn)]
+    :seized(room, _) => is_only_marked(before, room, after)
     :restarted => after.log == before.log + [:restarted]
     :pass_turned(shown) => after.log == before.log + [:turned(shown.turns[0])]
     :pass_started(_) | :pass_skipped(_) | :pass_ended(_) => identical(after, before)

@@ -94,3 +94,14 @@ test "a saved pass reads back, unless the job would refuse one of its turns" {
 
   expect json.try_decode<Visit>(saved.replace(sound, damaged)) is none
 }
+
+test "a mark starts no wait, and is refused at another setting or during a pass" {
+  var visit = Visit("", job_with([12, 12, 12, 12], three_greedy()))
+  plan = visit.plan() else panic("no pass is offered")
+  expect visit.enter(:seized(2, 6), noon) fails Refusal.out_of_date
+  visit.enter(:seized(2, 12), noon)
+  expect visit.job.seized() == [2] and visit.adjusted_at is none
+  expect visit.enter(:pass_started(plan), noon) fails Refusal.out_of_date
+  var going_round = in_a_pass()
+  expect going_round.enter(:seized(2, 12), noon) fails Refusal.out_of_date
+}

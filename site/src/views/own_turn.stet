@@ -40,6 +40,9 @@ pub view OwnTurn(job: Job, first_room: Size, on.turn: Turn, on.close) {
       } else {
         <p class="muted">"The page has it as {@valve.setting()}."</p>
       }
+      if job.rooms[@room].is_seized {
+        <p class="muted">"It's marked as seized. Entering a turn clears the mark."</p>
+      }
       <footer>
         <button type="button" on.click={on.close()}>"Cancel"</button>
         <button class="primary" disabled={not job.allows(@turn)}>"Enter this turn"</button>

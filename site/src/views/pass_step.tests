@@ -1,44 +1,14 @@
 // Passes, in a real job with three greedy radiators and a cold bedroom.
 import test_tabs { BrowserTab, css, open_tab, role, wait }
 import ../page_helpers {
-  add_radiator, behind_its_back, enter_own_turn, enter_reading, mend_practice_faults, moved_on,
-  pictured, title,
+  add_radiator, as_read, behind_its_back, enter_own_turn, enter_reading, full, half, heading,
+  list_four, mend_practice_faults, moved_on, pictured, planned, read_bedroom, read_four,
+  read_greedy_three, settings, start_pass, title, unread,
 }
 
 with test_tabs
 
-const full = "fully open"
-const half = "1½ turns open"
 const single_turn = "Study: close the lockshield by 1½ turns"
-const as_read: List<Text> = ["70.0° → 66.0°", "70.0° → 66.0°", "70.0° → 65.0°", "68.0° → 46.0°"]
-const unread: List<Text> = ["not read", "not read", "not read", "not read"]
-
-fn list_four(settings: [Str]) -> BrowserTab {
-  tab = open_tab("/?show=job")
-  for at, name in ["Hall", "Lounge", "Study", "Bedroom"] {
-    add_radiator(tab, "Ground floor", name, setting: settings[at])
-  }
-
-  tab.click("Start the readings")
-  tab
-}
-
-fn read_greedy_three(tab: BrowserTab) {
-  for back in ["66", "66", "65"] { enter_reading(tab, "Hot all over", "70", back) }
-}
-
-fn read_bedroom(tab: BrowserTab) { enter_reading(tab, "Lukewarm all over", "68", "46") }
-
-fn read_four(settings: [Str] = [full, full, full, full]) -> BrowserTab {
-  tab = list_four(settings)
-  read_greedy_three(tab)
-  read_bedroom(tab)
-  tab
-}
-
-fn settings(tab: BrowserTab) -> List<Text> { tab.texts(css(".readings td:nth-child(2)")) }
-
-fn planned(tab: BrowserTab) -> List<Text> { tab.texts(css(".plan li")) }
 
 // The step is the single turn, with nothing changed since the readings.
 fn expect_as_read(tab: BrowserTab) {
@@ -99,15 +69,6 @@ test "no pass is offered while a shut lockshield is still to be opened" {
   enter_reading(tab, "Cold all over", "19", "18")
   expect title(tab) == "Bedroom: open the lockshield by 3 turns"
   expect not tab.is_visible("Plan a pass")
-}
-
-fn start_pass(tab: BrowserTab) {
-  tab.click("Plan a pass")
-  tab.click("Start the pass")
-}
-
-fn heading(tab: BrowserTab) -> Text {
-  "{tab.texts(css(".step-heading p")).join("")} · {title(tab)}"
 }
 
 test "a pass goes round one valve at a time, and then waits once" {

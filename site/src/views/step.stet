@@ -57,10 +57,14 @@ pub view StepView(
       on.mend={on.enter(:mended(at, fault))}
       on.excuse={on.enter(:excused(at, fault))}
     />
+
+    // Likewise, a double tap can't mark two lockshields.
     :turn(turn) | :open_shut(turn) if not is_stopped => <TurnStep
+      key={turn.room}
       job={job}
       turn={turn}
       on.done={on.enter(:turned(turn))}
+      on.seized={on.enter(:seized(turn.room, turn.from))}
     >
       if has_plan { <button on.click={on.plan()}>"Plan a pass"</button> }
     </TurnStep>

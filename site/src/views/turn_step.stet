@@ -5,14 +5,15 @@ import ../valve { Valve, turns }
 import ./gauges { Dial, Notches, ShareBar }
 import ./heading { Heading }
 
-// `children` are any buttons besides the one for having made it.
-pub view TurnStep(job: Job, turn: Turn, on.done, children: view()) {
+// `children` are any buttons besides the two for how it went.
+pub view TurnStep(job: Job, turn: Turn, on.done, on.seized, children: view()) {
   <HowToTurn job={job} turn={turn} over="Turn one valve"/>
   if not job.valve(turn.room).is_shut() {
     <Forecast job={job} shifts={overview.forecast(job, turn)}/>
   }
   <div class="row">
     <button class="primary" on.click={on.done()}>"I've turned it"</button>
+    <button on.click={on.seized()}>"It won't turn"</button>
     children()
   </div>
   <small class="muted">
@@ -55,6 +56,7 @@ fn what_it_frees(job: Job, turn: Turn) -> Text? {
   blockages = job.blockages()
   paths = clear_paths(job.radiators(), blockages)
   if paths is [last] {
+    if job.rooms[last].is_seized { return none }
     among = if blockages.has(true) { " on a radiator that isn't blocked" } else { "" }
     return "{job.name(last)} has the only lockshield that's fully open{among}, which keeps a clear path for the pump. After this turn, it can be closed if need be."
   }

@@ -1,4 +1,5 @@
 import test_tabs { css, open_tab, role }
+import ../helpers { felt, job_with, with_seized }
 import ../page_helpers { mend_practice_faults, pictured, title }
 
 with test_tabs
@@ -78,4 +79,11 @@ test "a turn that can't be saved still wipes the readings, and the fitter is tol
   expect pictured(tab).all(it => it == "not read")
   tab.click("Read them all")
   expect title(tab) == "Hall: close the lockshield by ½ turn"
+}
+
+test "an opening isn't said to let a seized lockshield be closed" {
+  job = job_with([12, 6], [felt(:hot, 70, 66), felt(:lukewarm, 66, 38)])
+  opening = Turn { room: 1, from: 6, to: 12 }
+  expect what_it_frees(job, opening) is some(reason) and reason.contains("it can be closed")
+  expect what_it_frees(with_seized(job, [0]), opening) is none
 }

@@ -1,0 +1,152 @@
+// Lockshields that won't turn, in a real job with three greedy radiators and a cold bedroom.
+import test_tabs { BrowserTab, css, open_tab }
+import ../page_helpers {
+  add_radiator, as_read, behind_its_back, enter_own_turn, enter_reading, full, half, heading,
+  list_four, mend_practice_faults, moved_on, pictured, planned, read_bedroom, read_four,
+  read_greedy_three, settings, start_pass, title, unread,
+}
+
+with test_tabs
+
+const wont_turn = "It won't turn"
+const stalled = "No further turn is likely to help"
+
+fn line(name: Str, state: Str = "seized, fully open") -> Text {
+  "{name}: lockshield {state}. Free or replace the lockshield, and don't force it."
+}
+
+// The card's lines for seized lockshields. If there's a turn to make, it stops there to see them.
+fn listed(tab: BrowserTab) -> List<Text> {
+  if tab.is_visible("Stop here") { tab.click("Stop here") }
+  expect tab.is_visible("Print the card")
+  tab.texts(css(".notes li")).filter(it => it.contains("seized"))
+}
+
+fn closes_hall_or_lounge(tab: BrowserTab) -> Bool {
+  title(tab).starts_with("Hall: close") or title(tab).starts_with("Lounge: close")
+}
+
+fn with_study_seized() -> BrowserTab {
+  tab = read_four()
+  expect title(tab).starts_with("Study: close")
+  tab.double_click(wont_turn)
+  tab
+}
+
+test "a double tap marks one lockshield, and the advice goes on from the same readings" {
+  tab = with_study_seized()
+  for _ in 0..2 {
+    expect pictured(tab) == as_read and settings(tab) == [full, full, full, full]
+    expect closes_hall_or_lounge(tab) and tab.count(css(".alert")) == 0
+    tab.click("Plan a pass")
+    expect planned(tab).map(it => it.cut(':').0) == ["Hall", "Lounge"]
+    tab.click("Cancel")
+    expect listed(tab) == [line("Study")]
+    tab.reload()
+  }
+}
+
+test "a seized radiator is still read, and keeps its line in print and in the copied text" {
+  tab = with_study_seized()
+  tab.click("I've turned it")
+  for round in 0..2 {
+    if round > 0 {
+      for button in ["Read again", "Read them again"] { tab.click(button) }
+    }
+
+    for _ in 0..2 { enter_reading(tab, "Hot all over", "70", "66") }
+    expect heading(tab) == "Reading 3 of 4 · Study"
+    enter_reading(tab, "Hot all over", "70", "65")
+    read_bedroom(tab)
+    expect closes_hall_or_lounge(tab)
+  }
+
+  expect listed(tab) == [line("Study")]
+  tab.click("Copy as text")
+  expect (tab.copied() else "").contains("\nStill to do\n{line("Study")}\n")
+  tab.set_printing(true)
+  expect tab.is_visible("Still to do") and tab.is_visible(css(".notes li", text: line("Study")))
+}
+
+test "the fitter's own turn clears the mark" {
+  tab = with_study_seized()
+  clears = "It's marked as seized. Entering a turn clears the mark."
+  tab.click("Enter my own turn")
+  expect not tab.is_visible(clears)
+  tab.type("Radiator", "Study")
+  expect tab.is_visible(clears)
+  tab.type("Lockshield", "2 turns open")
+  tab.click("Enter this turn")
+  expect pictured(tab) == unread and settings(tab) == [full, full, "2 turns open", full]
+  read_greedy_three(tab)
+  read_bedroom(tab)
+  expect listed(tab) == []
+}
+
+test "with no other valve worth turning there's the card, and the mark ends with the job" {
+  tab = open_tab("/?show=job")
+  for name in ["Hall", "Bedroom"] { add_radiator(tab, "Ground floor", name) }
+  for _ in 0..2 {
+    tab.click("Start the readings")
+    enter_reading(tab, "Hot all over", "70", "66")
+    read_bedroom(tab)
+    expect title(tab).starts_with("Hall: close")
+    tab.click(wont_turn)
+    expect title(tab) == stalled and listed(tab) == [line("Hall")]
+    for button in ["End the job", "End it"] { tab.click(button) }
+  }
+}
+
+test "beside a lockshield that's seized shut, the others are turned" {
+  tab = list_four([full, full, full, "shut"])
+  for _ in 0..2 { enter_reading(tab, "Hot all over", "70", "66") }
+  enter_reading(tab, "Lukewarm all over", "68", "46")
+  enter_reading(tab, "Cold all over", "19", "18")
+  expect title(tab).starts_with("Bedroom: open")
+  tab.double_click(wont_turn)
+  expect closes_hall_or_lounge(tab) and tab.texts(css(".shift b"))[1] == "Study"
+  tab.click("Plan a pass")
+  expect planned(tab).map(it => it.cut(':').0) == ["Hall", "Lounge"]
+  expect tab.texts(css(".shift > span:first-of-type"))[3] == "0% now, about 0% after"
+}
+
+test "a house with a lockshield that's seized shut isn't called balanced" {
+  tab = list_four([full, full, full, "shut"])
+  for _ in 0..3 { enter_reading(tab, "Hot all over", "70", "60") }
+  enter_reading(tab, "Cold all over", "19", "18")
+  tab.click(wont_turn)
+  expect title(tab) == stalled
+  expect tab.texts(css(".notes li")) == [line("Bedroom", state: "seized shut")]
+}
+
+test "a tab that slept marks only the lockshield that it showed, and only at that setting" {
+  tab = read_four()
+  is_turned = each(false, true)
+  behind_its_back(tab, other => {
+    other.click(if is_turned { "I've turned it" } else { wont_turn })
+    if is_turned {
+      read_greedy_three(other)
+      read_bedroom(other)
+    }
+  })
+
+  tab.click(wont_turn)
+  expect tab.is_visible(moved_on) == is_turned and pictured(tab) == as_read
+  expect listed(tab) == if is_turned { [] } else { [line("Study")] }
+}
+
+test "a lockshield can be marked in the practice house, until it's started over" {
+  tab = open_tab("/?show=practice")
+  mend_practice_faults(tab)
+  tab.click(wont_turn)
+  expect tab.is_focused(css("#step-title"))
+  while tab.is_visible("I've turned it") {
+    expect not title(tab).starts_with("Hall")
+    for button in ["I've turned it", "Read them all"] { tab.click(button) }
+  }
+
+  expect listed(tab) == [line("Hall")]
+  for button in ["Start over", "Start again"] { tab.click(button) }
+  mend_practice_faults(tab)
+  expect title(tab).starts_with("Hall: close")
+}
