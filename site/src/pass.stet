@@ -9,9 +9,11 @@ pub data Pass { round: Int, number: Int, turns: List<Turn>, made: Size = 0 }
 
 pub fn Pass.next_turn(self) -> Turn { @turns[0] }
 
-// Whether the job would take each turn that's still to come.
+// Whether the job would take each turn that's still to come, and none is of a seized lockshield.
 pub fn Pass.fits(self, job: Job) -> Bool {
-  job.may_balance() and are_allowed(@turns, job.radiators(), job.blockages())
+  job.may_balance()
+    and are_allowed(@turns, job.radiators(), job.blockages())
+    and @turns.all(turn => not job.rooms[turn.room].is_seized)
 }
 
 pub fn Pass.after_turn(self) -> Pass? {

@@ -9,7 +9,7 @@ import ./visit { Entry, Visit }
 const now = Moment.from_ms(0)
 
 // `stale` is the last press over again, from a tab that didn't hear of it.
-type Press = turn | skip | end | read_again | reload | stale
+type Press = turn | skip | seize | end | read_again | reload | stale
 
 // Few valves are fully open, and half of the houses have a blocked radiator, so paths are scarce.
 fn scarce_paths(seed: Int) -> Job {
@@ -49,6 +49,7 @@ fn go_round(seed: Int, presses: [Press]) -> Int {
   var visit = Visit("", found)
   plan = visit.plan() else return 0
   var last = Entry.pass_started(plan), to_come = plan.turns, log = copy found.log, dropped = 0
+  var seized = List<Size>()
   visit.enter(last, now)
   expect taken(found, to_come) == to_come
   for press in presses {
@@ -58,8 +59,9 @@ fn go_round(seed: Int, presses: [Press]) -> Int {
         last = :pass_turned(shown)
         log.push(:turned(to_come.remove(0)))
       }
-      :skip => {
-        last = :pass_skipped(shown)
+      :skip | :seize => {
+        last = if press == :skip { :pass_skipped(shown) } else { :pass_seized(shown) }
+        if press == :seize { seized.push(to_come[0].room) }
         kept = taken(visit.job, to_come[1..])
         dropped += to_come.size - 1 - kept.size
         to_come = kept
@@ -75,6 +77,7 @@ fn go_round(seed: Int, presses: [Press]) -> Int {
 
     if press is not :reload | :stale { visit.enter(last, now) }
     expect (visit.pass?.turns else []) == to_come and visit.job.log == log
+    expect visit.job.seized() == seized.sorted()
     expect (card.write(visit.job) is none) == (log != found.log)
 
     // By the first readings alone, a house that had a clear path still has one.

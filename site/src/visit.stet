@@ -19,7 +19,7 @@ pub type Visit {
   pub readonly pass: Pass? = none,
   pub readonly passes_started: Int = 0,
 
-  // If the last entry was a skip, these are the turns that fell with it.
+  // If the last entry passed over a turn of the pass, these are the turns that fell with it.
   pub readonly dropped: List<Turn> = [],
 }
   claim if @pass is some(pass) { pass.fits(@job) }
@@ -44,6 +44,7 @@ pub type Entry =
   | pass_started(Pass)
   | pass_turned(Pass)
   | pass_skipped(Pass)
+  | pass_seized(Pass)
   | pass_ended(Pass)
 
 // The turn that the fitter says has been made, in a pass or out of one.
@@ -59,6 +60,7 @@ pub fn Entry.turn(self) -> Turn? {
 spec fn Entry.seized_room(self) -> Size? {
   match self {
     :seized(room, _) => room
+    :pass_seized(shown) => shown.turns[0].room
     else => none
   }
 }
@@ -115,26 +117,29 @@ pub fn Visit.enter(edit self, entry: Entry, now: Moment) {
     @passes_started == old @passes_started
   }
 
-  // Any other entry but its own turn or skip ends it.
-  claim if succeeds and entry is not :pass_started(_) | :pass_turned(_) | :pass_skipped(_) {
+  // Any other entry but its own turn, skip or mark ends it.
+  claim if succeeds
+      and entry is not :pass_started(_) | :pass_turned(_) | :pass_skipped(_) | :pass_seized(_) {
     @pass is none
   }
 
-  // A turn leaves the rest of the pass as it was. After a skip, each later turn is kept or named.
+  // A turn leaves the rest of the pass as it was. After a skip or a mark, each later turn is kept
+  // or named.
   claim if succeeds and entry is :pass_turned(shown) { @turns_to_come() == shown.turns[1..] }
-  claim if succeeds and entry is :pass_skipped(shown) {
+  claim if succeeds and entry is :pass_skipped(shown) | :pass_seized(shown) {
     every turn in shown.turns[1..] { @turns_to_come().has(turn) != @dropped.has(turn) }
   }
 
   // Either way it only loses turns, and never comes back to the valve that it has just offered.
   claim if succeeds
-      and entry is :pass_turned(shown) | :pass_skipped(shown)
+      and entry is :pass_turned(shown) | :pass_skipped(shown) | :pass_seized(shown)
       and @pass is some(pass) {
     pass.number == shown.number
       and every turn in pass.turns { shown.turns.has(turn) and turn.room != shown.turns[0].room }
   }
 
-  if entry is :pass_turned(shown) | :pass_skipped(shown) | :pass_ended(shown) and @pass != shown {
+  if entry is :pass_turned(shown) | :pass_skipped(shown) | :pass_seized(shown) | :pass_ended(shown)
+      and @pass != shown {
     fail Refusal.out_of_date
   }
 
@@ -169,6 +174,10 @@ pub fn Visit.enter(edit self, entry: Entry, now: Moment) {
       pass = shown.after_turn()
     }
     :pass_skipped(shown) => (pass, dropped) = shown.after_skip(@job)
+    :pass_seized(shown) => {
+      (pass, dropped) = shown.after_skip(@job)
+      @job.seize(shown.next_turn().room)
+    }
     :pass_ended(_) => {}
   }
 
@@ -181,14 +190,15 @@ spec fn Visit.turns_to_come(self) -> [Turn] {
   if @pass is some(pass) { pass.turns } else { [] }
 }
 
-// Whatever has been made or skipped, the turn that a pass offers can't leave the pump pushing at
-// throttled or blocked radiators alone.
+// Whatever has been made or skipped, the turn that a pass offers can't force a seized lockshield,
+// or leave the pump pushing at throttled or blocked radiators alone.
 pub proof fn offers_a_safe_turn(visit: Visit, pass: Pass) {
   require visit.pass == pass
 
   spec job = visit.job
   spec turn = pass.next_turn()
   claim job.may_balance() and job.allows(turn) and turn.to > 0
+  claim not job.rooms[turn.room].is_seized
   claim if turn.to < turn.from and job.valve(turn.room).is_fully_open() {
     any at in 0..job.rooms.size { at != turn.room and job.valve(at).is_fully_open() }
   }
@@ -221,7 +231,8 @@ pub spec fn is_welcome(visit: Visit, entry: Entry) -> Bool {
       visit.pass is none and room < job.rooms.size and job.valve(room).open == open
     :practice_readings | :restarted => true
     :pass_started(plan) => visit.plan() == plan
-    :pass_turned(shown) | :pass_skipped(shown) | :pass_ended(shown) => visit.pass == shown
+    :pass_turned(shown) | :pass_skipped(shown) | :pass_seized(shown) | :pass_ended(shown) =>
+      visit.pass == shown
   }
 }
 
@@ -245,6 +256,7 @@ pub spec fn is_noted(before: Job, entry: Entry, after: Job) -> Bool {
     :seized(room, _) => is_only_marked(before, room, after)
     :restarted => after.log == before.log + [:restarted]
     :pass_turned(shown) => after.log == before.log + [:turned(shown.turns[0])]
+    :pass_seized(shown) => is_only_marked(before, shown.turns[0].room, after)
     :pass_started(_) | :pass_skipped(_) | :pass_ended(_) => identical(after, before)
   }
 }

@@ -65,6 +65,7 @@ test "a press that was meant for the pass as it used to be is refused" {
     Entry.pass_started(stale),
     :pass_turned(stale),
     :pass_skipped(stale),
+    :pass_seized(stale),
     :pass_ended(stale),
   ] {
     expect visit.enter(entry, noon) fails Refusal.out_of_date
@@ -89,6 +90,7 @@ test "a saved pass reads back, unless the job would refuse one of its turns" {
     (`"room":2`, `"room":4`),
     (`"room":2,"from":8`, `"room":1,"from":4`),
     (`"room":1,"from":8`, `"room":0,"from":12`),
+    (`"is_seized":false`, `"is_seized":true`),
     (`"dropped":[{"room":0`, `"dropped":[{"room":4`),
   )
 
@@ -104,4 +106,29 @@ test "a mark starts no wait, and is refused at another setting or during a pass"
   expect visit.enter(:pass_started(plan), noon) fails Refusal.out_of_date
   var going_round = in_a_pass()
   expect going_round.enter(:seized(2, 12), noon) fails Refusal.out_of_date
+}
+
+// As the last version without marks wrote it.
+const saved_in_a_pass: List<Text> = [
+  `{"address":"","job":{"stet_version":2,"rooms":[`,
+  `{"radiator":{"name":"Room 0","floor":"ground","kind":"medium",`,
+  `"valve":{"travel":12,"open":6}},"finding":"unread"},`,
+  `{"radiator":{"name":"Room 1","floor":"ground","kind":"medium",`,
+  `"valve":{"travel":12,"open":12}},"finding":"unread"},`,
+  `{"radiator":{"name":"Room 2","floor":"ground","kind":"medium",`,
+  `"valve":{"travel":12,"open":12}},"finding":"unread"},`,
+  `{"radiator":{"name":"Room 3","floor":"ground","kind":"medium",`,
+  `"valve":{"travel":12,"open":12}},"finding":"unread"}],`,
+  `"log":[{"turned":{"room":0,"from":12,"to":6}}],"round":2,"history":[{"readings":[`,
+  `{"feel":"hot","flow":700,"back":660},{"feel":"hot","flow":700,"back":660},`,
+  `{"feel":"hot","flow":700,"back":650},{"feel":"lukewarm","flow":680,"back":460}],`,
+  `"log_size":0}]},"adjusted_at":"1970-01-01T12:00:00.000Z","pass":{"round":1,"number":1,`,
+  `"turns":[{"room":1,"from":12,"to":6},{"room":2,"from":12,"to":6}],"made":1},`,
+  `"passes_started":1,"dropped":[]}`,
+]
+
+test "a visit that was saved in a pass, before there were marks, opens whole" {
+  var visit = in_a_pass()
+  visit.enter(:pass_turned(visit.shown()), noon)
+  expect json.decode<Visit>(saved_in_a_pass.join("")) == visit
 }

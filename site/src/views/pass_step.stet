@@ -35,6 +35,7 @@ pub view PassStep(job: Job, pass: Pass, on.enter: Entry) {
   />
   <div class="row">
     <button class="primary" on.click={on.enter(:pass_turned(pass))}>"I've turned it"</button>
+    <button on.click={on.enter(:pass_seized(pass))}>"It won't turn"</button>
     <button on.click={on.enter(:pass_skipped(pass))}>"Skip this one"</button>
     <button on.click={on.enter(:pass_ended(pass))}>"End the pass here"</button>
   </div>

@@ -1,5 +1,5 @@
 // Lockshields that won't turn, in a real job with three greedy radiators and a cold bedroom.
-import test_tabs { BrowserTab, css, open_tab }
+import test_tabs { BrowserTab, css, open_tab, role, wait }
 import ../page_helpers {
   add_radiator, as_read, behind_its_back, enter_own_turn, enter_reading, full, half, heading,
   list_four, mend_practice_faults, moved_on, pictured, planned, read_bedroom, read_four,
@@ -149,4 +149,45 @@ test "a lockshield can be marked in the practice house, until it's started over"
   for button in ["Start over", "Start again"] { tab.click(button) }
   mend_practice_faults(tab)
   expect title(tab).starts_with("Hall: close")
+}
+
+test "a pass carries on past a seized lockshield, and its count follows" {
+  tab = read_four()
+  start_pass(tab)
+  tab.double_click(wont_turn)
+  expect pictured(tab) == as_read
+  for step in ["1 of 2 · Lounge", "2 of 2 · Study"] {
+    tab.reload()
+    expect heading(tab) == "Pass: turn {step}: close the lockshield by 1½ turns"
+    tab.click("I've turned it")
+  }
+
+  read_greedy_three(tab)
+  read_bedroom(tab)
+  expect settings(tab) == [full, half, half, full] and listed(tab) == [line("Hall")]
+}
+
+test "a mark after a pass's first turn neither ends the pass nor starts the wait again" {
+  tab = read_four()
+  start_pass(tab)
+  tab.click("I've turned it")
+  wait(4m)
+  tab.click(wont_turn)
+  expect heading(tab) == "Pass: turn 2 of 2 · Study: close the lockshield by 1½ turns"
+  wait(1s)
+  tab.click(wont_turn)
+  expect tab.has_text(css(".alert"), "Give the pipes 6 more minutes")
+  read_greedy_three(tab)
+  read_bedroom(tab)
+  expect listed(tab) == [line("Lounge"), line("Study")]
+}
+
+test "an opening that won't turn drops the closing that needed it" {
+  tab = read_four([full, "2 turns open", "2 turns open", half])
+  start_pass(tab)
+  expect title(tab).starts_with("Bedroom: open")
+  tab.click(wont_turn)
+  expect tab.texts(role(:alert))
+    == ["Hall's turn is dropped, since it has the only lockshield that's fully open."]
+  expect heading(tab) == "Pass: turn 1 of 2 · Lounge: close the lockshield by 1 turn"
 }
