@@ -56,6 +56,10 @@ pub fn enter(entry: Entry, shown_round: Int, is_practice: Bool) {
 fn what_to_check(entry: Entry) -> Text {
   if entry.turn() is some(turn) and @real_visit is some(visit) {
     job = visit.job
+    if job.rooms[turn.room].is_seized {
+      return "{job.name(turn.room)}: the lockshield is marked as seized. Read every radiator again, and enter your own turn if it has moved."
+    }
+
     "{job.name(turn.room)}: see that the lockshield is {job.valve(turn.room).setting()}. Then read every radiator again."
   } else {
     "Read every radiator again."

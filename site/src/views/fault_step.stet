@@ -1,14 +1,13 @@
 // What to do about a suspected fault, or about a house with no heat at all.
 import ../fault { Fault, is_brisk }
-import ../job { Job }
+import ../job { Job, Room }
 import ../reading { Reading, degrees }
-import ../valve { Valve }
 import ./heading { Heading }
 
 // `excused` keeps the readings, so its words have to rule out whatever the steps may have changed.
 data Guide { verb: Text, steps: List<Text>, mended: Text, excused: Text }
 
-fn guide(fault: Fault, valve: Valve) -> Guide {
+fn guide(fault: Fault, room: Room) -> Guide {
   match fault {
     :air => Guide {
       verb: "bleed the radiator",
@@ -33,15 +32,31 @@ fn guide(fault: Fault, valve: Valve) -> Guide {
     }
     :sludge => Guide {
       verb: "flush the radiator",
-      steps: [
-        "Switch the heating off and let it cool. Shut this radiator's two valves, and drain it.",
-        "Take it outside, and hose it through until the water runs clear.",
-        "Refit it, and put its lockshield back to {valve.setting()}. Bleed it, top up the pressure and inhibitor, and switch back on.",
-      ],
+      steps: flushing(room),
       mended: "I've flushed it",
       excused: "Leave it for another day",
     }
   }
+}
+
+fn flushing(room: Room) -> List<Text> {
+  (isolate, restore) = if room.is_seized {
+    (
+      "Its lockshield is seized, so leave that alone, and drain the system to below this radiator.",
+      "refill the system",
+    )
+  } else {
+    (
+      "Shut this radiator's two valves, and drain it.",
+      "put its lockshield back to {room.radiator.valve.setting()}",
+    )
+  }
+
+  [
+    "Switch the heating off and let it cool. {isolate}",
+    "Take it outside, and hose it through until the water runs clear.",
+    "Refit it, and {restore}. Bleed it, top up the pressure and inhibitor, and switch back on.",
+  ]
 }
 
 fn evidence(job: Job, at: Size, fault: Fault) -> Text {
@@ -71,8 +86,8 @@ fn comparison(job: Job, at: Size) -> Text {
   " For comparison, {job.name(other)} is hot all over with its return at {degrees(reading.back)} °C."
 }
 
-pub view FaultStep(job: Job, at: Size, fault: Fault, on.mend, on.excuse) {
-  words = guide(fault, job.valve(at))
+pub view FaultStep(job: Job, at: Size, fault: Fault, on.mend, on.excuse, on.seized) {
+  words = guide(fault, job.rooms[at])
 
   <Heading over="{fault.label} suspected">"{job.name(at)}: {words.verb}"</Heading>
   <p class="evidence">{evidence(job, at, fault)}</p>
@@ -84,6 +99,12 @@ pub view FaultStep(job: Job, at: Size, fault: Fault, on.mend, on.excuse) {
   <ol class="how">
     for step in words.steps { <li>{step}</li> }
   </ol>
+  if fault == :sludge and not job.rooms[at].is_seized {
+    <div class="row">
+      <span id="if-seized" class="muted">"Don't force the lockshield."</span>
+      <button aria-describedby="if-seized" on.click={on.seized()}>"It won't turn"</button>
+    </div>
+  }
   <div class="row">
     <button class="primary" on.click={on.mend()}>{words.mended}</button>
     <button on.click={on.excuse()}>{words.excused}</button>

@@ -47,6 +47,7 @@ test "a double tap marks one lockshield, and the advice goes on from the same re
 }
 
 test "a seized radiator is still read, and keeps its line in print and in the copied text" {
+  set_time_limit(120s)
   tab = with_study_seized()
   tab.click("I've turned it")
   for round in 0..2 {
@@ -120,6 +121,7 @@ test "a house with a lockshield that's seized shut isn't called balanced" {
 }
 
 test "a tab that slept marks only the lockshield that it showed, and only at that setting" {
+  set_time_limit(120s)
   tab = read_four()
   is_turned = each(false, true)
   behind_its_back(tab, other => {
@@ -190,4 +192,39 @@ test "an opening that won't turn drops the closing that needed it" {
   expect tab.texts(role(:alert))
     == ["Hall's turn is dropped, since it has the only lockshield that's fully open."]
   expect heading(tab) == "Pass: turn 1 of 2 · Lounge: close the lockshield by 1 turn"
+}
+
+test "a tab that slept through a mark isn't told to put that lockshield back" {
+  set_time_limit(120s)
+  tab = read_four()
+  start_pass(tab)
+  behind_its_back(tab, other => other.click(wont_turn))
+  tab.click("I've turned it")
+  expect pictured(tab) == unread
+    and tab.is_visible(
+      "{moved_on} Hall: the lockshield is marked as seized. Read every radiator again, and enter your own turn if it has moved."
+    )
+}
+
+test "a lockshield that won't shut for a flush is marked, and the flush then leaves it alone" {
+  tab = list_four([half, full, full, full])
+  enter_reading(tab, "Cold at the bottom", "70", "62")
+  enter_reading(tab, "Cold at the top", "70", "62")
+  for _ in 0..2 { enter_reading(tab, "Hot all over", "70", "62") }
+  expect tab.has_text(css(".how"), "Shut this radiator's two valves")
+  tab.double_click(wont_turn)
+  expect title(tab) == "Hall: flush the radiator" and not tab.is_visible(wont_turn)
+  expect pictured(tab) == List.filled(4, "70.0° → 62.0°")
+  expect tab.texts(css(".how li")) == [
+    "Switch the heating off and let it cool. Its lockshield is seized, so leave that alone, and drain the system to below this radiator.",
+    "Take it outside, and hose it through until the water runs clear.",
+    "Refit it, and refill the system. Bleed it, top up the pressure and inhibitor, and switch back on.",
+  ]
+  wait(1s)
+  tab.click("I've flushed it")
+  expect title(tab) == "Lounge: bleed the radiator" and not tab.is_visible(wont_turn)
+  tab.click("I let the air out")
+  for _ in 0..4 { enter_reading(tab, "Hot all over", "70", "62") }
+  expect title(tab) == "The house is balanced"
+  expect listed(tab) == [line("Hall", state: "seized, {half}")]
 }

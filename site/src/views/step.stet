@@ -56,6 +56,7 @@ pub view StepView(
       fault={fault}
       on.mend={on.enter(:mended(at, fault))}
       on.excuse={on.enter(:excused(at, fault))}
+      on.seized={on.enter(:seized(at, job.valve(at).open))}
     />
 
     // Likewise, a double tap can't mark two lockshields.
