@@ -47,7 +47,7 @@ test "every screen fits a small phone" {
     expect fits(tab)
   }
 
-  tab.click("Stop here")
+  for button in ["It won't turn", "Stop here"] { tab.click(button) }
   expect fits(tab) and not tab.overflows_horizontally(css(".settings"))
 }
 

@@ -99,17 +99,19 @@ pub view FaultStep(job: Job, at: Size, fault: Fault, on.mend, on.excuse, on.seiz
   <ol class="how">
     for step in words.steps { <li>{step}</li> }
   </ol>
+  <div class="row">
+    <button class="primary" on.click={on.mend()}>{words.mended}</button>
+    <button on.click={on.excuse()}>{words.excused}</button>
+  </div>
+  <small class="muted">"Balancing waits until this has been seen to."</small>
+
+  // This comes last, so that when it goes, neither answer moves up under the finger.
   if fault == :sludge and not job.rooms[at].is_seized {
     <div class="row">
       <span id="if-seized" class="muted">"Don't force the lockshield."</span>
       <button aria-describedby="if-seized" on.click={on.seized()}>"It won't turn"</button>
     </div>
   }
-  <div class="row">
-    <button class="primary" on.click={on.mend()}>{words.mended}</button>
-    <button on.click={on.excuse()}>{words.excused}</button>
-  </div>
-  <small class="muted">"Balancing waits until this has been seen to."</small>
 }
 
 pub view NoHeatStep(on.restart) {

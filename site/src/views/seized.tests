@@ -1,5 +1,5 @@
 // Lockshields that won't turn, in a real job with three greedy radiators and a cold bedroom.
-import test_tabs { BrowserTab, css, open_tab, role, wait }
+import test_tabs { BrowserTab, css, open_blank_tab, open_tab, role, wait }
 import ../page_helpers {
   add_radiator, as_read, behind_its_back, enter_own_turn, enter_reading, full, half, heading,
   list_four, mend_practice_faults, moved_on, pictured, planned, read_bedroom, read_four,
@@ -227,4 +227,27 @@ test "a lockshield that won't shut for a flush is marked, and the flush then lea
   for _ in 0..4 { enter_reading(tab, "Hot all over", "70", "62") }
   expect title(tab) == "The house is balanced"
   expect listed(tab) == [line("Hall", state: "seized, {half}")]
+}
+
+test "on a phone, a double tap marks one lockshield and presses nothing else" {
+  set_time_limit(120s)
+  tab = open_blank_tab()
+  tab.add_touch_screen()
+  tab.resize(340, 700)
+  tab.visit("/?show=practice")
+  tab.tap("Read them all")
+  tab.double_click(wont_turn)
+  expect title(tab) == "Living room: flush the radiator"
+  for button in [
+    "I've flushed it",
+    "I let the air out",
+    "I freed it, or turned the head up",
+    "Read them all",
+  ] {
+    tab.tap(button)
+  }
+
+  tab.double_click(wont_turn)
+  expect not tab.overflows_horizontally(css("html"))
+  expect listed(tab) == [line("Hall"), line("Living room")]
 }
