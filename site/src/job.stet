@@ -244,7 +244,9 @@ pub fn Job.readings(self) -> List<Reading> {
 // The same, without those of the radiators whose lockshields are shut.
 pub fn Job.open_readings(self) -> List<Reading> {
   claim every reading in result {
-    any room in @rooms { room.radiator.valve.open > 0 and room.finding == :read(reading) }
+    any room in @rooms {
+      room.radiator.valve.open > 0 and room.finding == :read(reading)
+    }
   }
 
   claim every room in @rooms {

@@ -13,7 +13,7 @@ pub fn Pass.next_turn(self) -> Turn { @turns[0] }
 pub fn Pass.fits(self, job: Job) -> Bool {
   job.may_balance()
     and are_allowed(@turns, job.radiators(), job.blockages())
-    and @turns.all(turn => not job.rooms[turn.room].is_seized)
+    and @turns.all(turn => turn.room < job.rooms.size and not job.rooms[turn.room].is_seized)
 }
 
 pub fn Pass.after_turn(self) -> Pass? {

@@ -36,7 +36,9 @@ fn discomfort(model: Model, settings: [Quarters]) -> F64 {
   for at, radiator in model.radiators {
     // Nothing can be done for one that's seized shut, so the rest are judged among themselves.
     if radiator.valve.is_shut() { continue }
-    coolings.push(if model.is_fed[at] { heat.cooling(flows[at], radiator.kind) } else { ordinary_cooling })
+    coolings.push(
+      if model.is_fed[at] { heat.cooling(flows[at], radiator.kind) } else { ordinary_cooling }
+    )
   }
 
   count = F64(coolings.size)
@@ -99,7 +101,8 @@ pub fn ways_round(model: Model, blockages: [Bool]) -> List<Turn> {
   paths = clear_paths(model.radiators, blockages)
   var turns = match paths {
     // A seized valve can't be closed, however many other paths are made.
-    [last] if not model.seized.has(last) => turns_towards(model, best_settings(model, kept_open: last))
+    [last] if not model.seized.has(last) =>
+      turns_towards(model, best_settings(model, kept_open: last))
     [] if blockages.has(true) => List<Turn>()
     else => return []
   }

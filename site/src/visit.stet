@@ -176,7 +176,11 @@ pub fn Visit.enter(edit self, entry: Entry, now: Moment) {
     :pass_skipped(shown) => (pass, dropped) = shown.after_skip(@job)
     :pass_seized(shown) => {
       (pass, dropped) = shown.after_skip(@job)
+      spec before = @job
       @job.seize(shown.next_turn().room)
+      prove @job.radiators() == before.radiators()
+      prove @job.may_balance()
+      prove @job.blockages() == before.blockages()
     }
     :pass_ended(_) => {}
   }
