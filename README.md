@@ -108,6 +108,8 @@ These hold for every house and every order of events.
 - **Settings are whole quarter turns within each valve's travel.** The type in valve.stet can hold nothing else. Only a turn moves a valve, and it moves one, to just the setting that was given.
 - **One path always stays open.** A job has an open lockshield from start to end. No turn shuts a valve, and if one is fully open before a turn, one is after it.
 - **While a radiator is blocked, no turn closes a lockshield** unless another, on a radiator that isn't blocked, stays fully open. "Blocked" is just as defined above, and no turn changes which radiators are.
+- **No advised turn, plan or pass has a lockshield that's marked as seized.** That the step for a flush and the message for a refused turn leave it alone is only tested.
+- **Marking a lockshield changes nothing but its mark,** and the pass that it was in. Every valve, reading and fault stays, and so does the wait. Only the fitter's word sets a mark, and only a turn of that lockshield clears it. A new job has none.
 - **A reading raises air or a stuck valve just when it shows the sign,** unless the fitter has looked for that very fault there. A look for one never passes over the other, and leaving sludge passes over neither.
   - Air shows as a cold top, or as a radiator that's cold all over while its return pipe is at 30 °C or more and keeps two thirds of the heat.
   - A stuck valve shows as any other radiator that's cold all over, or whose flow pipe is under 30 °C however it feels. Its lockshield has to be open, and some flow pipe in this round at 30 °C or more.
@@ -118,14 +120,15 @@ These hold for every house and every order of events.
 - **Each entry is taken as it was given,** whenever the rules above allow it. Otherwise it's refused with nothing changed, with one exception. A turn or a repair has been made by the time that it's entered, so in a real job one that can't be taken wipes the readings all the same. Only an adjustment starts the ten minutes' wait.
 - **A real job takes nothing that was meant for an earlier one,** and can't be filled by the practice house's "Read them all". Ending it keeps its radiators, with their settings as they stand.
 - **A change to the list of radiators is refused** if a job is under way, or if the list isn't the one that it was meant for. What the change does to the list is only tested.
-- **The advice neither gives up nor closes a valve** while a radiator that's cold all over, or whose flow pipe is under 30 °C, has a lockshield that could be opened further.
-- **An advised turn is gentle.** It closes at most half of what's open, and never on the radiator with the coldest return pipe. The job always accepts it.
-- **A pass is planned only from a full round of current readings,** with no fault waiting, and no lockshield to open that's shut or whose radiator gets no water. It's started just as it's planned from them.
+- **The advice neither gives up nor closes a valve** while a radiator that's cold all over, or whose flow pipe is under 30 °C, has a lockshield that could be opened further and isn't seized.
+- **An advised turn is gentle.** It closes at most half of what's open, and never on the radiator with the coldest return pipe, of those that aren't shut. The job always accepts it. Once those are balanced, the only turn that's advised is to open one that's shut.
+- **A pass is planned only from a full round of current readings,** with no fault waiting, and no lockshield to open that's shut or whose radiator gets no water, unless it's seized. It's started just as it's planned from them.
 - **A plan keeps its rules.** It has two or more turns, in the order given above, and no lockshield twice. Each is as gentle as an advised turn, and keeps the rules for an open path and for blocked radiators after those before it. That's checked on every plan, and one that fails isn't offered. That a pass is offered at all is only tested.
-- **Once started, a pass only loses turns.** None is added, changed or offered twice. A turn leaves the rest as they were, and a skip either keeps each later turn or lists it as dropped. That it drops no more than it has to, and keeps the order, is only tested. Any other entry that's taken ends the pass, and a job never starts the same one again.
+- **Once started, a pass only loses turns.** None is added, changed or offered twice. A turn leaves the rest as they were, and a skip or a mark either keeps each later turn or lists it as dropped. That it drops no more than it has to, and keeps the order, is only tested. Any other entry that's taken ends the pass, and a job never starts the same one again.
 - **Whatever is skipped, the turn that a pass offers keeps the rules** for an open path and for blocked radiators, and the job accepts it. It wipes the readings as any turn does, so there's then no new advice, share or card until every radiator has been read.
 - **The card** has every radiator, with its present setting, its setting when the job began, and this round's reading. It has a line for each repair, and no others. It says "balanced" just when that's so as defined above, and no lockshield is shut.
 - **"Still to do" has all that was left.** That's air or a stuck valve that was looked for and not found, while its sign lasts. It's also sludge, until it's entered as flushed, that radiator is read as hot all over, or the reading that suggested it is corrected in the same round.
+- **Every card lists just the lockshields that are marked as seized,** each at its present setting.
 - **Sludge that was left can be entered as flushed at any time.** Its line on the card offers that for its own radiator, and no other line does. The flush is an adjustment, and ends no other fault, whether suspected or left.
 - **No card is silent about a radiator that's cold at the bottom** in this round. "Still to do" has a fault for it, or says that it may have one. It lists no fault that wasn't left.
 - **The page asks for a yes** before it ends a job, removes a radiator, clears a list or starts the practice over.
@@ -137,13 +140,13 @@ The claims are in site/src, mostly in job.stet, visit.stet, house.stet, draft.st
 The owner has accepted these limits.
 
 - They're about what the page has been told, since it can't see the valves. They cover calls that return, and nothing proves that the page never panics.
-- They end at the values that the views are given and send back. That a form keeps one draft from the moment it opens, and that each button sends the right entry with the round, the pass or the list that's on the screen, is only tested. So are the words for each fault and repair, turning typed text into degrees, and what the practice house reads. The claims about a yes rest on Stet's experimental model of a page.
+- They end at the values that the views are given and send back. That a form keeps one draft from the moment it opens, and that each button sends the right entry with the round, the pass or the list that's on the screen, is only tested. So are the words for each fault, repair and seized lockshield, turning typed text into degrees, and what the practice house reads. The claims about a yes rest on Stet's experimental model of a page.
 - They don't cover the browser's storage. A real job is kept in the area that outlasts a crash, and the practice house isn't. If a save fails, the page says so and carries on, but a reload then goes back to the last one that worked. Two tabs that save within milliseconds can lose one. A turn that's lost in either way brings back the readings from before it.
 - A turn or a repair that was meant for a job that has ended is refused, and leaves the next job's readings alone, since that may be another house.
 
 ### What's checked at run time
 
-A saved job is checked as it's opened: its settings are within their travel, its pipes are from 0 to 100 °C with the flow no cooler than the return, it has two radiators and an open lockshield, its log and history fit its rooms, and it would take each turn that its pass has to come. One that fails is set aside, and the page says so.
+A saved job is checked as it's opened: its settings are within their travel, its pipes are from 0 to 100 °C with the flow no cooler than the return, it has two radiators and an open lockshield, its log and history fit its rooms, and it would take each turn that its pass has to come, none of which is of a seized lockshield. One that fails is set aside, and the page says so.
 
 ## What's only tested
 
@@ -153,9 +156,11 @@ A saved job is checked as it's opened: its settings are within their travel, its
   - With one radiator blocked in each of them, the advice ends within three turns a radiator.
   - 200 rough houses have three floors, faults, shut lockshields, a boiler at 45 to 80 °C, and a thermometer that's up to 1 °C out. The advice balances 167 with a careful hand and 168 with a hasty one, and leaves the rest no less even. It ends within five turns a radiator, and leaves the coldest return pipe at most 1 °C colder.
   - With every pass taken, a careful hand balances 170 of the rough houses, within the same bounds but one. The coldest return pipe can end up to 2 °C colder, where a pass closes a valve a little too far. The houses of ten radiators are in the table above, and those that aren't balanced end no less even.
+  - In 200 houses where one lockshield in four won't turn, the advice ends within three turns a radiator, and leaves the open radiators no less even, and their coldest return pipe no colder. A seized valve often can't be made up for. Those radiators end balanced in 36 of the 137 houses where single turns come upon one, and in 43 of 143 with passes.
+  - With just one lockshield seized shut, the rest end balanced in 161 of 200 houses, against 162 if that radiator isn't there at all. That the advice counts on a seized valve staying where it is has only tests.
 - **That the signs find the real faults.** They're rules of thumb. In the rough houses, no air or stuck valve is left when balancing begins, nobody is sent to bleed a radiator with no air in it, and every fault that remains has its radiator under "Still to do". Needless flushes are counted in the table above.
 - **Sludge over a whole job.** Drawn jobs, with corrections, repairs, flushes, turns and reloads, are also compared with a plain notebook.
-- **A pass over a whole round.** Drawn passes, with skips, reloads and presses from a tab that's out of date, are also compared with a plain list.
+- **A pass over a whole round.** Drawn passes, with skips, marks, reloads and presses from a tab that's out of date, are also compared with a plain list.
 - **Opening a job that an earlier version saved.** Its rooms are proved to keep their valves, readings and faults. Finding left sludge in its log is only tested, and so is moving it to the area that outlasts a crash. That happens at its first save, after which an earlier version no longer sees it.
 - **The list of radiators:** that names differ, that they're put in the order of the pipes, and that the question before a removal names the radiator that goes.
 - **All that's on the screen:** the forms, the reason given for a turn, a refusal or a dropped turn, the plan, a double tap, how sure the sludge step's words are, the picture, the shares and forecasts, the chart, the card's wording and copied text, saving, a browser that's killed, two tabs at once, a tab that has slept, and phones. Page tests read the figures back, and compare them with ones worked out by hand.

@@ -57,8 +57,9 @@ test "a very large house gets advice and a full card, and still fits" {
   tab.resize(390, 800)
   tab.store(:local, "house", saved_mansion())
   expect title(tab).ends_with("close the lockshield by 5 turns") and fits(tab)
-  tab.click("Stop here")
+  for button in ["It won't turn", "Stop here"] { tab.click(button) }
   expect tab.count(css(".setting")) == 30 and fits(tab)
+  expect tab.has_text(css(".notes"), "lockshield seized, fully open")
 }
 
 test "a very large house gets a pass, which still fits" {
