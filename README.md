@@ -103,37 +103,62 @@ The owner has decided to keep the two signs, the way that corrections are treate
 
 ## What's proved
 
-These hold for every house and every order of events.
-
-- **Settings are whole quarter turns within each valve's travel.** The type in valve.stet can hold nothing else. Only a turn moves a valve, and it moves one, to just the setting that was given.
-- **One path always stays open.** A job has an open lockshield from start to end. No turn shuts a valve, and if one is fully open before a turn, one is after it.
-- **While a radiator is blocked, no turn closes a lockshield** unless another, on a radiator that isn't blocked, stays fully open. "Blocked" is just as defined above, and no turn changes which radiators are.
-- **No advised turn, plan or pass has a lockshield that's marked as seized.** That the step for a flush and the message for a refused turn leave it alone is only tested.
-- **Marking a lockshield changes nothing but its mark,** and the pass that it was in. Every valve, reading and fault stays, and so does the wait. Only the fitter's word sets a mark, and only a turn of that lockshield clears it. A new job has none.
-- **A reading raises air or a stuck valve just when it shows the sign,** unless the fitter has looked for that very fault there. A look for one never passes over the other, and leaving sludge passes over neither.
-  - Air shows as a cold top, or as a radiator that's cold all over while its return pipe is at 30 °C or more and keeps two thirds of the heat.
-  - A stuck valve shows as any other radiator that's cold all over, or whose flow pipe is under 30 °C however it feels. Its lockshield has to be open, and some flow pipe in this round at 30 °C or more.
-- **A reading raises sludge just when one of the two signs shows,** unless that sludge has already been left.
-- **Faults come before balancing.** No turn is advised or accepted while anything is suspected. Mending one radiator, or reading them all again, never loses the suspicion on another.
-- **A turn is accepted,** if it keeps those rules and starts from the valve's present setting, just when every radiator has been read with the heating on, or the last work was a turn and nothing has been read since. One that's entered as part of a pass is accepted just when that pass is as it was shown.
-- **Readings from before an adjustment are never current.** Each adjustment wipes them all. What's typed keeps the round in which it was begun, and is refused in any other. There's no advice to turn a valve, no share of the water and no card until every radiator has been read since. Apart from the faults that they raised, earlier rounds' readings make no difference to the advice, and the chart's data never marks them as current.
-- **Each entry is taken as it was given,** whenever the rules above allow it. Otherwise it's refused with nothing changed, with one exception. A turn or a repair has been made by the time that it's entered, so in a real job one that can't be taken wipes the readings all the same. Only an adjustment starts the ten minutes' wait.
-- **A real job takes nothing that was meant for an earlier one,** and can't be filled by the practice house's "Read them all". Ending it keeps its radiators, with their settings as they stand.
-- **A change to the list of radiators is refused** if a job is under way, or if the list isn't the one that it was meant for. What the change does to the list is only tested.
-- **The advice neither gives up nor closes a valve** while a radiator that's cold all over, or whose flow pipe is under 30 °C, has a lockshield that could be opened further and isn't seized.
-- **An advised turn is gentle.** It closes at most half of what's open, and never on the radiator with the coldest return pipe, of those that aren't shut. The job always accepts it. Once those are balanced, the only turn that's advised is to open one that's shut.
-- **A pass is planned only from a full round of current readings,** with no fault waiting, and no lockshield to open that's shut or whose radiator gets no water, unless it's seized. It's started just as it's planned from them.
-- **A plan keeps its rules.** It has two or more turns, in the order given above, and no lockshield twice. Each is as gentle as an advised turn, and keeps the rules for an open path and for blocked radiators after those before it. That's checked on every plan, and one that fails isn't offered. That a pass is offered at all is only tested.
-- **Once started, a pass only loses turns.** None is added, changed or offered twice. A turn leaves the rest as they were, and a skip or a mark either keeps each later turn or lists it as dropped. That it drops no more than it has to, and keeps the order, is only tested. Any other entry that's taken ends the pass, and a job never starts the same one again.
-- **Whatever is skipped, the turn that a pass offers keeps the rules** for an open path and for blocked radiators, and the job accepts it. It wipes the readings as any turn does, so there's then no new advice, share or card until every radiator has been read.
-- **The card** has every radiator, with its present setting, its setting when the job began, and this round's reading. It has a line for each repair, and no others. It says "balanced" just when that's so as defined above, and no lockshield is shut.
-- **"Still to do" has all that was left.** That's air or a stuck valve that was looked for and not found, while its sign lasts. It's also sludge, until it's entered as flushed, that radiator is read as hot all over, or the reading that suggested it is corrected in the same round.
-- **Every card lists just the lockshields that are marked as seized,** each at its present setting.
-- **Sludge that was left can be entered as flushed at any time.** Its line on the card offers that for its own radiator, and no other line does. The flush is an adjustment, and ends no other fault, whether suspected or left.
-- **No card is silent about a radiator that's cold at the bottom** in this round. "Still to do" has a fault for it, or says that it may have one. It lists no fault that wasn't left.
-- **The page asks for a yes** before it ends a job, removes a radiator, clears a list or starts the practice over.
+These hold for every house and every order of events. They're about the job as the page records it. What the screen says, and what a tap enters, are only tested. On a slow phone, a double tap can enter a turn or a mark that the fitter didn't mean (see REVIEWS.md).
 
 The claims are in site/src, mostly in job.stet, visit.stet, house.stet, draft.stet, advice.stet, pass.stet and card.stet.
+
+### Valves
+
+- **Settings are whole quarter turns within each valve's travel.** Only a turn moves a valve, and it moves one, to just the setting that was given.
+- **One path always stays open.** A job has an open lockshield from start to end. No turn shuts a valve, and if one is fully open before a turn, one is after it.
+- **While a radiator is blocked, no turn closes a lockshield** unless another, on a radiator that isn't blocked, stays fully open. "Blocked" is just as defined above, and no turn changes which radiators are.
+- **A turn is accepted just when it keeps those rules,** starts from the valve's present setting, and no fault is waiting. Every radiator must also have been read with the heating on, unless it follows straight on from another turn.
+- **Marking a lockshield as seized moves no valve, and loses no reading or fault.** The wait stays as it was. Only "It won't turn" sets a mark, and only a turn of that lockshield clears it. A new job has none.
+
+### Faults
+
+- **Air or a stuck valve is suspected just when a reading shows its sign,** unless the fitter has looked for that very fault there. Looking for one never hides the other, and leaving sludge hides neither.
+  - Air shows as a cold top, or as a radiator that's cold all over while its return pipe is at 30 °C or more and keeps two thirds of the heat.
+  - A stuck valve shows as any other radiator that's cold all over, or whose flow pipe is under 30 °C however it feels. Its lockshield has to be open, and some flow pipe in this round at 30 °C or more.
+- **Sludge is suspected just when one of its two signs shows,** unless that sludge has already been left.
+- **Faults come before balancing.** No turn is advised or accepted while anything is suspected. Mending one radiator never loses the suspicion on another, and "Read again" loses none.
+- **Sludge that was left can be entered as flushed at any time.** Its line on the card offers that for its own radiator, and no other line does. The flush is an adjustment, and ends no other fault.
+
+### Readings
+
+- **Readings from before an adjustment are never current.** Each adjustment wipes them all, and a reading that was begun before it is refused. Only an adjustment starts the ten minutes' wait.
+- **After an adjustment, there's no new advice to turn a valve** until every radiator has been read again, and no share of the water or card either. A pass that's under way goes on with the turns that were planned.
+- **Earlier rounds' readings make no difference to new advice,** apart from the faults that they raised. The chart never marks them as current.
+
+### The advice
+
+- **No advised turn, plan or pass has a lockshield that's marked as seized.** That the step for a flush and the message for a refused turn leave it alone is only tested.
+- **The advice neither gives up nor closes a valve** while a radiator that's cold all over, or whose flow pipe is under 30 °C, has a lockshield that could be opened further and isn't seized.
+- **An advised turn is gentle,** and the job always accepts it. It closes at most half of what's open, and never closes the open radiator with the coldest return pipe.
+- **Once the open radiators are balanced,** the only turn that's advised is to open a lockshield that's shut.
+
+### Passes
+
+- **A pass is planned only from a full round of current readings,** with no fault waiting. There's none while a lockshield that's shut, or whose radiator gets no water, could be opened further and isn't seized. The pass starts with just the turns that were planned.
+- **A plan has two or more turns,** and no lockshield twice. Openings come before closings, each in the order of the list. Every turn is as gentle as an advised one, and keeps the rules for an open path and for blocked radiators after those before it. That's checked on every plan, and one that fails isn't offered. That a pass is offered at all is only tested.
+- **Once started, a pass only loses turns.** None is added, changed or offered twice. After a skip or a mark, each later turn is either kept or listed as dropped. That it drops no more than it has to, and keeps the order, is only tested.
+- **Whatever is skipped, the turn that a pass offers keeps the rules** for an open path and for blocked radiators. The job accepts it just when the pass is still as it was shown, and it wipes the readings as any turn does.
+- **Any entry that's taken ends the pass,** apart from its own turns, skips and marks. A tab that still shows it can't bring it back. A new pass may have the same turns.
+
+### The card
+
+- **It has every radiator,** with its present setting, its setting when the job began, and this round's reading, which is shown as a drop. The copied text leaves out the setting when the job began. It has a line for each repair, and no others.
+- **It says "balanced" just when that's so** as defined above, and no lockshield is shut. Which of its other two titles it has is only tested.
+- **"Still to do" has every fault that was left, and no other.** Air or a stuck valve that was looked for and not found stays while its sign lasts. Sludge stays until it's entered as flushed, that radiator is read as hot all over, or the reading that suggested it is corrected in the same round.
+- **It has a line for each lockshield that's marked as seized, and for no other.** That the line gives the right name and setting is only tested.
+- **It's never silent about a radiator that's cold at the bottom** in this round. "Still to do" has a fault for it, or says that it may have one.
+
+### Entries and jobs
+
+- **Each entry is taken as it was given,** whenever the rules above allow it. Otherwise it's refused with nothing changed, with one exception. In a real job, a refused turn or repair still wipes the readings, since the fitter has already made it.
+- **A real job takes nothing that was meant for an earlier one,** and can't be filled by the practice house's "Read them all". Ending it keeps its radiators, with their settings as they stand.
+- **A change to the list of radiators is refused** if a job is under way, or if the list has changed since it was shown. What the change does to the list is only tested.
+- **The page asks for a yes** before it ends a job, removes a radiator, clears a list or starts the practice over.
 
 ### Where the proofs stop
 
