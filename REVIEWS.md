@@ -46,3 +46,39 @@ This is how many of five tries went wrong.
 - **Should a lockshield that's seized nearly shut be treated like a shut one?** Take three radiators at 70/60, and a fourth that's ¼ turn open and lukewarm at 54/20. Once that's marked, the page starts closing the three, and forecasts 10% to 11% for the fourth. In `made_up_house(2036)`, with Room 1 seized fully open and Room 2 seized at ¼ turn, 12 turns took the four others to ½ turn, to warm Room 2's return from 18.5 to 21.5 °C. Of 1,379 houses with a mark, many of them nearly shut, 53 ended less even than they began. README.md's 200 have none that does.
 - **Should the figures leave out a radiator that's seized shut?** With the other three alike at 70/60, the card says "The temperature drops differ by up to 9.0 °C", and each of them has a share of 133%.
 - **A failed save loses a mark too.** The page says that it couldn't save, but after a reload it asks for the seized lockshield to be turned again. README.md's accepted limit names only a lost turn.
+
+## 2027-01-09, at 03cee6c
+
+The code is as it was for the review above, so I looked elsewhere, and didn't try its bugs again. I followed the advice through over 2,000 made-up jobs, some with a slow pump, a 55 °C boiler, ten-turn valves, or every valve nearly shut. In Chromium I tried jobs saved by four earlier versions, a killed browser, blocked storage, a frozen tab, Back, dragging by mouse and touch, the keyboard, double taps on a dialog's "Cancel", time zones, PDFs in dark mode and over two pages, 60 radiators, and about 6,900 random steps in two tabs. I saw no panic, no lost data, and no proved rule broken.
+
+Radiators are as above: medium, on the ground floor, and fully open at 3 turns, unless it says otherwise.
+
+### Bugs, worst first
+
+**1. Where the hot radiators have a wide drop, the page gives up without a turn on a house that four turns would balance.**
+
+- **Input:** Hall and Lounge are hot or lukewarm all over at 52.5/37.5, and Bedroom is lukewarm all over at 47/22.5.
+- **Right answer:** close Hall or Lounge a little. This is SPEC.md's own case, and the page itself gives them 130% each and Bedroom 40%. The table has what the project's simulator reads as they're closed. The page takes all four turns as the fitter's own.
+- **What it did:** it went straight to the card, "No further turn is likely to help", and said to check Bedroom's pipes for a restriction. There was no hint about the pump.
+
+| Hall and Lounge | They read | Bedroom reads | The card says |
+|-|-|-|-|
+| Fully open | 52.5/37.5 | 47/22.5 | No further turn is likely to help |
+| 1½ turns open | 52/36.5 | 49.5/27 | No further turn is likely to help |
+| ¾ turn open | 51.5/34.5 | 51.5/33 | The house is balanced |
+
+The simulated house is `Plumbing { head: 40.0, boiler: 25.0, riser: 0.0, flow_tenths: 550, … }`, with `Hidden { pipe: 0.0, tails: 0.2 }` twice and then `Hidden { pipe: 3.0, tails: 1.0 }`. The page also gives up at once on 55/40, 55/39 and 52/24, and on 70/49, 70/49 and 66/30, where it does suggest the pump. With the first two at 52.5/39 it advises a turn. README.md gives no such limit. I built this house by hand: 200 of `made_up_house`'s, with the pump slowed, all got at least one turn.
+
+**2. The card calls a hot radiator the coolest, beside one that's cold all over.** This one is small.
+
+- **Input:** Hall is hot all over at 70/60, Lounge is hot all over at 70/61, and Bedroom is cold all over at 70/66, which is one of README.md's signs of air. Choose "Only water came out".
+- **Right answer:** the card says that Bedroom is still cold all over, and sends nobody to Hall, which works.
+- **What it did:** it said "Bedroom: still cold at the top", and "Hall: the coolest radiator, with its return at 60.0 °C. If the room is still cold, check its pipes for a restriction." Bedroom's share was 2%, just after the step had said that hot water is passing through it.
+
+### For the owner to decide
+
+- **Should the page try a turn for a bedroom that's stone cold?** With three radiators hot at 70/65, and Bedroom cold all over at 25/19 with its valve free, it gives the card at once. It advises a turn if the three are at 70/65, 70/64 and 70/63, or if Bedroom is lukewarm at 30/19. The gain may be slight. In one simulated house of six where it gave up, 19 turns took Bedroom's flow pipe from 26 to 48 °C, but its return only to 18.5 °C.
+- **Should a house with every lockshield nearly shut be told to open them?** Four radiators, each ¼ turn open of 5 and lukewarm at 64/36, get "The house is balanced" and "Try a higher pump speed". In the simulator, opening them all brings every return to 64 °C or more. Three at ¼ turn and 40/21 get "balanced" with nothing to do.
+- **Should a return pipe that's colder than the room be queried?** "Hot all over" at 70/6, a slip for 70/60, is taken. With two others at 70/60, the page then closes one of them. If another is cold at the bottom at 66/30, it's sent to be flushed, by comparison with the 6.0 °C.
+- **Should the list be open to correction during a job?** A radiator that was missed, or a travel that was miscounted, can be put right only by ending the job. That loses the repairs, the marks and any sludge that was left.
+- **Should README.md give a lowest boiler temperature?** With radiators lukewarm at 33/29, 32/28 and 29.5/26, as on a heat pump, the third is suspected of a stuck valve. The card then says that it "gets next to no water", with a share of 2%.
