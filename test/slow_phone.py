@@ -29,10 +29,12 @@ class Phone:
         return self.sent
 
     def call(self, method, **params):
-        wanted = self.send(method, **params)
+        return self.answer(self.send(method, **params))
+
+    def answer(self, wanted):
         while True:
             while b"\0" not in self.unread:
-                assert select.select([self.input], [], [], 120)[0], f"{method} got no answer"
+                assert select.select([self.input], [], [], 120)[0], "Chromium didn't answer"
                 self.unread += os.read(self.input, 1 << 16)
             text, self.unread = self.unread.split(b"\0", 1)
             reply = json.loads(text)
@@ -46,7 +48,7 @@ class Phone:
         return reply["result"].get("value")
 
     def open(self, house):
-        """Opens a saved house, in a browser that has nothing else saved."""
+        """Opens a saved house, in a tab that has nothing else saved."""
         self.session = {}
         context = self.call("Target.createBrowserContext")
         target = self.call("Target.createTarget", url="about:blank", **context)
@@ -77,8 +79,8 @@ class Phone:
     def aim(self, label):
         """Scrolls a control to three quarters of the way down the screen, and gives its middle."""
         point = self.run(f"""(() => {{
-            const control = [...document.querySelectorAll("button, label")]
-              .find(it => it.textContent.trim() == {json.dumps(label)})
+            const control = [...document.querySelectorAll("a, button, label")]
+              .findLast(it => (it.ariaLabel ?? it.textContent.trim()) == {json.dumps(label)})
             const middle = () => {{
               const box = control.getBoundingClientRect()
               return {{ x: box.x + box.width / 2, y: box.y + box.height / 2 }}
@@ -89,22 +91,35 @@ class Phone:
         self.settle(0)
         return point
 
-    def touch(self, *taps):
-        """Each tap is a point, and the seconds from now. A finger doesn't wait for the page."""
-        start = time.time()
-        for point, delay in taps:
-            for kind, points, at in ("touchStart", [point], delay), ("touchEnd", [], delay + 0.04):
-                time.sleep(max(0, start + at - time.time()))
-                sent = self.call if (point, delay) == taps[-1] and not points else self.send
-                sent("Input.dispatchTouchEvent", type=kind, touchPoints=points, timestamp=start + at)
+    def finger(self, point, at):
+        """Puts a finger down, or lifts it if there's no point. It doesn't wait for the page."""
+        time.sleep(max(0, at - time.time()))
+        kind, points = ("touchStart", [point]) if point else ("touchEnd", [])
+        return self.send("Input.dispatchTouchEvent", type=kind, touchPoints=points, timestamp=at)
+
+    def touch(self, point, *times):
+        """Taps at each time. If one has passed, the page hears of it late, as a busy one would."""
+        for at in times:
+            self.finger(point, at - 0.04)
+            lifted = self.finger(None, at)
+        self.answer(lifted)
+
+    def tap(self, label, *gaps):
+        """Taps a control, and that place again after each gap. Gives the time of the first tap."""
+        point, at = self.aim(label), time.time() + 0.04
+        self.touch(point, at, *[at + gap for gap in gaps])
         self.settle()
+        return at
 
-    def tap(self, label):
-        self.touch((self.aim(label), 0))
+    def double_tap(self, label):
+        self.tap(label, 0.2)
 
-    def double_tap(self, label, gap=0.2):
-        point = self.aim(label)
-        self.touch((point, 0), (point, gap))
+    def controls(self):
+        return self.run("""[...(document.querySelector("dialog[open]") ?? document.querySelector("main"))
+          .querySelectorAll("dialog button, .panel button, .feels label")].map(it => it.ariaLabel ?? it.textContent.trim())""")
+
+    def screen(self):
+        return self.run("[document.body.innerText, document.querySelectorAll('input:checked').length]")
 
     def fill(self, feel, flow, back):
         self.tap(feel)
@@ -164,9 +179,63 @@ def a_double_tap_marks_one_lockshield_and_a_later_tap_marks_another(phone):
     assert sorted(seized) == sorted([first, second]), seized
 
 
+# A way through every kind of step and question, from a job with nothing to do to the practice house.
+WALK = [
+    "Enter my own turn", "Cancel", "Read again", "Read them again", "End the job", "End it",
+    "Remove Room 3", "Remove it", "Start the readings",
+    "The Last Cold Radiator", "Try the practice house", "Measure this one", "Save reading", "Read them all",
+    "I've flushed it", "Only water came out", "I freed it, or turned the head up", "Read them all",
+    "It won't turn", "Stop here", "Carry on balancing", "Plan a pass", "Start the pass", "I've turned it",
+]
+
+
+def no_tap_counts_for_a_step_that_was_not_on_the_screen(phone):
+    """After each tap, every control of the next step gets one that was made before it showed."""
+    phone.open(house(GREEDY[:3]))
+    for label in WALK:
+        before = phone.screen()
+        at = phone.tap(label)
+        after = phone.screen()
+        assert after != before, f"a tap on {label!r} did nothing"
+        for control in phone.controls():
+            phone.touch(phone.aim(control), at)
+            phone.settle(0)
+            assert phone.screen() == after, f"after {label!r}, an early tap pressed {control!r}"
+
+
+def a_second_tap_that_the_page_hears_late_enters_nothing(phone):
+    """This time the next step is drawn between the two taps, and the page is busy after that."""
+    phone.open(house(GREEDY[:3] + [STARVED]))
+    point, at = phone.aim("It won't turn"), time.time() + 0.04
+    for gap in 0, 0.25:
+        phone.touch(point, at + gap)
+        phone.settle()
+    seized = phone.seized()
+    assert seized == ["Room 3"], seized
+
+
+def a_finger_that_was_down_before_another_tab_changed_the_step_enters_nothing(phone):
+    phone.open(house(GREEDY[:3] + [STARVED]))
+    point, at = phone.aim("I've turned it"), time.time()
+    phone.answer(phone.finger(point, at))
+    changed = house(GREEDY[:3] + [STARVED])
+    changed["visit"]["job"]["rooms"][2]["radiator"]["valve"]["open"] = 11
+    changed["visit"]["job"]["rooms"][2]["finding"]["read"]["back"] = 680
+    phone.run(f"""document.body.appendChild(document.createElement("iframe"))
+      .contentWindow.localStorage.house = {json.dumps(json.dumps(changed))}""")
+    phone.settle(0.05)
+    assert phone.title() == "Room 3: close the lockshield by 1¼ turns", phone.title()
+    phone.answer(phone.finger(None, time.time()))
+    phone.settle()
+    assert "not read" not in phone.figures(), phone.title()
+
+
 TESTS = [
     a_double_tap_on_the_last_reading_enters_no_turn,
     a_double_tap_marks_one_lockshield_and_a_later_tap_marks_another,
+    no_tap_counts_for_a_step_that_was_not_on_the_screen,
+    a_second_tap_that_the_page_hears_late_enters_nothing,
+    a_finger_that_was_down_before_another_tab_changed_the_step_enters_nothing,
 ]
 
 
