@@ -6,6 +6,7 @@ Choose **Try the practice house** to work through a simulated house in a few min
 
     stet run --watch    # serves it at http://127.0.0.1:8080
     stet test           # runs the tests, which need Node 22.15 or later, and Chromium
+    stet test --scripts # also taps the built page on a slowed phone, which needs Python 3
     stet prove          # proves the claims
     stet release        # writes the site to site/dist, for any folder of a static host
 
@@ -20,6 +21,7 @@ It's written in Stet, whose pages are experimental. **The advice has been tried 
 - **An "adjustment"** is a turn, a repair, or "Read again". Turning up a thermostatic head is a repair. Looking into a fault and changing nothing isn't one.
 - **The clock never refuses a reading,** as the owner has decided. Readings don't expire with time, and the ten minutes' wait after an adjustment is advice that isn't enforced.
 - **A flush doesn't bring back the question of air,** as the owner has decided. If only water came out of a radiator, it isn't asked about again while its top stays cold.
+- **A tap counts only for a step that was already on the screen** when the finger came down, however slow the phone. The second tap of a double tap on a button or a link does nothing. There's no other delay.
 - **Removing a radiator asks first,** and names it. A no changes nothing.
 - **"A little"** is at most half of what's open. The advice may also open a valve, by any amount. It opens one fully if it's shut, if its radiator gets no water, or so that another can be closed.
 - **"Balanced"** means that every radiator has warm water coming in, the drops from flow to return are within 5 °C of each other, and the return pipes are within 10 °C. If the model finds no useful turn before then, or the fitter stops early, the card says so.
@@ -103,7 +105,7 @@ The owner has decided to keep the two signs, the way that corrections are treate
 
 ## What's proved
 
-These hold for every house and every order of events. They're about the job as the page records it. What the screen says, and what a tap enters, are only tested. On a slow phone, a double tap can enter a turn or a mark that the fitter didn't mean (see REVIEWS.md).
+These hold for every house and every order of events. They're about the job as the page records it. What the screen says, and what a tap enters, are only tested.
 
 The claims are in site/src, mostly in job.stet, visit.stet, house.stet, draft.stet, advice.stet, pass.stet and card.stet.
 
@@ -188,7 +190,8 @@ A saved job is checked as it's opened: its settings are within their travel, its
 - **A pass over a whole round.** Drawn passes, with skips, marks, reloads and presses from a tab that's out of date, are also compared with a plain list.
 - **Opening a job that an earlier version saved.** Its rooms are proved to keep their valves, readings and faults. Finding left sludge in its log is only tested, and so is moving it to the area that outlasts a crash. That happens at its first save, after which an earlier version no longer sees it.
 - **The list of radiators:** that names differ, that they're put in the order of the pipes, and that the question before a removal names the radiator that goes.
-- **All that's on the screen:** the forms, the reason given for a turn, a refusal or a dropped turn, the plan, a double tap, how sure the sludge step's words are, the picture, the shares and forecasts, the chart, the card's wording and copied text, saving, a browser that's killed, two tabs at once, a tab that has slept, and phones. Page tests read the figures back, and compare them with ones worked out by hand.
+- **Early taps and double taps.** test/slow_phone.py tries them on each kind of step, in Chromium with a slowed processor. No real phone has been tried.
+- **All that's on the screen:** the forms, the reason given for a turn, a refusal or a dropped turn, the plan, how sure the sludge step's words are, the picture, the shares and forecasts, the chart, the card's wording and copied text, saving, a browser that's killed, two tabs at once, a tab that has slept, and phones. Page tests read the figures back, and compare them with ones worked out by hand.
 
 ## Stet's parts
 

@@ -20,7 +20,8 @@ class Phone:
         self.process = subprocess.Popen(
             [chromium, "--headless", "--remote-debugging-pipe", f"--user-data-dir={profile}", *flags],
             preexec_fn=connect, close_fds=False, stdout=subprocess.DEVNULL, stderr=subprocess.DEVNULL)
-        self.address, self.sent, self.unread, self.session = address, 0, b"", {}
+        self.address, self.sent, self.unread = address, 0, b""
+        self.context, self.session = {}, {}
 
     def send(self, method, **params):
         self.sent += 1
@@ -50,8 +51,10 @@ class Phone:
     def open(self, house):
         """Opens a saved house, in a tab that has nothing else saved."""
         self.session = {}
-        context = self.call("Target.createBrowserContext")
-        target = self.call("Target.createTarget", url="about:blank", **context)
+        if self.context:
+            self.call("Target.disposeBrowserContext", **self.context)
+        self.context = self.call("Target.createBrowserContext")
+        target = self.call("Target.createTarget", url="about:blank", **self.context)
         self.session = self.call("Target.attachToTarget", flatten=True, **target)
         self.call("Emulation.setDeviceMetricsOverride", width=390, height=664, deviceScaleFactor=1, mobile=True)
         self.call("Emulation.setTouchEmulationEnabled", enabled=True)
@@ -201,6 +204,7 @@ def no_tap_counts_for_a_step_that_was_not_on_the_screen(phone):
             phone.touch(phone.aim(control), at)
             phone.settle(0)
             assert phone.screen() == after, f"after {label!r}, an early tap pressed {control!r}"
+        phone.settle(0.4)
 
 
 def a_second_tap_that_the_page_hears_late_enters_nothing(phone):

@@ -5,6 +5,7 @@ import site
 import widgets/dialog
 import widgets/toasts
 import ./desk
+import ./taps
 import ./views/survey_screen { SurveyScreen }
 import ./views/welcome { Welcome }
 import ./views/work { Work }
@@ -23,7 +24,14 @@ type Screen = welcome | practice | job
 view Page() {
   live screen = Screen.from_name(router.query("show") else "") else :welcome
 
-  <div class="page">
+  // The step can change with no tap here, as it does when another tab enters something.
+  task hold_taps {
+    restart on @screen, desk.real_visit, desk.practice_visit, desk.listed.items
+
+    taps.wait_for_new_step()
+  }
+
+  <div class="page" on.mount={taps.listen()}>
     <header class="masthead">
       <a class="name" href="?show=welcome"><Icon name={icons.heater}/>"The Last Cold Radiator"</a>
     </header>
