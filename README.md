@@ -190,7 +190,7 @@ A saved job is checked as it's opened: its settings are within their travel, its
 - **A pass over a whole round.** Drawn passes, with skips, marks, reloads and presses from a tab that's out of date, are also compared with a plain list.
 - **Opening a job that an earlier version saved.** Its rooms are proved to keep their valves, readings and faults. Finding left sludge in its log is only tested, and so is moving it to the area that outlasts a crash. That happens at its first save, after which an earlier version no longer sees it.
 - **The list of radiators:** that names differ, that they're put in the order of the pipes, and that the question before a removal names the radiator that goes.
-- **Early taps and double taps.** test/slow_phone.py tries them on each kind of step, in Chromium with a slowed processor. No real phone has been tried.
+- **Early taps and double taps.** The scripts in test/ try them in Chromium: double taps with a slowed processor, and taps that the page hears late on each kind of step. No real phone has been tried.
 - **All that's on the screen:** the forms, the reason given for a turn, a refusal or a dropped turn, the plan, how sure the sludge step's words are, the picture, the shares and forecasts, the chart, the card's wording and copied text, saving, a browser that's killed, two tabs at once, a tab that has slept, and phones. Page tests read the figures back, and compare them with ones worked out by hand.
 
 ## Stet's parts

@@ -1,7 +1,6 @@
-#!/usr/bin/env python3
-"""Taps the built page on a slowed phone. Page tests can't, since their clock stands still while the
-page works. To run it alone, set SITE to the folder that `stet build` wrote."""
-import fcntl, functools, http.server, json, os, select, shutil, subprocess, sys, tempfile, threading, time
+"""Taps the built page on a slow phone. Page tests can't, since their clock stands still while the
+page works. To run one of the scripts alone, set SITE to the folder that `stet build` wrote."""
+import fcntl, functools, http.server, json, os, select, shutil, subprocess, tempfile, threading, time
 
 
 class Phone:
@@ -159,96 +158,12 @@ def house(readings):
 GREEDY, STARVED = [("hot", 70, 66)] * 29, ("lukewarm", 68, 46)
 
 
-def a_double_tap_on_the_last_reading_enters_no_turn(phone):
-    phone.open(house(GREEDY + [None]))
-    phone.fill("Lukewarm all over", "68", "46")
-    phone.slow_down(6)
-    phone.double_tap("Save reading")
-    assert phone.figures() == ["70.0° → 66.0°"] * 29 + ["68.0° → 46.0°"], phone.title()
-    assert phone.settings() == ["fully open"] * 30, phone.settings()
-    assert "close the lockshield" in phone.title(), phone.title()
-
-
-def a_double_tap_marks_one_lockshield_and_a_later_tap_marks_another(phone):
-    phone.open(house(GREEDY + [STARVED]))
-    first = phone.title().split(":")[0]
-    phone.slow_down(6)
-    phone.double_tap("It won't turn")
-    second = phone.title().split(":")[0]
-    phone.settle(1.4)
-    phone.tap("It won't turn")
-    phone.slow_down(1)
-    seized = phone.seized()
-    assert sorted(seized) == sorted([first, second]), seized
-
-
-# A way through every kind of step and question, from a job with nothing to do to the practice house.
-WALK = [
-    "Enter my own turn", "Cancel", "Read again", "Read them again", "End the job", "End it",
-    "Remove Room 3", "Remove it", "Start the readings",
-    "The Last Cold Radiator", "Try the practice house", "Measure this one", "Save reading", "Read them all",
-    "I've flushed it", "Only water came out", "I freed it, or turned the head up", "Read them all",
-    "It won't turn", "Stop here", "Carry on balancing", "Plan a pass", "Start the pass", "I've turned it",
-]
-
-
-def no_tap_counts_for_a_step_that_was_not_on_the_screen(phone):
-    """After each tap, every control of the next step gets one that was made before it showed."""
-    phone.open(house(GREEDY[:3]))
-    for label in WALK:
-        before = phone.screen()
-        at = phone.tap(label)
-        after = phone.screen()
-        assert after != before, f"a tap on {label!r} did nothing"
-        for control in phone.controls():
-            phone.touch(phone.aim(control), at)
-            phone.settle(0)
-            assert phone.screen() == after, f"after {label!r}, an early tap pressed {control!r}"
-        phone.settle(0.4)
-
-
-def a_second_tap_that_the_page_hears_late_enters_nothing(phone):
-    """This time the next step is drawn between the two taps, and the page is busy after that."""
-    phone.open(house(GREEDY[:3] + [STARVED]))
-    point, at = phone.aim("It won't turn"), time.time() + 0.04
-    for gap in 0, 0.25:
-        phone.touch(point, at + gap)
-        phone.settle()
-    seized = phone.seized()
-    assert seized == ["Room 3"], seized
-
-
-def a_finger_that_was_down_before_another_tab_changed_the_step_enters_nothing(phone):
-    phone.open(house(GREEDY[:3] + [STARVED]))
-    point, at = phone.aim("I've turned it"), time.time()
-    phone.answer(phone.finger(point, at))
-    changed = house(GREEDY[:3] + [STARVED])
-    changed["visit"]["job"]["rooms"][2]["radiator"]["valve"]["open"] = 11
-    changed["visit"]["job"]["rooms"][2]["finding"]["read"]["back"] = 680
-    phone.run(f"""document.body.appendChild(document.createElement("iframe"))
-      .contentWindow.localStorage.house = {json.dumps(json.dumps(changed))}""")
-    phone.settle(0.05)
-    assert phone.title() == "Room 3: close the lockshield by 1¼ turns", phone.title()
-    phone.answer(phone.finger(None, time.time()))
-    phone.settle()
-    assert "not read" not in phone.figures(), phone.title()
-
-
-TESTS = [
-    a_double_tap_on_the_last_reading_enters_no_turn,
-    a_double_tap_marks_one_lockshield_and_a_later_tap_marks_another,
-    no_tap_counts_for_a_step_that_was_not_on_the_screen,
-    a_second_tap_that_the_page_hears_late_enters_nothing,
-    a_finger_that_was_down_before_another_tab_changed_the_step_enters_nothing,
-]
-
-
 class QuietFiles(http.server.SimpleHTTPRequestHandler):
     def log_message(self, *_):
         pass
 
 
-def main():
+def run(*tests):
     named = os.environ.get("CHROME") or os.environ.get("CHROME_PATH")
     chromium = named or shutil.which("chromium") or shutil.which("google-chrome")
     assert chromium, "Chromium isn't on the PATH"
@@ -259,7 +174,7 @@ def main():
         phone = Phone(chromium, profile, f"http://127.0.0.1:{server.server_port}")
         threading.Thread(target=server.serve_forever, daemon=True).start()
         try:
-            for test in TESTS:
+            for test in tests:
                 try:
                     test(phone)
                 except AssertionError as error:
@@ -269,7 +184,3 @@ def main():
             phone.process.terminate()
             phone.process.wait()
     return 1 if failures else 0
-
-
-if __name__ == "__main__":
-    sys.exit(main())
