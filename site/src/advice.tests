@@ -128,6 +128,37 @@ test "the rest of the house isn't starved for a radiator that's blocked" {
   }
 }
 
+test "a hot radiator with a wide drop is closed for one that's starved" {
+  (open, hot, lukewarm): (Quarters, Reading, Reading) = each(
+    (
+      12,
+      Reading { feel: :hot, flow: 525, back: 375 },
+      Reading { feel: :lukewarm, flow: 470, back: 225 },
+    ),
+    (
+      6,
+      Reading { feel: :hot, flow: 520, back: 365 },
+      Reading { feel: :lukewarm, flow: 495, back: 270 },
+    ),
+  )
+
+  step = next_step(job_with([open, open, 12], [hot, hot, lukewarm]))
+  expect step is :turn(turn) and turn.room < 2 and turn.is_closing()
+}
+
+// Two radiators by a tight boiler, and a third at the end of a long pipe.
+fn slow_house() -> Plumbing {
+  near = Hidden { pipe: 0.0, tails: 0.2 }
+  rooms = [near, near, Hidden { pipe: 3.0, tails: 1.0 }]
+  Plumbing { head: 40.0, boiler: 25.0, riser: 0.0, flow_tenths: 550, rooms }
+}
+
+test "a house with a wide drop is balanced in four turns" {
+  var job = job_with([12, 12, 12], [])
+  expect follow(edit job, slow_house()) == 4
+  expect next_step(job) == :balanced and job.readings()[2].back == 330
+}
+
 test "a radiator that's stone cold with a free valve is still given water from a greedy one" {
   var job = job_with([12, 12, 12], [greedy, felt(:hot, 70, 58), dead])
   job.excuse(2, :stuck)
