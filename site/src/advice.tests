@@ -159,6 +159,33 @@ test "a house with a wide drop is balanced in four turns" {
   expect next_step(job) == :balanced and job.readings()[2].back == 330
 }
 
+test "however wide their drop, radiators with twice the water of another are closed for it" {
+  for flow in 450..=800 by 50 {
+    for percent_kept in 30..=90 by 5 {
+      // On half the water, a radiator keeps that part of its heat twice over.
+      kept = (flow - 180) * percent_kept / 100
+      warm = Reading { feel: :hot, flow, back: 180 + kept }
+      short = Reading { feel: :lukewarm, flow, back: 180 + kept * percent_kept / 100 }
+      if is_balanced([warm, short]) { continue }
+      for count in 1..=4 {
+        job = job_with(List.filled(count + 1, 12), List.filled(count, warm) + [short])
+        expect next_step(job) is :turn(turn) and turn.room < count and turn.is_closing()
+      }
+    }
+  }
+}
+
+test "however slow the pump, a made-up house that isn't balanced gets a turn" {
+  set_time_limit(120s)
+  (head, boiler) = each((1.0, 10.0), (1.0, 40.0), (0.15, 1.0), (0.05, 1.0))
+  for seed in 0..100 {
+    (house, pipes) = made_up_house(seed)
+    var job = house
+    Plumbing { ..pipes, head: head * pipes.head, boiler: boiler * pipes.boiler }.read_all(edit job)
+    expect next_step(job) != :stalled
+  }
+}
+
 test "a radiator that's stone cold with a free valve is still given water from a greedy one" {
   var job = job_with([12, 12, 12], [greedy, felt(:hot, 70, 58), dead])
   job.excuse(2, :stuck)
