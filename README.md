@@ -24,6 +24,7 @@ It's written in Stet, whose pages are experimental. **The advice has been tried 
 - **A tap counts only for a step that was already on the screen** when the finger came down, however slow the phone. The second tap of a double tap on a button or a link does nothing. There's no other delay.
 - **Removing a radiator asks first,** and names it. A no changes nothing.
 - **"A little"** is at most half of what's open. The advice may also open a valve, by any amount. It opens one fully if it's shut, if its radiator gets no water, or so that another can be closed.
+- **Where closing stops.** The readings can't always tell a starved radiator from a restricted one. So the advice closes no lockshield to under a quarter of its travel if the model expects that radiator's drop to be over 40% of the gap between its flow pipe and the room. Down to a quarter, a wide drop is no reason to stop.
 - **"Balanced"** means that every radiator has warm water coming in, the drops from flow to return are within 5 °C of each other, and the return pipes are within 10 °C. If the model finds no useful turn before then, or the fitter stops early, the card says so.
 
 ## A pass
@@ -46,10 +47,10 @@ A pass is several turns for one wait and one round of readings. Single turns, an
 
 | The thermometer | The fitter takes | Waits | Turns | Houses balanced |
 |-|-|-|-|-|
-| Exact, to the half degree | Single turns | 3,562 | 3,562 | 91 |
-| | Passes | 864 | 3,846 | 101 |
-| Up to 1 °C out | Single turns | 3,951 | 3,951 | 107 |
-| | Passes | 1,103 | 4,554 | 113 |
+| Exact, to the half degree | Single turns | 3,585 | 3,585 | 91 |
+| | Passes | 867 | 3,879 | 100 |
+| Up to 1 °C out | Single turns | 3,975 | 3,975 | 107 |
+| | Passes | 1,114 | 4,595 | 113 |
 
 "Balanced" goes by the readings, so a thermometer that's out passes some houses by luck.
 
@@ -89,7 +90,7 @@ A pass is several turns for one wait and one round of readings. Single turns, an
 | The fitter | Boiler at 60 to 80 °C | Boiler at 45 to 55 °C |
 |-|-|-|
 | Careful, who calls the cases in between lukewarm | 1 of 32 | 8 of 22 |
-| Hasty, who calls each one hot or cold at the bottom | 56 of 90 | 56 of 65 |
+| Hasty, who calls each one hot or cold at the bottom | 56 of 90 | 57 of 66 |
 
 **Where neither shows, the readings can't tell sludge from a shortage of water,** so balancing goes on. If a card is written while that radiator is cold at the bottom, and "Still to do" has no fault for it, the card says that it may be either.
 
@@ -181,6 +182,7 @@ A saved job is checked as it's opened: its settings are within their travel, its
   - In 60 plain houses, the advice ends within three turns a radiator, never leaves the coldest return pipe colder, and balances at least 40. The rest end more even than they began.
   - The same houses are also balanced from just one valve fully open, with the rest set at random. That takes at most four turns a radiator, and ends with a spread that's at most 3 °C wider than if they had all been open, or than a balanced house's.
   - With one radiator blocked in each of them, the advice ends within three turns a radiator.
+  - With the pump slowed in four ways, each of 100 plain houses gets a turn unless it's balanced. Where closing stops is tested on one house with a restricted radiator.
   - 200 rough houses have three floors, faults, shut lockshields, a boiler at 45 to 80 °C, and a thermometer that's up to 1 °C out. The advice balances 167 with a careful hand and 168 with a hasty one, and leaves the rest no less even. It ends within five turns a radiator, and leaves the coldest return pipe at most 1 °C colder.
   - With every pass taken, a careful hand balances 170 of the rough houses, within the same bounds but one. The coldest return pipe can end up to 2 °C colder, where a pass closes a valve a little too far. The houses of ten radiators are in the table above, and those that aren't balanced end no less even.
   - In 200 houses where one lockshield in four won't turn, the advice ends within three turns a radiator, and leaves the open radiators no less even, and their coldest return pipe no colder. A seized valve often can't be made up for. Those radiators end balanced in 36 of the 137 houses where single turns come upon one, and in 43 of 143 with passes.

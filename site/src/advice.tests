@@ -159,6 +159,13 @@ test "a house with a wide drop is balanced in four turns" {
   expect next_step(job) == :balanced and job.readings()[2].back == 330
 }
 
+test "beside a restricted radiator, those with a wide drop are left a quarter of their travel" {
+  var job = job_with([12, 12, 12], []), plumbing = slow_house()
+  plumbing.rooms[2].tails = 30.0
+  _ = follow(edit job, plumbing)
+  expect next_step(job) == :stalled and job.radiators().map(it => it.valve.open) == [3, 3, 12]
+}
+
 test "however wide their drop, radiators with twice the water of another are closed for it" {
   for flow in 450..=800 by 50 {
     for percent_kept in 30..=90 by 5 {

@@ -59,14 +59,14 @@ test "passes need at most half the waits, and balance at least nine tenths as ma
   singly = Fitter { takes_passes: false, error: 0 }.tally()
   in_passes = Fitter { takes_passes: true, error: 0 }.tally()
   expect 2 * in_passes.waits <= singly.waits and 10 * in_passes.balanced >= 9 * singly.balanced
-  expect singly == Tally { waits: 3562, turns: 3562, balanced: 91 }
-  expect in_passes == Tally { waits: 864, turns: 3846, balanced: 101 }
+  expect singly == Tally { waits: 3585, turns: 3585, balanced: 91 }
+  expect in_passes == Tally { waits: 867, turns: 3879, balanced: 100 }
 }
 
 test "passes still save work with a thermometer that's up to a degree out" {
   set_time_limit(5m)
   singly = Fitter { takes_passes: false, error: 10 }.tally()
   in_passes = Fitter { takes_passes: true, error: 10 }.tally()
-  expect singly == Tally { waits: 3951, turns: 3951, balanced: 107 }
-  expect in_passes == Tally { waits: 1103, turns: 4554, balanced: 113 }
+  expect singly == Tally { waits: 3975, turns: 3975, balanced: 107 }
+  expect in_passes == Tally { waits: 1114, turns: 4595, balanced: 113 }
 }

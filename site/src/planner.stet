@@ -19,8 +19,9 @@ const least_gain_in_a_pass = 0.002
 // much, which is about 2 °C. Otherwise it would chase the thermometer's error all round the house.
 const least_effect_in_a_pass = 0.04
 
-// No radiator is throttled until its water loses more than this part of its heat. Otherwise the
-// whole house could be made cold, for the sake of matching one radiator that can't be helped.
+// No lockshield is closed to under a quarter of its travel if its radiator's water would then lose
+// more than this part of its heat. Otherwise the whole house could be made cold, for the sake of
+// matching one radiator that can't be helped. In a wider setting, a slow pump may be the cause.
 const most_cooling = 0.4
 
 // The model can't say what would help a radiator that gets next to no water, and it may be blocked.
@@ -58,8 +59,9 @@ fn cooling(model: Model, settings: [Quarters], at: Size) -> F64 {
   heat.cooling(model.flows(settings)[at], model.radiators[at].kind)
 }
 
-fn is_starved(model: Model, settings: [Quarters], at: Size) -> Bool {
-  cooling(model, settings, at) > most_cooling
+fn is_throttled_too_far(model: Model, settings: [Quarters], at: Size) -> Bool {
+  is_nearly_shut = 4 * settings[at] < model.radiators[at].valve.travel
+  is_nearly_shut and cooling(model, settings, at) > most_cooling
 }
 
 fn with_fully_open(model: Model, at: Size) -> List<Quarters> {
@@ -76,7 +78,7 @@ fn best_settings(model: Model, kept_open: Size? = none) -> List<Quarters> {
       if at == kept_open or model.seized.has(at) { continue }
       for open in 1..=radiator.valve.travel {
         tried = with_setting(best, at, open)
-        if open < best[at] and is_starved(model, tried, at) { continue }
+        if open < best[at] and is_throttled_too_far(model, tried, at) { continue }
         score = discomfort(model, tried)
         if score < least { (best, least) = (tried, score) }
       }

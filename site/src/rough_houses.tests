@@ -189,7 +189,7 @@ test "in rough houses, a hasty hand sends most starved radiators to be flushed" 
   set_time_limit(5m)
   expect tally_of(:hasty) == Tally {
     balanced: 168,
-    cool: Flushes { starved: 65, flushed: 56 },
+    cool: Flushes { starved: 66, flushed: 57 },
     hot: Flushes { starved: 90, flushed: 56 },
   }
 }
