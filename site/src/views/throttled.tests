@@ -1,0 +1,64 @@
+// What the card says of a house that leaves the pump no clear path.
+import test_tabs { BrowserTab, css, open_tab }
+import ../page_helpers { add_radiator, enter_reading, full, half, list_four, title }
+
+with test_tabs
+
+const open_them = "No unblocked radiator has its lockshield fully open. If the house is cool, open the lockshields further."
+const pump = "Every radiator drops by over 20 °C. Try a higher pump speed, and read them again."
+
+fn to_do(tab: BrowserTab) -> List<Text> { tab.texts(css(".notes li")) }
+
+fn copied(tab: BrowserTab) -> Text {
+  tab.click("Copy as text")
+  tab.copied() else panic("nothing was copied")
+}
+
+test "a throttled house is told to open its lockshields, before the pump is blamed" {
+  set_time_limit(120s)
+  (setting, lines): (Text, List<Text>) = each(("¼ turn open", [open_them, pump]), (full, [pump]))
+  tab = open_tab("/?show=job")
+  for name in ["Hall", "Lounge", "Study", "Bedroom"] {
+    add_radiator(tab, "Ground floor", name, setting: setting, travel: "5 turns")
+  }
+
+  tab.click("Start the readings")
+  for _ in 0..4 { enter_reading(tab, "Lukewarm all over", "64", "36") }
+  expect title(tab) == "The house is balanced" and to_do(tab) == lines
+  expect copied(tab).contains("\nStill to do\n{lines.join("\n")}\n\n")
+  tab.set_printing(true)
+  expect to_do(tab) == lines
+}
+
+test "a blocked radiator's lockshield doesn't count as the one that's fully open" {
+  hall = each(half, full)
+  tab = open_tab("/?show=job")
+  add_radiator(tab, "Ground floor", "Hall", setting: hall)
+  add_radiator(tab, "Ground floor", "Bedroom")
+  tab.click("Start the readings")
+  enter_reading(tab, "Hot all over", "70", "60")
+  enter_reading(tab, "Cold all over", "19", "18")
+  tab.click("It was already free and turned up")
+  expect title(tab) == "No further turn is likely to help"
+  expect to_do(tab).has(open_them) == (hall == half)
+}
+
+test "the card tells nobody to turn a seized lockshield" {
+  set_time_limit(120s)
+  others = each(full, half)
+  tab = list_four([others, others, others, "shut"])
+  for _ in 0..3 { enter_reading(tab, "Hot all over", "70", "60") }
+  enter_reading(tab, "Cold all over", "19", "18")
+  tab.click("It won't turn")
+  restore = "To restore a setting on a lockshield that isn't seized, shut it clockwise, and then open it by the turns shown."
+  expect tab.is_visible(restore) and copied(tab).ends_with("\n{restore}")
+  expect to_do(tab)[0].starts_with("Bedroom: lockshield seized shut.")
+  expect to_do(tab)[1..]
+    == if others == full {
+      []
+    } else {
+      [
+        "No unblocked radiator has its lockshield fully open. If the house is cool, open the lockshields further, except any that's seized.",
+      ]
+    }
+}
