@@ -99,6 +99,13 @@ pub fn write(job: Job) -> Card? {
     }
   }
 
+  // It says to open the lockshields just when no unblocked radiator has its own fully open.
+  claim if result is some(card) {
+    card.to_do.has(throttled_note(job)) == every at in 0..job.rooms.size {
+      job.is_blocked(at) or job.valve(at).open < job.valve(at).travel
+    }
+  }
+
   // No fault is listed or flush offered that wasn't left, no lockshield is listed that isn't
   // marked, and no doubt is raised of a radiator that isn't cold at the bottom.
   claim if result is some(card) {
@@ -168,6 +175,13 @@ fn seized_note(room: Room) -> Task {
   valve = room.radiator.valve
   state = if valve.is_shut() { "seized shut" } else { "seized, {valve.setting()}" }
   note(room, "lockshield {state}. Free or replace the lockshield, and don't force it.")
+}
+
+fn throttled_note(job: Job) -> Task {
+  exception = if job.rooms.any(room => room.is_seized) { ", except any that's seized" } else { "" }
+  Task {
+    words: "No unblocked radiator has its lockshield fully open. If the house is cool, open the lockshields further{exception}.",
+  }
 }
 
 fn to_do_in(room: Room, at: Size) -> List<Task> {

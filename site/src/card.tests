@@ -1,4 +1,4 @@
-import ./helpers { felt, job_with, read_all, with_seized }
+import ./helpers { felt, job_with, read_all, row_of, with_seized }
 import ./job { Turn }
 
 const hot = Reading { feel: :hot, flow: 700, back: 600 }
@@ -132,4 +132,29 @@ test "beside a lockshield that's seized shut, the hints go by the other radiator
   card = write(with_seized(job_with([1, 12, 0], rest + [dead]), [2])) else panic("no card")
   expect card.verdict == :stalled
   expect card.to_do_words() == ["Room 2: lockshield seized shut. {free_it}"] + hints
+}
+
+type Setting = shut | half | full
+
+// The card for a house in which every fault was looked for and none was found.
+fn card_of(rooms: [(Setting, Reading, Bool)]) -> Card? {
+  var job = Job(row_of(rooms.map(room => 6 * Int(room.0)))) catch _ { return none }
+  read_all(edit job, rooms.map(room => room.1))
+  for at, room in rooms {
+    if room.2 { job.seize(at) }
+  }
+
+  while advice.next_step(job) is :mend(at, fault) { job.excuse(at, fault) }
+  write(job)
+}
+
+test "any card that says to turn a lockshield excepts a seized one, and blames the pump last" (
+  rooms: List<(Setting, Reading, Bool)>,
+) {
+  lines = (card_of(rooms) else return).text("").lines()
+  for line in lines.filter(it => it.contains(", open ") or it.contains(", shut ")) {
+    expect line.contains("seized") == rooms.any(room => room.2)
+  }
+
+  if lines.find(slow_pump) is some(at) { expect lines[at + 1] == "" }
 }
