@@ -78,6 +78,8 @@ A pass is several turns for one wait and one round of readings. Single turns, an
 - One that was read with its lockshield shut isn't blocked by that reading, even once it has been opened.
 - A saved job opens whatever its valves are set to. The rule holds for its turns from then on.
 
+**If no unblocked radiator has its lockshield fully open, every card says so** under "Still to do", before any line about the pump, and says to open the lockshields further if the house is cool. That changes neither its title nor the advice. Where a lockshield is seized, that line and the one on restoring a setting make an exception for it.
+
 ## Sludge
 
 **There are two signs.** A radiator that's cold at the bottom, with its flow pipe at 30 °C or more, is suspected of sludge if either shows:
@@ -154,6 +156,7 @@ The claims are in site/src, mostly in job.stet, visit.stet, house.stet, draft.st
 - **It says "balanced" just when that's so** as defined above, and no lockshield is shut. Which of its other two titles it has is only tested.
 - **"Still to do" has every fault that was left, and no other.** Air or a stuck valve that was looked for and not found stays while its sign lasts. Sludge stays until it's entered as flushed, that radiator is read as hot all over, or the reading that suggested it is corrected in the same round.
 - **It has a line for each lockshield that's marked as seized, and for no other.** That the line gives the right name and setting is only tested.
+- **It says to open the lockshields further just when no unblocked radiator has its own fully open.** That this comes before the line about the pump, and that the card excepts a seized lockshield, are only tested.
 - **It's never silent about a radiator that's cold at the bottom** in this round. "Still to do" has a fault for it, or says that it may have one.
 
 ### Entries and jobs

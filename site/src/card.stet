@@ -14,7 +14,7 @@ pub table Verdict | title: Str {
   unfinished      | "Balancing isn't finished"
 }
 
-pub data Row { name: Text, valve: Valve, as_found: Valve, reading: Reading }
+pub data Row { name: Text, valve: Valve, as_found: Valve, reading: Reading, is_seized: Bool }
 
 // A line under "Still to do". If it's for sludge that was left, `to_flush` is the radiator.
 pub data Task { words: Text, to_flush: Size? = none }
@@ -40,6 +40,7 @@ pub fn write(job: Job) -> Card? {
         and row.as_found.open == job.as_found(at)
         and row.as_found.travel == row.valve.travel
         and row.reading == job.rooms[at].reading()
+        and row.is_seized == job.rooms[at].is_seized
     }
   }
 
@@ -118,6 +119,7 @@ pub fn write(job: Job) -> Card? {
     valve: job.valve(at),
     as_found: Valve { ..job.valve(at), open: job.as_found(at) },
     reading: job.rooms[at].reading() else panic("every radiator has been read"),
+    is_seized: job.rooms[at].is_seized,
   })
 
   Card {
@@ -148,6 +150,8 @@ const slow_pump =
   "Every radiator drops by over 20 °C. Try a higher pump speed, and read them again."
 
 fn coolest(row: Row) -> Text {
+  claim result.has(':')
+
   "{row.name}: the coolest radiator, with its return at {degrees(row.reading.back)} °C. If the room is still cold, check its pipes for a restriction."
 }
 
@@ -160,7 +164,7 @@ fn repairs(job: Job) -> List<Text> {
 }
 
 fn note(room: Room, words: Str) -> Task {
-  claim result.to_flush is none
+  claim result.to_flush is none and result.words.has(':')
 
   Task { words: "{room.radiator.name}: {words}" }
 }
@@ -178,6 +182,9 @@ fn seized_note(room: Room) -> Task {
 }
 
 fn throttled_note(job: Job) -> Task {
+  // So no radiator's name can make its own line pass for this one.
+  claim not result.words.has(':') and result.words != slow_pump
+
   exception = if job.rooms.any(room => room.is_seized) { ", except any that's seized" } else { "" }
   Task {
     words: "No unblocked radiator has its lockshield fully open. If the house is cool, open the lockshields further{exception}.",
@@ -219,16 +226,25 @@ fn to_do(job: Job, verdict: Verdict, rows: [Row]) -> List<Task> {
     if room.is_seized { result.has(seized_note(room)) }
   }
 
+  claim result.has(throttled_note(job))
+    == every room in job.rooms { room.is_blocked() or not room.radiator.valve.is_fully_open() }
   claim every line in result { has_grounds(line, job, verdict, rows) }
 
   var notes = List<Task>()
-  for at, room in job.rooms { notes += to_do_in(room, at) }
+  for at, room in job.rooms {
+    invariant every line in notes { line.words.has(':') }
+    notes += to_do_in(room, at)
+  }
 
   // The hints leave out a radiator that's seized shut, since its own line says why it's cold.
   open = rows.filter(row => not row.valve.is_shut())
   is_uneven = verdict == :stalled and not advice.is_balanced(job.open_readings())
   if is_uneven and open.min_by(row => row.reading.back) is some(coldest) {
     notes.push(Task { words: coolest(coldest) })
+  }
+
+  if job.rooms.all(room => room.is_blocked() or not room.radiator.valve.is_fully_open()) {
+    notes.push(throttled_note(job))
   }
 
   if verdict != :unfinished and open.all(row => row.reading.drop() > slow_drop) {
@@ -238,8 +254,8 @@ fn to_do(job: Job, verdict: Verdict, rows: [Row]) -> List<Task> {
   notes
 }
 
-// A line under "Still to do" is true of some radiator, or is one of the two hints for a house
-// that's as balanced as it's going to be.
+// A line under "Still to do" is true of some radiator, is the one about a clear path, or is one of
+// the two hints for a house that's as balanced as it's going to be.
 spec fn has_grounds(line: Task, job: Job, verdict: Verdict, rows: [Row]) -> Bool {
   is_due = any at, room in job.rooms {
     (room.excused is some(fault) and line == note(room, leftover(fault)))
@@ -258,7 +274,10 @@ spec fn has_grounds(line: Task, job: Job, verdict: Verdict, rows: [Row]) -> Bool
     row.valve.open == 0 or row.reading.flow - row.reading.back > 200
   }
 
-  is_due or (verdict == :stalled and is_coolest) or (verdict != :unfinished and is_slow)
+  is_due
+    or line == throttled_note(job)
+    or (verdict == :stalled and is_coolest)
+    or (verdict != :unfinished and is_slow)
 }
 
 pub fn Card.summary(self) -> Text {
@@ -267,8 +286,13 @@ pub fn Card.summary(self) -> Text {
 
 pub fn Card.to_do_words(self) -> List<Text> { @to_do.map(task => task.words) }
 
-pub const how_to_reset =
-  "To restore a setting, shut the lockshield clockwise, and then open it by the turns shown."
+pub fn Card.how_to_reset(self) -> Str {
+  if @rows.any(row => row.is_seized) {
+    "To restore a setting on a lockshield that isn't seized, shut it clockwise, and then open it by the turns shown."
+  } else {
+    "To restore a setting, shut the lockshield clockwise, and then open it by the turns shown."
+  }
+}
 
 // The card as plain text, for a message or a job sheet.
 pub fn Card.text(self, heading: Str) -> Text {
@@ -279,6 +303,6 @@ pub fn Card.text(self, heading: Str) -> Text {
 
   if not @repairs.is_empty() { lines += ["", "Repairs"] + @repairs }
   if not @to_do.is_empty() { lines += ["", "Still to do"] + @to_do_words() }
-  lines += ["", how_to_reset]
+  lines += ["", @how_to_reset()]
   lines.join("\n")
 }

@@ -79,7 +79,7 @@ pub view SettingsCard(sheet: Card, heading: Text, on.flush: Size) {
       }
     </Notes>
   }
-  <small class="muted">{card.how_to_reset}</small>
+  <small class="muted">{sheet.how_to_reset()}</small>
   <p class="screen-only">
     "Before you go, refit the lockshields' caps and set the thermostatic heads back."
   </p>
