@@ -1,0 +1,36 @@
+// What follows when a radiator is bled and only water comes out.
+import test_tabs { BrowserTab, css, open_tab }
+import ../page_helpers { add_radiator, enter_reading, title }
+
+with test_tabs
+
+fn begin_job(names: [Str]) -> BrowserTab {
+  tab = open_tab("/?show=job")
+  for name in names { add_radiator(tab, "Ground floor", name) }
+  tab.click("Start the readings")
+  tab
+}
+
+fn read_dry_bedroom(tab: BrowserTab) {
+  enter_reading(tab, "Hot all over", "70", "62")
+  enter_reading(tab, "Cold at the top", "22", "19")
+}
+
+test "a radiator with no air and a cold flow pipe has its valve looked at, once" {
+  set_time_limit(120s)
+  tab = begin_job(["Hall", "Bedroom"])
+  read_dry_bedroom(tab)
+  expect title(tab) == "Bedroom: bleed the radiator"
+  tab.double_click("Only water came out")
+  expect title(tab) == "Bedroom: free the valve"
+  tab.click("It was already free and turned up")
+  for _ in 0..2 {
+    expect tab.texts(css(".notes li"))[..2] == [
+      "Bedroom: still cold at the top, though no air came out.",
+      "Bedroom: still gets next to no water, though its valve is free. Look for an airlock or a blockage.",
+    ]
+    for button in ["Read again", "Read them again"] { tab.click(button) }
+    tab.reload()
+    read_dry_bedroom(tab)
+  }
+}
