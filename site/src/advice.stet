@@ -39,6 +39,16 @@ pub fn next_step(job: Job) -> Step {
   // No turn is advised, and no job ends, on an old reading or with a fault still to see to.
   claim (result is :turn(_) | :open_shut(_) | :balanced | :stalled) == is_clear(job)
 
+  // Nor while an open radiator has a cold flow pipe, until its valve has been looked at. That's so
+  // however it feels, and whatever else has been looked for there.
+  claim if result is :turn(_) | :open_shut(_) | :balanced | :stalled {
+    every room in job.rooms {
+      if room.radiator.valve.open > 0 and room.finding is :read(reading) and reading.flow < 300 {
+        room.excused == :stuck
+      }
+    }
+  }
+
   // A valve is closed a little at a time, and never on the coldest radiator that's open.
   claim if result is :turn(turn) { 2 * turn.to >= job.valve(turn.room).open }
   claim if result is :turn(turn) and turn.to < turn.from {
