@@ -17,6 +17,7 @@ It's written in Stet, whose pages are experimental. **The advice has been tried 
 - **"One path always stays open"** is taken both ways: some lockshield is always open, and the last one that's fully open is never closed. A blocked radiator is no path, as below.
 - **A fault is "dealt with"** when the fitter has mended it, or has looked and found nothing. Sludge may also be left for another day. What's left goes on the card. Correcting a mistyped reading in the same round replaces what it suggested.
 - **A look that found nothing** passes over that one fault in that radiator, and stays under "Still to do", until a reading there no longer shows its sign.
+- **A cold top with a flow pipe under 30 °C** shows both air and a stuck valve. Air is asked about first, and the valve next if only water came out. If an adjustment has wiped that reading by then, the valve waits for the next one. The card doesn't suggest silt there.
 - **A slip with a valve** can be put right by more turns straight after a turn, until the first reading of the next round.
 - **An "adjustment"** is a turn, a repair, or "Read again". Turning up a thermostatic head is a repair. Looking into a fault and changing nothing isn't one.
 - **The clock never refuses a reading,** as the owner has decided. Readings don't expire with time, and the ten minutes' wait after an adjustment is advice that isn't enforced.
@@ -122,9 +123,10 @@ The claims are in site/src, mostly in job.stet, visit.stet, house.stet, draft.st
 
 ### Faults
 
-- **Air or a stuck valve is suspected just when a reading shows its sign,** unless the fitter has looked for that very fault there. Looking for one never hides the other, and leaving sludge hides neither.
+- **Air or a stuck valve is suspected just when a reading shows its sign,** unless the fitter has looked for that very fault there. If both show, air comes first. Looking for one never hides the other, and leaving sludge hides neither.
   - Air shows as a cold top, or as a radiator that's cold all over while its return pipe is at 30 °C or more and keeps two thirds of the heat.
-  - A stuck valve shows as any other radiator that's cold all over, or whose flow pipe is under 30 °C however it feels. Its lockshield has to be open, and some flow pipe in this round at 30 °C or more.
+  - A stuck valve shows as a flow pipe under 30 °C, however the radiator feels, or as one that's cold all over with no sign of air. Its lockshield has to be open, and some flow pipe in this round at 30 °C or more.
+- **No turn is advised and no card is written** while an open radiator has its flow pipe under 30 °C, until its valve has been looked at.
 - **Sludge is suspected just when one of its two signs shows,** unless that sludge has already been left.
 - **Faults come before balancing.** No turn is advised or accepted while anything is suspected. Mending one radiator never loses the suspicion on another, and "Read again" loses none.
 - **Sludge that was left can be entered as flushed at any time.** Its line on the card offers that for its own radiator, and no other line does. The flush is an adjustment, and ends no other fault.
@@ -193,7 +195,7 @@ A saved job is checked as it's opened: its settings are within their travel, its
 - **That the signs find the real faults.** They're rules of thumb. In the rough houses, no air or stuck valve is left when balancing begins, nobody is sent to bleed a radiator with no air in it, and every fault that remains has its radiator under "Still to do". Needless flushes are counted in the table above.
 - **Sludge over a whole job.** Drawn jobs, with corrections, repairs, flushes, turns and reloads, are also compared with a plain notebook.
 - **A pass over a whole round.** Drawn passes, with skips, marks, reloads and presses from a tab that's out of date, are also compared with a plain list.
-- **Opening a job that an earlier version saved.** Its rooms are proved to keep their valves, readings and faults. Finding left sludge in its log is only tested, and so is moving it to the area that outlasts a crash. That happens at its first save, after which an earlier version no longer sees it.
+- **Opening a job that an earlier version saved.** The first version's rooms are proved to keep their valves, readings and faults. Later ones' are only tested, and so are finding left sludge in the log, and moving a job to the area that outlasts a crash. After its first save, an earlier version can no longer open it. A saved pass with no turn made yet ends as it's opened if a valve is now suspected, since faults come first.
 - **The list of radiators:** that names differ, that they're put in the order of the pipes, and that the question before a removal names the radiator that goes.
 - **Early taps and double taps.** The scripts in test/ try them in Chromium: double taps with a slowed processor, and taps that the page hears late on each kind of step. No real phone has been tried.
 - **All that's on the screen:** the forms, the reason given for a turn, a refusal or a dropped turn, the plan, how sure the sludge step's words are, the picture, the shares and forecasts, the chart, the card's wording and copied text, saving, a browser that's killed, two tabs at once, a tab that has slept, and phones. Page tests read the figures back, and compare them with ones worked out by hand.

@@ -44,7 +44,7 @@ pub fn next_step(job: Job) -> Step {
   claim if result is :turn(_) | :open_shut(_) | :balanced | :stalled {
     every room in job.rooms {
       if room.radiator.valve.open > 0 and room.finding is :read(reading) and reading.flow < 300 {
-        room.excused == :stuck
+        room.excused.has(:stuck)
       }
     }
   }

@@ -224,11 +224,11 @@ test "in made-up houses with a blocked radiator, the advice ends soon, and leave
     blocked = seed % job.rooms.size
     plumbing.rooms[blocked].tails = 1e9
     expect follow(edit job, plumbing) <= 3 * job.rooms.size
-    expect next_step(job) == :stalled and job.rooms[blocked].excused == :stuck
+    expect next_step(job) == :stalled and job.rooms[blocked].excused == [:stuck]
 
     // A house that's found with no clear path can keep its settings, if they're good enough.
     if job.log.any(work => work is :turned(turn) and turn.to < turn.from) {
-      expect job.rooms.any(room => room.excused is none and room.radiator.valve.is_fully_open())
+      expect job.rooms.any(room => room.excused.is_empty() and room.radiator.valve.is_fully_open())
     }
   }
 }

@@ -2,7 +2,7 @@
 import ./advice { Step }
 import ./fault { Fault }
 import ./job { Job, Room }
-import ./reading { Reading, degrees, spread }
+import ./reading { Reading, degrees, spread, warm_pipe }
 import ./valve { Valve }
 
 // If every drop is above this, in tenths of a degree, the whole house is short of water.
@@ -78,7 +78,7 @@ pub fn write(job: Job) -> Card? {
   // So is air or a stuck valve that was looked for and not found.
   claim if result is some(card) {
     every room in job.rooms {
-      if room.excused is some(fault) { card.to_do.has(note(room, leftover(fault))) }
+      every fault in room.excused { card.to_do.has(look_note(room, fault)) }
     }
   }
 
@@ -95,7 +95,7 @@ pub fn write(job: Job) -> Card? {
       if room.reading()?.feel == :cold_bottom {
         card.to_do.has(note(room, unexplained))
           or card.to_do.has(sludge_note(room, at))
-          or any fault: Fault { card.to_do.has(note(room, leftover(fault))) }
+          or any fault in room.excused { card.to_do.has(look_note(room, fault)) }
       }
     }
   }
@@ -139,7 +139,7 @@ table verdict_at(step: Step) -> Verdict? {
 }
 
 table leftover(fault: Fault) -> Str {
-  :air    => "still cold at the top, though no air came out. It may be silted up."
+  :air    => "still cold at the top, though no air came out."
   :stuck  => "still gets next to no water, though its valve is free. Look for an airlock or a blockage."
   :sludge => "suspected of sludge. Flush it, and check the balance afterwards."
 }
@@ -169,6 +169,12 @@ fn note(room: Room, words: Str) -> Task {
   Task { words: "{room.radiator.name}: {words}" }
 }
 
+// Silt can't be judged in a radiator that no hot water is reaching.
+fn look_note(room: Room, fault: Fault) -> Task {
+  may_be_silt = fault == :air and room.finding is :read(reading) and reading.flow >= warm_pipe
+  note(room, if may_be_silt { "{leftover(fault)} It may be silted up." } else { leftover(fault) })
+}
+
 fn sludge_note(room: Room, at: Size) -> Task {
   claim result.to_flush == at
 
@@ -192,8 +198,7 @@ fn throttled_note(job: Job) -> Task {
 }
 
 fn to_do_in(room: Room, at: Size) -> List<Task> {
-  var notes = List<Task>()
-  if room.excused is some(fault) { notes.push(note(room, leftover(fault))) }
+  var notes = room.excused.map(fault => look_note(room, fault))
   if room.has_sludge_left() { notes.push(sludge_note(room, at)) }
 
   // With no sign of sludge, the readings can't tell it from a shortage of water.
@@ -207,7 +212,7 @@ fn to_do_in(room: Room, at: Size) -> List<Task> {
 
 fn to_do(job: Job, verdict: Verdict, rows: [Row]) -> List<Task> {
   claim every room in job.rooms {
-    if room.excused is some(fault) { result.has(note(room, leftover(fault))) }
+    every fault in room.excused { result.has(look_note(room, fault)) }
   }
 
   claim every at, room in job.rooms {
@@ -215,7 +220,7 @@ fn to_do(job: Job, verdict: Verdict, rows: [Row]) -> List<Task> {
   }
 
   claim every room in job.rooms {
-    if room.excused is none
+    if room.excused.is_empty()
         and not room.has_sludge_left()
         and room.reading()?.feel == :cold_bottom {
       result.has(note(room, unexplained))
@@ -233,6 +238,7 @@ fn to_do(job: Job, verdict: Verdict, rows: [Row]) -> List<Task> {
   var notes = List<Task>()
   for at, room in job.rooms {
     invariant every line in notes { line.words.has(':') }
+
     notes += to_do_in(room, at)
   }
 
@@ -258,7 +264,7 @@ fn to_do(job: Job, verdict: Verdict, rows: [Row]) -> List<Task> {
 // the two hints for a house that's as balanced as it's going to be.
 spec fn has_grounds(line: Task, job: Job, verdict: Verdict, rows: [Row]) -> Bool {
   is_due = any at, room in job.rooms {
-    (room.excused is some(fault) and line == note(room, leftover(fault)))
+    (any fault in room.excused { line == look_note(room, fault) })
       or (room.has_sludge_left() and line == sludge_note(room, at))
       or (room.reading()?.feel == :cold_bottom and line == note(room, unexplained))
       or (room.is_seized and line == seized_note(room))

@@ -15,16 +15,41 @@ pub type Finding = unread | read(Reading) | owed(Fault)
 // correction can still take it back. Otherwise it's `standing`.
 pub type LeftSludge = fresh | standing
 
-// `excused` is air or a stuck valve that the fitter has looked for and not found. It lasts while
-// the signs do. Sludge is kept apart, since a turn can take its signs away and leave it there.
-// `is_seized` says that its lockshield won't turn.
+// `excused` has air or a stuck valve, or both, if the fitter has looked and not found it. Each
+// lasts while its sign does. Sludge is kept apart, since a turn can take its signs away and leave
+// it there. `is_seized` says that its lockshield won't turn.
 pub data Room {
+  radiator: Radiator,
+  finding: Finding = :unread,
+  excused: List<Fault> = [],
+  sludge: LeftSludge? = none,
+  is_seized: Bool = false,
+} where not excused.has(:sludge)
+
+pub Room is Json {
+  version = 2
+  fn upgrade(take old: RoomV1) -> Room {
+    excused: List<Fault> = if old.excused is some(fault) { [fault] } else { [] }
+    Room {
+      radiator: old.radiator,
+      finding: old.finding,
+      excused,
+      sludge: old.sludge,
+      is_seized: old.is_seized,
+    }
+  }
+}
+
+// Version 1 had a place for only one look.
+data RoomV1 {
   radiator: Radiator,
   finding: Finding = :unread,
   excused: Fault? = none,
   sludge: LeftSludge? = none,
   is_seized: Bool = false,
 } where excused != :sludge
+
+pub RoomV1 is Json
 
 pub data Turn { room: Size, from: Quarters, to: Quarters }
 
@@ -170,7 +195,7 @@ pub fn Room.has_sludge_left(self) -> Bool {
 
 // By this round alone, next to no water gets through this radiator, so it's no path for the pump.
 pub fn Room.is_blocked(self) -> Bool {
-  @excused == :stuck
+  @excused.has(:stuck)
     or (not @radiator.valve.is_shut() and @finding is :read(reading) and reading.flow < warm_pipe)
 }
 
@@ -179,8 +204,12 @@ fn Room.suspicion(self, readings: [Reading], has_heat: Bool) -> Fault? {
     :unread => none
     :owed(fault) => fault
     :read(reading) => {
-      fault = diagnose(reading, readings, has_heat and not @radiator.valve.is_shut())
-      if fault == @excused or (fault == :sludge and @has_sludge_left()) { none } else { fault }
+      faults = diagnose(reading, readings, has_heat and not @radiator.valve.is_shut())
+      faults.first_where(it => if it == :sludge {
+        not @has_sludge_left()
+      } else {
+        not @excused.has(it)
+      })
     }
   }
 }
@@ -272,21 +301,25 @@ pub fn Job.suspicion(self, at: Size) -> Fault? {
   claim if room.finding is :owed(fault) { result == fault }
 
   // A reading brings up air or a stuck valve just when it shows the sign, unless the fitter has
-  // looked for that very fault there.
+  // looked for that very fault there. If both show, air comes first.
   claim if room.finding is :read(reading) {
-    (result == :air) == (shows_air(reading) and room.excused != :air)
-      and (result == :stuck) == (shows_stuck(reading) and should_be_hot and room.excused != :stuck)
+    (result == :air) == (shows_air(reading) and not room.excused.has(:air))
+      and (result == :stuck)
+        == (shows_stuck(reading)
+          and should_be_hot
+          and not room.excused.has(:stuck)
+          and result != :air)
   }
 
   // Whatever the signs are taken to mean, no radiator is left without heat and without a look.
   claim if room.finding is :read(reading) and reading.feel == :cold_top {
-    result == :air or room.excused == :air
+    result == :air or room.excused.has(:air)
   }
 
   claim if room.finding is :read(reading)
       and (reading.feel == :cold or reading.flow < 300)
       and should_be_hot {
-    result is some(:air | :stuck) or room.excused is some(:air | :stuck)
+    result is some(:air | :stuck) or room.excused.has(:air) or room.excused.has(:stuck)
   }
 
   // A reading brings up sludge just when it shows a sign of it, unless that has already been left.
@@ -321,9 +354,10 @@ pub fn Job.record(edit self, at: Size, reading: Reading, round: Int) {
   claim @rooms[at].radiator == old @rooms[at].radiator
 
   // A look that found nothing counts for just as long as the readings show that fault's sign.
-  spec looked_for = old @rooms[at].excused
-  spec still_shows = if looked_for == :air { shows_air(reading) } else { shows_stuck(reading) }
-  claim @rooms[at].excused == if fails or still_shows { looked_for } else { none }
+  claim every fault: Fault {
+    still_shows = if fault == :air { shows_air(reading) } else { shows_stuck(reading) }
+    @rooms[at].excused.has(fault) == (old @rooms[at].excused.has(fault) and (fails or still_shows))
+  }
 
   // Sludge is taken back only by correcting the reading that suggested it.
   claim if succeeds and old @rooms[at].sludge == :fresh and not shows_sludge(reading, @readings()) {
@@ -335,10 +369,10 @@ pub fn Job.record(edit self, at: Size, reading: Reading, round: Int) {
   if round != @round { fail Refusal.out_of_date }
   if @rooms[at].finding is :owed(_) { fail Refusal.fault_first }
   @rooms[at].finding = :read(reading)
-  fault = diagnose(reading, @readings(), true)
+  faults = diagnose(reading, @readings(), true)
   edit room = @rooms[at]
-  if fault != room.excused { room.excused = none }
-  if fault != :sludge and room.sludge == :fresh { room.sludge = none }
+  room.excused.retain(fault => faults.has(fault))
+  if not faults.has(:sludge) and room.sludge == :fresh { room.sludge = none }
 }
 
 // Something has changed that the page didn't ask for, such as the pump's speed.
@@ -381,12 +415,21 @@ pub fn Job.mend(edit self, at: Size, fault: Fault) {
 pub fn Job.excuse(edit self, at: Size, fault: Fault) {
   require at < @rooms.size
   claim succeeds == (old @suspicion(at) == fault)
-  claim if fails { identical(self, old self) } else { @suspicion(at) is none }
+  claim if fails { identical(self, old self) }
+
+  // Nothing more is suspected there, unless it was air, and the valve has still to be looked at.
+  claim if succeeds {
+    @suspicion(at) is none or (fault == :air and @suspicion(at) == :stuck)
+  }
+
   claim every i in 0..@rooms.size { i == at or @rooms[i] == old @rooms[i] }
 
   // A look counts for the fault that was looked for, and no other.
-  claim @rooms[at].excused
-    == if succeeds and fault != :sludge { some(fault) } else { old @rooms[at].excused }
+  claim every other: Fault {
+    @rooms[at].excused.has(other)
+      == (old @rooms[at].excused.has(other) or (succeeds and other == fault and fault != :sludge))
+  }
+
   claim if fault != :sludge { @rooms[at].sludge == old @rooms[at].sludge }
   claim if fault == :sludge { excuses_nothing(old self, self) }
   claim if succeeds and fault == :sludge {
@@ -403,7 +446,7 @@ pub fn Job.excuse(edit self, at: Size, fault: Fault) {
   if fault == :sludge {
     room.sludge = if room.finding is :read(_) { :fresh } else { :standing }
   } else {
-    room.excused = fault
+    room.excused.push(fault)
   }
 
   if room.finding is :owed(_) { room.finding = :unread }
@@ -437,7 +480,7 @@ pub fn Job.is_blocked(self, at: Size) -> Bool {
   spec room = @rooms[at]
   claim if not (@readings().is_empty() and @log.last() is some(:turned(_))) {
     result
-      == (room.excused == :stuck
+      == (room.excused.has(:stuck)
         or (room.radiator.valve.open > 0 and room.finding is :read(reading) and reading.flow < 300))
   }
 
@@ -609,9 +652,9 @@ spec fn shows_air(reading: Reading) -> Bool {
   reading.feel == :cold_top or (reading.feel == :cold and keeps_its_heat(reading))
 }
 
-// It's cold all over, or its flow pipe is cold however it feels, and that isn't down to air.
+// Its flow pipe is cold however it feels, or it's cold all over and that isn't down to air.
 spec fn shows_stuck(reading: Reading) -> Bool {
-  (reading.feel == :cold or reading.flow < 300) and not shows_air(reading)
+  reading.flow < 300 or (reading.feel == :cold and not shows_air(reading))
 }
 
 // Its bottom is cold, though it has water enough by its own pipes or by a hot radiator's.

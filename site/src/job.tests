@@ -35,6 +35,7 @@ test "a radiator with no air in it is blocked only while its flow pipe is under 
   var job = job_with([10, 12], [hot, Reading { feel: :cold_top, flow, back: 250 }])
   job.excuse(1, :air)
   expect job.allows(Turn { room: 0, from: 10, to: 9 }) == (flow == 300)
+  if flow < 300 { job.excuse(1, :stuck) }
   job.turn(Turn { room: 0, from: 10, to: 11 })
   expect job.allows(Turn { room: 0, from: 11, to: 9 }) == (flow == 300)
 }
@@ -171,6 +172,29 @@ test "a look for air doesn't pass over a stuck valve, however the radiator then 
   expect job.turn(close_first) fails Refusal.fault_first
 }
 
+test "each of two looks counts for as long as its own sign lasts" {
+  dry = felt(:cold_top, 22, 19)
+  var job = job_with([12, 12], [hot, dry])
+  for fault in [Fault.air, :stuck] { job.excuse(1, fault) }
+  (between, asked): (Reading, Fault?) = each((dry, none), (dead, :air), (airy, :stuck), (hot, :air))
+  for reading in [between, dry] {
+    expect not job.has_suspicion()
+    job.restart()
+    read_all(edit job, [hot, reading])
+  }
+
+  expect job.suspicion(1) == asked
+}
+
+test "a valve is suspected at the next reading, if the look for air came after an adjustment" {
+  dry = felt(:cold_top, 22, 19)
+  var job = job_with([12, 12], [hot, dry])
+  job.restart()
+  job.excuse(1, :air)
+  read_all(edit job, [hot, dry])
+  expect job.suspicion(1) == :stuck
+}
+
 test "a look at a valve doesn't pass over air" {
   var job = job_with([12, 12], [hot, dead])
   job.excuse(1, :stuck)
@@ -195,7 +219,7 @@ test "a mark of seized lasts through readings, repairs and other turns, until it
 
 test "a mark between two turns doesn't stop the second, or hide a blockage" {
   var job = job_with([12, 12, 12], [hot, hot, felt(:cold_top, 29, 25)])
-  job.excuse(2, :air)
+  for fault in [Fault.air, :stuck] { job.excuse(2, fault) }
   job.turn(close_first)
   job.seize(1)
   expect job.may_balance() and job.blockages() == [false, false, true]

@@ -28,7 +28,7 @@ pub fn JobV1.upgraded_rooms(self) -> List<Room> {
       and if room.excused == :sludge {
         result[at].sludge is not none
       } else {
-        result[at].excused == room.excused
+        every fault: Fault { result[at].excused.has(fault) == (room.excused == fault) }
       }
   }
 
@@ -37,7 +37,8 @@ pub fn JobV1.upgraded_rooms(self) -> List<Room> {
     if excused == :sludge {
       Room { radiator, finding, sludge: @left_sludge(at) else :standing }
     } else {
-      Room { radiator, finding, excused, sludge: @left_sludge(at) }
+      looks: List<Fault> = if excused is some(fault) { [fault] } else { [] }
+      Room { radiator, finding, excused: looks, sludge: @left_sludge(at) }
     }
   })
 }
@@ -71,5 +72,5 @@ fn JobV1.had_no_sign(self, at: Size, log_size: Size) -> Bool {
     (@history.last_where(round => round.log_size == log_size) else return false).readings.get(at)
   }
 
-  found is some(last) and diagnose(last, [], true) != :sludge
+  found is some(last) and not diagnose(last, [], true).has(:sludge)
 }

@@ -35,7 +35,13 @@ pub fn mend_practice_faults(tab: BrowserTab) {
   }
 }
 
-pub fn add_radiator(tab: BrowserTab, floor: Str, name: Str, setting: Str = "fully open", travel: Str? = none) {
+pub fn add_radiator(
+  tab: BrowserTab,
+  floor: Str,
+  name: Str,
+  setting: Str = "fully open",
+  travel: Str? = none,
+) {
   tab.click("Add a radiator: {floor}")
   tab.type("Name", name)
   if travel is some(turns) { tab.type("Lockshield's travel", turns) }

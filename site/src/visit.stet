@@ -28,7 +28,38 @@ pub type Visit {
   claim if @pass is some(pass) and pass.made > 0 { @job.is_all_unread() }
   claim every turn in @dropped { turn.room < @job.rooms.size }
 
-pub Visit is Json { is_saved = true }
+pub Visit is Json {
+  is_saved = true
+  version = 2
+  fn upgrade(take old: VisitV1) -> Visit {
+    pass = if old.pass is some(saved) and saved.fits(old.job) { some(saved) } else { none }
+    Visit {
+      address: old.address,
+      job: old.job,
+      adjusted_at: old.adjusted_at,
+      read_at: old.read_at,
+      pass,
+      passes_started: old.passes_started,
+      dropped: old.dropped,
+    }
+  }
+}
+
+// In version 1, a look for air could pass over a stuck valve, and a pass could then be started.
+// Faults come first, so such a pass ends as the visit is opened.
+type VisitV1 {
+  address: Text,
+  job: Job,
+  adjusted_at: Moment? = none,
+  read_at: Moment? = none,
+  pass: Pass? = none,
+  passes_started: Int = 0,
+  dropped: List<Turn> = [],
+}
+  claim if @pass is some(pass) and pass.made > 0 { @job.is_all_unread() }
+  claim every turn in @dropped { turn.room < @job.rooms.size }
+
+pub VisitV1 is Json
 
 pub fn Visit.new(address: Str, take job: Job) -> Visit { Visit { address, job } }
 

@@ -7,9 +7,9 @@ with test_tabs
 const hot = "Hot all over"
 
 // The two ways in which a radiator is found to be blocked.
-table Blockage | feel: Str         | flow: Str | back: Str | look: Str                           | to_do: Str {
-  free_valve   | "Cold all over"   | "19"      | "18"      | "It was already free and turned up" | "still gets next to no water"
-  no_air       | "Cold at the top" | "22"      | "19"      | "Only water came out"               | "still cold at the top"
+table Blockage | feel: Str         | flow: Str | back: Str | to_do: Str {
+  free_valve   | "Cold all over"   | "19"      | "18"      | "still gets next to no water"
+  no_air       | "Cold at the top" | "22"      | "19"      | "still cold at the top"
 }
 
 fn read_bedroom(tab: BrowserTab, blockage: Blockage) {
@@ -24,7 +24,8 @@ fn find_blockage(blockage: Blockage, working: [(Str, Str, Str)]) -> BrowserTab {
   tab.click("Start the readings")
   for (_, _, back) in working { enter_reading(tab, hot, "70", back) }
   read_bedroom(tab, blockage)
-  tab.click(blockage.look)
+  if blockage == :no_air { tab.click("Only water came out") }
+  tab.click("It was already free and turned up")
   tab
 }
 

@@ -50,7 +50,7 @@ pub view StepView(
 
     // The key gives each fault buttons of its own, so that a double click can't mend two.
     :mend(at, fault) => <FaultStep
-      key={at}
+      key={(at, fault)}
       job={job}
       at={at}
       fault={fault}
