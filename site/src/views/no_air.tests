@@ -34,3 +34,12 @@ test "a radiator with no air and a cold flow pipe has its valve looked at, once"
     read_dry_bedroom(tab)
   }
 }
+
+test "a radiator that's cold all over with hot pipes is called so, and no hot one is blamed" {
+  tab = begin_job(["Hall", "Lounge", "Bedroom"])
+  for back in ["60", "61"] { enter_reading(tab, "Hot all over", "70", back) }
+  enter_reading(tab, "Cold all over", "70", "66")
+  tab.click("Only water came out")
+  expect tab.texts(css(".notes li"))
+    == ["Bedroom: still cold all over, though no air came out. It may be silted up."]
+}
