@@ -270,9 +270,12 @@ spec fn has_grounds(line: Task, job: Job, verdict: Verdict, rows: [Row]) -> Bool
       or (room.is_seized and line == seized_note(room))
   }
 
+  // The coolest has the lowest return pipe, and isn't hot while another is cold all over.
   is_coolest = any row in rows {
     line == Task { words: coolest(row) } and row.valve.open > 0 and every other in rows {
-      other.valve.open == 0 or row.reading.back <= other.reading.back
+      other.valve.open == 0
+        or (row.reading.back <= other.reading.back
+          and not (row.reading.feel == :hot and other.reading.feel == :cold))
     }
   }
 

@@ -1,5 +1,6 @@
 import ./helpers { felt, job_with, read_all, row_of, with_seized }
 import ./job { Turn }
+import ./reading { Feel }
 
 const hot = Reading { feel: :hot, flow: 700, back: 600 }
 
@@ -157,4 +158,17 @@ test "any card that says to turn a lockshield excepts a seized one, and blames t
   }
 
   if lines.find(slow_pump) is some(at) { expect lines[at + 1] == "" }
+}
+
+test "any card says how a radiator feels just as the fitter did" (
+  rooms: List<(Setting, Reading, Bool)>,
+) {
+  lines = (card_of(rooms) else return).to_do_words()
+  for at, room in rooms {
+    for feel in Feel.all {
+      is_said =
+        lines.any(it => it.starts_with("Room {at}:") and it.contains(feel.label.lower_ascii()))
+      expect feel == room.1.feel or not is_said
+    }
+  }
 }
