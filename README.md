@@ -157,6 +157,7 @@ The claims are in site/src, mostly in job.stet, visit.stet, house.stet, draft.st
 - **It has every radiator,** with its present setting, its setting when the job began, and this round's reading, which is shown as a drop. The copied text leaves out the setting when the job began. It has a line for each repair, and no others.
 - **It says "balanced" just when that's so** as defined above, and no lockshield is shut. Which of its other two titles it has is only tested.
 - **"Still to do" has every fault that was left, and no other.** Air or a stuck valve that was looked for and not found stays while its sign lasts. Sludge stays until it's entered as flushed, that radiator is read as hot all over, or the reading that suggested it is corrected in the same round.
+- **It never calls a hot radiator the coolest** while an open one is cold all over.
 - **It has a line for each lockshield that's marked as seized, and for no other.** That the line gives the right name and setting is only tested.
 - **It says to open the lockshields further just when no unblocked radiator has its own fully open.** That this comes before the line about the pump, and that the card excepts a seized lockshield, are only tested.
 - **It's never silent about a radiator that's cold at the bottom** in this round. "Still to do" has a fault for it, or says that it may have one.

@@ -138,11 +138,10 @@ table verdict_at(step: Step) -> Verdict? {
   else                      => none
 }
 
-table leftover(fault: Fault) -> Str {
-  :air    => "still cold at the top, though no air came out."
-  :stuck  => "still gets next to no water, though its valve is free. Look for an airlock or a blockage."
-  :sludge => "suspected of sludge. Flush it, and check the balance afterwards."
-}
+const no_water =
+  "still gets next to no water, though its valve is free. Look for an airlock or a blockage."
+
+const left_sludge = "suspected of sludge. Flush it, and check the balance afterwards."
 
 const unexplained = "cold at the bottom. It may be short of water, or have sludge in it."
 
@@ -169,16 +168,21 @@ fn note(room: Room, words: Str) -> Task {
   Task { words: "{room.radiator.name}: {words}" }
 }
 
-// Silt can't be judged in a radiator that no hot water is reaching.
+// The line for air or a stuck valve that was looked for and not found.
 fn look_note(room: Room, fault: Fault) -> Task {
-  may_be_silt = fault == :air and room.finding is :read(reading) and reading.flow >= warm_pipe
-  note(room, if may_be_silt { "{leftover(fault)} It may be silted up." } else { leftover(fault) })
+  if fault == :stuck { return note(room, no_water) }
+  place = if room.reading()?.feel == :cold { "all over" } else { "at the top" }
+
+  // Silt can't be judged in a radiator that no hot water is reaching.
+  is_reached = room.finding is :read(reading) and reading.flow >= warm_pipe
+  silt = if is_reached { " It may be silted up." } else { "" }
+  note(room, "still cold {place}, though no air came out.{silt}")
 }
 
 fn sludge_note(room: Room, at: Size) -> Task {
   claim result.to_flush == at
 
-  Task { ..note(room, leftover(:sludge)), to_flush: at }
+  Task { ..note(room, left_sludge), to_flush: at }
 }
 
 fn seized_note(room: Room) -> Task {
@@ -246,7 +250,9 @@ fn to_do(job: Job, verdict: Verdict, rows: [Row]) -> List<Task> {
   open = rows.filter(row => not row.valve.is_shut())
   is_uneven = verdict == :stalled and not advice.is_balanced(job.open_readings())
   if is_uneven and open.min_by(row => row.reading.back) is some(coldest) {
-    notes.push(Task { words: coolest(coldest) })
+    // One that's cold all over can have hot pipes, and has a line of its own.
+    is_misleading = coldest.reading.feel == :hot and open.any(row => row.reading.feel == :cold)
+    if not is_misleading { notes.push(Task { words: coolest(coldest) }) }
   }
 
   if job.rooms.all(room => room.is_blocked() or not room.radiator.valve.is_fully_open()) {
