@@ -1,5 +1,5 @@
 import test_tabs { css, open_tab, role }
-import ../page_helpers { enter_reading, pictured, title }
+import ../page_helpers { add_radiator, enter_reading, pictured, title }
 
 with test_tabs
 
@@ -61,4 +61,29 @@ test "a slip can be corrected, and the fault that it suggested goes with it" {
   tab.click("Hot all over")
   tab.click("Save reading")
   expect tab.count(css(".flag")) == 0 and pictured(tab)[3] == "68.0° → 61.0°"
+}
+
+test "a hot radiator whose return pipe is colder than the room is refused, and the form is kept" {
+  set_time_limit(120s)
+  tab = open_tab("/?show=job")
+  for name in ["Hall", "Lounge", "Bedroom"] { add_radiator(tab, "Ground floor", name) }
+  tab.click("Start the readings")
+  for back in ["6", "17.9"] {
+    enter_reading(tab, "Hot all over", "70", back)
+    expect tab.texts(role(:alert)) == [
+      "A radiator can't be hot all over with its return pipe under 18 °C, which is colder than the room. Check for a missing digit.",
+    ]
+    expect tab.value("Flow pipe, °C") == "70" and tab.value("Return pipe, °C") == back
+    expect tab.is_checked("Hot all over") and pictured(tab)[0] == "not read"
+  }
+
+  enter_reading(tab, "Hot all over", "70", "18")
+  enter_reading(tab, "Cold all over", "9", "8")
+  expect pictured(tab) == ["70.0° → 18.0°", "9.0° → 8.0°", "not read"]
+  for name in ["Hall", "Lounge", "Bedroom"] {
+    tab.click("Go to {name}")
+    enter_reading(tab, "Hot all over", "70", "60")
+  }
+
+  expect title(tab) == "The house is balanced"
 }
