@@ -14,6 +14,9 @@ pub type Draft {
 
 // Only a draft can make one of these, so no view can put another round on what was typed.
 pub type Taken { pub readonly room: Size, pub readonly round: Int, pub readonly reading: Reading }
+  // No radiator is entered as hot all over with a cold flow pipe, or a return colder than the room.
+  // That isn't asked of every Reading, since a saved job may have one.
+  claim if @reading.feel == :hot { @reading.flow >= 300 and @reading.back >= 180 }
 
 pub fn Draft.new(job: Job, room: Size) -> Draft {
   require room < job.rooms.size

@@ -23,3 +23,14 @@ test "the spread compares drops, and not temperatures" {
   expect spread([parse(:hot, "70", "65"), parse(:hot, "50", "38"), parse(:hot, "72", "64")]) == 70
   expect spread([]) == 0
 }
+
+test "any reading is taken, unless it's hot all over with a pipe that's too cold" (
+  reading: Reading,
+) {
+  taken = parse(reading.feel, degrees(reading.flow), degrees(reading.back)) catch _ {
+    expect reading.feel == :hot and (reading.flow < 300 or reading.back < 180)
+    return
+  }
+
+  expect taken == reading
+}
