@@ -18,6 +18,7 @@ It's written in Stet, whose pages are experimental. **The advice has been tried 
 - **A fault is "dealt with"** when the fitter has mended it, or has looked and found nothing. Sludge may also be left for another day. What's left goes on the card. Correcting a mistyped reading in the same round replaces what it suggested.
 - **A look that found nothing** passes over that one fault in that radiator, and stays under "Still to do", until a reading there no longer shows its sign.
 - **A cold top with a flow pipe under 30 °C** shows both air and a stuck valve. Air is asked about first, and the valve next if only water came out. If an adjustment has wiped that reading by then, the valve waits for the next one. The card doesn't suggest silt there.
+- **"Hot all over" is refused** with a flow pipe under 30 °C or a return pipe under 18 °C. The form says why, and keeps what was typed. A saved job that has such a reading still opens.
 - **A slip with a valve** can be put right by more turns straight after a turn, until the first reading of the next round.
 - **An "adjustment"** is a turn, a repair, or "Read again". Turning up a thermostatic head is a repair. Looking into a fault and changing nothing isn't one.
 - **The clock never refuses a reading,** as the owner has decided. Readings don't expire with time, and the ten minutes' wait after an adjustment is advice that isn't enforced.
@@ -135,6 +136,7 @@ The claims are in site/src, mostly in job.stet, visit.stet, house.stet, draft.st
 
 - **Readings from before an adjustment are never current.** Each adjustment wipes them all, and a reading that was begun before it is refused. Only an adjustment starts the ten minutes' wait.
 - **After an adjustment, there's no new advice to turn a valve** until every radiator has been read again, and no share of the water or card either. A pass that's under way goes on with the turns that were planned.
+- **No typed reading is entered as hot all over** with a flow pipe under 30 °C or a return pipe under 18 °C. That other readings are taken is only tested.
 - **Earlier rounds' readings make no difference to new advice,** apart from the faults that they raised. The chart never marks them as current.
 
 ### The advice

@@ -62,6 +62,11 @@ test "a job that an earlier version saved is kept for as long as it can't be mov
   expect tab.stored(:local, "house") == saved_house()
 }
 
+test "a saved job opens with a reading that the form would now refuse" {
+  tab = open_with(saved_house().replace(`"flow":700,"back":660`, `"flow":700,"back":60`))
+  expect pictured(tab) == ["70.0° → 6.0°", "66.0° → 38.0°"]
+}
+
 test "a job that can't be read isn't thrown away when a new one is begun" {
   tab = open_with("not a job")
   expect tab.has_text(css(".alert"), "couldn't be read")

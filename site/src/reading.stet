@@ -43,7 +43,13 @@ pub fn spread(readings: [Reading]) -> Int {
   (drops.max() else 0) - (drops.min() else 0)
 }
 
-pub type Mistake = no_feel | bad_flow | bad_return | swapped | hot_with_cold_pipes
+pub type Mistake =
+  | no_feel
+  | bad_flow
+  | bad_return
+  | swapped
+  | hot_with_cold_pipes
+  | hot_with_cold_return
 
 type Typed = Decimal(1)
 
@@ -58,6 +64,7 @@ pub fn parse(feel: Feel?, flow_text: Str, return_text: Str) -> Reading {
   back = parse_degrees(return_text) else fail Mistake.bad_return
   if back > flow { fail Mistake.swapped }
   if felt == :hot and flow < warm_pipe { fail Mistake.hot_with_cold_pipes }
+  if felt == :hot and back < room { fail Mistake.hot_with_cold_return }
   Reading { feel: felt, flow, back }
 }
 

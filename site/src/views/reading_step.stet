@@ -7,11 +7,12 @@ import ./panel_art { PanelArt }
 import ./heading { Heading }
 
 table explain(mistake: Mistake) -> Str {
-  :no_feel             => "Choose where the radiator feels cold."
-  :bad_flow            => "Give the flow pipe's temperature, from 0 to 100 °C, such as 68.5."
-  :bad_return          => "Give the return pipe's temperature, from 0 to 100 °C, such as 57."
-  :swapped             => "The return can't be hotter than the flow. The flow is whichever pipe is hotter."
-  :hot_with_cold_pipes => "A radiator can't be hot all over with both pipes under 30 °C. Check the thermometer."
+  :no_feel              => "Choose where the radiator feels cold."
+  :bad_flow             => "Give the flow pipe's temperature, from 0 to 100 °C, such as 68.5."
+  :bad_return           => "Give the return pipe's temperature, from 0 to 100 °C, such as 57."
+  :swapped              => "The return can't be hotter than the flow. The flow is whichever pipe is hotter."
+  :hot_with_cold_pipes  => "A radiator can't be hot all over with both pipes under 30 °C. Check the thermometer."
+  :hot_with_cold_return => "A radiator can't be hot all over with its return pipe under 18 °C, which is colder than the room. Check for a missing digit."
 }
 
 // The caller gives this a new key for each radiator and round, so nothing typed is carried over.
