@@ -10,7 +10,7 @@ Choose **Try the practice house** to work through a simulated house in a few min
     stet prove          # proves the claims
     stet release        # writes the site to site/dist, for any folder of a static host
 
-It's written in Stet, whose pages are experimental. **The advice has been tried only on simulated houses.** It's for two-pipe systems with the boiler on the lowest floor, and takes the rooms to be at 18 °C.
+It's written in Stet, whose pages are experimental. **The advice has been tried only on simulated houses.** It's for two-pipe systems with the boiler on the lowest floor, running at 45 °C or more, and takes the rooms to be at 18 °C.
 
 ## Where the brief left a choice
 
@@ -107,6 +107,18 @@ A pass is several turns for one wait and one round of readings. Single turns, an
 - A job that an earlier version saved gets its left sludge from its log. Where an unfinished round leaves a doubt, the sludge stays on the card.
 
 The owner has decided to keep the two signs, the way that corrections are treated, and which hot radiator is named.
+
+## Limits
+
+REVIEWS.md has the inputs for these.
+
+- Under 45 °C, as with a heat pump, a radiator that works may be said to get next to no water.
+- A radiator that's stone cold with a free valve may get no turn to help it. One that's cold all over is given next to no share of the water, even if its pipes are hot.
+- A mistyped reading is taken as true, unless the form finds it impossible.
+- The list of radiators can't be corrected without ending the job, which loses its repairs, marks and left sludge.
+- Only a turn clears a mark of seized, so one that was made by mistake takes a turn away and a turn back. A failed save loses a mark at the next reload.
+- A lockshield that's seized nearly shut counts as open. The rest may be closed a long way for little gain, and the house can end less even. One that's seized shut still counts in the shares and the spread.
+- If a pass ends at the card with a turn dropped, the warning about that turn is printed with the card.
 
 ## What's proved
 
