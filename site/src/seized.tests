@@ -103,7 +103,7 @@ fn tally_of(takes_passes: Bool) -> Tally {
 // The radiators that the card lists as seized.
 fn listed(job: Job) -> List<Text> {
   lines = (card.write(job) else panic("there's no card")).to_do_words()
-  lines.filter(it => it.contains("seized")).map(it => it.cut(':').0)
+  lines.filter(it => it.contains("lockshield seized")).map(it => it.cut(':').0)
 }
 
 // Whether the open radiators end up balanced, if just the shut lockshields are seized.
