@@ -40,6 +40,20 @@ def a_second_tap_that_the_page_hears_late_enters_nothing(phone):
     assert seized == ["Room 3"], seized
 
 
+def a_tap_that_is_repeated_just_as_a_slow_step_shows_enters_nothing(phone):
+    phone.open(house(GREEDY[:3] + [STARVED]))
+    point = phone.aim("It won't turn")
+    phone.run("""window.drawn = new Promise(tell => addEventListener("click", () => {
+      for (const start = Date.now(); Date.now() - start < 700;);
+      requestAnimationFrame(() => tell(Date.now() / 1000))
+    }, { once: true })); 0""")
+    phone.touch(point, time.time() + 0.04)
+    phone.touch(point, phone.run("drawn") + 0.3)
+    phone.settle()
+    seized = phone.seized()
+    assert seized == ["Room 3"], seized
+
+
 def a_finger_that_was_down_before_another_tab_changed_the_step_enters_nothing(phone):
     phone.open(house(GREEDY[:3] + [STARVED]))
     point, at = phone.aim("I've turned it"), time.time()
@@ -60,5 +74,6 @@ sys.exit(run(
     a_double_tap_on_the_last_reading_enters_no_turn,
     a_double_tap_marks_one_lockshield_and_a_later_tap_marks_another,
     a_second_tap_that_the_page_hears_late_enters_nothing,
+    a_tap_that_is_repeated_just_as_a_slow_step_shows_enters_nothing,
     a_finger_that_was_down_before_another_tab_changed_the_step_enters_nothing,
 ))
