@@ -23,7 +23,7 @@ It's written in Stet, whose pages are experimental. **The advice has been tried 
 - **An "adjustment"** is a turn, a repair, or "Read again". Turning up a thermostatic head is a repair. Looking into a fault and changing nothing isn't one.
 - **The clock never refuses a reading,** as the owner has decided. Readings don't expire with time, and the ten minutes' wait after an adjustment is advice that isn't enforced.
 - **A flush doesn't bring back the question of air,** as the owner has decided. If only water came out of a radiator, it isn't asked about again while its top stays cold.
-- **A tap counts only for a step that was already on the screen** when the finger came down, however slow the phone. The second tap of a double tap on a button or a link does nothing. There's no other delay.
+- **A tap counts only for a step that was already on the screen** when the finger came down, however slow the phone. The second tap of a double tap on a button or a link does nothing. If a step takes over 0.2 s to follow a tap, nothing counts in its first half second either, since the fitter may have tapped again.
 - **Removing a radiator asks first,** and names it. A no changes nothing.
 - **"A little"** is at most half of what's open. The advice may also open a valve, by any amount. It opens one fully if it's shut, if its radiator gets no water, or so that another can be closed.
 - **Where closing stops.** The readings can't always tell a starved radiator from a restricted one. So the advice closes no lockshield to under a quarter of its travel if the model expects that radiator's drop to be over 40% of the gap between its flow pipe and the room. Down to a quarter, a wide drop is no reason to stop.

@@ -5,8 +5,16 @@ import browser
 // A tap on one of these may bring another step. A table's headings only sort it.
 const step_controls = "a, button:not(thead *)"
 
-// When the step reached the screen. It's none until then.
-var shown_at: F64? = none
+// A fitter who's kept waiting this long may tap again, just as the next step shows. So nothing
+// counts there until there has been time to notice it.
+const slow_answer = 200ms
+const ms_to_notice = 500.0
+
+// When taps began to count for the step that's on the screen. It's none until that's painted.
+var ready_at: F64? = none
+
+// When the page heard the tap that it's now answering.
+var heard_at: MonotonicTime? = none
 
 // When the finger that's now on the screen touched it.
 var touched_at: F64? = none
@@ -30,7 +38,7 @@ fn take_or_drop(click: browser.PointerEvent) {
     click.time_stamp
   }
 
-  is_seen = @shown_at is some(shown) and shown <= made_at
+  is_seen = @ready_at is some(ready) and ready <= made_at
   if not is_seen or (click.detail > 1 and @is_tap_spent) {
     click.prevent_default()
     click.stop_immediate_propagation()
@@ -39,20 +47,25 @@ fn take_or_drop(click: browser.PointerEvent) {
   }
 
   @is_tap_spent = click.target_element?.closest(step_controls) is not none
-  if @is_tap_spent { wait_for_new_step() }
+  if @is_tap_spent {
+    @heard_at = Clock.monotonic()
+    wait_for_new_step()
+  }
 }
 
 // No tap counts from now until what the page draws next is on the screen.
 pub action wait_for_new_step() {
   restart if running
 
-  @shown_at = none
+  @ready_at = none
   await next_draw()
 
   // The wait for a frame ends just before it's painted, and a timer can run only after that.
   _ = await Window.next_frame()
   await sleep(0ms)
 
+  was_slow = @heard_at.take() is some(heard) and Clock.monotonic() - heard > slow_answer
+
   // A new event has the time by the same clock as a tap, in a test too.
-  @shown_at = Event("shown").time_stamp
+  @ready_at = Event("shown").time_stamp + if was_slow { ms_to_notice } else { 0.0 }
 }
