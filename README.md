@@ -110,10 +110,9 @@ The owner has decided to keep the two signs, the way that corrections are treate
 
 ## Limits
 
-REVIEWS.md has the inputs for these.
-
 - Under 45 °C, as with a heat pump, a radiator that works may be said to get next to no water.
 - A radiator that's stone cold with a free valve may get no turn to help it. One that's cold all over is given next to no share of the water, even if its pipes are hot.
+- With a weak pump and a radiator that's really restricted, the others may be closed to a quarter of their travel for little gain. With a very slow pump, a house can end less even than it began.
 - A mistyped reading is taken as true, unless the form finds it impossible.
 - The list of radiators can't be corrected without ending the job, which loses its repairs, marks and left sludge.
 - Only a turn clears a mark of seized, so one that was made by mistake takes a turn away and a turn back. A failed save loses a mark at the next reload.
