@@ -3,7 +3,7 @@ import json
 import test_tabs { BrowserTab, css, open_blank_tab, open_tab }
 import ./helpers { felt, job_with, read_all }
 import ./job { Turn }
-import ./page_helpers { add_radiator, enter_reading, pictured, title }
+import ./page_helpers { add_radiator, enter_reading, ground_floor, pictured, start_job, title }
 
 with test_tabs
 
@@ -17,9 +17,7 @@ fn kill_after(tab: BrowserTab, steps: fn()) {
 }
 
 test "a turn outlasts a browser that's killed, so it isn't asked for twice" {
-  tab = open_tab("/?show=job")
-  for name in ["Porch", "Nursery"] { add_radiator(tab, "Ground floor", name) }
-  tab.click("Start the readings")
+  tab = start_job(ground_floor(["Porch", "Nursery"]))
   enter_reading(tab, "Hot all over", "70", "66")
   enter_reading(tab, "Lukewarm all over", "66", "38")
   kill_after(tab, () => tab.click("I've turned it"))

@@ -3,6 +3,62 @@ import test_tabs { BrowserTab, css, open_tab }
 
 with test_tabs
 
+pub const full = "fully open"
+pub const half = "1½ turns open"
+
+pub fn add_radiator(
+  tab: BrowserTab,
+  floor: Str,
+  name: Str,
+  setting: Str = full,
+  travel: Str? = none,
+) {
+  tab.click("Add a radiator: {floor}")
+  tab.type("Name", name)
+  if travel is some(turns) { tab.type("Lockshield's travel", turns) }
+  tab.type("Its setting now", setting)
+  tab.click("Save radiator")
+}
+
+// A medium radiator to put on the list. With no `travel`, it has what the form starts with.
+pub data Listing {
+  name: Text,
+  floor: Text = "Ground floor",
+  setting: Text = full,
+  travel: Text? = none,
+}
+
+// Radiators on the ground floor. They're all fully open, unless `settings` has one for each.
+pub fn ground_floor(names: [Str], settings: [Str]? = none) -> List<Listing> {
+  List.filled_by(names.size, at => Listing {
+    name: names[at],
+    setting: if settings is some(given) { given[at] } else { full },
+  })
+}
+
+// The nursery is listed first, but it's upstairs, so the porch comes before it in a job.
+pub fn porch_and_nursery(nursery: Str = full) -> List<Listing> {
+  [Listing { name: "Nursery", floor: "First floor", setting: nursery }, Listing { name: "Porch" }]
+}
+
+// Opens a real job, and lists its radiators.
+pub fn list_house(house: [Listing], address: Str? = none) -> BrowserTab {
+  tab = open_tab("/?show=job")
+  if address is some(given) { tab.type("Address, for the card", given) }
+  for it in house {
+    add_radiator(tab, it.floor, it.name, setting: it.setting, travel: it.travel)
+  }
+
+  tab
+}
+
+// Lists them, and goes on to the first reading.
+pub fn start_job(house: [Listing], address: Str? = none) -> BrowserTab {
+  tab = list_house(house, address: address)
+  tab.click("Start the readings")
+  tab
+}
+
 pub fn title(tab: BrowserTab) -> Text { tab.texts(css("#step-title")).join("") }
 
 pub fn enter_reading(tab: BrowserTab, feel: Str, flow: Str, back: Str) {
@@ -35,20 +91,6 @@ pub fn mend_practice_faults(tab: BrowserTab) {
   }
 }
 
-pub fn add_radiator(
-  tab: BrowserTab,
-  floor: Str,
-  name: Str,
-  setting: Str = "fully open",
-  travel: Str? = none,
-) {
-  tab.click("Add a radiator: {floor}")
-  tab.type("Name", name)
-  if travel is some(turns) { tab.type("Lockshield's travel", turns) }
-  tab.type("Its setting now", setting)
-  tab.click("Save radiator")
-}
-
 pub const moved_on = "That wasn't entered, because the job has moved on."
 
 // Takes some steps in a second tab, while the first is frozen and hears nothing of them.
@@ -60,19 +102,11 @@ pub fn behind_its_back(tab: BrowserTab, steps: fn(BrowserTab), is_heard: Bool = 
 }
 
 // The rest are for a real job with three greedy radiators and a cold bedroom.
-pub const full = "fully open"
-pub const half = "1½ turns open"
 pub const as_read: List<Text> = ["70.0° → 66.0°", "70.0° → 66.0°", "70.0° → 65.0°", "68.0° → 46.0°"]
 pub const unread: List<Text> = ["not read", "not read", "not read", "not read"]
 
-pub fn list_four(settings: [Str]) -> BrowserTab {
-  tab = open_tab("/?show=job")
-  for at, name in ["Hall", "Lounge", "Study", "Bedroom"] {
-    add_radiator(tab, "Ground floor", name, setting: settings[at])
-  }
-
-  tab.click("Start the readings")
-  tab
+pub fn four_rooms(settings: [Str]? = none) -> List<Listing> {
+  ground_floor(["Hall", "Lounge", "Study", "Bedroom"], settings: settings)
 }
 
 pub fn read_greedy_three(tab: BrowserTab) {
@@ -82,7 +116,7 @@ pub fn read_greedy_three(tab: BrowserTab) {
 pub fn read_bedroom(tab: BrowserTab) { enter_reading(tab, "Lukewarm all over", "68", "46") }
 
 pub fn read_four(settings: [Str] = [full, full, full, full]) -> BrowserTab {
-  tab = list_four(settings)
+  tab = start_job(four_rooms(settings: settings))
   read_greedy_three(tab)
   read_bedroom(tab)
   tab

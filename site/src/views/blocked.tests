@@ -1,6 +1,8 @@
 // A real job in which the bedroom gets next to no water.
 import test_tabs { BrowserTab, css, open_tab, role }
-import ../page_helpers { add_radiator, enter_own_turn, enter_reading, pictured, title }
+import ../page_helpers {
+  enter_own_turn, enter_reading, full, ground_floor, half, pictured, start_job, title,
+}
 
 with test_tabs
 
@@ -16,17 +18,12 @@ fn read_bedroom(tab: BrowserTab, blockage: Blockage) {
   enter_reading(tab, blockage.feel, blockage.flow, blockage.back)
 }
 
-// Each of `working` is a name, a setting and a return pipe. The bedroom comes last, fully open.
-fn find_blockage(blockage: Blockage, working: [(Str, Str, Str)]) -> BrowserTab {
-  tab = open_tab("/?show=job")
-  for (name, setting, _) in working { add_radiator(tab, "Ground floor", name, setting: setting) }
-  add_radiator(tab, "Ground floor", "Bedroom")
-  tab.click("Start the readings")
-  for (_, _, back) in working { enter_reading(tab, hot, "70", back) }
+// Reads each working radiator as hot, with these return pipes, and then the bedroom as blocked.
+fn find_blockage(tab: BrowserTab, blockage: Blockage, returns: [Str]) {
+  for back in returns { enter_reading(tab, hot, "70", back) }
   read_bedroom(tab, blockage)
   if blockage == :no_air { tab.click("Only water came out") }
   tab.click("It was already free and turned up")
-  tab
 }
 
 fn expect_refusal(tab: BrowserTab, name: Str, setting: Str) {
@@ -40,7 +37,8 @@ fn expect_refusal(tab: BrowserTab, name: Str, setting: Str) {
 
 test "the only radiator that works stays fully open" {
   blockage = each(Blockage.free_valve, Blockage.no_air)
-  tab = find_blockage(blockage, [("Hall", "fully open", "62")])
+  tab = start_job(ground_floor(["Hall", "Bedroom"]))
+  find_blockage(tab, blockage, ["62"])
   expect title(tab) == "No further turn is likely to help"
   expect tab.texts(css(".setting b")) == ["fully open", "fully open"]
   expect tab.texts(css(".notes h2")) == ["Still to do"]
@@ -49,7 +47,8 @@ test "the only radiator that works stays fully open" {
 }
 
 test "the only radiator that works can be opened, but not closed any further" {
-  tab = find_blockage(each(Blockage.free_valve, Blockage.no_air), [("Hall", "1½ turns open", "60")])
+  tab = start_job(ground_floor(["Hall", "Bedroom"], settings: [half, full]))
+  find_blockage(tab, each(Blockage.free_valve, Blockage.no_air), ["60"])
   expect title(tab) == "No further turn is likely to help"
   expect_refusal(tab, "Hall", "1¼ turns open")
   enter_own_turn(tab, "Hall", "fully open")
@@ -58,7 +57,8 @@ test "the only radiator that works can be opened, but not closed any further" {
 }
 
 fn close_the_hall(blockage: Blockage) -> BrowserTab {
-  tab = find_blockage(blockage, [("Hall", "fully open", "62"), ("Lounge", "fully open", "62")])
+  tab = start_job(ground_floor(["Hall", "Lounge", "Bedroom"]))
+  find_blockage(tab, blockage, ["62", "62"])
   enter_own_turn(tab, "Hall", "1½ turns open")
   expect pictured(tab) == ["not read", "not read", "not read"]
   tab
@@ -96,13 +96,16 @@ test "the page says why a valve is opened fully beside a blocked radiator" {
     ),
   )
 
-  tab = find_blockage(:free_valve, [("Hall", hall, "66"), ("Lounge", "2¾ turns open", "58")])
+  settings = [hall, "2¾ turns open", full]
+  tab = start_job(ground_floor(["Hall", "Lounge", "Bedroom"], settings: settings))
+  find_blockage(tab, :free_valve, ["66", "58"])
   expect title(tab) == "Lounge: open the lockshield by ¼ turn"
   expect tab.texts(css(".reason")) == [reason]
 }
 
 test "opening a blocked radiator's lockshield isn't said to free another" {
-  tab = find_blockage(:free_valve, [("Hall", "fully open", "62")])
+  tab = start_job(ground_floor(["Hall", "Bedroom"]))
+  find_blockage(tab, :free_valve, ["62"])
   enter_own_turn(tab, "Bedroom", "1 turn open")
   enter_reading(tab, hot, "70", "62")
   read_bedroom(tab, :free_valve)

@@ -1,15 +1,8 @@
 // What follows when a radiator is bled and only water comes out.
-import test_tabs { BrowserTab, css, open_tab }
-import ../page_helpers { add_radiator, enter_reading, title }
+import test_tabs { BrowserTab, css }
+import ../page_helpers { enter_reading, ground_floor, start_job, title }
 
 with test_tabs
-
-fn begin_job(names: [Str]) -> BrowserTab {
-  tab = open_tab("/?show=job")
-  for name in names { add_radiator(tab, "Ground floor", name) }
-  tab.click("Start the readings")
-  tab
-}
 
 fn read_dry_bedroom(tab: BrowserTab) {
   enter_reading(tab, "Hot all over", "70", "62")
@@ -18,7 +11,7 @@ fn read_dry_bedroom(tab: BrowserTab) {
 
 test "a radiator with no air and a cold flow pipe has its valve looked at, once" {
   set_time_limit(120s)
-  tab = begin_job(["Hall", "Bedroom"])
+  tab = start_job(ground_floor(["Hall", "Bedroom"]))
   read_dry_bedroom(tab)
   expect title(tab) == "Bedroom: bleed the radiator"
   tab.double_click("Only water came out")
@@ -36,7 +29,7 @@ test "a radiator with no air and a cold flow pipe has its valve looked at, once"
 }
 
 test "a radiator that's cold all over with hot pipes is called so, and no hot one is blamed" {
-  tab = begin_job(["Hall", "Lounge", "Bedroom"])
+  tab = start_job(ground_floor(["Hall", "Lounge", "Bedroom"]))
   for back in ["60", "61"] { enter_reading(tab, "Hot all over", "70", back) }
   enter_reading(tab, "Cold all over", "70", "66")
   tab.click("Only water came out")

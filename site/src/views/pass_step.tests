@@ -1,9 +1,9 @@
 // Passes, in a real job with three greedy radiators and a cold bedroom.
 import test_tabs { BrowserTab, css, open_tab, role, wait }
 import ../page_helpers {
-  add_radiator, as_read, behind_its_back, enter_own_turn, enter_reading, full, half, heading,
-  list_four, mend_practice_faults, moved_on, pictured, planned, read_bedroom, read_four,
-  read_greedy_three, settings, start_pass, title, unread,
+  as_read, behind_its_back, enter_own_turn, enter_reading, four_rooms, full, ground_floor, half,
+  heading, mend_practice_faults, moved_on, pictured, planned, read_bedroom, read_four,
+  read_greedy_three, settings, start_job, start_pass, title, unread,
 }
 
 with test_tabs
@@ -41,7 +41,7 @@ test "a plan lists its turns and forecasts every share, and can be cancelled" {
 }
 
 test "no pass is offered while a valve is suspected, and then it leaves a clear path" {
-  tab = list_four([full, full, full, full])
+  tab = start_job(four_rooms())
   read_greedy_three(tab)
   enter_reading(tab, "Cold all over", "19", "18")
   expect title(tab) == "Bedroom: free the valve" and not tab.is_visible("Plan a pass")
@@ -54,9 +54,7 @@ test "no pass is offered while a valve is suspected, and then it leaves a clear 
 }
 
 test "no pass is offered when there's only one valve to turn" {
-  tab = open_tab("/?show=job")
-  for name in ["Hall", "Bedroom"] { add_radiator(tab, "Ground floor", name) }
-  tab.click("Start the readings")
+  tab = start_job(ground_floor(["Hall", "Bedroom"]))
   enter_reading(tab, "Hot all over", "70", "66")
   read_bedroom(tab)
   expect title(tab) == "Hall: close the lockshield by 1½ turns"
@@ -64,7 +62,7 @@ test "no pass is offered when there's only one valve to turn" {
 }
 
 test "no pass is offered while a shut lockshield is still to be opened" {
-  tab = list_four([full, full, full, "shut"])
+  tab = start_job(four_rooms(settings: [full, full, full, "shut"]))
   read_greedy_three(tab)
   enter_reading(tab, "Cold all over", "19", "18")
   expect title(tab) == "Bedroom: open the lockshield by 3 turns"
@@ -160,7 +158,7 @@ test "a turn that's dropped for the sake of those before it is told apart" {
 }
 
 test "beside a blocked radiator, a skip can drop every turn, and each is still named" {
-  tab = list_four(["2 turns open", "2 turns open", "2¾ turns open", full])
+  tab = start_job(four_rooms(settings: ["2 turns open", "2 turns open", "2¾ turns open", full]))
   for back in ["66", "66", "58"] { enter_reading(tab, "Hot all over", "70", back) }
   enter_reading(tab, "Cold all over", "19", "18")
   tab.click("It was already free and turned up")

@@ -1,5 +1,5 @@
 import test_tabs { css, open_tab, role }
-import ../page_helpers { add_radiator, enter_reading, pictured, title }
+import ../page_helpers { enter_reading, ground_floor, pictured, start_job, title }
 
 with test_tabs
 
@@ -65,9 +65,7 @@ test "a slip can be corrected, and the fault that it suggested goes with it" {
 
 test "a hot radiator whose return pipe is colder than the room is refused, and the form is kept" {
   set_time_limit(120s)
-  tab = open_tab("/?show=job")
-  for name in ["Hall", "Lounge", "Bedroom"] { add_radiator(tab, "Ground floor", name) }
-  tab.click("Start the readings")
+  tab = start_job(ground_floor(["Hall", "Lounge", "Bedroom"]))
   for back in ["6", "17.9"] {
     enter_reading(tab, "Hot all over", "70", back)
     expect tab.texts(role(:alert)) == [

@@ -1,9 +1,9 @@
 // Lockshields that won't turn, in a real job with three greedy radiators and a cold bedroom.
 import test_tabs { BrowserTab, css, open_blank_tab, open_tab, role, wait }
 import ../page_helpers {
-  add_radiator, as_read, behind_its_back, enter_own_turn, enter_reading, full, half, heading,
-  list_four, mend_practice_faults, moved_on, pictured, planned, read_bedroom, read_four,
-  read_greedy_three, settings, start_pass, title, unread,
+  as_read, behind_its_back, enter_reading, four_rooms, full, ground_floor, half, heading,
+  list_house, mend_practice_faults, moved_on, pictured, planned, read_bedroom, read_four,
+  read_greedy_three, settings, start_job, start_pass, title, unread,
 }
 
 with test_tabs
@@ -85,8 +85,7 @@ test "the fitter's own turn clears the mark" {
 }
 
 test "with no other valve worth turning there's the card, and the mark ends with the job" {
-  tab = open_tab("/?show=job")
-  for name in ["Hall", "Bedroom"] { add_radiator(tab, "Ground floor", name) }
+  tab = list_house(ground_floor(["Hall", "Bedroom"]))
   for _ in 0..2 {
     tab.click("Start the readings")
     enter_reading(tab, "Hot all over", "70", "66")
@@ -99,7 +98,7 @@ test "with no other valve worth turning there's the card, and the mark ends with
 }
 
 test "beside a lockshield that's seized shut, the others are turned" {
-  tab = list_four([full, full, full, "shut"])
+  tab = start_job(four_rooms(settings: [full, full, full, "shut"]))
   for _ in 0..2 { enter_reading(tab, "Hot all over", "70", "66") }
   enter_reading(tab, "Lukewarm all over", "68", "46")
   enter_reading(tab, "Cold all over", "19", "18")
@@ -112,7 +111,7 @@ test "beside a lockshield that's seized shut, the others are turned" {
 }
 
 test "a house with a lockshield that's seized shut isn't called balanced" {
-  tab = list_four([full, full, full, "shut"])
+  tab = start_job(four_rooms(settings: [full, full, full, "shut"]))
   for _ in 0..3 { enter_reading(tab, "Hot all over", "70", "60") }
   enter_reading(tab, "Cold all over", "19", "18")
   tab.click(wont_turn)
@@ -207,7 +206,7 @@ test "a tab that slept through a mark isn't told to put that lockshield back" {
 }
 
 test "a lockshield that won't shut for a flush is marked, and the flush then leaves it alone" {
-  tab = list_four([half, full, full, full])
+  tab = start_job(four_rooms(settings: [half, full, full, full]))
   enter_reading(tab, "Cold at the bottom", "70", "62")
   enter_reading(tab, "Cold at the top", "70", "62")
   for _ in 0..2 { enter_reading(tab, "Hot all over", "70", "62") }

@@ -1,26 +1,19 @@
 // Sludge in a real job, from the readings to the card.
 import test_tabs { BrowserTab, css, in_row, open_tab }
-import ../page_helpers { add_radiator, enter_reading, pictured, title }
+import ../page_helpers { enter_reading, ground_floor, pictured, start_job, title }
 
 with test_tabs
 
 const hot = "Hot all over"
 const bottom = "Cold at the bottom"
+const three_rooms = ground_floor(["Hall", "Lounge", "Bedroom"])
 const lounge_sludge = "Lounge: suspected of sludge. Flush it, and check the balance afterwards."
-
-// Three medium radiators on the ground floor, each with three turns of travel and fully open.
-fn begin_job() -> BrowserTab {
-  tab = open_tab("/?show=job")
-  for name in ["Hall", "Lounge", "Bedroom"] { add_radiator(tab, "Ground floor", name) }
-  tab.click("Start the readings")
-  tab
-}
 
 fn to_do(tab: BrowserTab) -> List<Text> { tab.texts(css(".notes li span")) }
 
 // Leaves the Lounge's sludge, makes a turn, and reads a second round in which it has this feel.
 fn leave_and_read_again(lounge: Str) -> BrowserTab {
-  tab = begin_job()
+  tab = start_job(three_rooms)
   enter_reading(tab, hot, "70", "54")
   enter_reading(tab, bottom, "70", "62")
   enter_reading(tab, hot, "69", "44")
@@ -56,7 +49,7 @@ test "sludge that was left doesn't hide air, and looking for air doesn't lose th
 }
 
 test "sludge is noticed in a house that runs with a wide drop" {
-  tab = begin_job()
+  tab = start_job(three_rooms)
   for feel in [hot, bottom, hot] { enter_reading(tab, feel, "70", "50") }
   expect title(tab) == "Lounge: flush the radiator"
   tab.click("Leave it for another day")
@@ -64,7 +57,7 @@ test "sludge is noticed in a house that runs with a wide drop" {
 }
 
 test "sludge that shows beside a hot radiator outlasts the readings, until it's flushed" {
-  tab = begin_job()
+  tab = start_job(three_rooms)
   enter_reading(tab, hot, "55", "42")
   enter_reading(tab, bottom, "55", "40")
   enter_reading(tab, hot, "55", "41")
@@ -78,7 +71,7 @@ test "sludge that shows beside a hot radiator outlasts the readings, until it's 
 }
 
 test "a cold bottom is sludge while its return is within five degrees of a hot radiator's" {
-  tab = begin_job()
+  tab = start_job(three_rooms)
   enter_reading(tab, hot, "70", "50")
   enter_reading(tab, bottom, "70", "45")
   enter_reading(tab, hot, "70", "50")
@@ -89,7 +82,7 @@ test "a cold bottom is sludge while its return is within five degrees of a hot r
 }
 
 test "the step names a hot radiator that shows the sludge, and gives both returns" {
-  tab = begin_job()
+  tab = start_job(three_rooms)
   enter_reading(tab, hot, "70", "60")
   enter_reading(tab, bottom, "70", "46")
   enter_reading(tab, hot, "70", "50.5")
@@ -106,7 +99,7 @@ test "the step names a hot radiator that shows the sludge, and gives both return
 }
 
 test "the step is sure of sludge only if the radiator's own pipes show it" {
-  tab = begin_job()
+  tab = start_job(three_rooms)
   enter_reading(tab, hot, "50", "42")
   enter_reading(tab, hot, "50", "38")
   enter_reading(tab, bottom, "49", "33.5")
@@ -123,7 +116,7 @@ test "the step is sure of sludge only if the radiator's own pipes show it" {
 }
 
 test "an early card speaks of a cold bottom that shows no sign, on screen, in print and as text" {
-  tab = begin_job()
+  tab = start_job(three_rooms)
   enter_reading(tab, hot, "70", "64")
   enter_reading(tab, hot, "70", "62")
   enter_reading(tab, bottom, "66", "38")
@@ -138,7 +131,7 @@ test "an early card speaks of a cold bottom that shows no sign, on screen, in pr
 }
 
 test "a balanced card speaks of every cold bottom, and still of the pump" {
-  tab = begin_job()
+  tab = start_job(three_rooms)
   for _ in 0..3 { enter_reading(tab, bottom, "70", "45") }
   expect title(tab) == "The house is balanced"
   expect to_do(tab) == [
@@ -158,7 +151,7 @@ fn read_round(tab: BrowserTab, feels: [Str]) {
 }
 
 fn leave_the_lounge() -> BrowserTab {
-  tab = begin_job()
+  tab = start_job(three_rooms)
   read_round(tab, [hot, bottom, hot])
   tab.click("Leave it for another day")
   tab
@@ -191,7 +184,7 @@ test "a sign that shows after a flush is suspected afresh" {
 }
 
 test "flushing one radiator leaves another's sludge on the card" {
-  tab = begin_job()
+  tab = start_job(three_rooms)
   read_round(tab, [hot, bottom, bottom])
   for _ in 0..2 { tab.click("Leave it for another day") }
   expect tab.count(css(".notes button")) == 2

@@ -1,5 +1,5 @@
 import test_tabs { BrowserTab, css, open_tab }
-import ../page_helpers { add_radiator }
+import ../page_helpers { Listing, add_radiator, full, ground_floor, list_house }
 
 with test_tabs
 
@@ -23,8 +23,7 @@ test "radiators are added, changed and removed, and the picture follows" {
 }
 
 test "a radiator with no name, or another's, stays in the dialog, and Cancel drops it" {
-  tab = open_tab("/?show=job")
-  add_radiator(tab, "Ground floor", "Porch")
+  tab = list_house(ground_floor(["Porch"]))
   add_radiator(tab, "Ground floor", " ")
   expect tab.is_visible("Give the radiator a name, such as its room.")
   tab.type("Name", "porch")
@@ -45,19 +44,16 @@ test "a setting follows its valve's travel" {
 }
 
 test "a radiator can be dragged to another floor" {
-  tab = open_tab("/?show=job")
-  add_radiator(tab, "Ground floor", "Porch")
-  add_radiator(tab, "Ground floor", "Study")
-  add_radiator(tab, "First floor", "Nursery")
+  tab = list_house(
+    ground_floor(["Porch", "Study"]) + [Listing { name: "Nursery", floor: "First floor" }]
+  )
   tab.drag(css(".item b", text: "Porch"), css(".item b", text: "Nursery"))
   expect tab.texts(css(".storey:last-child .caption b")) == ["Study"]
 }
 
 test "a radiator is removed only after a yes to a question that names it" {
-  tab = open_tab("/?show=job")
-  add_radiator(tab, "Ground floor", "Hall")
-  add_radiator(tab, "Ground floor", "Lounge", setting: "1¼ turns open")
-  add_radiator(tab, "Ground floor", "Bedroom")
+  settings = [full, "1¼ turns open", full]
+  tab = list_house(ground_floor(["Hall", "Lounge", "Bedroom"], settings: settings))
   before = tab.stored(:unsent, "house")
   tab.click("Remove Lounge")
   expect tab.is_visible("Remove Lounge?")
@@ -70,8 +66,7 @@ test "a radiator is removed only after a yes to a question that names it" {
 }
 
 test "a double click removes only one radiator" {
-  tab = open_tab("/?show=job")
-  for name in ["Porch", "Study"] { add_radiator(tab, "Ground floor", name) }
+  tab = list_house(ground_floor(["Porch", "Study"]))
   tab.double_click("Remove Porch")
   expect listed(tab) == ["Porch", "Study"]
   tab.double_click("Remove it")
@@ -79,8 +74,7 @@ test "a double click removes only one radiator" {
 }
 
 test "a house is cleared only after a yes" {
-  tab = open_tab("/?show=job")
-  add_radiator(tab, "Ground floor", "Porch")
+  tab = list_house(ground_floor(["Porch"]))
   tab.click("Clear this house")
   tab.click("Cancel")
   expect listed(tab) == ["Porch"]

@@ -1,6 +1,8 @@
 // What the card says of a house that leaves the pump no clear path.
-import test_tabs { BrowserTab, css, open_tab }
-import ../page_helpers { add_radiator, enter_reading, full, half, list_four, title }
+import test_tabs { BrowserTab, css }
+import ../page_helpers {
+  Listing, enter_reading, four_rooms, full, ground_floor, half, start_job, title,
+}
 
 with test_tabs
 
@@ -17,12 +19,7 @@ fn copied(tab: BrowserTab) -> Text {
 test "a throttled house is told to open its lockshields, before the pump is blamed" {
   set_time_limit(120s)
   (setting, lines): (Text, List<Text>) = each(("¼ turn open", [open_them, pump]), (full, [pump]))
-  tab = open_tab("/?show=job")
-  for name in ["Hall", "Lounge", "Study", "Bedroom"] {
-    add_radiator(tab, "Ground floor", name, setting: setting, travel: "5 turns")
-  }
-
-  tab.click("Start the readings")
+  tab = start_job(four_rooms().map(it => Listing { ..it, setting, travel: "5 turns" }))
   for _ in 0..4 { enter_reading(tab, "Lukewarm all over", "64", "36") }
   expect title(tab) == "The house is balanced" and to_do(tab) == lines
   expect copied(tab).contains("\nStill to do\n{lines.join("\n")}\n\n")
@@ -32,10 +29,7 @@ test "a throttled house is told to open its lockshields, before the pump is blam
 
 test "a blocked radiator's lockshield doesn't count as the one that's fully open" {
   hall = each(half, full)
-  tab = open_tab("/?show=job")
-  add_radiator(tab, "Ground floor", "Hall", setting: hall)
-  add_radiator(tab, "Ground floor", "Bedroom")
-  tab.click("Start the readings")
+  tab = start_job(ground_floor(["Hall", "Bedroom"], settings: [hall, full]))
   enter_reading(tab, "Hot all over", "70", "60")
   enter_reading(tab, "Cold all over", "19", "18")
   tab.click("It was already free and turned up")
@@ -46,7 +40,7 @@ test "a blocked radiator's lockshield doesn't count as the one that's fully open
 test "the card tells nobody to turn a seized lockshield" {
   set_time_limit(120s)
   others = each(full, half)
-  tab = list_four([others, others, others, "shut"])
+  tab = start_job(four_rooms(settings: [others, others, others, "shut"]))
   for _ in 0..3 { enter_reading(tab, "Hot all over", "70", "60") }
   enter_reading(tab, "Cold all over", "19", "18")
   tab.click("It won't turn")

@@ -1,19 +1,10 @@
 import test_tabs { BrowserTab, css, open_tab, wait }
 import ../page_helpers {
-  add_radiator, behind_its_back, enter_own_turn, enter_reading, moved_on, pictured, title,
+  add_radiator, behind_its_back, enter_own_turn, enter_reading, ground_floor, list_house, moved_on,
+  pictured, porch_and_nursery, start_job, title,
 }
 
 with test_tabs
-
-// A porch near the boiler, and a nursery upstairs. Each valve has three turns of travel.
-fn begin_job(nursery: Str = "fully open") -> BrowserTab {
-  tab = open_tab("/?show=job")
-  tab.type("Address, for the card", "4 Mill Lane")
-  add_radiator(tab, "First floor", "Nursery", setting: nursery)
-  add_radiator(tab, "Ground floor", "Porch")
-  tab.click("Start the readings")
-  tab
-}
 
 fn make_first_turn(tab: BrowserTab) {
   enter_reading(tab, "Hot all over", "70", "66")
@@ -23,8 +14,7 @@ fn make_first_turn(tab: BrowserTab) {
 }
 
 test "a job won't start without two radiators and a way round" {
-  tab = open_tab("/?show=job")
-  add_radiator(tab, "Ground floor", "Porch", setting: "shut")
+  tab = list_house(ground_floor(["Porch"], settings: ["shut"]))
   tab.click("Start the readings")
   expect tab.is_visible("List at least two radiators to balance.")
   add_radiator(tab, "Ground floor", "Study", setting: "shut")
@@ -34,7 +24,7 @@ test "a job won't start without two radiators and a way round" {
 }
 
 test "a real job goes from the survey to a card, and leaves its settings for the next" {
-  tab = begin_job()
+  tab = start_job(porch_and_nursery(), address: "4 Mill Lane")
   expect not tab.is_visible("Read them all") and not tab.is_visible("Measure this one")
   make_first_turn(tab)
   enter_reading(tab, "Hot all over", "70", "60")
@@ -53,7 +43,7 @@ test "a real job goes from the survey to a card, and leaves its settings for the
 }
 
 test "the amount of a turn is the gap between its two settings, whichever way it goes" {
-  tab = begin_job(nursery: "¾ turn open")
+  tab = start_job(porch_and_nursery(nursery: "¾ turn open"))
   enter_reading(tab, "Hot all over", "70", "66")
   enter_reading(tab, "Lukewarm all over", "66", "38")
   expect title(tab) == "Nursery: open the lockshield by ½ turn"
@@ -68,7 +58,7 @@ test "the amount of a turn is the gap between its two settings, whichever way it
 }
 
 test "the page says why a valve is opened when it's another that takes too much" {
-  tab = begin_job(nursery: "2¾ turns open")
+  tab = start_job(porch_and_nursery(nursery: "2¾ turns open"))
   enter_reading(tab, "Hot all over", "70", "66")
   enter_reading(tab, "Hot all over", "70", "58")
   expect title(tab) == "Nursery: open the lockshield by ¼ turn"
@@ -80,7 +70,7 @@ test "the page says why a valve is opened when it's another that takes too much"
 }
 
 test "a card has the fitter's own turns, how each valve was found, and the day of the last reading" {
-  tab = begin_job(nursery: "¾ turn open")
+  tab = start_job(porch_and_nursery(nursery: "¾ turn open"), address: "4 Mill Lane")
   enter_reading(tab, "Hot all over", "70", "66")
   enter_reading(tab, "Lukewarm all over", "66", "38")
   enter_own_turn(tab, "Nursery", "fully open")
@@ -98,14 +88,14 @@ test "a card has the fitter's own turns, how each valve was found, and the day o
 }
 
 test "a radiator that's flushed is to be put back to its own setting" {
-  tab = begin_job(nursery: "¾ turn open")
+  tab = start_job(porch_and_nursery(nursery: "¾ turn open"))
   enter_reading(tab, "Hot all over", "70", "60")
   enter_reading(tab, "Cold at the bottom", "70", "62")
   expect tab.has_text(css(".how"), "put its lockshield back to ¾ turn open.")
 }
 
 test "air and a stuck valve that weren't found are still to do on the card" {
-  tab = begin_job()
+  tab = start_job(porch_and_nursery())
   enter_reading(tab, "Cold at the top", "70", "60")
   enter_reading(tab, "Lukewarm all over", "29.9", "25")
   tab.click("Only water came out")
@@ -120,7 +110,7 @@ test "air and a stuck valve that weren't found are still to do on the card" {
 
 test "the wait for the pipes to settle counts down, and outlasts a reload" {
   set_time_limit(120s)
-  tab = begin_job()
+  tab = start_job(porch_and_nursery())
   make_first_turn(tab)
   expect tab.has_text(css(".alert"), "Give the pipes 10 more minutes")
   wait(9m + 30s)
@@ -131,7 +121,7 @@ test "the wait for the pipes to settle counts down, and outlasts a reload" {
 }
 
 test "a radiator that was left shut is opened, and not blamed on its valve" {
-  tab = begin_job(nursery: "shut")
+  tab = start_job(porch_and_nursery(nursery: "shut"))
   enter_reading(tab, "Hot all over", "70", "66")
   enter_reading(tab, "Cold all over", "18", "18")
   expect title(tab) == "Nursery: open the lockshield by 3 turns"
@@ -146,7 +136,7 @@ fn end_job(tab: BrowserTab) {
 }
 
 test "a tab that slept through a turn in another has its reading refused" {
-  tab = begin_job()
+  tab = start_job(porch_and_nursery())
   behind_its_back(tab, make_first_turn)
   enter_reading(tab, "Hot all over", "70", "66")
   expect tab.is_visible(moved_on)
@@ -154,7 +144,7 @@ test "a tab that slept through a turn in another has its reading refused" {
 }
 
 test "a turn that's refused was still made, so the readings from before it go" {
-  tab = begin_job()
+  tab = start_job(porch_and_nursery())
   enter_reading(tab, "Hot all over", "70", "66")
   enter_reading(tab, "Lukewarm all over", "66", "38")
   behind_its_back(tab, other => {
@@ -174,7 +164,7 @@ test "a turn that's refused was still made, so the readings from before it go" {
 }
 
 test "a repair that's refused was still made, so the readings from before it go" {
-  tab = begin_job()
+  tab = start_job(porch_and_nursery())
   enter_reading(tab, "Cold at the top", "70", "66")
   enter_reading(tab, "Lukewarm all over", "66", "38")
   behind_its_back(tab, other => other.click("Only water came out"))
@@ -184,7 +174,7 @@ test "a repair that's refused was still made, so the readings from before it go"
 }
 
 test "a flush on a card that's out of date wipes the readings, whether or not it's taken" {
-  tab = begin_job()
+  tab = start_job(porch_and_nursery())
   enter_reading(tab, "Hot all over", "70", "60")
   enter_reading(tab, "Cold at the bottom", "70", "60")
   tab.click("Leave it for another day")
@@ -208,7 +198,7 @@ test "a flush on a card that's out of date wipes the readings, whether or not it
 }
 
 test "a reading that was typed in one job isn't taken in the next" {
-  tab = begin_job()
+  tab = start_job(porch_and_nursery())
   tab.click("Hot all over")
   tab.type("Flow pipe, °C", "70")
   tab.type("Return pipe, °C", "66")
@@ -228,14 +218,14 @@ test "a reading that was typed in one job isn't taken in the next" {
 }
 
 test "a reading for a job that has ended is refused aloud" {
-  tab = begin_job()
+  tab = start_job(porch_and_nursery())
   behind_its_back(tab, end_job)
   enter_reading(tab, "Hot all over", "70", "66")
   expect tab.is_visible(moved_on) and title(tab) == "List the radiators"
 }
 
 test "a turn that was advised in one job isn't entered in the next" {
-  tab = begin_job()
+  tab = start_job(porch_and_nursery())
   enter_reading(tab, "Hot all over", "70", "66")
   enter_reading(tab, "Lukewarm all over", "66", "38")
   behind_its_back(tab, other => {
@@ -253,7 +243,7 @@ test "a turn that was advised in one job isn't entered in the next" {
 }
 
 test "a yes to ending one job doesn't end the next" {
-  tab = begin_job()
+  tab = start_job(porch_and_nursery())
   tab.click("End the job")
   behind_its_back(tab, is_heard: each(false, true), other => {
     end_job(other)
@@ -268,14 +258,6 @@ test "a yes to ending one job doesn't end the next" {
 
 const list_changed = "That wasn't done, because the list was changed or used in another tab."
 
-// The nursery is listed first, and the porch comes before it in a job.
-fn list_two() -> BrowserTab {
-  tab = open_tab("/?show=job")
-  add_radiator(tab, "First floor", "Nursery")
-  add_radiator(tab, "Ground floor", "Porch")
-  tab
-}
-
 fn do_a_job(tab: BrowserTab) {
   tab.click("Start the readings")
   make_first_turn(tab)
@@ -283,7 +265,7 @@ fn do_a_job(tab: BrowserTab) {
 }
 
 test "a list that slept through a job doesn't remove the wrong radiator" {
-  tab = list_two()
+  tab = list_house(porch_and_nursery())
   behind_its_back(tab, do_a_job)
   tab.click("Remove Nursery")
   tab.click("Remove it")
@@ -291,7 +273,7 @@ test "a list that slept through a job doesn't remove the wrong radiator" {
 }
 
 test "a yes to removing one radiator doesn't remove another" {
-  tab = list_two()
+  tab = list_house(porch_and_nursery())
   tab.click("Remove Nursery")
   behind_its_back(tab, do_a_job, is_heard: each(false, true))
   tab.click("Remove it")
@@ -299,7 +281,7 @@ test "a yes to removing one radiator doesn't remove another" {
 }
 
 test "a form that was open all through a job doesn't change what the job left" {
-  tab = list_two()
+  tab = list_house(porch_and_nursery())
   tab.click("Change Porch")
   behind_its_back(tab, do_a_job, is_heard: each(false, true))
   tab.type("Name", "Lobby")
@@ -309,7 +291,7 @@ test "a form that was open all through a job doesn't change what the job left" {
 }
 
 test "a yes to clearing one list doesn't clear another" {
-  tab = list_two()
+  tab = list_house(porch_and_nursery())
   tab.click("Clear this house")
   behind_its_back(tab, do_a_job, is_heard: each(false, true))
   tab.click("Clear it")
@@ -317,7 +299,7 @@ test "a yes to clearing one list doesn't clear another" {
 }
 
 test "a radiator that's added too late for a job is refused aloud" {
-  tab = list_two()
+  tab = list_house(porch_and_nursery())
   behind_its_back(tab, other => other.click("Start the readings"))
   add_radiator(tab, "Ground floor", "Study")
   expect tab.is_visible("Reading 1 of 2") and tab.is_visible(list_changed)
@@ -332,7 +314,7 @@ test "starting the practice again drops what was typed" {
 }
 
 test "practising doesn't disturb a real job" {
-  tab = begin_job()
+  tab = start_job(porch_and_nursery())
   enter_reading(tab, "Hot all over", "70", "66")
   tab.click("The Last Cold Radiator")
   tab.click("Try the practice house")
