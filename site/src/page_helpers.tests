@@ -61,6 +61,10 @@ pub fn start_job(house: [Listing], address: Str? = none) -> BrowserTab {
 
 pub fn title(tab: BrowserTab) -> Text { tab.texts(css("#step-title")).join("") }
 
+pub fn heading(tab: BrowserTab) -> Text {
+  "{tab.texts(css(".step-heading p")).join("")} · {title(tab)}"
+}
+
 pub fn enter_reading(tab: BrowserTab, feel: Str, flow: Str, back: Str) {
   tab.click(feel)
   tab.type("Flow pipe, °C", flow)
@@ -77,6 +81,17 @@ pub fn enter_own_turn(tab: BrowserTab, name: Str, setting: Str) {
 
 // What the picture says of each radiator's pipes, from the top floor down.
 pub fn pictured(tab: BrowserTab) -> List<Text> { tab.texts(css(".caption .figures")) }
+
+// The lockshields' settings in the table of this round's readings.
+pub fn round_settings(tab: BrowserTab) -> List<Text> { tab.texts(css(".readings td:nth-child(2)")) }
+
+pub fn card_settings(tab: BrowserTab) -> List<Text> { tab.texts(css(".setting b")) }
+
+// All that the card has under its settings, with the headings "Repairs" and "Still to do".
+pub fn notes(tab: BrowserTab) -> List<Text> { tab.texts(css(".notes h2, .notes li")) }
+
+// Just the lines under "Still to do", without their buttons.
+pub fn to_do(tab: BrowserTab) -> List<Text> { tab.texts(css(".notes li span")) }
 
 // Gets the practice house as far as its first turn.
 pub fn mend_practice_faults(tab: BrowserTab) {
@@ -122,15 +137,9 @@ pub fn read_four(settings: [Str] = [full, full, full, full]) -> BrowserTab {
   tab
 }
 
-pub fn settings(tab: BrowserTab) -> List<Text> { tab.texts(css(".readings td:nth-child(2)")) }
-
 pub fn planned(tab: BrowserTab) -> List<Text> { tab.texts(css(".plan li")) }
 
 pub fn start_pass(tab: BrowserTab) {
   tab.click("Plan a pass")
   tab.click("Start the pass")
-}
-
-pub fn heading(tab: BrowserTab) -> Text {
-  "{tab.texts(css(".step-heading p")).join("")} · {title(tab)}"
 }

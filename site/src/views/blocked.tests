@@ -1,7 +1,8 @@
 // A real job in which the bedroom gets next to no water.
 import test_tabs { BrowserTab, css, open_tab, role }
 import ../page_helpers {
-  enter_own_turn, enter_reading, full, ground_floor, half, pictured, start_job, title,
+  card_settings, enter_own_turn, enter_reading, full, ground_floor, half, notes, pictured,
+  start_job, title, to_do,
 }
 
 with test_tabs
@@ -40,9 +41,8 @@ test "the only radiator that works stays fully open" {
   tab = start_job(ground_floor(["Hall", "Bedroom"]))
   find_blockage(tab, blockage, ["62"])
   expect title(tab) == "No further turn is likely to help"
-  expect tab.texts(css(".setting b")) == ["fully open", "fully open"]
-  expect tab.texts(css(".notes h2")) == ["Still to do"]
-  expect tab.texts(css(".notes li"))[0].starts_with("Bedroom: {blockage.to_do}")
+  expect card_settings(tab) == ["fully open", "fully open"]
+  expect notes(tab)[0] == "Still to do" and to_do(tab)[0].starts_with("Bedroom: {blockage.to_do}")
   expect_refusal(tab, "Hall", "2¾ turns open")
 }
 

@@ -1,6 +1,6 @@
 // What follows when a radiator is bled and only water comes out.
-import test_tabs { BrowserTab, css }
-import ../page_helpers { enter_reading, ground_floor, start_job, title }
+import test_tabs { BrowserTab }
+import ../page_helpers { enter_reading, ground_floor, notes, start_job, title }
 
 with test_tabs
 
@@ -18,7 +18,8 @@ test "a radiator with no air and a cold flow pipe has its valve looked at, once"
   expect title(tab) == "Bedroom: free the valve"
   tab.click("It was already free and turned up")
   for _ in 0..2 {
-    expect tab.texts(css(".notes li"))[..2] == [
+    expect notes(tab)[..3] == [
+      "Still to do",
       "Bedroom: still cold at the top, though no air came out.",
       "Bedroom: still gets next to no water, though its valve is free. Look for an airlock or a blockage.",
     ]
@@ -33,6 +34,6 @@ test "a radiator that's cold all over with hot pipes is called so, and no hot on
   for back in ["60", "61"] { enter_reading(tab, "Hot all over", "70", back) }
   enter_reading(tab, "Cold all over", "70", "66")
   tab.click("Only water came out")
-  expect tab.texts(css(".notes li"))
-    == ["Bedroom: still cold all over, though no air came out. It may be silted up."]
+  expect notes(tab)
+    == ["Still to do", "Bedroom: still cold all over, though no air came out. It may be silted up."]
 }

@@ -3,7 +3,7 @@ import test_tabs { BrowserTab, css, open_tab, role, wait }
 import ../page_helpers {
   as_read, behind_its_back, enter_own_turn, enter_reading, four_rooms, full, ground_floor, half,
   heading, mend_practice_faults, moved_on, pictured, planned, read_bedroom, read_four,
-  read_greedy_three, settings, start_job, start_pass, title, unread,
+  read_greedy_three, round_settings, start_job, start_pass, title, unread,
 }
 
 with test_tabs
@@ -13,7 +13,7 @@ const single_turn = "Study: close the lockshield by 1½ turns"
 // The step is the single turn, with nothing changed since the readings.
 fn expect_as_read(tab: BrowserTab) {
   expect title(tab) == single_turn and tab.is_visible("Plan a pass")
-  expect settings(tab) == [full, full, full, full] and pictured(tab) == as_read
+  expect round_settings(tab) == [full, full, full, full] and pictured(tab) == as_read
 }
 
 test "a plan lists its turns and forecasts every share, and can be cancelled" {
@@ -77,7 +77,7 @@ test "a pass goes round one valve at a time, and then waits once" {
   expect pictured(tab) == as_read and tab.has_text(css("main"), "137%")
   tab.double_click("I've turned it")
   for _ in 0..2 {
-    expect pictured(tab) == unread and settings(tab) == [half, full, full, full]
+    expect pictured(tab) == unread and round_settings(tab) == [half, full, full, full]
     expect heading(tab) == "Pass: turn 2 of 3 · Lounge: close the lockshield by 1½ turns"
     expect tab.texts(css(".way")) == ["Clockwise, from fully open to 1½ turns open."]
     expect tab.attribute(css(".dial .spindle"), "style") == "--turn: 540deg;"
@@ -107,7 +107,7 @@ test "a pass that's ended part of the way keeps the turns that were made" {
   tab.double_click("Skip this one")
   expect heading(tab) == "Pass: turn 2 of 2 · Study: close the lockshield by 1½ turns"
   tab.double_click("End the pass here")
-  expect settings(tab) == [half, full, full, full] and heading(tab) == "Reading 1 of 4 · Hall"
+  expect round_settings(tab) == [half, full, full, full] and heading(tab) == "Reading 1 of 4 · Hall"
 }
 
 test "a pass in which nothing is turned leaves the readings standing" {
@@ -144,7 +144,7 @@ test "skipping an opening drops the closing that needed it, and the page says wh
     expect not tab.has_text(css(".panel"), "dropped")
   }
 
-  expect settings(tab) == [full, "1 turn open", "1 turn open", half]
+  expect round_settings(tab) == [full, "1 turn open", "1 turn open", half]
 }
 
 test "a turn that's dropped for the sake of those before it is told apart" {
@@ -190,7 +190,7 @@ test "a reading or the fitter's own turn ends a pass for good, but a look at a f
 
   for _ in 0..2 {
     expect heading(tab) == "Reading {if is_reading { 2 } else { 1 }} of 4 · Hall"
-    expect settings(tab)[1..] == [full, full, full]
+    expect round_settings(tab)[1..] == [full, full, full]
     tab.reload()
   }
 }
@@ -246,7 +246,7 @@ test "a tab that slept through a pass can't enter its turn again, or bring it ba
   tab.click(button)
   what_to_check = " Hall: see that the lockshield is {half}. Then read every radiator again."
   expect tab.is_visible(moved_on + if button == "I've turned it" { what_to_check } else { "" })
-  expect heading(tab) == "Reading 1 of 4 · Hall" and settings(tab) == [half, full, full, full]
+  expect heading(tab) == "Reading 1 of 4 · Hall" and round_settings(tab) == [half, full, full, full]
   read_greedy_three(tab)
   read_bedroom(tab)
   expect tab.texts(css(".stages .work")) == ["As found", "Hall to {half}"]
@@ -257,7 +257,7 @@ test "a turn that was made for a pass that has ended still wipes the readings" {
   start_pass(tab)
   behind_its_back(tab, other => other.click("End the pass here"))
   tab.click("I've turned it")
-  expect pictured(tab) == unread and settings(tab) == [full, full, full, full]
+  expect pictured(tab) == unread and round_settings(tab) == [full, full, full, full]
   expect tab.is_visible(
     "{moved_on} Hall: see that the lockshield is fully open. Then read every radiator again."
   )

@@ -1,5 +1,5 @@
 import test_tabs { css, open_tab }
-import ../page_helpers { enter_reading }
+import ../page_helpers { enter_reading, round_settings }
 
 with test_tabs
 
@@ -37,7 +37,7 @@ test "the table and the chart show the figures that were worked out by hand" {
   expect tab.attribute(css(".current .flow-pipe .main:first-child"), "stroke-width") == "7.6"
 
   tab.click("I've turned it")
-  expect tab.texts(css(".readings td:nth-child(2)"))[0] == "1 turn open"
+  expect round_settings(tab)[0] == "1 turn open"
   expect tab.texts(css(".readings td:nth-child(3)")).all(it => it == "–")
   expect tab.count(css(".stages li")) == 1 and tab.count(css(".is-current")) == 0
 }

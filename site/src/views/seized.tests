@@ -2,8 +2,8 @@
 import test_tabs { BrowserTab, css, open_blank_tab, open_tab, role, wait }
 import ../page_helpers {
   as_read, behind_its_back, enter_reading, four_rooms, full, ground_floor, half, heading,
-  list_house, mend_practice_faults, moved_on, pictured, planned, read_bedroom, read_four,
-  read_greedy_three, settings, start_job, start_pass, title, unread,
+  list_house, mend_practice_faults, moved_on, notes, pictured, planned, read_bedroom, read_four,
+  read_greedy_three, round_settings, start_job, start_pass, title, unread,
 }
 
 with test_tabs
@@ -19,7 +19,7 @@ fn line(name: Str, state: Str = "seized, fully open") -> Text {
 fn listed(tab: BrowserTab) -> List<Text> {
   if tab.is_visible("Stop here") { tab.click("Stop here") }
   expect tab.is_visible("Print the card")
-  tab.texts(css(".notes li")).filter(it => it.contains("seized"))
+  notes(tab).filter(it => it.contains("seized"))
 }
 
 fn closes_hall_or_lounge(tab: BrowserTab) -> Bool {
@@ -36,7 +36,7 @@ fn with_study_seized() -> BrowserTab {
 test "a double tap marks one lockshield, and the advice goes on from the same readings" {
   tab = with_study_seized()
   for _ in 0..2 {
-    expect pictured(tab) == as_read and settings(tab) == [full, full, full, full]
+    expect pictured(tab) == as_read and round_settings(tab) == [full, full, full, full]
     expect closes_hall_or_lounge(tab) and tab.count(css(".alert")) == 0
     tab.click("Plan a pass")
     expect planned(tab).map(it => it.cut(':').0) == ["Hall", "Lounge"]
@@ -78,7 +78,7 @@ test "the fitter's own turn clears the mark" {
   expect tab.is_visible(clears)
   tab.type("Lockshield", "2 turns open")
   tab.click("Enter this turn")
-  expect pictured(tab) == unread and settings(tab) == [full, full, "2 turns open", full]
+  expect pictured(tab) == unread and round_settings(tab) == [full, full, "2 turns open", full]
   read_greedy_three(tab)
   read_bedroom(tab)
   expect listed(tab) == []
@@ -116,7 +116,7 @@ test "a house with a lockshield that's seized shut isn't called balanced" {
   enter_reading(tab, "Cold all over", "19", "18")
   tab.click(wont_turn)
   expect title(tab) == stalled
-  expect tab.texts(css(".notes li")) == [line("Bedroom", state: "seized shut")]
+  expect notes(tab) == ["Still to do", line("Bedroom", state: "seized shut")]
 }
 
 test "a tab that slept marks only the lockshield that it showed, and only at that setting" {
@@ -165,7 +165,7 @@ test "a pass carries on past a seized lockshield, and its count follows" {
 
   read_greedy_three(tab)
   read_bedroom(tab)
-  expect settings(tab) == [full, half, half, full] and listed(tab) == [line("Hall")]
+  expect round_settings(tab) == [full, half, half, full] and listed(tab) == [line("Hall")]
 }
 
 test "a mark after a pass's first turn neither ends the pass nor starts the wait again" {

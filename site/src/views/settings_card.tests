@@ -1,9 +1,7 @@
-import test_tabs { BrowserTab, css, open_tab }
-import ../page_helpers { mend_practice_faults, title }
+import test_tabs { css, open_tab }
+import ../page_helpers { card_settings, mend_practice_faults, notes, title }
 
 with test_tabs
-
-fn settings(tab: BrowserTab) -> List<Text> { tab.texts(css(".setting b")) }
 
 test "following the advice balances the practice house, and ends with its card" {
   tab = open_tab("/?show=practice")
@@ -27,12 +25,12 @@ test "following the advice balances the practice house, and ends with its card" 
   expect title(tab) == "The house is balanced"
 
   // These are the settings as found, less the turns above.
-  expect settings(tab)
+  expect card_settings(tab)
     == ["½ turn open", "½ turn open", "1 turn open", "½ turn open", "½ turn open", "fully open"]
   expect tab.texts(css(".setting small")).map(it => it.replace("was ", ""))
     == ["fully open", "1 turn open", "fully open", "fully open", "1 turn open"]
-  expect tab.texts(css(".notes li"))
-    == ["Living room: flushed.", "Bathroom: bled.", "Front bedroom: valve freed."]
+  expect notes(tab)
+    == ["Repairs", "Living room: flushed.", "Bathroom: bled.", "Front bedroom: valve freed."]
   tab.click("Copy as text")
   expect (tab.copied() else "").contains("Back bedroom: fully open")
 }
@@ -42,7 +40,7 @@ test "stopping early gives a card that says so" {
   mend_practice_faults(tab)
   tab.click("Stop here")
   expect title(tab) == "Balancing isn't finished"
-  expect settings(tab)
+  expect card_settings(tab)
     == ["fully open", "1 turn open", "fully open", "fully open", "1 turn open", "fully open"]
   tab.click("Carry on balancing")
   expect tab.is_visible("I've turned it")
@@ -64,8 +62,8 @@ test "sludge can be flushed from an early card, and the practice house is then r
     tab.click(button)
   }
 
-  expect tab.texts(css(".notes li"))
-    == ["Bathroom: bled.", "Front bedroom: valve freed.", "Living room: flushed."]
+  expect notes(tab)
+    == ["Repairs", "Bathroom: bled.", "Front bedroom: valve freed.", "Living room: flushed."]
 }
 
 test "only the card is printed" {

@@ -1,6 +1,6 @@
 // Sludge in a real job, from the readings to the card.
 import test_tabs { BrowserTab, css, in_row, open_tab }
-import ../page_helpers { enter_reading, ground_floor, pictured, start_job, title }
+import ../page_helpers { enter_reading, ground_floor, notes, pictured, start_job, title, to_do }
 
 with test_tabs
 
@@ -8,8 +8,6 @@ const hot = "Hot all over"
 const bottom = "Cold at the bottom"
 const three_rooms = ground_floor(["Hall", "Lounge", "Bedroom"])
 const lounge_sludge = "Lounge: suspected of sludge. Flush it, and check the balance afterwards."
-
-fn to_do(tab: BrowserTab) -> List<Text> { tab.texts(css(".notes li span")) }
 
 // Leaves the Lounge's sludge, makes a turn, and reads a second round in which it has this feel.
 fn leave_and_read_again(lounge: Str) -> BrowserTab {
@@ -143,8 +141,6 @@ test "a balanced card speaks of every cold bottom, and still of the pump" {
 }
 
 const flushed = "I've flushed it"
-
-fn notes(tab: BrowserTab) -> List<Text> { tab.texts(css(".notes h2, .notes li")) }
 
 fn read_round(tab: BrowserTab, feels: [Str]) {
   for feel in feels { enter_reading(tab, feel, "70", "50") }

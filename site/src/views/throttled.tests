@@ -1,15 +1,13 @@
 // What the card says of a house that leaves the pump no clear path.
-import test_tabs { BrowserTab, css }
+import test_tabs { BrowserTab }
 import ../page_helpers {
-  Listing, enter_reading, four_rooms, full, ground_floor, half, start_job, title,
+  Listing, enter_reading, four_rooms, full, ground_floor, half, notes, start_job, title, to_do,
 }
 
 with test_tabs
 
 const open_them = "No unblocked radiator has its lockshield fully open. If the house is cool, open the lockshields further."
 const pump = "Every radiator drops by over 20 °C. Try a higher pump speed, and read them again."
-
-fn to_do(tab: BrowserTab) -> List<Text> { tab.texts(css(".notes li")) }
 
 fn copied(tab: BrowserTab) -> Text {
   tab.click("Copy as text")
@@ -21,10 +19,10 @@ test "a throttled house is told to open its lockshields, before the pump is blam
   (setting, lines): (Text, List<Text>) = each(("¼ turn open", [open_them, pump]), (full, [pump]))
   tab = start_job(four_rooms().map(it => Listing { ..it, setting, travel: "5 turns" }))
   for _ in 0..4 { enter_reading(tab, "Lukewarm all over", "64", "36") }
-  expect title(tab) == "The house is balanced" and to_do(tab) == lines
+  expect title(tab) == "The house is balanced" and notes(tab) == ["Still to do"] + lines
   expect copied(tab).contains("\nStill to do\n{lines.join("\n")}\n\n")
   tab.set_printing(true)
-  expect to_do(tab) == lines
+  expect notes(tab) == ["Still to do"] + lines
 }
 
 test "a blocked radiator's lockshield doesn't count as the one that's fully open" {
@@ -46,6 +44,7 @@ test "the card tells nobody to turn a seized lockshield" {
   tab.click("It won't turn")
   restore = "To restore a setting on a lockshield that isn't seized, shut it clockwise, and then open it by the turns shown."
   expect tab.is_visible(restore) and copied(tab).ends_with("\n{restore}")
+  expect not notes(tab).has("Repairs")
   expect to_do(tab)[0].starts_with("Bedroom: lockshield seized shut.")
   expect to_do(tab)[1..]
     == if others == full {

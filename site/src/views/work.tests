@@ -1,7 +1,7 @@
 import test_tabs { BrowserTab, css, open_tab, wait }
 import ../page_helpers {
-  add_radiator, behind_its_back, enter_own_turn, enter_reading, ground_floor, list_house, moved_on,
-  pictured, porch_and_nursery, start_job, title,
+  add_radiator, behind_its_back, card_settings, enter_own_turn, enter_reading, ground_floor,
+  list_house, moved_on, notes, pictured, porch_and_nursery, start_job, title,
 }
 
 with test_tabs
@@ -32,7 +32,7 @@ test "a real job goes from the survey to a card, and leaves its settings for the
   expect title(tab) == "The house is balanced"
     and tab.has_text(css(".step-heading p"), "4 Mill Lane · ")
   expect tab.is_visible("The temperature drops differ by up to 2.5 °C.")
-  expect tab.texts(css(".setting b")) == ["1½ turns open", "fully open"]
+  expect card_settings(tab) == ["1½ turns open", "fully open"]
   expect tab.texts(css(".settings td:last-child")) == ["10.0°", "12.5°"]
   expect tab.count(css(".setting .open")) == 6 + 12
   tab.click("End the job")
@@ -83,7 +83,7 @@ test "a card has the fitter's own turns, how each valve was found, and the day o
   wait(48h)
   tab.reload()
   expect tab.texts(css(".step-heading p")) == ["4 Mill Lane · Mar 3, 2027"]
-  expect tab.texts(css(".setting b")) == ["¼ turn open", "fully open"]
+  expect card_settings(tab) == ["¼ turn open", "fully open"]
   expect tab.texts(css(".setting small")) == ["was fully open", "was ¾ turn open"]
 }
 
@@ -100,8 +100,8 @@ test "air and a stuck valve that weren't found are still to do on the card" {
   enter_reading(tab, "Lukewarm all over", "29.9", "25")
   tab.click("Only water came out")
   tab.click("It was already free and turned up")
-  expect tab.texts(css(".notes h2")) == ["Still to do"]
-  expect tab.texts(css(".notes li")) == [
+  expect notes(tab) == [
+    "Still to do",
     "Porch: still cold at the top, though no air came out. It may be silted up.",
     "Nursery: still gets next to no water, though its valve is free. Look for an airlock or a blockage.",
     "Nursery: the coolest radiator, with its return at 25.0 °C. If the room is still cold, check its pipes for a restriction.",
@@ -194,7 +194,7 @@ test "a flush on a card that's out of date wipes the readings, whether or not it
   expect pictured(tab) == ["not read", "not read"]
   expect tab.is_visible("{moved_on} Read every radiator again.") == is_flushed_already
   for _ in 0..2 { enter_reading(tab, "Lukewarm all over", "70", "60") }
-  expect tab.texts(css(".notes li")) == ["Nursery: flushed."]
+  expect notes(tab) == ["Repairs", "Nursery: flushed."]
 }
 
 test "a reading that was typed in one job isn't taken in the next" {
