@@ -79,6 +79,11 @@ pub fn enter_own_turn(tab: BrowserTab, name: Str, setting: Str) {
   tab.click("Enter this turn")
 }
 
+pub fn end_job(tab: BrowserTab) {
+  tab.click("End the job")
+  tab.click("End it")
+}
+
 // What the picture says of each radiator's pipes, from the top floor down.
 pub fn pictured(tab: BrowserTab) -> List<Text> { tab.texts(css(".caption .figures")) }
 
@@ -114,6 +119,14 @@ pub fn behind_its_back(tab: BrowserTab, steps: fn(BrowserTab), is_heard: Bool = 
   other.store(:unsent, "house", tab.stored(:unsent, "house"))
   steps(other)
   tab.store(:unsent, "house", other.stored(:unsent, "house"), is_heard: is_heard)
+}
+
+// Reads `porch_and_nursery`, and makes the turn that's advised.
+pub fn make_first_turn(tab: BrowserTab) {
+  enter_reading(tab, "Hot all over", "70", "66")
+  enter_reading(tab, "Lukewarm all over", "66", "38")
+  expect title(tab) == "Porch: close the lockshield by 1½ turns"
+  tab.click("I've turned it")
 }
 
 // The rest are for a real job with three greedy radiators and a cold bedroom.

@@ -1,7 +1,7 @@
 // Lockshields that won't turn, in a real job with three greedy radiators and a cold bedroom.
 import test_tabs { BrowserTab, css, open_blank_tab, open_tab, role, wait }
 import ../page_helpers {
-  as_read, behind_its_back, enter_reading, four_rooms, full, ground_floor, half, heading,
+  as_read, behind_its_back, end_job, enter_reading, four_rooms, full, ground_floor, half, heading,
   list_house, mend_practice_faults, moved_on, notes, pictured, planned, read_bedroom, read_four,
   read_greedy_three, round_settings, start_job, start_pass, title, unread,
 }
@@ -93,7 +93,7 @@ test "with no other valve worth turning there's the card, and the mark ends with
     expect title(tab).starts_with("Hall: close")
     tab.click(wont_turn)
     expect title(tab) == stalled and listed(tab) == [line("Hall")]
-    for button in ["End the job", "End it"] { tab.click(button) }
+    end_job(tab)
   }
 }
 

@@ -82,3 +82,13 @@ test "a house is cleared only after a yes" {
   tab.click("Clear it")
   expect listed(tab).is_empty()
 }
+
+test "a job won't start without two radiators and a way round" {
+  tab = list_house(ground_floor(["Porch"], settings: ["shut"]))
+  tab.click("Start the readings")
+  expect tab.is_visible("List at least two radiators to balance.")
+  add_radiator(tab, "Ground floor", "Study", setting: "shut")
+  expect tab.count(css(".alert")) == 0
+  tab.click("Start the readings")
+  expect tab.has_text(css(".alert"), "Every lockshield is shut.")
+}

@@ -1,27 +1,11 @@
-import test_tabs { BrowserTab, css, open_tab, wait }
+// An ordinary job, from its first reading to its card.
+import test_tabs { css, open_tab, wait }
 import ../page_helpers {
-  add_radiator, behind_its_back, card_settings, enter_own_turn, enter_reading, ground_floor,
-  list_house, moved_on, notes, pictured, porch_and_nursery, start_job, title,
+  card_settings, end_job, enter_own_turn, enter_reading, make_first_turn, notes, pictured,
+  porch_and_nursery, start_job, title,
 }
 
 with test_tabs
-
-fn make_first_turn(tab: BrowserTab) {
-  enter_reading(tab, "Hot all over", "70", "66")
-  enter_reading(tab, "Lukewarm all over", "66", "38")
-  expect title(tab) == "Porch: close the lockshield by 1½ turns"
-  tab.click("I've turned it")
-}
-
-test "a job won't start without two radiators and a way round" {
-  tab = list_house(ground_floor(["Porch"], settings: ["shut"]))
-  tab.click("Start the readings")
-  expect tab.is_visible("List at least two radiators to balance.")
-  add_radiator(tab, "Ground floor", "Study", setting: "shut")
-  expect tab.count(css(".alert")) == 0
-  tab.click("Start the readings")
-  expect tab.has_text(css(".alert"), "Every lockshield is shut.")
-}
 
 test "a real job goes from the survey to a card, and leaves its settings for the next" {
   tab = start_job(porch_and_nursery(), address: "4 Mill Lane")
@@ -35,8 +19,7 @@ test "a real job goes from the survey to a card, and leaves its settings for the
   expect card_settings(tab) == ["1½ turns open", "fully open"]
   expect tab.texts(css(".settings td:last-child")) == ["10.0°", "12.5°"]
   expect tab.count(css(".setting .open")) == 6 + 12
-  tab.click("End the job")
-  tab.click("End it")
+  end_job(tab)
   expect tab.texts(css(".item small")) == ["Medium, 1½ turns open", "Medium, fully open"]
   tab.click("Start the readings")
   expect pictured(tab) == ["not read", "not read"]
@@ -128,181 +111,6 @@ test "a radiator that was left shut is opened, and not blamed on its valve" {
   expect tab.texts(css(".way")) == ["Anticlockwise, from shut to fully open."]
   expect tab.attribute(css(".dial .spindle"), "style") == "--turn: -1080deg;"
   expect tab.texts(css(".share")) == ["200%", "0%"]
-}
-
-fn end_job(tab: BrowserTab) {
-  tab.click("End the job")
-  tab.click("End it")
-}
-
-test "a tab that slept through a turn in another has its reading refused" {
-  tab = start_job(porch_and_nursery())
-  behind_its_back(tab, make_first_turn)
-  enter_reading(tab, "Hot all over", "70", "66")
-  expect tab.is_visible(moved_on)
-  expect pictured(tab) == ["not read", "not read"] and tab.value("Flow pipe, °C") == ""
-}
-
-test "a turn that's refused was still made, so the readings from before it go" {
-  tab = start_job(porch_and_nursery())
-  enter_reading(tab, "Hot all over", "70", "66")
-  enter_reading(tab, "Lukewarm all over", "66", "38")
-  behind_its_back(tab, other => {
-    other.click("Read again")
-    other.click("Read them again")
-    enter_reading(other, "Hot all over", "70", "65")
-  })
-
-  tab.click("I've turned it")
-  expect pictured(tab) == ["not read", "not read"]
-
-  // The page doesn't have the turn, so it asks for the valve to be put back.
-  wait(30s)
-  expect tab.is_visible(
-    "{moved_on} Porch: see that the lockshield is fully open. Then read every radiator again."
-  )
-}
-
-test "a repair that's refused was still made, so the readings from before it go" {
-  tab = start_job(porch_and_nursery())
-  enter_reading(tab, "Cold at the top", "70", "66")
-  enter_reading(tab, "Lukewarm all over", "66", "38")
-  behind_its_back(tab, other => other.click("Only water came out"))
-  tab.click("I let the air out")
-  expect pictured(tab) == ["not read", "not read"]
-  expect tab.is_visible("{moved_on} Read every radiator again.")
-}
-
-test "a flush on a card that's out of date wipes the readings, whether or not it's taken" {
-  tab = start_job(porch_and_nursery())
-  enter_reading(tab, "Hot all over", "70", "60")
-  enter_reading(tab, "Cold at the bottom", "70", "60")
-  tab.click("Leave it for another day")
-  is_flushed_already = each(false, true)
-  behind_its_back(tab, other => {
-    if is_flushed_already {
-      other.click("I've flushed it")
-    } else {
-      other.click("Read again")
-      other.click("Read them again")
-    }
-
-    enter_reading(other, "Hot all over", "70", "61")
-  })
-
-  tab.click("I've flushed it")
-  expect pictured(tab) == ["not read", "not read"]
-  expect tab.is_visible("{moved_on} Read every radiator again.") == is_flushed_already
-  for _ in 0..2 { enter_reading(tab, "Lukewarm all over", "70", "60") }
-  expect notes(tab) == ["Repairs", "Nursery: flushed."]
-}
-
-test "a reading that was typed in one job isn't taken in the next" {
-  tab = start_job(porch_and_nursery())
-  tab.click("Hot all over")
-  tab.type("Flow pipe, °C", "70")
-  tab.type("Return pipe, °C", "66")
-  is_heard = each(false, true)
-  behind_its_back(tab, is_heard: is_heard, other => {
-    make_first_turn(other)
-    end_job(other)
-    other.click("Start the readings")
-  })
-
-  if not is_heard {
-    tab.click("Save reading")
-    expect tab.is_visible(moved_on)
-  }
-
-  expect pictured(tab) == ["not read", "not read"] and tab.value("Flow pipe, °C") == ""
-}
-
-test "a reading for a job that has ended is refused aloud" {
-  tab = start_job(porch_and_nursery())
-  behind_its_back(tab, end_job)
-  enter_reading(tab, "Hot all over", "70", "66")
-  expect tab.is_visible(moved_on) and title(tab) == "List the radiators"
-}
-
-test "a turn that was advised in one job isn't entered in the next" {
-  tab = start_job(porch_and_nursery())
-  enter_reading(tab, "Hot all over", "70", "66")
-  enter_reading(tab, "Lukewarm all over", "66", "38")
-  behind_its_back(tab, other => {
-    end_job(other)
-    other.click("Remove Porch")
-    other.click("Remove it")
-    add_radiator(other, "Ground floor", "Cellar")
-    other.click("Start the readings")
-    enter_reading(other, "Hot all over", "70", "60")
-    enter_reading(other, "Hot all over", "70", "60")
-  })
-
-  tab.click("I've turned it")
-  expect tab.is_visible(moved_on) and title(tab) == "The house is balanced"
-}
-
-test "a yes to ending one job doesn't end the next" {
-  tab = start_job(porch_and_nursery())
-  tab.click("End the job")
-  behind_its_back(tab, is_heard: each(false, true), other => {
-    end_job(other)
-    other.click("Start the readings")
-    enter_reading(other, "Hot all over", "70", "60")
-  })
-
-  tab.click("End it")
-  tab.reload()
-  expect pictured(tab) == ["not read", "70.0° → 60.0°"]
-}
-
-const list_changed = "That wasn't done, because the list was changed or used in another tab."
-
-fn do_a_job(tab: BrowserTab) {
-  tab.click("Start the readings")
-  make_first_turn(tab)
-  end_job(tab)
-}
-
-test "a list that slept through a job doesn't remove the wrong radiator" {
-  tab = list_house(porch_and_nursery())
-  behind_its_back(tab, do_a_job)
-  tab.click("Remove Nursery")
-  tab.click("Remove it")
-  expect tab.texts(css(".item b")) == ["Porch", "Nursery"] and tab.is_visible(list_changed)
-}
-
-test "a yes to removing one radiator doesn't remove another" {
-  tab = list_house(porch_and_nursery())
-  tab.click("Remove Nursery")
-  behind_its_back(tab, do_a_job, is_heard: each(false, true))
-  tab.click("Remove it")
-  expect tab.texts(css(".item b")) == ["Porch", "Nursery"] and tab.is_visible(list_changed)
-}
-
-test "a form that was open all through a job doesn't change what the job left" {
-  tab = list_house(porch_and_nursery())
-  tab.click("Change Porch")
-  behind_its_back(tab, do_a_job, is_heard: each(false, true))
-  tab.type("Name", "Lobby")
-  tab.click("Save radiator")
-  expect tab.texts(css(".item")) == ["Porch Medium, 1½ turns open", "Nursery Medium, fully open"]
-  expect tab.is_visible(list_changed)
-}
-
-test "a yes to clearing one list doesn't clear another" {
-  tab = list_house(porch_and_nursery())
-  tab.click("Clear this house")
-  behind_its_back(tab, do_a_job, is_heard: each(false, true))
-  tab.click("Clear it")
-  expect tab.texts(css(".item b")) == ["Porch", "Nursery"] and tab.is_visible(list_changed)
-}
-
-test "a radiator that's added too late for a job is refused aloud" {
-  tab = list_house(porch_and_nursery())
-  behind_its_back(tab, other => other.click("Start the readings"))
-  add_radiator(tab, "Ground floor", "Study")
-  expect tab.is_visible("Reading 1 of 2") and tab.is_visible(list_changed)
 }
 
 test "starting the practice again drops what was typed" {
