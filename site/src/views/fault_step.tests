@@ -1,6 +1,6 @@
 import test_tabs { css, open_tab }
 import ../helpers { job_with }
-import ../page_helpers { enter_reading, pictured, title }
+import ../page_helpers { enter_reading, ground_floor, notes, pictured, start_job, title }
 
 with test_tabs
 
@@ -41,6 +41,24 @@ test "a thermostatic head that had to be turned up is entered as a repair" {
     == ["I freed it, or turned the head up", "It was already free and turned up"]
   tab.click("I freed it, or turned the head up")
   expect pictured(tab).all(it => it == "not read")
+}
+
+test "air that comes back is bled again with a warning, and the card lists both repairs" {
+  set_time_limit(120s)
+  tab = start_job(ground_floor(["Hall", "Bedroom"]))
+  enter_reading(tab, "Hot all over", "70", "60")
+  enter_reading(tab, "Cold all over", "70", "66")
+  expect title(tab) == "Bedroom: bleed the radiator" and tab.count(css(".alert")) == 0
+  expect tab.texts(css(".evidence"))
+    == ["It's cold although hot water is passing along the bottom, so it's probably full of air."]
+  tab.click("I let the air out")
+  enter_reading(tab, "Hot all over", "70", "60")
+  enter_reading(tab, "Cold at the top", "70", "60")
+  expect title(tab) == "Bedroom: bleed the radiator"
+  expect tab.has_text(css(".alert"), "You've mended this once already.")
+  tab.click("I let the air out")
+  for _ in 0..2 { enter_reading(tab, "Hot all over", "70", "60") }
+  expect notes(tab) == ["Repairs", "Bedroom: bled.", "Bedroom: bled."]
 }
 
 test "a double click mends only one fault" {

@@ -1,5 +1,5 @@
 import test_tabs { css, open_tab, role }
-import ../page_helpers { enter_reading, ground_floor, pictured, start_job, title }
+import ../page_helpers { enter_reading, ground_floor, heading, pictured, start_job, title }
 
 with test_tabs
 
@@ -84,4 +84,27 @@ test "a hot radiator whose return pipe is colder than the room is refused, and t
   }
 
   expect title(tab) == "The house is balanced"
+}
+
+test "a hot radiator with cold pipes is refused, and so is a pipe over 100 °C" {
+  tab = start_job(ground_floor(["Hall", "Bedroom"]))
+  enter_reading(tab, "Hot all over", "29.9", "25")
+  expect tab.texts(role(:alert))
+    == ["A radiator can't be hot all over with both pipes under 30 °C. Check the thermometer."]
+  enter_reading(tab, "Lukewarm all over", "100.1", "60")
+  expect tab.texts(role(:alert))
+    == ["Give the flow pipe's temperature, from 0 to 100 °C, such as 68.5."]
+  expect pictured(tab) == ["not read", "not read"]
+  enter_reading(tab, "Lukewarm all over", "100", "60")
+  expect pictured(tab) == ["100.0° → 60.0°", "not read"]
+}
+
+test "the Enter key in the return pipe's field saves the reading" {
+  tab = start_job(ground_floor(["Hall", "Bedroom"]))
+  tab.click("Hot all over")
+  tab.type("Flow pipe, °C", "70")
+  tab.type("Return pipe, °C", "62")
+  tab.press_in("Return pipe, °C", "enter")
+  expect pictured(tab) == ["70.0° → 62.0°", "not read"]
+  expect heading(tab) == "Reading 2 of 2 · Bedroom"
 }

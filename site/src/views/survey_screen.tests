@@ -33,6 +33,20 @@ test "a radiator with no name, or another's, stays in the dialog, and Cancel dro
   expect listed(tab) == ["Porch"]
 }
 
+test "a name can have 40 letters, and the next radiator starts with the last one's travel" {
+  tab = list_house([])
+  add_radiator(tab, "Ground floor", "a".repeat(41), travel: "5 turns")
+  expect tab.is_visible("Keep the name to 40 letters.") and listed(tab).is_empty()
+  tab.type("Name", "a".repeat(40))
+  tab.click("Save radiator")
+  expect listed(tab) == ["a".repeat(40)]
+  tab.click("Add a radiator: First floor")
+
+  // A lockshield's two fields count in quarter turns.
+  expect ["Floor", "Size", "Lockshield's travel", "Its setting now"].map(it => tab.value(it))
+    == ["first", "medium", "20", "20"]
+}
+
 test "a setting follows its valve's travel" {
   tab = open_tab("/?show=job")
   tab.click("Add a radiator: Ground floor")

@@ -25,6 +25,15 @@ test "a throttled house is told to open its lockshields, before the pump is blam
   expect notes(tab) == ["Still to do"] + lines
 }
 
+test "an early card says to open the lockshields too" {
+  tab = start_job(ground_floor(["Hall", "Bedroom"], settings: ["2 turns open", "2 turns open"]))
+  enter_reading(tab, "Hot all over", "70", "66")
+  enter_reading(tab, "Lukewarm all over", "68", "46")
+  expect title(tab) == "Hall: close the lockshield by 1 turn"
+  tab.click("Stop here")
+  expect title(tab) == "Balancing isn't finished" and to_do(tab) == [open_them]
+}
+
 test "a blocked radiator's lockshield doesn't count as the one that's fully open" {
   hall = each(half, full)
   tab = start_job(ground_floor(["Hall", "Bedroom"], settings: [hall, full]))
