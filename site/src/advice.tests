@@ -1,5 +1,8 @@
 import random
-import ./helpers { felt, half_close, job_with, made_up_house, read_all, three_greedy, with_seized }
+import ./fitter { Fitter, coldest_return }
+import ./helpers {
+  excuse_all, felt, half_close, job_with, made_up_house, read_all, three_greedy, with_seized,
+}
 import ./plumbing { Hidden, Plumbing }
 import ./practice
 import ./radiator { Radiator }
@@ -34,28 +37,12 @@ test "a house is balanced when its drops are within five degrees" {
   expect next_step(job_with([12, 12], [felt(:hot, 70, 62), felt(:lukewarm, 40, 32)])) is :turn(_)
 }
 
-// Does as the advice says until the job ends, and returns the number of turns.
+// A fitter who gets everything right sees the job through. Returns the number of turns.
 fn follow(edit job: Job, plumbing: Plumbing) -> Int {
-  var turns = 0
-  loop {
-    match next_step(job) {
-      :read(_) => plumbing.read_all(edit job)
-      :mend(at, fault) => if plumbing.fault(job, at) == fault {
-        job.mend(at, fault)
-      } else {
-        job.excuse(at, fault)
-      }
-      :turn(turn) | :open_shut(turn) => {
-        job.turn(turn)
-        turns += 1
-      }
-      :start_heating | :balanced | :stalled => return turns
-    }
-  }
-}
-
-fn coldest_return(readings: [Reading]) -> Int {
-  readings.map(it => it.back).min() else panic("no readings")
+  var fitter = Fitter(job, plumbing)
+  fitter.follow()
+  job = fitter.job()
+  fitter.turns
 }
 
 test "the practice house is balanced in seven turns" {
@@ -268,7 +255,7 @@ test "the advice gives up on a turn that has twice been taken back" {
 test "any readings at all get an answer" (rooms: List<(Radiator, Reading)>) {
   var job = Job(rooms.map(room => room.0)) catch _ { return }
   read_all(edit job, rooms.map(room => room.1))
-  while next_step(job) is :mend(at, fault) { job.excuse(at, fault) }
+  excuse_all(edit job)
   if next_step(job) is :turn(turn) | :open_shut(turn) { job.turn(turn) }
 }
 
@@ -321,7 +308,7 @@ test "a pass leaves out a turn that has twice been taken back" {
 test "whatever the readings, the job takes each turn of a pass" (rooms: List<(Radiator, Reading)>) {
   var job = Job(rooms.map(room => room.0)) catch _ { return }
   read_all(edit job, rooms.map(room => room.1))
-  while next_step(job) is :mend(at, fault) { job.excuse(at, fault) }
+  excuse_all(edit job)
   for turn in plan_pass(job) else [] { job.turn(turn) }
 }
 

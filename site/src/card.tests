@@ -1,4 +1,4 @@
-import ./helpers { felt, job_with, read_all, row_of, with_seized }
+import ./helpers { excuse_all, felt, job_with, read_all, row_of, with_seized }
 import ./job { Turn }
 import ./reading { Feel }
 
@@ -145,7 +145,7 @@ fn card_of(rooms: [(Setting, Reading, Bool)]) -> Card? {
     if room.2 { job.seize(at) }
   }
 
-  while advice.next_step(job) is :mend(at, fault) { job.excuse(at, fault) }
+  excuse_all(edit job)
   write(job)
 }
 

@@ -1,5 +1,6 @@
 // Small houses for the tests of the rules.
 import random
+import ./advice
 import ./job { Job, Turn }
 import ./plumbing { Hidden, Plumbing }
 import ./radiator { Floor, Kind, Radiator }
@@ -29,6 +30,11 @@ pub fn job_with(settings: [Quarters], readings: [Reading]) -> Job {
   var job = Job(row_of(settings))
   read_all(edit job, readings)
   job
+}
+
+// Looks into each fault that the advice brings up, and mends none.
+pub fn excuse_all(edit job: Job) {
+  while advice.next_step(job) is :mend(at, fault) { job.excuse(at, fault) }
 }
 
 pub fn with_seized(take job: Job, rooms: [Size]) -> Job {

@@ -1,9 +1,8 @@
 // Goes round made-up houses in every sort of way, beside a plain list of the turns to come.
 import json
 import random
-import ./advice
 import ./card
-import ./helpers { made_up_house }
+import ./helpers { excuse_all, made_up_house }
 import ./visit { Entry, Visit }
 
 const now = Moment.from_ms(0)
@@ -28,7 +27,7 @@ fn scarce_paths(seed: Int) -> Job {
 
   var job = Job(radiators)
   plumbing.read_all(edit job)
-  while advice.next_step(job) is :mend(at, fault) { job.excuse(at, fault) }
+  excuse_all(edit job)
   job
 }
 

@@ -3,76 +3,29 @@
 import random
 import ./advice
 import ./card
-import ./draft { Draft }
-import ./helpers { made_up_house, read_all }
-import ./job { Job, Turn }
+import ./fitter { Fitter, Habits, coldest_return }
+import ./helpers { excuse_all, made_up_house, read_all }
+import ./job { Job }
 import ./overview
 import ./plumbing { Plumbing }
 import ./radiator { Radiator }
 import ./reading { Reading, spread }
-import ./visit { Entry, Visit }
 
 const houses = 200
-const now = Moment.from_ms(0)
-
-// `marked` is the fitter's own note of the lockshields that the page has been told about.
-type Fitter {
-  visit: Visit,
-  plumbing: Plumbing,
-  wont_turn: List<Bool>,
-  marked: List<Size> = [],
-  turns: Int = 0,
-}
 
 // One lockshield in four won't turn, and some of those are shut.
-fn old_house(seed: Int) -> Fitter {
+fn old_house(seed: Int, takes_passes: Bool) -> Fitter {
   (house, plumbing) = made_up_house(seed)
-  var rng = random.stream(seed, 5), radiators = house.radiators(), wont_turn = List<Bool>()
+  var rng = random.stream(seed, 5), radiators = house.radiators(), wont_turn = List<Size>()
   for at, edit radiator in radiators {
-    wont_turn.push(rng.chance(0.25))
-    if at > 0 and wont_turn[at] and rng.chance(0.3) { radiator.valve.open = 0 }
+    if not rng.chance(0.25) { continue }
+    wont_turn.push(at)
+    if at > 0 and rng.chance(0.3) { radiator.valve.open = 0 }
   }
 
   var job = Job(radiators)
   plumbing.read_all(edit job)
-  Fitter { visit: Visit("", job), plumbing, wont_turn }
-}
-
-fn Fitter.try_turn(edit self, turn: Turn, done: Entry, seized: Entry) {
-  expect not @marked.has(turn.room)
-  if @wont_turn[turn.room] {
-    @marked.push(turn.room)
-    @visit.enter(seized, now)
-  } else {
-    @turns += 1
-    @visit.enter(done, now)
-  }
-}
-
-fn Fitter.follow(edit self, takes_passes: Bool) {
-  loop {
-    if takes_passes and @visit.plan() is some(plan) { @visit.enter(:pass_started(plan), now) }
-    if copy @visit.pass is some(pass) {
-      @try_turn(pass.next_turn(), :pass_turned(pass), :pass_seized(pass))
-      continue
-    }
-
-    match advice.next_step(@visit.job) {
-      :read(at) => {
-        var draft = Draft(@visit.job, at)
-        draft.fill(@plumbing.read(@visit.job, at))
-        @visit.enter(:reading(draft.finish()), now)
-      }
-      :mend(at, fault) => @visit.enter(:excused(at, fault), now)
-      :turn(turn) | :open_shut(turn) =>
-        @try_turn(turn, :turned(turn), :seized(turn.room, turn.from))
-      :start_heating | :balanced | :stalled => return
-    }
-  }
-}
-
-fn coldest_return(readings: [Reading]) -> Int {
-  readings.map(it => it.back).min() else panic("no readings")
+  Fitter(job, plumbing, habits: Habits { takes_passes }, wont_turn: wont_turn)
 }
 
 // Of the houses where a lockshield was marked, how many had one seized shut, and in how many the
@@ -82,12 +35,12 @@ data Tally { marked: Int = 0, shut: Int = 0, even: Int = 0 }
 fn tally_of(takes_passes: Bool) -> Tally {
   var tally = Tally {}
   for seed in 0..houses {
-    var fitter = old_house(seed)
-    before = fitter.visit.job.open_readings()
-    fitter.follow(takes_passes)
+    var fitter = old_house(seed, takes_passes)
+    before = fitter.job().open_readings()
+    fitter.follow()
     if fitter.marked.is_empty() { continue }
 
-    job = fitter.visit.job
+    job = fitter.job()
     after = job.open_readings()
     expect fitter.turns <= 3 * job.rooms.size
     expect coldest_return(after) >= coldest_return(before) and spread(after) <= spread(before)
@@ -108,10 +61,11 @@ fn listed(job: Job) -> List<Text> {
 
 // Whether the open radiators end up balanced, if just the shut lockshields are seized.
 fn ends_even(radiators: [Radiator], plumbing: Plumbing) -> Bool {
-  wont_turn = radiators.map(it => it.valve.is_shut())
-  var fitter = Fitter { visit: Visit("", Job(radiators)), plumbing, wont_turn }
-  fitter.follow(false)
-  advice.is_balanced(fitter.visit.job.open_readings())
+  wont_turn =
+    List.filled_by(radiators.size, at => Size(at)).filter(at => radiators[at].valve.is_shut())
+  var fitter = Fitter(Job(radiators), plumbing, wont_turn: wont_turn)
+  fitter.follow()
+  advice.is_balanced(fitter.job().open_readings())
 }
 
 // README.md gives the figures in these three tests, so change it when they change.
@@ -151,7 +105,7 @@ test "any readings and marks get an answer, a forecast and a card" (
     if room.2 { job.seize(at) }
   }
 
-  while advice.next_step(job) is :mend(at, fault) { job.excuse(at, fault) }
+  excuse_all(edit job)
   if not job.has_heat() { return }
   expect card.write(job) is not none
   if advice.next_step(job) is :turn(advised) {
