@@ -210,15 +210,22 @@ fn is_choked(room: Room) -> Bool {
 fn blockages(job: Job) -> List<Bool> { job.rooms.map(room => room.is_blocked()) }
 
 fn is_wise(job: Job, turn: Turn) -> Bool {
-  is_allowed(turn, job.radiators(), blockages(job)) and is_gentle(job, turn)
+  is_allowed(turn, job.radiators(), blockages(job)) and is_advisable(job, turn)
 }
 
-fn is_gentle(job: Job, turn: Turn) -> Bool {
-  if job.rooms[turn.room].is_seized { return false }
+// What's asked of a turn that the page suggests, and not of the fitter's own.
+fn is_advisable(job: Job, turn: Turn) -> Bool {
+  not job.rooms[turn.room].is_seized and not has_been_made_twice(job, turn) and is_gentle(job, turn)
+}
 
-  // A quarter turn can be too coarse, and the advice mustn't go to and fro for ever. A turn is
-  // offered a second time in case the first was entered by mistake.
-  if job.log.count(work => work == :turned(turn)) >= 2 { return false }
+// A quarter turn can be too coarse, and the advice mustn't go to and fro for ever. A turn is
+// offered a second time in case the first was entered by mistake.
+fn has_been_made_twice(job: Job, turn: Turn) -> Bool {
+  job.log.count(work => work == :turned(turn)) >= 2
+}
+
+// It opens a valve, or closes at most half of what's open on a radiator that isn't the coldest.
+fn is_gentle(job: Job, turn: Turn) -> Bool {
   if turn.to > turn.from { return true }
   own = job.readings()[turn.room]
   2 * turn.to >= turn.from and job.open_readings().any(other => other.back < own.back)
@@ -227,5 +234,5 @@ fn is_gentle(job: Job, turn: Turn) -> Bool {
 // A radiator with no water would only have its lockshield opened again after the next round.
 fn suits_a_pass(job: Job, turn: Turn) -> Bool {
   reading = job.rooms.get(turn.room)?.reading() else return false
-  is_gentle(job, turn) and (reading.is_fed() or not turn.is_closing())
+  is_advisable(job, turn) and (reading.is_fed() or not turn.is_closing())
 }

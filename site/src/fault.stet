@@ -1,6 +1,6 @@
 // Tells a fault in one radiator from a shortage of water, which is all that balancing can mend.
 import json { Json }
-import ./reading { Reading, room, warm_pipe }
+import ./reading { Reading, room_temperature, warm_pipe }
 
 pub table Fault | label: Str    | repair: Str {
   air           | "Air"         | "bled"
@@ -15,7 +15,8 @@ const like_returns = 50
 
 // Water that's moving briskly gets to the return pipe with at least two thirds of its heat.
 pub fn is_brisk(reading: Reading) -> Bool {
-  reading.back >= warm_pipe and 3 * (reading.back - room) >= 2 * (reading.flow - room)
+  reading.back >= warm_pipe
+    and 3 * (reading.back - room_temperature) >= 2 * (reading.flow - room_temperature)
 }
 
 // Whether `other` is hot all over on about as little water as this radiator has.

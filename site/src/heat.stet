@@ -1,7 +1,7 @@
 // Links the water that goes through a radiator to how much it cools. The water's lead over the room
 // dies away exponentially along the radiator, so two temperatures and a size give the flow.
 import ./radiator { Kind }
-import ./reading { Reading, room }
+import ./reading { Reading, room_temperature }
 
 // A litre a minute carries this many watts for each degree that it cools.
 const watts_per_degree = 69.7
@@ -15,8 +15,8 @@ fn slow_flow(kind: Kind) -> F64 { F64(kind.watts) / 50.0 / watts_per_degree }
 // The litres a minute that a reading points to. One that isn't fed is taken to get a trickle.
 pub fn flow_from(reading: Reading, kind: Kind) -> F64 {
   if not reading.is_fed() { return slow_flow(kind) / 20.0 }
-  lead = reading.flow - room
-  lead_left = (reading.back - room).clamp(least_difference, lead - least_difference)
+  lead = reading.flow - room_temperature
+  lead_left = (reading.back - room_temperature).clamp(least_difference, lead - least_difference)
   slow_flow(kind) / (F64(lead) / F64(lead_left)).ln()
 }
 

@@ -1,5 +1,6 @@
-// One visit to one house. Every change to a valve or a reading goes through the methods here, so
-// the claims in this file hold whatever the page does.
+// A job: the state of each radiator in a house, and the log of what has been done to them. Every
+// change to a valve or a reading goes through the methods here, so the claims in this file hold
+// whatever the page does. visit.stet wraps a job with its address, its times and any pass.
 import json { Json }
 import ./fault { Fault, diagnose, keeps_up_with }
 import ./job_v1 { JobV1 }
@@ -66,7 +67,12 @@ pub type Refusal =
   | too_few_radiators
   | all_shut
   | out_of_date
+
+  // A room's fault has to be seen to before it's read again.
   | fault_first
+
+  // No valve is turned until a full round, with the heating on, has left no fault waiting.
+  | not_ready_to_balance
   | no_such_fault
   | not_allowed
 
@@ -602,7 +608,7 @@ pub fn Job.turn(edit self, turn: Turn) {
 
   claim every i in 0..@rooms.size { @is_blocked(i) == old @is_blocked(i) }
 
-  if not @may_balance() { fail Refusal.fault_first }
+  if not @may_balance() { fail Refusal.not_ready_to_balance }
   if not @allows(turn) { fail Refusal.not_allowed }
   @begin_round(:turned(turn))
   @rooms[turn.room].radiator.valve.open = turn.to

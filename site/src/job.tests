@@ -61,21 +61,21 @@ test "a slip can be put right straight after a turn, but not halfway through a r
   expect job.history.size == 1
   read_all(edit job, [hot])
   expect not job.may_balance()
-  expect job.turn(Turn { room: 0, from: 7, to: 8 }) fails Refusal.fault_first
+  expect job.turn(Turn { room: 0, from: 7, to: 8 }) fails Refusal.not_ready_to_balance
 }
 
 test "only a turn may be followed by another with no readings between" {
   var job = job_with([12, 12], [])
-  expect job.turn(close_first) fails Refusal.fault_first
+  expect job.turn(close_first) fails Refusal.not_ready_to_balance
   read_all(edit job, [hot, hot])
   job.turn(close_first)
   job.restart()
-  expect job.turn(Turn { room: 0, from: 6, to: 7 }) fails Refusal.fault_first
+  expect job.turn(Turn { room: 0, from: 6, to: 7 }) fails Refusal.not_ready_to_balance
 }
 
 test "mending one fault doesn't lose another, and nor does a new reading" {
   var job = job_with([12, 12, 12], [hot, airy, dead])
-  expect job.turn(close_first) fails Refusal.fault_first
+  expect job.turn(close_first) fails Refusal.not_ready_to_balance
   job.mend(1, :air)
   expect job.mend(1, :air) fails Refusal.no_such_fault
   expect job.record(2, hot, job.round) fails Refusal.fault_first
@@ -169,7 +169,7 @@ test "a look for air doesn't pass over a stuck valve, however the radiator then 
   if each(false, true) { job.restart() }
   read_all(edit job, [hot, each(dead, felt(:lukewarm, 29, 25), felt(:cold_bottom, 29, 25))])
   expect job.suspicion(1) == :stuck
-  expect job.turn(close_first) fails Refusal.fault_first
+  expect job.turn(close_first) fails Refusal.not_ready_to_balance
 }
 
 test "each of two looks counts for as long as its own sign lasts" {

@@ -142,11 +142,11 @@ fn turns_towards(model: Model, best: [Quarters]) -> List<Turn> {
 }
 
 // The turns that take the whole house towards its best settings at once. A valve for which
-// `is_gentle` refuses the turn is left as it is.
-pub fn pass(model: Model, blockages: [Bool], is_gentle: fn(Turn) -> Bool) -> List<Turn> {
-  var goal = step_towards(model, none, is_gentle)
+// `is_suitable` refuses the turn is left as it is.
+pub fn pass(model: Model, blockages: [Bool], is_suitable: fn(Turn) -> Bool) -> List<Turn> {
+  var goal = step_towards(model, none, is_suitable)
   if not keeps_a_path(model, goal, blockages) {
-    goal = step_towards(model, best_path(model, at => not blockages[at]), is_gentle)
+    goal = step_towards(model, best_path(model, at => not blockages[at]), is_suitable)
   }
 
   // The closings are weighed first, since an opening may be there only to allow one of them.
@@ -159,14 +159,14 @@ pub fn pass(model: Model, blockages: [Bool], is_gentle: fn(Turn) -> Bool) -> Lis
   if gain(model, goal) > 0.0 { turns_to(model, goal) } else { [] }
 }
 
-fn step_towards(model: Model, kept_open: Size?, is_gentle: fn(Turn) -> Bool) -> List<Quarters> {
+fn step_towards(model: Model, kept_open: Size?, is_suitable: fn(Turn) -> Bool) -> List<Quarters> {
   best = best_settings(model, kept_open: kept_open)
   var settings = model.settings()
   for room, from in model.settings() {
     to = max(best[room], from.ceil_div(2))
     effect = cooling(model, best, room) - cooling(model, with_setting(best, room, from), room)
     is_needed = effect.abs() >= least_effect_in_a_pass or room == kept_open
-    if is_needed and is_gentle(Turn { room, from, to }) { settings[room] = to }
+    if is_needed and is_suitable(Turn { room, from, to }) { settings[room] = to }
   }
 
   settings

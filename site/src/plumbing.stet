@@ -4,7 +4,7 @@ import ./fault { Fault }
 import ./heat
 import ./job { Job }
 import ./pipes { Branch, Network }
-import ./reading { Feel, Reading, Tenths, room, warm_pipe }
+import ./reading { Feel, Reading, Tenths, room_temperature, warm_pipe }
 import ./valve { Valve }
 
 // What's behind the wall in one room. `pipe` and `tails` are resistances, and `bite` is how sharply
@@ -43,7 +43,9 @@ fn Plumbing.flows(self, job: Job) -> List<F64> {
 }
 
 // The thermometer shows half degrees.
-fn measured(lead: F64) -> Tenths { room + (lead / 5.0).round().to_int_clamped(0, 160) * 5 }
+fn measured(lead: F64) -> Tenths {
+  room_temperature + (lead / 5.0).round().to_int_clamped(0, 160) * 5
+}
 
 fn feel_of(flow: Tenths, back: Tenths, fault: Fault?) -> Feel {
   if flow < warm_pipe { return :cold }
@@ -59,7 +61,7 @@ pub fn Plumbing.read(self, job: Job, at: Size) -> Reading {
 
   // Slow water cools on its way to the radiator. Air or sludge puts part of the radiator out of
   // use.
-  lead = F64(@flow_tenths - room) * (-0.04 / flow).exp()
+  lead = F64(@flow_tenths - room_temperature) * (-0.04 / flow).exp()
   working = if fault is none { 1.0 } else { 0.6 }
   lead_left = lead * (1.0 - heat.cooling(flow / working, job.rooms[at].radiator.kind))
   (hotter, cooler) = (measured(lead), measured(lead_left))

@@ -6,7 +6,7 @@ import json { Json }
 pub type Tenths = Int where 0 <= it <= 1000
 
 // Rooms aren't measured, and are taken to be at 18 °C.
-pub const room = 180
+pub const room_temperature = 180
 
 // No heat worth the name has reached a pipe that's below 30 °C.
 pub const warm_pipe = 300
@@ -64,7 +64,7 @@ pub fn parse(feel: Feel?, flow_text: Str, return_text: Str) -> Reading {
   back = parse_degrees(return_text) else fail Mistake.bad_return
   if back > flow { fail Mistake.swapped }
   if felt == :hot and flow < warm_pipe { fail Mistake.hot_with_cold_pipes }
-  if felt == :hot and back < room { fail Mistake.hot_with_cold_return }
+  if felt == :hot and back < room_temperature { fail Mistake.hot_with_cold_return }
   Reading { feel: felt, flow, back }
 }
 

@@ -1,6 +1,6 @@
 // Paints a radiator as a thermal camera would see it. It's an impression, from the feel and the two
 // pipes, and no advice rests on it.
-import ./reading { Reading, room }
+import ./reading { Reading, room_temperature }
 
 pub data Color { red: Int, green: Int, blue: Int }
 
@@ -31,12 +31,14 @@ pub fn surface(reading: Reading, across: Int, down: Int) -> Int {
   sound = between(reading.flow, reading.back, down)
   match reading.feel {
     :hot => sound
-    :lukewarm => between(between(reading.flow, reading.back, 85), (reading.back + room) / 2, down)
-    :cold => min(room + 20, reading.flow)
-    :cold_top => between(room, sound, ((down - 25) * 3).clamp(0, 100))
+    :lukewarm =>
+      between(between(reading.flow, reading.back, 85), (reading.back + room_temperature) / 2, down)
+    :cold => min(room_temperature + 20, reading.flow)
+    :cold_top => between(room_temperature, sound, ((down - 25) * 3).clamp(0, 100))
 
     // Sludge settles in a heap, which is highest in the middle.
-    :cold_bottom => between(sound, room + 40, ((down - 25 - (across - 50).abs()) * 3).clamp(0, 100))
+    :cold_bottom =>
+      between(sound, room_temperature + 40, ((down - 25 - (across - 50).abs()) * 3).clamp(0, 100))
   }
 }
 
@@ -48,7 +50,7 @@ pub fn glow(reading: Reading) -> Int {
 
 test "the cold part of the picture is where the fitter felt it" {
   airy = Reading { feel: :cold_top, flow: 700, back: 600 }
-  expect surface(airy, 50, 0) == room and surface(airy, 50, 100) == 600
+  expect surface(airy, 50, 0) == room_temperature and surface(airy, 50, 100) == 600
   silted = Reading { ..airy, feel: :cold_bottom }
   expect surface(silted, 50, 0) == 700 and surface(silted, 50, 100) == 220
 }
