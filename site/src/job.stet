@@ -67,14 +67,14 @@ pub type Refusal =
   | too_few_radiators
   | all_shut
   | out_of_date
+  | no_such_fault
+  | not_allowed
 
   // A room's fault has to be seen to before it's read again.
   | fault_first
 
   // No valve is turned until a full round, with the heating on, has left no fault waiting.
   | not_ready_to_balance
-  | no_such_fault
-  | not_allowed
 
 pub type Job {
   pub readonly rooms: List<Room>,

@@ -22,6 +22,7 @@ pub view StepView(
   job = visit.job
 
   match step {
+    // The key starts a new draft for each radiator and round.
     :read(at) => <ReadingStep
       key={(at, job.round)}
       job={job}
@@ -48,7 +49,8 @@ pub view StepView(
     </ReadingStep>
     :start_heating => <NoHeatStep on.restart={on.enter(:restarted)}/>
 
-    // The key gives each fault buttons of its own, so that a double click can't mend two.
+    // The key gives each fault buttons of its own, so that if another tab moves the job on, the
+    // focus isn't left on one that now enters something else. Double taps are dropped by taps.stet.
     :mend(at, fault) => <FaultStep
       key={(at, fault)}
       job={job}
@@ -59,7 +61,7 @@ pub view StepView(
       on.seized={on.enter(:seized(at, job.valve(at).open))}
     />
 
-    // Likewise, a double tap can't mark two lockshields.
+    // Likewise, the focus doesn't pass from one lockshield's buttons to the next one's.
     :turn(turn) | :open_shut(turn) if not is_stopped => <TurnStep
       key={turn.room}
       job={job}
