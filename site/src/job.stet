@@ -3,7 +3,7 @@
 // whatever the page does. visit.stet wraps a job with its address, its times and any pass.
 import json { Json }
 import ./fault { Fault, diagnose, keeps_up_with }
-import ./job_v1 { JobV1 }
+import ./old_versions { JobV1, RoomV1 }
 import ./radiator { Radiator }
 import ./reading { Reading, warm_pipe }
 import ./valve { Quarters, Valve }
@@ -29,28 +29,8 @@ pub data Room {
 
 pub Room is Json {
   version = 2
-  fn upgrade(take old: RoomV1) -> Room {
-    excused: List<Fault> = if old.excused is some(fault) { [fault] } else { [] }
-    Room {
-      radiator: old.radiator,
-      finding: old.finding,
-      excused,
-      sludge: old.sludge,
-      is_seized: old.is_seized,
-    }
-  }
+  fn upgrade(take old: RoomV1) -> Room { old.upgraded() }
 }
-
-// Version 1 had a place for only one look.
-data RoomV1 {
-  radiator: Radiator,
-  finding: Finding = :unread,
-  excused: Fault? = none,
-  sludge: LeftSludge? = none,
-  is_seized: Bool = false,
-} where excused != :sludge
-
-pub RoomV1 is Json
 
 pub data Turn { room: Size, from: Quarters, to: Quarters }
 

@@ -4,6 +4,7 @@ import ./advice
 import ./draft { Taken }
 import ./fault { Fault }
 import ./job { Job, Refusal, Turn, is_allowed, is_only_marked }
+import ./old_versions { VisitV1 }
 import ./pass { Pass, has_each_valve_once, rest_is_allowed }
 import ./practice
 import ./valve { Quarters }
@@ -27,39 +28,6 @@ pub type Visit {
   // From a pass's first turn on, there's no reading to show or to advise on.
   claim if @pass is some(pass) and pass.made > 0 { @job.is_all_unread() }
   claim every turn in @dropped { turn.room < @job.rooms.size }
-
-pub Visit is Json {
-  is_saved = true
-  version = 2
-  fn upgrade(take old: VisitV1) -> Visit {
-    pass = if old.pass is some(saved) and saved.fits(old.job) { some(saved) } else { none }
-    Visit {
-      address: old.address,
-      job: old.job,
-      adjusted_at: old.adjusted_at,
-      read_at: old.read_at,
-      pass,
-      passes_started: old.passes_started,
-      dropped: old.dropped,
-    }
-  }
-}
-
-// In version 1, a look for air could pass over a stuck valve, and a pass could then be started.
-// Faults come first, so such a pass ends as the visit is opened.
-type VisitV1 {
-  address: Text,
-  job: Job,
-  adjusted_at: Moment? = none,
-  read_at: Moment? = none,
-  pass: Pass? = none,
-  passes_started: Int = 0,
-  dropped: List<Turn> = [],
-}
-  claim if @pass is some(pass) and pass.made > 0 { @job.is_all_unread() }
-  claim every turn in @dropped { turn.room < @job.rooms.size }
-
-pub VisitV1 is Json
 
 pub fn Visit.new(address: Str, take job: Job) -> Visit { Visit { address, job } }
 
@@ -293,5 +261,21 @@ pub spec fn is_noted(before: Job, entry: Entry, after: Job) -> Bool {
     :pass_turned(shown) => after.log == before.log + [:turned(shown.turns[0])]
     :pass_seized(shown) => is_only_marked(before, shown.turns[0].room, after)
     :pass_started(_) | :pass_skipped(_) | :pass_ended(_) => identical(after, before)
+  }
+}
+
+pub Visit is Json {
+  is_saved = true
+  version = 2
+  fn upgrade(take old: VisitV1) -> Visit {
+    Visit {
+      address: old.address,
+      job: old.job,
+      adjusted_at: old.adjusted_at,
+      read_at: old.read_at,
+      pass: old.upgraded_pass(),
+      passes_started: old.passes_started,
+      dropped: old.dropped,
+    }
   }
 }

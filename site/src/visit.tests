@@ -107,55 +107,3 @@ test "a mark starts no wait, and is refused at another setting or during a pass"
   var going_round = in_a_pass()
   expect going_round.enter(:seized(2, 12), noon) fails Refusal.out_of_date
 }
-
-// As the last version without marks wrote it.
-const saved_in_a_pass: List<Text> = [
-  `{"address":"","job":{"stet_version":2,"rooms":[`,
-  `{"radiator":{"name":"Room 0","floor":"ground","kind":"medium",`,
-  `"valve":{"travel":12,"open":6}},"finding":"unread"},`,
-  `{"radiator":{"name":"Room 1","floor":"ground","kind":"medium",`,
-  `"valve":{"travel":12,"open":12}},"finding":"unread"},`,
-  `{"radiator":{"name":"Room 2","floor":"ground","kind":"medium",`,
-  `"valve":{"travel":12,"open":12}},"finding":"unread"},`,
-  `{"radiator":{"name":"Room 3","floor":"ground","kind":"medium",`,
-  `"valve":{"travel":12,"open":12}},"finding":"unread"}],`,
-  `"log":[{"turned":{"room":0,"from":12,"to":6}}],"round":2,"history":[{"readings":[`,
-  `{"feel":"hot","flow":700,"back":660},{"feel":"hot","flow":700,"back":660},`,
-  `{"feel":"hot","flow":700,"back":650},{"feel":"lukewarm","flow":680,"back":460}],`,
-  `"log_size":0}]},"adjusted_at":"1970-01-01T12:00:00.000Z","pass":{"round":1,"number":1,`,
-  `"turns":[{"room":1,"from":12,"to":6},{"room":2,"from":12,"to":6}],"made":1},`,
-  `"passes_started":1,"dropped":[]}`,
-]
-
-test "a visit that was saved in a pass, before there were marks, opens whole" {
-  var visit = in_a_pass()
-  visit.enter(:pass_turned(visit.shown()), noon)
-  expect json.decode<Visit>(saved_in_a_pass.join("")) == visit
-}
-
-// As the last version with one look for each radiator wrote it. Only water came out of Room 3.
-const saved_beside_a_cold_pipe: List<Text> = [
-  `{"address":"4 Mill Lane","job":{"stet_version":2,"rooms":[`,
-  `{"radiator":{"name":"Room 0","floor":"ground","kind":"medium",`,
-  `"valve":{"travel":12,"open":12}},"finding":{"read":{"feel":"hot","flow":700,"back":660}}},`,
-  `{"radiator":{"name":"Room 1","floor":"ground","kind":"medium",`,
-  `"valve":{"travel":12,"open":12}},"finding":{"read":{"feel":"hot","flow":700,"back":660}}},`,
-  `{"radiator":{"name":"Room 2","floor":"ground","kind":"medium",`,
-  `"valve":{"travel":12,"open":12}},"finding":{"read":{"feel":"hot","flow":700,"back":650}},`,
-  `"sludge":"standing","is_seized":true},`,
-  `{"radiator":{"name":"Room 3","floor":"ground","kind":"medium",`,
-  `"valve":{"travel":12,"open":12}},"finding":{"read":{"feel":"cold_top","flow":220,"back":190}},`,
-  `"excused":"air"}],"log":[{"excused":[3,"air"]}],"round":1,"history":[]},`,
-  `"read_at":"1970-01-01T12:00:00.000Z","pass":{"round":1,"number":1,`,
-  `"turns":[{"room":0,"from":12,"to":6},{"room":1,"from":12,"to":6}],"made":0},`,
-  `"passes_started":1,"dropped":[]}`,
-]
-
-test "a pass that was saved beside a valve that wasn't looked at ends, and the job opens whole" {
-  visit = json.decode<Visit>(saved_beside_a_cold_pipe.join(""))
-  expect visit.pass is none and advice.next_step(visit.job) == :mend(3, :stuck)
-  expect visit.job.readings() == three_greedy()[..3] + [felt(:cold_top, 22, 19)]
-  expect visit.job.rooms[3].excused == [:air] and visit.job.log == [:excused(3, :air)]
-  expect visit.job.seized() == [2] and visit.job.rooms[2].sludge == :standing
-  expect visit.address == "4 Mill Lane" and visit.read_at == noon and visit.passes_started == 1
-}

@@ -26,8 +26,8 @@ pub view PlanStep(job: Job, plan: Pass, on.start, on.cancel) {
   </div>
 }
 
-// The caller's key gives each turn buttons of its own, so that if another tab moves the pass on, the
-// focus isn't left on one that now enters the next turn. Double taps are dropped by taps.stet.
+// The caller's key gives each turn buttons of its own, so that if another tab moves the pass on,
+// the focus isn't left on one that now enters the next turn. Double taps are dropped by taps.stet.
 pub view PassStep(job: Job, pass: Pass, on.enter: Entry) {
   <HowToTurn
     job={job}

@@ -1,13 +1,65 @@
-// Reads a job that was saved in version 1, which has sludge that was left in a room's `excused`.
+// Opens the jobs that earlier versions of the page saved. None of today's rules is here.
+//
+// A visit, a job and a room each have a version of their own. They've been saved in three ways:
+//
+//            Visit    Job    Room       What a room had
+//   First    VisitV1  JobV1  JobV1Room  one fault in `excused`: a look, or sludge that was left
+//   Second   VisitV1  Job    RoomV1     one look in `excused`, and a field for sludge that was left
+//   Today    Visit    Job    Room       a list of looks, and that field for sludge
+//
+// Passes and marks of seized came during the second, as fields with defaults. The first, and the
+// start of the second, kept the real house in another storage area, from which desk.stet moves it.
 import json { Json }
 import ./fault { Fault, diagnose }
-import ./job { Finding, LeftSludge, Room, Round, Work, is_in_order }
+import ./job { Finding, Job, LeftSludge, Room, Round, Turn, Work, is_in_order }
+import ./pass { Pass }
 import ./radiator { Radiator }
 
-data RoomV1 { radiator: Radiator, finding: Finding = :unread, excused: Fault? = none }
+pub type VisitV1 {
+  pub readonly address: Text,
+  pub readonly job: Job,
+  pub readonly adjusted_at: Moment? = none,
+  pub readonly read_at: Moment? = none,
+  pass: Pass? = none,
+  pub readonly passes_started: Int = 0,
+  pub readonly dropped: List<Turn> = [],
+}
+  claim if @pass is some(pass) and pass.made > 0 { @job.is_all_unread() }
+  claim every turn in @dropped { turn.room < @job.rooms.size }
+
+pub VisitV1 is Json
+
+// A look for air could pass over a stuck valve, and a pass could then be started. Faults come
+// first, so such a pass ends as the visit is opened.
+pub fn VisitV1.upgraded_pass(self) -> Pass? {
+  if @pass is some(saved) and saved.fits(@job) { saved } else { none }
+}
+
+pub data RoomV1 {
+  radiator: Radiator,
+  finding: Finding = :unread,
+  excused: Fault? = none,
+  sludge: LeftSludge? = none,
+  is_seized: Bool = false,
+} where excused != :sludge
+
+pub RoomV1 is Json
+
+pub fn RoomV1.upgraded(self) -> Room {
+  looks: List<Fault> = if @excused is some(fault) { [fault] } else { [] }
+  Room {
+    radiator: @radiator,
+    finding: @finding,
+    excused: looks,
+    sludge: @sludge,
+    is_seized: @is_seized,
+  }
+}
+
+data JobV1Room { radiator: Radiator, finding: Finding = :unread, excused: Fault? = none }
 
 pub type JobV1 {
-  rooms: List<RoomV1>,
+  rooms: List<JobV1Room>,
   pub readonly log: List<Work> = [],
   pub readonly round: Int = 1,
   pub readonly history: List<Round> = [],
@@ -33,17 +85,18 @@ pub fn JobV1.upgraded_rooms(self) -> List<Room> {
   }
 
   List.filled_by(@rooms.size, at => {
-    RoomV1 { radiator, finding, excused } = @rooms[at]
-    if excused == :sludge {
-      Room { radiator, finding, sludge: @left_sludge(at) else :standing }
+    JobV1Room { radiator, finding, excused } = @rooms[at]
+    next = if excused == :sludge {
+      RoomV1 { radiator, finding, sludge: @left_sludge(at) else :standing }
     } else {
-      looks: List<Fault> = if excused is some(fault) { [fault] } else { [] }
-      Room { radiator, finding, excused: looks, sludge: @left_sludge(at) }
+      RoomV1 { radiator, finding, excused, sludge: @left_sludge(at) }
     }
+
+    next.upgraded()
   })
 }
 
-// Version 1 dropped a room's sludge at any reading without the sign, so this goes by the log. It
+// A JobV1 dropped a room's sludge at any reading without the sign, so this goes by the log. It
 // kept no readings from an unfinished round, and where that leaves a doubt, the sludge stands.
 fn JobV1.left_sludge(self, at: Size) -> LeftSludge? {
   left = try @log.find_last_where(work => work == :excused(at, :sludge))
