@@ -104,7 +104,7 @@ pub fn next_step(job: Job) -> Step {
     return :turn(turn)
   }
 
-  ways_round = planner.ways_round(fitted, blockages(job))
+  ways_round = planner.ways_round(fitted, job.blockages_this_round())
   :turn(ways_round.first_where(it => is_wise(job, it)) else return :stalled)
 }
 
@@ -161,12 +161,12 @@ pub fn plan_pass(job: Job) -> List<Turn>? {
 
   if next_step(job) is not :turn(_) or job.rooms.any(is_choked) { return none }
   fitted = model.fit(job.radiators(), job.readings(), seized: job.seized())
-  turns = planner.pass(fitted, blockages(job), it => suits_a_pass(job, it))
+  turns = planner.pass(fitted, job.blockages_this_round(), it => suits_a_pass(job, it))
   is_sound = turns.all(it => suits_a_pass(job, it))
     and turns == turns.sorted_by(it => (it.is_closing(), it.room))
-    and pass.are_allowed(turns, job.radiators(), blockages(job))
+    and pass.are_allowed(turns, job.radiators(), job.blockages_this_round())
   if not is_sound or turns.size < 2 { return none }
-  proof pass.has_each_valve_once(turns, job.radiators(), blockages(job))
+  proof pass.has_each_valve_once(turns, job.radiators(), job.blockages_this_round())
   turns
 }
 
@@ -207,10 +207,8 @@ fn is_choked(room: Room) -> Bool {
     and not room.is_seized
 }
 
-fn blockages(job: Job) -> List<Bool> { job.rooms.map(room => room.is_blocked()) }
-
 fn is_wise(job: Job, turn: Turn) -> Bool {
-  is_allowed(turn, job.radiators(), blockages(job)) and is_advisable(job, turn)
+  is_allowed(turn, job.radiators(), job.blockages_this_round()) and is_advisable(job, turn)
 }
 
 // What's asked of a turn that the page suggests, and not of the fitter's own.

@@ -236,7 +236,7 @@ fn to_do(job: Job, verdict: Verdict, rows: [Row]) -> List<Task> {
   }
 
   claim result.has(throttled_note(job))
-    == every room in job.rooms { room.is_blocked() or not room.radiator.valve.is_fully_open() }
+    == every at in 0..job.rooms.size { job.is_blocked(at) or not job.valve(at).is_fully_open() }
   claim every line in result { has_grounds(line, job, verdict, rows) }
 
   var notes = List<Task>()
@@ -255,9 +255,7 @@ fn to_do(job: Job, verdict: Verdict, rows: [Row]) -> List<Task> {
     if not is_misleading { notes.push(Task { words: coolest(coldest) }) }
   }
 
-  if job.rooms.all(room => room.is_blocked() or not room.radiator.valve.is_fully_open()) {
-    notes.push(throttled_note(job))
-  }
+  if not job.has_clear_path() { notes.push(throttled_note(job)) }
 
   if verdict != :unfinished and open.all(row => row.reading.drop() > slow_drop) {
     notes.push(Task { words: slow_pump })

@@ -8,6 +8,8 @@ import ./radiator { Radiator }
 import ./reading { Reading, warm_pipe }
 import ./valve { Quarters, Valve }
 
+part paths
+
 // An adjustment wipes every reading. A fault that a reading pointed to is then `owed`, so that
 // bleeding one radiator doesn't lose the air in another.
 pub type Finding = unread | read(Reading) | owed(Fault)
@@ -177,12 +179,6 @@ pub fn Room.has_sludge_left(self) -> Bool {
     == (@sludge is not none and not (@finding is :read(reading) and reading.feel == :hot))
 
   @sludge is not none and @reading()?.feel != :hot
-}
-
-// By this round alone, next to no water gets through this radiator, so it's no path for the pump.
-pub fn Room.is_blocked(self) -> Bool {
-  @excused.has(:stuck)
-    or (not @radiator.valve.is_shut() and @finding is :read(reading) and reading.flow < warm_pipe)
 }
 
 fn Room.suspicion(self, readings: [Reading], has_heat: Bool) -> Fault? {
@@ -459,84 +455,6 @@ pub fn Job.may_balance(self) -> Bool {
 
 fn Job.has_just_turned(self) -> Bool { @is_all_unread() and @log.last() is some(:turned(_)) }
 
-// A turn wipes the readings but clears no blockage. So until the next reading, a radiator that was
-// blocked before the turn still is.
-pub fn Job.is_blocked(self, at: Size) -> Bool {
-  require at < @rooms.size
-  spec room = @rooms[at]
-  claim if not (@readings().is_empty() and @log.last() is some(:turned(_))) {
-    result
-      == (room.excused.has(:stuck)
-        or (room.radiator.valve.open > 0 and room.finding is :read(reading) and reading.flow < 300))
-  }
-
-  @rooms[at].is_blocked() or (@has_just_turned() and @had_cold_flow(at))
-}
-
-// Whether the last full round had a room's flow pipe cold, although its lockshield was open then.
-fn Job.had_cold_flow(self, at: Size) -> Bool {
-  round = @history.last() else return false
-  was_shut = @valve(at).is_shut()
-    or @log[round.log_size..].any(it => it is :turned(turn) and turn.room == at and turn.from == 0)
-  not was_shut and round.readings[at].flow < warm_pipe
-}
-
-pub fn Job.blockages(self) -> List<Bool> { List.filled_by(@rooms.size, at => @is_blocked(at)) }
-
-// The radiators that give the pump a clear path: they're fully open, and aren't blocked.
-pub fn clear_paths(radiators: [Radiator], blockages: [Bool]) -> List<Size> {
-  rooms = List.filled_by(radiators.size, at => Size(at))
-  rooms.filter(at => radiators[at].valve.is_fully_open() and not blockages[at])
-}
-
-// No turn shuts a valve, or closes the last one that's fully open. While a radiator is blocked,
-// none is closed unless there's a clear path through another.
-pub fn Job.allows(self, turn: Turn) -> Bool {
-  claim result
-    == (turn.room < @rooms.size
-      and turn.from == @valve(turn.room).open
-      and turn.to != turn.from
-      and 0 < turn.to <= @valve(turn.room).travel
-      and if has_full_path(self) {
-        any i in 0..@rooms.size { i != turn.room and @valve(i).open == @valve(i).travel }
-      }
-      and if turn.to < turn.from and any i in 0..@rooms.size { @is_blocked(i) } {
-        any i in 0..@rooms.size {
-          i != turn.room and @valve(i).open == @valve(i).travel and not @is_blocked(i)
-        }
-      })
-
-  is_allowed(turn, @radiators(), @blockages())
-}
-
-// The advice has a full round to go by, and calls this so as to read nothing of the history. In a
-// pass, `earlier` are the turns of other valves that are to be made first.
-pub fn is_allowed(
-  turn: Turn,
-  radiators: [Radiator],
-  blockages: [Bool],
-  earlier: [Turn] = [],
-) -> Bool {
-  require blockages.size == radiators.size
-
-  valve = (radiators.get(turn.room) else return false).valve
-  needs_a_path = turn.to < turn.from and (valve.is_fully_open() or blockages.has(true))
-  has_a_path = any at, other in radiators {
-    at != turn.room and not blockages[at] and ends_fully_open(other.valve, at, earlier)
-  }
-
-  turn.from == valve.open
-    and turn.to != turn.from
-    and 1 <= turn.to <= valve.travel
-    and earlier.all(it => it.room != turn.room)
-    and (not needs_a_path or has_a_path)
-}
-
-fn ends_fully_open(valve: Valve, at: Size, turns: [Turn]) -> Bool {
-  turns.any(it => it.room == at and it.to == valve.travel)
-    or (valve.is_fully_open() and turns.all(it => it.room != at))
-}
-
 pub fn Job.turn(edit self, turn: Turn) {
   claim succeeds == (old @may_balance() and old @allows(turn))
   claim if fails { identical(self, old self) } else { @is_all_unread() and @round > old @round }
@@ -686,8 +604,4 @@ spec fn keeps_sludge(before: Job, after: Job) -> Bool {
   after.rooms.size == before.rooms.size and every i in 0..after.rooms.size {
     if before.rooms[i].has_sludge_left() { after.rooms[i].has_sludge_left() }
   }
-}
-
-spec fn has_full_path(job: Job) -> Bool {
-  any i in 0..job.rooms.size { job.valve(i).open == job.valve(i).travel }
 }
