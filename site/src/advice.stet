@@ -1,11 +1,12 @@
 // Decides what the fitter is asked to do next. The planner may propose any turn, and the checks
 // here decide whether it's shown.
 import ./fault { Fault }
-import ./job { Job, Room, Turn, is_allowed }
+import ./job { Job, Turn, is_allowed }
 import ./model
 import ./pass
 import ./planner
 import ./reading { Reading, spread }
+import ./room { Room }
 
 // In a balanced house the drops are within 5 °C of each other.
 pub const balanced_spread = 50

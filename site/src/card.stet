@@ -1,8 +1,9 @@
 // The card of settings that's left with the house.
 import ./advice { Step }
 import ./fault { Fault }
-import ./job { Job, Room }
+import ./job { Job }
 import ./reading { Reading, degrees, spread, warm_pipe }
+import ./room { Room }
 import ./valve { Valve }
 
 // If every drop is above this, in tenths of a degree, the whole house is short of water.

@@ -3,36 +3,15 @@
 // whatever the page does. visit.stet wraps a job with its address, its times and any pass.
 import json { Json }
 import ./fault { Fault, diagnose, keeps_up_with }
-import ./old_versions { JobV1, RoomV1 }
+import ./old_versions { JobV1 }
 import ./radiator { Radiator }
 import ./reading { Reading, warm_pipe }
+import ./room { Room }
+import ./signs { shows_air, shows_sludge, shows_stuck }
 import ./valve { Quarters, Valve }
 
+// What's blocked, and which turns are allowed.
 part paths
-
-// An adjustment wipes every reading. A fault that a reading pointed to is then `owed`, so that
-// bleeding one radiator doesn't lose the air in another.
-pub type Finding = unread | read(Reading) | owed(Fault)
-
-// Sludge that was left for another day is `fresh` if this round's reading suggested it, so that a
-// correction can still take it back. Otherwise it's `standing`.
-pub type LeftSludge = fresh | standing
-
-// `excused` has air or a stuck valve, or both, if the fitter has looked and not found it. Each
-// lasts while its sign does. Sludge is kept apart, since a turn can take its signs away and leave
-// it there. `is_seized` says that its lockshield won't turn.
-pub data Room {
-  radiator: Radiator,
-  finding: Finding = :unread,
-  excused: List<Fault> = [],
-  sludge: LeftSludge? = none,
-  is_seized: Bool = false,
-} where not excused.has(:sludge)
-
-pub Room is Json {
-  version = 2
-  fn upgrade(take old: RoomV1) -> Room { old.upgraded() }
-}
 
 pub data Turn { room: Size, from: Quarters, to: Quarters }
 
@@ -127,6 +106,7 @@ pub Job is Json {
 pub fn Job.new(radiators: [Radiator], first_round: Int = 1) -> Job {
   claim succeeds == (radiators.size >= 2 and any radiator in radiators { radiator.valve.open > 0 })
   claim if succeeds { result.rooms == radiators.map(radiator => Room { radiator }) }
+
   claim if succeeds {
     result.round == first_round and result.log.is_empty() and result.history.is_empty()
   }
@@ -165,35 +145,6 @@ pub fn is_in_order(history: [Round], rooms: Size, log_size: Size) -> Bool {
   }
 
   true
-}
-
-pub fn Room.reading(self) -> Reading? {
-  claim if result is some(reading) { @finding == :read(reading) } else { @finding is not :read(_) }
-
-  if @finding is :read(reading) { reading } else { none }
-}
-
-// A hot reading can be corrected too, so the sludge isn't forgotten until that round ends.
-pub fn Room.has_sludge_left(self) -> Bool {
-  claim result
-    == (@sludge is not none and not (@finding is :read(reading) and reading.feel == :hot))
-
-  @sludge is not none and @reading()?.feel != :hot
-}
-
-fn Room.suspicion(self, readings: [Reading], has_heat: Bool) -> Fault? {
-  match @finding {
-    :unread => none
-    :owed(fault) => fault
-    :read(reading) => {
-      faults = diagnose(reading, readings, has_heat and not @radiator.valve.is_shut())
-      faults.first_where(it => if it == :sludge {
-        not @has_sludge_left()
-      } else {
-        not @excused.has(it)
-      })
-    }
-  }
 }
 
 pub fn Job.valve(self, at: Size) -> Valve {
@@ -545,28 +496,6 @@ spec fn is_ready_for_a_turn(job: Job) -> Bool {
   has_just_turned = job.log.last() is some(:turned(_))
     and every room in job.rooms { room.finding is :unread }
   (is_checked or has_just_turned) and every at in 0..job.rooms.size { job.suspicion(at) is none }
-}
-
-spec fn keeps_its_heat(reading: Reading) -> Bool {
-  reading.back >= 300 and 3 * (reading.back - 180) >= 2 * (reading.flow - 180)
-}
-
-// Its top is cold, or all of it is although hot water is passing through.
-spec fn shows_air(reading: Reading) -> Bool {
-  reading.feel == :cold_top or (reading.feel == :cold and keeps_its_heat(reading))
-}
-
-// Its flow pipe is cold however it feels, or it's cold all over and that isn't down to air.
-spec fn shows_stuck(reading: Reading) -> Bool {
-  reading.flow < 300 or (reading.feel == :cold and not shows_air(reading))
-}
-
-// Its bottom is cold, though it has water enough by its own pipes or by a hot radiator's.
-spec fn shows_sludge(reading: Reading, round: [Reading]) -> Bool {
-  matches_a_hot_one = any other in round { other.feel == :hot and other.back - reading.back <= 50 }
-  reading.feel == :cold_bottom
-    and reading.flow >= 300
-    and (keeps_its_heat(reading) or matches_a_hot_one)
 }
 
 spec fn keeps_rooms(before: Job, after: Job) -> Bool {

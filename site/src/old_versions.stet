@@ -11,9 +11,10 @@
 // start of the second, kept the real house in another storage area, from which desk.stet moves it.
 import json { Json }
 import ./fault { Fault, diagnose }
-import ./job { Finding, Job, LeftSludge, Room, Round, Turn, Work, is_in_order }
+import ./job { Job, Round, Turn, Work, is_in_order }
 import ./pass { Pass }
 import ./radiator { Radiator }
+import ./room { Finding, LeftSludge, Room }
 
 pub type VisitV1 {
   pub readonly address: Text,

@@ -1,7 +1,8 @@
 // What to do about a suspected fault, or about a house with no heat at all.
 import ../fault { Fault, is_brisk }
-import ../job { Job, Room }
+import ../job { Job }
 import ../reading { Reading, degrees }
+import ../room { Room }
 import ./heading { Heading }
 
 // `excused` keeps the readings, so its words have to rule out whatever the steps may have changed.
