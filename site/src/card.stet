@@ -1,24 +1,34 @@
-// The card of settings that's left with the house.
+// The card of settings that's left with the house. This file decides what's on it.
 import ./advice { Step }
 import ./fault { Fault }
 import ./job { Job }
-import ./reading { Reading, degrees, spread, warm_pipe }
+import ./reading { Reading, Tenths, degrees, spread, warm_pipe }
 import ./room { Room }
 import ./valve { Valve }
+
+// How it's worded.
+part card_words
 
 // If every drop is above this, in tenths of a degree, the whole house is short of water.
 const slow_drop = 200
 
-pub table Verdict | title: Str {
-  balanced        | "The house is balanced"
-  stalled         | "No further turn is likely to help"
-  unfinished      | "Balancing isn't finished"
-}
+pub type Verdict = balanced | stalled | unfinished
 
 pub data Row { name: Text, valve: Valve, as_found: Valve, reading: Reading, is_seized: Bool }
 
-// A line under "Still to do". If it's for sludge that was left, `to_flush` is the radiator.
-pub data Task { words: Text, to_flush: Size? = none }
+// A line under "Still to do".
+pub type Task =
+  // These are each for one radiator. The line for sludge offers to enter a flush in its `room`.
+  | no_air(name: Text, is_cold_all_over: Bool, may_be_silted: Bool)
+  | no_water(name: Text)
+  | sludge(name: Text, room: Size)
+  | cold_bottom(name: Text)
+  | seized(name: Text, valve: Valve)
+
+  // These are hints for the whole house.
+  | coolest(name: Text, back: Tenths)
+  | no_clear_path(excepts_seized: Bool)
+  | slow_pump
 
 pub data Card {
   verdict: Verdict,
@@ -72,21 +82,23 @@ pub fn write(job: Job) -> Card? {
   // line offers the flush.
   claim if result is some(card) {
     every at, room in job.rooms {
-      if room.has_sludge_left() { card.to_do.has(sludge_note(room, at)) }
+      if room.has_sludge_left() { card.to_do.has(:sludge(room.radiator.name, at)) }
     }
   }
 
   // So is air or a stuck valve that was looked for and not found.
   claim if result is some(card) {
     every room in job.rooms {
-      every fault in room.excused { card.to_do.has(look_note(room, fault)) }
+      every fault in room.excused { card.to_do.has(not_found(room, fault)) }
     }
   }
 
   // So is each lockshield that's marked as seized.
   claim if result is some(card) {
     every room in job.rooms {
-      if room.is_seized { card.to_do.has(seized_note(room)) }
+      if room.is_seized {
+        card.to_do.has(:seized(room.radiator.name, room.radiator.valve))
+      }
     }
   }
 
@@ -94,16 +106,16 @@ pub fn write(job: Job) -> Card? {
   claim if result is some(card) {
     every at, room in job.rooms {
       if room.reading()?.feel == :cold_bottom {
-        card.to_do.has(note(room, unexplained))
-          or card.to_do.has(sludge_note(room, at))
-          or any fault in room.excused { card.to_do.has(look_note(room, fault)) }
+        card.to_do.has(:cold_bottom(room.radiator.name))
+          or card.to_do.has(:sludge(room.radiator.name, at))
+          or any fault in room.excused { card.to_do.has(not_found(room, fault)) }
       }
     }
   }
 
   // It says to open the lockshields just when no unblocked radiator has its own fully open.
   claim if result is some(card) {
-    card.to_do.has(throttled_note(job)) == every at in 0..job.rooms.size {
+    card.to_do.has(:no_clear_path(has_seized(job))) == every at in 0..job.rooms.size {
       job.is_blocked(at) or job.valve(at).open < job.valve(at).travel
     }
   }
@@ -111,7 +123,7 @@ pub fn write(job: Job) -> Card? {
   // No fault is listed or flush offered that wasn't left, no lockshield is listed that isn't
   // marked, and no doubt is raised of a radiator that isn't cold at the bottom.
   claim if result is some(card) {
-    every line in card.to_do { has_grounds(line, job, card.verdict, card.rows) }
+    every task in card.to_do { has_grounds(task, job, card.verdict, card.rows) }
   }
 
   verdict = try verdict_at(advice.next_step(job))
@@ -139,184 +151,120 @@ table verdict_at(step: Step) -> Verdict? {
   else                      => none
 }
 
-const no_water =
-  "still gets next to no water, though its valve is free. Look for an airlock or a blockage."
-
-const left_sludge = "suspected of sludge. Flush it, and check the balance afterwards."
-
-const unexplained = "cold at the bottom. It may be short of water, or have sludge in it."
-
-const slow_pump =
-  "Every radiator drops by over 20 °C. Try a higher pump speed, and read them again."
-
-fn coolest(row: Row) -> Text {
-  claim result.has(':')
-
-  "{row.name}: the coolest radiator, with its return at {degrees(row.reading.back)} °C. If the room is still cold, check its pipes for a restriction."
-}
-
 fn repairs(job: Job) -> List<Text> {
   job.log.filter_map(work => if work is :mended(at, fault) {
-    "{job.name(at)}: {fault.repair}."
+    repair_words(job.name(at), fault)
   } else {
     none
   })
 }
 
-fn note(room: Room, words: Str) -> Task {
-  claim result.to_flush is none and result.words.has(':')
-
-  Task { words: "{room.radiator.name}: {words}" }
-}
-
-// The line for air or a stuck valve that was looked for and not found.
-fn look_note(room: Room, fault: Fault) -> Task {
-  if fault == :stuck { return note(room, no_water) }
-  place = if room.reading()?.feel == :cold { "all over" } else { "at the top" }
-
-  // Silt can't be judged in a radiator that no hot water is reaching.
-  is_reached = room.finding is :read(reading) and reading.flow >= warm_pipe
-  silt = if is_reached { " It may be silted up." } else { "" }
-  note(room, "still cold {place}, though no air came out.{silt}")
-}
-
-fn sludge_note(room: Room, at: Size) -> Task {
-  claim result.to_flush == at
-
-  Task { ..note(room, left_sludge), to_flush: at }
-}
-
-fn seized_note(room: Room) -> Task {
-  valve = room.radiator.valve
-  state = if valve.is_shut() { "seized shut" } else { "seized, {valve.setting()}" }
-  note(room, "lockshield {state}. Free or replace the lockshield, and don't force it.")
-}
-
-fn throttled_note(job: Job) -> Task {
-  // So no radiator's name can make its own line pass for this one.
-  claim not result.words.has(':') and result.words != slow_pump
-
-  exception = if job.rooms.any(room => room.is_seized) { ", except any that's seized" } else { "" }
-  Task {
-    words: "No unblocked radiator has its lockshield fully open. If the house is cool, open the lockshields further{exception}.",
-  }
-}
-
-fn to_do_in(room: Room, at: Size) -> List<Task> {
-  var notes = room.excused.map(fault => look_note(room, fault))
-  if room.has_sludge_left() { notes.push(sludge_note(room, at)) }
-
-  // With no sign of sludge, the readings can't tell it from a shortage of water.
-  if notes.is_empty() and room.reading()?.feel == :cold_bottom {
-    notes.push(note(room, unexplained))
-  }
-
-  if room.is_seized { notes.push(seized_note(room)) }
-  notes
-}
-
+// Each radiator's own lines, in the order of the list, and then the hints for the house.
 fn to_do(job: Job, verdict: Verdict, rows: [Row]) -> List<Task> {
   claim every room in job.rooms {
-    every fault in room.excused { result.has(look_note(room, fault)) }
+    every fault in room.excused { result.has(not_found(room, fault)) }
   }
 
   claim every at, room in job.rooms {
-    if room.has_sludge_left() { result.has(sludge_note(room, at)) }
+    if room.has_sludge_left() { result.has(:sludge(room.radiator.name, at)) }
   }
 
   claim every room in job.rooms {
     if room.excused.is_empty()
         and not room.has_sludge_left()
         and room.reading()?.feel == :cold_bottom {
-      result.has(note(room, unexplained))
+      result.has(:cold_bottom(room.radiator.name))
     }
   }
 
   claim every room in job.rooms {
-    if room.is_seized { result.has(seized_note(room)) }
+    if room.is_seized { result.has(:seized(room.radiator.name, room.radiator.valve)) }
   }
 
-  claim result.has(throttled_note(job))
-    == every at in 0..job.rooms.size { job.is_blocked(at) or not job.valve(at).is_fully_open() }
-  claim every line in result { has_grounds(line, job, verdict, rows) }
+  claim result.has(:no_clear_path(has_seized(job))) == not job.has_clear_path()
+  claim every task in result { has_grounds(task, job, verdict, rows) }
 
-  var notes = List<Task>()
-  for at, room in job.rooms {
-    invariant every line in notes { line.words.has(':') }
+  var tasks = List<Task>()
+  for at, room in job.rooms { tasks += tasks_in(room, at) }
+  tasks + house_hints(job, verdict, rows)
+}
 
-    notes += to_do_in(room, at)
-  }
+fn tasks_in(room: Room, at: Size) -> List<Task> {
+  name = room.radiator.name
+  var tasks = room.excused.map(fault => not_found(room, fault))
+  if room.has_sludge_left() { tasks.push(:sludge(name, at)) }
 
-  // The hints leave out a radiator that's seized shut, since its own line says why it's cold.
+  // With no sign of sludge, the readings can't tell it from a shortage of water.
+  if tasks.is_empty() and room.reading()?.feel == :cold_bottom { tasks.push(:cold_bottom(name)) }
+  if room.is_seized { tasks.push(:seized(name, room.radiator.valve)) }
+  tasks
+}
+
+// The line for air or a stuck valve that was looked for and not found.
+fn not_found(room: Room, fault: Fault) -> Task {
+  if fault == :stuck { return :no_water(room.radiator.name) }
+
+  // Silt can't be judged in a radiator that no hot water is reaching.
+  is_reached = room.finding is :read(reading) and reading.flow >= warm_pipe
+  :no_air(room.radiator.name, room.reading()?.feel == :cold, is_reached)
+}
+
+fn house_hints(job: Job, verdict: Verdict, rows: [Row]) -> List<Task> {
+  // These leave out a radiator that's seized shut, since its own line says why it's cold.
   open = rows.filter(row => not row.valve.is_shut())
+  var hints = List<Task>()
   is_uneven = verdict == :stalled and not advice.is_balanced(job.open_readings())
-  if is_uneven and open.min_by(row => row.reading.back) is some(coldest) {
-    // One that's cold all over can have hot pipes, and has a line of its own.
-    is_misleading = coldest.reading.feel == :hot and open.any(row => row.reading.feel == :cold)
-    if not is_misleading { notes.push(Task { words: coolest(coldest) }) }
+  if is_uneven and coolest(open) is some(row) { hints.push(:coolest(row.name, row.reading.back)) }
+  if not job.has_clear_path() {
+    hints.push(:no_clear_path(job.rooms.any(room => room.is_seized)))
   }
-
-  if not job.has_clear_path() { notes.push(throttled_note(job)) }
 
   if verdict != :unfinished and open.all(row => row.reading.drop() > slow_drop) {
-    notes.push(Task { words: slow_pump })
+    hints.push(:slow_pump)
   }
 
-  notes
+  hints
 }
 
-// A line under "Still to do" is true of some radiator, is the one about a clear path, or is one of
-// the two hints for a house that's as balanced as it's going to be.
-spec fn has_grounds(line: Task, job: Job, verdict: Verdict, rows: [Row]) -> Bool {
-  is_due = any at, room in job.rooms {
-    (any fault in room.excused { line == look_note(room, fault) })
-      or (room.has_sludge_left() and line == sludge_note(room, at))
-      or (room.reading()?.feel == :cold_bottom and line == note(room, unexplained))
-      or (room.is_seized and line == seized_note(room))
-  }
+// The radiator with the lowest return pipe. One that's cold all over can have hot pipes, so beside
+// that, the lowest may be on a hot radiator, and then none is called the coolest.
+fn coolest(rows: [Row]) -> Row? {
+  lowest = try rows.min_by(row => row.reading.back)
+  if lowest.reading.feel == :hot and rows.any(row => row.reading.feel == :cold) { return none }
+  lowest
+}
 
-  // The coolest has the lowest return pipe, and isn't hot while another is cold all over.
-  is_coolest = any row in rows {
-    line == Task { words: coolest(row) } and row.valve.open > 0 and every other in rows {
-      other.valve.open == 0
-        or (row.reading.back <= other.reading.back
-          and not (row.reading.feel == :hot and other.reading.feel == :cold))
+spec fn has_seized(job: Job) -> Bool {
+  any room in job.rooms { room.is_seized }
+}
+
+// A line under "Still to do" is true of some radiator, or of the house. The coolest radiator and
+// the pump are blamed only in a house that's as balanced as it's going to be.
+spec fn has_grounds(task: Task, job: Job, verdict: Verdict, rows: [Row]) -> Bool {
+  match task {
+    :no_air(_, _, _) | :no_water(_) => any room in job.rooms {
+      any fault in room.excused { task == not_found(room, fault) }
+    }
+    :sludge(name, at) =>
+      at < job.rooms.size and name == job.name(at) and job.rooms[at].has_sludge_left()
+    :cold_bottom(name) => any room in job.rooms {
+      name == room.radiator.name and room.reading()?.feel == :cold_bottom
+    }
+    :seized(name, valve) => any room in job.rooms {
+      name == room.radiator.name and valve == room.radiator.valve and room.is_seized
+    }
+
+    // The coolest has the lowest return pipe, and isn't hot while another is cold all over.
+    :coolest(name, back) => verdict == :stalled and any row in rows {
+      name == row.name and back == row.reading.back and row.valve.open > 0 and every other in rows {
+        other.valve.open == 0
+          or (back <= other.reading.back
+            and not (row.reading.feel == :hot and other.reading.feel == :cold))
+      }
+    }
+    :no_clear_path(excepts_seized) => excepts_seized == has_seized(job)
+    :slow_pump => verdict != :unfinished and every row in rows {
+      row.valve.open == 0 or row.reading.flow - row.reading.back > 200
     }
   }
-
-  is_slow = line == Task { words: slow_pump } and every row in rows {
-    row.valve.open == 0 or row.reading.flow - row.reading.back > 200
-  }
-
-  is_due
-    or line == throttled_note(job)
-    or (verdict == :stalled and is_coolest)
-    or (verdict != :unfinished and is_slow)
-}
-
-pub fn Card.summary(self) -> Text {
-  "The temperature drops differ by up to {degrees(@spread)} °C."
-}
-
-pub fn Card.to_do_words(self) -> List<Text> { @to_do.map(task => task.words) }
-
-pub fn Card.how_to_reset(self) -> Str {
-  if @rows.any(row => row.is_seized) {
-    "To restore a setting on a lockshield that isn't seized, shut it clockwise, and then open it by the turns shown."
-  } else {
-    "To restore a setting, shut the lockshield clockwise, and then open it by the turns shown."
-  }
-}
-
-// The card as plain text, for a message or a job sheet.
-pub fn Card.text(self, heading: Str) -> Text {
-  var lines: List<Text> = [heading, "{@verdict.title}. {@summary()}", ""]
-  for row in @rows {
-    lines.push("{row.name}: {row.valve.setting()} (drop {degrees(row.reading.drop())} °C)")
-  }
-
-  if not @repairs.is_empty() { lines += ["", "Repairs"] + @repairs }
-  if not @to_do.is_empty() { lines += ["", "Still to do"] + @to_do_words() }
-  lines += ["", @how_to_reset()]
-  lines.join("\n")
 }

@@ -4,6 +4,9 @@ import ./reading { Feel }
 
 const hot = Reading { feel: :hot, flow: 700, back: 600 }
 
+const slow_pump =
+  "Every radiator drops by over 20 °C. Try a higher pump speed, and read them again."
+
 test "there's no card until every radiator is read and every fault is seen to" {
   expect write(job_with([12, 12], [hot])) is none
   expect write(job_with([12, 12], [hot, felt(:cold_top, 70, 60)])) is none
@@ -49,8 +52,7 @@ test "a house that can't be balanced names its coolest radiator" {
 
 test "a house that's evenly short of water is sent to the pump" {
   slow = felt(:lukewarm, 70, 45)
-  expect write(job_with([12, 12], [slow, slow]))?.to_do_words()
-    == ["Every radiator drops by over 20 °C. Try a higher pump speed, and read them again."]
+  expect write(job_with([12, 12], [slow, slow]))?.to_do_words() == [slow_pump]
 }
 
 test "air and a stuck valve that weren't found are each listed in their own words" {

@@ -40,7 +40,7 @@ pub view SettingsCard(sheet: Card, heading: Text, on.flush: Size) {
     }
   }
 
-  <Heading over={heading}>{sheet.verdict.title}</Heading>
+  <Heading over={heading}>{sheet.verdict.title()}</Heading>
   <p class="summary">{sheet.summary()}</p>
   <data_table.Table table={@table} label="Settings" cards={false} class="settings">
     view cell(cells, field) {
@@ -65,8 +65,8 @@ pub view SettingsCard(sheet: Card, heading: Text, on.flush: Size) {
     <Notes title="Still to do">
       for at, line in sheet.to_do key at {
         <li>
-          <span id="to-do-{at}">{line.words}</span>
-          if line.to_flush is some(room) {
+          <span id="to-do-{at}">{line.words()}</span>
+          if line is :sludge(_, room) {
             <button
               class="small screen-only"
               aria-describedby="to-do-{at}"
