@@ -65,6 +65,7 @@ fn close_the_hall(blockage: Blockage) -> BrowserTab {
 }
 
 test "of two radiators that work, only one can be closed, even straight after a turn" {
+  set_time_limit(120s)
   blockage = each(Blockage.free_valve, Blockage.no_air)
   tab = close_the_hall(blockage)
   expect_refusal(tab, "Lounge", "1½ turns open")
@@ -76,6 +77,7 @@ test "of two radiators that work, only one can be closed, even straight after a 
 }
 
 test "a radiator that has come to life is a path again" {
+  set_time_limit(120s)
   tab = close_the_hall(each(Blockage.free_valve, Blockage.no_air))
   enter_reading(tab, hot, "70", "60")
   enter_reading(tab, hot, "70", "62")

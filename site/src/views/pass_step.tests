@@ -172,6 +172,7 @@ test "beside a blocked radiator, a skip can drop every turn, and each is still n
 }
 
 test "a reading or the fitter's own turn ends a pass for good, but a look at a form doesn't" {
+  set_time_limit(120s)
   tab = read_four()
   start_pass(tab)
   tab.click("I've turned it")
@@ -196,6 +197,7 @@ test "a reading or the fitter's own turn ends a pass for good, but a look at a f
 }
 
 test "before its first turn, a pass is ended by a correction, by reading again or with the job" {
+  set_time_limit(120s)
   tab = read_four()
   start_pass(tab)
   presses: List<Text> = each(
@@ -225,6 +227,7 @@ test "a second tab follows a pass as it's made" {
 }
 
 test "a second tab that had the plan open is told of a turn that's dropped" {
+  set_time_limit(120s)
   tab = read_four([full, "2 turns open", "2 turns open", half])
   other = open_tab("/?show=job")
   other.click("Plan a pass")

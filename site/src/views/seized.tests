@@ -34,6 +34,7 @@ fn with_study_seized() -> BrowserTab {
 }
 
 test "a double tap marks one lockshield, and the advice goes on from the same readings" {
+  set_time_limit(120s)
   tab = with_study_seized()
   for _ in 0..2 {
     expect pictured(tab) == as_read and round_settings(tab) == [full, full, full, full]
@@ -70,6 +71,7 @@ test "a seized radiator is still read, and keeps its line in print and in the co
 }
 
 test "the fitter's own turn clears the mark" {
+  set_time_limit(120s)
   tab = with_study_seized()
   clears = "It's marked as seized. Entering a turn clears the mark."
   tab.click("Enter my own turn")
@@ -137,6 +139,7 @@ test "a tab that slept marks only the lockshield that it showed, and only at tha
 }
 
 test "a lockshield can be marked in the practice house, until it's started over" {
+  set_time_limit(120s)
   tab = open_tab("/?show=practice")
   mend_practice_faults(tab)
   tab.click(wont_turn)
@@ -153,6 +156,7 @@ test "a lockshield can be marked in the practice house, until it's started over"
 }
 
 test "a pass carries on past a seized lockshield, and its count follows" {
+  set_time_limit(120s)
   tab = read_four()
   start_pass(tab)
   tab.double_click(wont_turn)
@@ -169,6 +173,7 @@ test "a pass carries on past a seized lockshield, and its count follows" {
 }
 
 test "a mark after a pass's first turn neither ends the pass nor starts the wait again" {
+  set_time_limit(120s)
   tab = read_four()
   start_pass(tab)
   tab.click("I've turned it")

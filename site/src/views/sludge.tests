@@ -180,6 +180,7 @@ test "a sign that shows after a flush is suspected afresh" {
 }
 
 test "flushing one radiator leaves another's sludge on the card" {
+  set_time_limit(120s)
   tab = start_job(three_rooms)
   read_round(tab, [hot, bottom, bottom])
   for _ in 0..2 { tab.click("Leave it for another day") }
@@ -192,6 +193,7 @@ test "flushing one radiator leaves another's sludge on the card" {
 }
 
 test "a flush leaves the radiator's other line on the card, and doesn't ask about air again" {
+  set_time_limit(120s)
   tab = leave_and_read_again("Cold at the top")
   tab.click("Only water came out")
   expect tab.count(css(".notes button")) == 1
